@@ -1,0 +1,69 @@
+// How the weight of a loaded rig is shared among its wheels.
+import ./rig { Rig }
+import ./vehicles { Vehicle }
+
+// `trailing` is on the vehicle's own wheels or on its dollies, and is 0 when it rides on a deck.
+pub data Weights { steering: Int, drive: Int, trailing: Int }
+
+pub fn whole_weight(vehicle: Vehicle, rig: Rig) -> Int {
+  claim result
+    == rig.truck.chassis().front
+      + rig.truck.chassis().rear
+      + vehicle.front
+      + vehicle.rear
+      + rig.dollies.weight
+
+  rig.truck.weight() + vehicle.weight() + rig.dollies.weight
+}
+
+// The truck is a lever that pivots on its rear axle. A load behind that axle lifts the steering
+// axle, and the drive axle takes both the load and what the steering axle lost.
+pub fn weigh(vehicle: Vehicle, rig: Rig) -> Weights {
+  spec empty = rig.truck.chassis()
+
+  // The weights on all wheels add up to the whole rig.
+  claim result.steering + result.drive + result.trailing == whole_weight(vehicle, rig)
+  claim result.steering > 0 and result.drive > 0 and result.trailing >= 0
+  claim (result.trailing == 0) == rig.truck.has_deck()
+
+  // A hanging load lightens the steering axle by the law of the lever. That's rounded to the pound,
+  // and never so as to make the steering look safer.
+  spec excess =
+    (empty.front - result.steering) * empty.wheelbase - vehicle.weight_on(rig.end) * empty.overhang
+  claim if not rig.truck.has_deck() {
+    result.steering < empty.front and 0 <= excess < empty.wheelbase
+  }
+
+  chassis = rig.truck.chassis()
+  leading = vehicle.weight_on(rig.end)
+  following = vehicle.weight_on(rig.end.other()) + rig.dollies.weight
+  also_aboard = if rig.truck.has_deck() { following } else { 0 }
+  moment = leading * chassis.overhang + also_aboard * (chassis.overhang + vehicle.body().wheelbase)
+  shifted = moment.ceil_div(chassis.wheelbase)
+
+  Weights {
+    steering: chassis.front - shifted,
+    drive: chassis.rear + leading + also_aboard + shifted,
+    trailing: following - also_aboard,
+  }
+}
+
+// The percentage of its empty weight that the steering axle keeps, rounded down.
+pub fn steering_percent(vehicle: Vehicle, rig: Rig) -> Int {
+  weigh(vehicle, rig).steering * 100 / rig.truck.chassis().front
+}
+
+test "a hanging load moves weight from the steering axle to the drive axle" {
+  // 1,700 lb at 78 inches, over a wheelbase of 125, moves 1,060.8 lb.
+  rig = Rig { truck: :terrier, end: :rear, dollies: :heavy }
+  expect weigh(:wagon, rig) == Weights { steering: 1939, drive: 6161, trailing: 2360 }
+  expect whole_weight(:wagon, rig) == 10_460
+  expect steering_percent(:wagon, rig) == 64
+}
+
+test "a load on a deck adds to the steering axle" {
+  // 2,200 lb rides 80 inches ahead of the rear axle and 1,700 lb 28 behind it, which moves 611.4
+  // lb.
+  rig = Rig { truck: :camel, end: :front, winching: :deck }
+  expect weigh(:wagon, rig) == Weights { steering: 7011, drive: 9489, trailing: 0 }
+}
