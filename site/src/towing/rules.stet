@@ -1,0 +1,117 @@
+// The towing rules, which are invented for training. A rig is workable if it breaks none of them.
+import ./headroom
+import ./rig { Rig }
+import ./situation { Situation }
+import ./vehicles { End }
+import ./weights
+
+pub const least_headroom = 2
+pub const least_steering_percent = 50
+
+pub table Rule    | title: Str {
+  reach           | "Reach the end you lift"
+  firm_ground     | "Keep the truck on the road"
+  lane            | "Fit the lane"
+  headroom        | "Mind the roof"
+  turning_room    | "Leave room to turn"
+  steered_turn    | "Steer the turn"
+  winch_rating    | "Stay within the winch"
+  skates_needed   | "Skate what won't roll"
+  skates_spare    | "Skate nothing else"
+  deck_winch      | "A deck loads by winch"
+  deck_dollies    | "No dollies on a deck"
+  cradle          | "A cradle needs wheels"
+  crossbar        | "Spare a low car"
+  lift_rating     | "Stay within the lift"
+  steering_weight | "Keep weight on the steering"
+  driven_wheels   | "Driven wheels stay off the road"
+  damaged_wheels  | "Damaged wheels stay off the road"
+  dolly_rating    | "Stay within the dollies"
+  dolly_distance  | "Dollies are for town"
+}
+
+pub fn Rule.number(self) -> Int { Int(self) + 1 }
+
+pub fn Rule.is_broken(self, situation: Situation, rig: Rig) -> Bool {
+  vehicle = situation.vehicle
+  trailing = rig.end.other()
+
+  match self {
+    :reach => not situation.is_exposed(rig.near_end())
+    :firm_ground => situation.place == :bank and not rig.winching.is_drag
+    :lane => situation.room == :narrow and rig.truck.is_bulky()
+    :headroom => headroom.spare_height(situation, rig) is some(spare) and spare < least_headroom
+    :turning_room => rig.winching == :turn and situation.room == :narrow
+    :steered_turn => rig.winching == :turn and (situation.has(:steering) or situation.has(:wheel))
+    :winch_rating => situation.place == :bank and vehicle.weight() > rig.truck.winch
+    :skates_needed =>
+      End.all.any(end => needs_skates(situation, rig, end) and not rig.skates.are_under(end))
+    :skates_spare =>
+      End.all.any(end => rig.skates.are_under(end) and not needs_skates(situation, rig, end))
+    :deck_winch => rig.winching == if rig.truck.has_deck() { :without } else { :deck }
+    :deck_dollies => rig.truck.has_deck() and rig.dollies != :without
+    :cradle => situation.has(:wheel) and not rig.truck.has_deck()
+    :crossbar => vehicle.is_low_slung() and rig.truck.is_bulky()
+    :lift_rating => carried_weight(situation, rig) > rig.truck.capacity
+    :steering_weight => weights.steering_percent(vehicle, rig) < least_steering_percent
+    :driven_wheels => rig.support(trailing) == :road and vehicle.is_driven(trailing)
+    :damaged_wheels =>
+      rig.support(trailing) == :road and situation.unroadworthy_by(trailing) is not none
+    :dolly_rating =>
+      rig.support(trailing) == :dollies and vehicle.weight_on(trailing) > rig.dollies.capacity
+    :dolly_distance => rig.support(trailing) == :dollies and situation.trip == :highway
+  }
+}
+
+pub fn needs_skates(situation: Situation, rig: Rig, end: End) -> Bool {
+  rig.winching != :without and situation.seized_by(end) is not none
+}
+
+// What the wheel-lift or the deck has to bear.
+pub fn carried_weight(situation: Situation, rig: Rig) -> Int {
+  vehicle = situation.vehicle
+  if rig.truck.has_deck() { vehicle.weight() } else { vehicle.weight_on(rig.end) }
+}
+
+pub fn is_workable(situation: Situation, rig: Rig) -> Bool {
+  claim result == every rule: Rule { not rule.is_broken(situation, rig) }
+
+  Rule.all.all(rule => not rule.is_broken(situation, rig))
+}
+
+pub fn broken_rules(situation: Situation, rig: Rig) -> List<Rule> {
+  claim every rule: Rule { result.has(rule) == rule.is_broken(situation, rig) }
+
+  Rule.all.filter(rule => rule.is_broken(situation, rig))
+}
+
+// These are the harms that a workable rig never does, worded without the rules.
+pub proof fn does_no_harm(situation: Situation, rig: Rig) {
+  require is_workable(situation, rig)
+
+  spec vehicle = situation.vehicle
+  spec is_on_its_own_wheels = rig.truck != :camel and rig.dollies == :without
+  spec is_truck_inside = situation.place == :garage and rig.winching is :without | :deck
+
+  // It doesn't wreck a transmission.
+  claim if is_on_its_own_wheels {
+    vehicle.drive == if rig.end == :front { :front_wheel } else { :rear_wheel }
+  }
+
+  // It doesn't tow on a locked, flat, wandering or missing wheel.
+  claim if is_on_its_own_wheels and rig.end == :front {
+    not situation.has(:brake) and not situation.has(:flat)
+  }
+
+  claim if is_on_its_own_wheels and rig.end == :rear {
+    not situation.has(:steering) and not situation.has(:wheel)
+  }
+
+  // The driver can still steer.
+  claim 2 * weights.weigh(vehicle, rig).steering >= rig.truck.chassis().front
+
+  // Neither the truck nor the vehicle hits the roof.
+  claim if is_truck_inside {
+    rig.truck.height < situation.roof and headroom.loaded_height(vehicle, rig) < situation.roof
+  }
+}
