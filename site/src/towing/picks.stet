@@ -1,0 +1,127 @@
+// The trainer's choices so far, which she makes in any order.
+import ./fleet { Dollies, Skates, Truck, Winching }
+import ./rig { Rig }
+import ./vehicles { End }
+
+pub table Slot | label: Str {
+  truck        | "Truck"
+  end          | "Lifting end"
+  dollies      | "Dollies"
+  skates       | "Skates"
+  winching     | "Winching"
+}
+
+pub type Choice = truck(Truck) | end(End) | dollies(Dollies) | skates(Skates) | winching(Winching)
+
+pub fn Slot.options(self) -> List<Choice> {
+  match self {
+    :truck => Truck.all.map(truck => Choice.truck(truck))
+    :end => End.all.map(end => Choice.end(end))
+    :dollies => Dollies.all.map(dollies => Choice.dollies(dollies))
+    :skates => Skates.all.map(skates => Choice.skates(skates))
+    :winching => Winching.all.map(winching => Choice.winching(winching))
+  }
+}
+
+pub fn all_options() -> List<Choice> { Slot.all.flat_map(slot => slot.options()) }
+
+pub fn Slot.choice_in(self, rig: Rig) -> Choice {
+  match self {
+    :truck => :truck(rig.truck)
+    :end => :end(rig.end)
+    :dollies => :dollies(rig.dollies)
+    :skates => :skates(rig.skates)
+    :winching => :winching(rig.winching)
+  }
+}
+
+pub fn Choice.slot(self) -> Slot {
+  match self {
+    :truck(_) => :truck
+    :end(_) => :end
+    :dollies(_) => :dollies
+    :skates(_) => :skates
+    :winching(_) => :winching
+  }
+}
+
+pub fn Choice.is_in(self, rig: Rig) -> Bool { @slot().choice_in(rig) == self }
+
+pub data Picks {
+  truck: Truck? = none,
+  end: End? = none,
+  dollies: Dollies? = none,
+  skates: Skates? = none,
+  winching: Winching? = none,
+}
+
+// The picks that leave just this rig.
+pub fn Picks.of(rig: Rig) -> Picks {
+  claim every other: Rig { result.allows(other) == (other == rig) }
+
+  Picks {
+    truck: rig.truck,
+    end: rig.end,
+    dollies: rig.dollies,
+    skates: rig.skates,
+    winching: rig.winching,
+  }
+}
+
+pub fn Picks.get(self, slot: Slot) -> Choice? {
+  match slot {
+    :truck => Choice.truck(try @truck)
+    :end => Choice.end(try @end)
+    :dollies => Choice.dollies(try @dollies)
+    :skates => Choice.skates(try @skates)
+    :winching => Choice.winching(try @winching)
+  }
+}
+
+pub fn Picks.has(self, choice: Choice) -> Bool { @get(choice.slot()) == choice }
+
+pub fn Picks.choices(self) -> List<Choice> { Slot.all.filter_map(slot => @get(slot)) }
+
+// The choice takes the place of any other in its slot.
+pub fn Picks.plus(self, choice: Choice) -> Picks {
+  claim every slot: Slot {
+    result.get(slot) == if slot == choice.slot() { some(choice) } else { @get(slot) }
+  }
+
+  match choice {
+    :truck(truck) => Picks { ..self, truck }
+    :end(end) => Picks { ..self, end }
+    :dollies(dollies) => Picks { ..self, dollies }
+    :skates(skates) => Picks { ..self, skates }
+    :winching(winching) => Picks { ..self, winching }
+  }
+}
+
+pub fn Picks.without(self, cleared: Slot) -> Picks {
+  claim every slot: Slot {
+    result.get(slot) == if slot == cleared { none } else { @get(slot) }
+  }
+
+  match cleared {
+    :truck => Picks { ..self, truck: none }
+    :end => Picks { ..self, end: none }
+    :dollies => Picks { ..self, dollies: none }
+    :skates => Picks { ..self, skates: none }
+    :winching => Picks { ..self, winching: none }
+  }
+}
+
+// Whether the rig includes every one of these choices.
+pub fn Picks.allows(self, rig: Rig) -> Bool {
+  claim result == every slot: Slot {
+    if @get(slot) is some(choice) { choice.is_in(rig) }
+  }
+
+  (@truck is none or @truck == rig.truck)
+    and (@end is none or @end == rig.end)
+    and (@dollies is none or @dollies == rig.dollies)
+    and (@skates is none or @skates == rig.skates)
+    and (@winching is none or @winching == rig.winching)
+}
+
+expect all_options().size == 17

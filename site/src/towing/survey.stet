@@ -1,0 +1,73 @@
+// Which rigs work in a situation, and so which options are still open. There are only 384 rigs, so
+// every one is tried.
+import ./picks { Choice, Picks }
+import ./rig { Rig, all_rigs }
+import ./rules { broken_rules, is_workable }
+import ./situation { Situation }
+
+pub type Survey { pub readonly situation: Situation, pub readonly workable: List<Rig> }
+  claim every rig: Rig { @workable.has(rig) == is_workable(@situation, rig) }
+
+// The rigs are listed quickest first.
+pub fn Survey.new(situation: Situation) -> Survey {
+  claim identical(result.situation, situation)
+
+  workable = all_rigs().filter(rig => is_workable(situation, rig))
+  Survey { situation, workable: workable.sorted_by(rig => rig.minutes()) }
+}
+
+// The workable rigs that include all of these choices.
+pub fn Survey.completions(self, picks: Picks) -> List<Rig> {
+  claim every rig: Rig {
+    result.has(rig) == (is_workable(@situation, rig) and picks.allows(rig))
+  }
+
+  @workable.filter(rig => picks.allows(rig))
+}
+
+pub fn Survey.can_finish(self, picks: Picks) -> Bool {
+  claim result == any rig: Rig { is_workable(@situation, rig) and picks.allows(rig) }
+
+  @workable.any(rig => picks.allows(rig))
+}
+
+// An option is available exactly when some complete, workable rig includes it, along with the
+// choices in the other four slots.
+pub fn Survey.is_available(self, picks: Picks, option: Choice) -> Bool {
+  claim result == any rig: Rig {
+    is_workable(@situation, rig) and option.is_in(rig) and picks.without(option.slot()).allows(rig)
+  }
+
+  @can_finish(picks.plus(option))
+}
+
+// The rig to draw for these choices. It's the quickest that works, or else the one that comes
+// closest to working.
+pub fn closest_rig(situation: Situation, picks: Picks) -> Rig {
+  claim picks.allows(result)
+
+  allowed = all_rigs().filter(rig => picks.allows(rig))
+  allowed.min_by(rig => (broken_rules(situation, rig).size, rig.minutes()))
+    else panic("any choices are part of some rig")
+}
+
+// The choices that this rig would replace.
+pub fn displaced(picks: Picks, rig: Rig) -> List<Choice> {
+  picks.choices().filter(choice => not choice.is_in(rig))
+}
+
+// The ways to get back to a workable rig that swap the fewest choices, quickest first. A slot
+// that's still open stays open.
+pub fn Survey.repairs(self, picks: Picks) -> List<Picks> {
+  fewest = @workable.map(rig => displaced(picks, rig).size).min() else return []
+  var found = List<Picks>()
+  for rig in @workable {
+    swaps = displaced(picks, rig)
+    if swaps.size > fewest { continue }
+    var repaired = picks
+    for choice in swaps { repaired = repaired.plus(choice.slot().choice_in(rig)) }
+    if not found.has(repaired) { found.push(repaired) }
+  }
+
+  found
+}
