@@ -1,0 +1,117 @@
+// Why some choices can't be finished: which of them are responsible, and by which rules.
+import ./picks { Choice, Picks, Slot }
+import ./rig { Rig, all_rigs }
+import ./rules { Rule, broken_rules, is_workable }
+import ./situation { Situation }
+import ./survey { Survey }
+
+// Whether every choice in `part` is also in `whole`.
+pub fn is_part(part: Picks, whole: Picks) -> Bool {
+  (part.truck is none or part.truck == whole.truck)
+    and (part.end is none or part.end == whole.end)
+    and (part.dollies is none or part.dollies == whole.dollies)
+    and (part.skates is none or part.skates == whole.skates)
+    and (part.winching is none or part.winching == whole.winching)
+}
+
+// Every way to keep some of these choices and drop the rest, leaving alone the first `settled`
+// slots.
+fn parts(whole: Picks, settled: Size = 0) -> List<Picks> {
+  claim every part: Picks {
+    result.has(part) == (is_part(part, whole) and agree_on_first(settled, part, whole))
+  }
+
+  slot = Slot.all.get(settled) else return [whole]
+  keeping = parts(whole, settled + 1)
+  if whole.get(slot) is none { keeping } else { keeping + parts(whole.without(slot), settled + 1) }
+}
+
+spec fn agree_on_first(count: Int, a: Picks, b: Picks) -> Bool {
+  every slot: Slot { Int(slot) >= count or a.get(slot) == b.get(slot) }
+}
+
+// A culprit is a group of choices that rules the option out, and wouldn't if any of them were
+// dropped. It's empty if the situation alone does that.
+fn is_culprit(survey: Survey, group: Picks, option: Choice) -> Bool {
+  not survey.is_available(group, option)
+    and Slot.all.all(
+      slot => group.get(slot) is none or survey.is_available(group.without(slot), option)
+    )
+}
+
+// Every culprit among these choices. There may be several, each of which is enough.
+pub fn culprits(survey: Survey, picks: Picks, option: Choice) -> List<Picks> {
+  // No choice is blamed unless she made it, and it plays a part.
+  claim every group in result { is_part(group, picks) and is_culprit(survey, group, option) }
+
+  // Nothing is left out, so once each group has lost a choice, the option is available.
+  claim every kept: Picks {
+    if is_part(kept, picks) and not survey.is_available(kept, option) {
+      any group in result { is_part(group, kept) }
+    }
+  }
+
+  claim result.is_empty() == survey.is_available(picks, option)
+
+  found = parts(picks).filter(group => is_culprit(survey, group, option))
+  prove every kept: Picks {
+    if is_part(kept, picks) and not survey.is_available(kept, option) {
+      found.has(pared_down(survey, kept, option)) and any group in found { is_part(group, kept) }
+    }
+  }
+
+  found
+}
+
+// Choices that rule an option out always hold a culprit, which is found by dropping what's spare.
+spec fn pared_down(survey: Survey, kept: Picks, option: Choice) -> Picks {
+  require not survey.is_available(kept, option)
+  claim is_part(result, kept) and is_culprit(survey, result, option)
+  decreases Slot.all.count(slot => kept.get(slot) is not none)
+
+  spare = Slot.all.first_where(slot => {
+    kept.get(slot) is not none and not survey.is_available(kept.without(slot), option)
+  }) else return kept
+
+  pared_down(survey, kept.without(spare), option)
+}
+
+// A rule that stands in the way, and a rig that shows how.
+pub data Reason { key rule: Rule, rig: Rig }
+
+// A few rules that between them stop every rig that includes these choices. The rules that stop
+// the most rigs are kept in preference, and none is kept that the others make needless.
+pub fn stopping_rules(situation: Situation, picks: Picks) -> List<Rule> {
+  claim every rig: Rig {
+    if picks.allows(rig) and not is_workable(situation, rig) { stops(result, situation, rig) }
+  }
+
+  rigs = failing_rigs(situation, picks)
+  var kept: List<Rule> = Rule.all
+  for rule in Rule.all.reversed().sorted_by(it => rigs.count(rig => it.is_broken(situation, rig))) {
+    others = kept.filter(other => other != rule)
+    if rigs.all(rig => stops(others, situation, rig)) { kept = others }
+  }
+
+  kept
+}
+
+fn failing_rigs(situation: Situation, picks: Picks) -> List<Rig> {
+  all_rigs().filter(rig => picks.allows(rig) and not is_workable(situation, rig))
+}
+
+fn stops(rules: [Rule], situation: Situation, rig: Rig) -> Bool {
+  rules.any(rule => rule.is_broken(situation, rig))
+}
+
+// Each stopping rule, with the most nearly workable rig that gets past the others.
+pub fn reasons(situation: Situation, picks: Picks) -> List<Reason> {
+  stopping = stopping_rules(situation, picks)
+  stopping.map(rule => {
+    others = stopping.filter(other => other != rule)
+    left = failing_rigs(situation, picks).filter(rig => not stops(others, situation, rig))
+    rig = left.min_by(it => (broken_rules(situation, it).size, it.minutes()))
+      else panic("a rule is only kept if some rig gets past the others")
+    Reason { rule, rig }
+  })
+}

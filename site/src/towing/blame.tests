@@ -1,0 +1,42 @@
+import ./puzzles { Puzzle }
+
+const garage = Puzzle.garage.situation()
+
+test "only the choice that's responsible is named" {
+  picks = Picks { end: :rear, dollies: :without, skates: :rear }
+  expect culprits(Survey(garage), picks, :truck(:terrier)) == [Picks { dollies: :without }]
+  expect culprits(Survey(garage), picks, :truck(:camel)) == []
+}
+
+test "choices that are each enough are all named" {
+  picks = Picks { skates: :without, winching: :without }
+  expect culprits(Survey(garage), picks, :truck(:mule))
+    == [Picks { skates: :without }, Picks { winching: :without }]
+}
+
+test "choices that only block together are one group" {
+  survey = Survey(Situation { vehicle: :hatchback })
+  picks = Picks { truck: :mule, end: :rear, skates: :without }
+  expect culprits(survey, picks, :dollies(:without)) == [Picks { truck: :mule, end: :rear }]
+}
+
+test "no choice is blamed for what the situation rules out" {
+  expect culprits(Survey(garage), Picks { dollies: :without }, :truck(:ox)) == [Picks {}]
+}
+
+test "the reasons close off every way out" {
+  // The Mule is too tall to go in, and can't drag the wagon out without skates.
+  expect reasons(garage, Picks { truck: :mule, skates: :without }) == [
+    Reason { rule: :headroom, rig: Rig { truck: :mule, end: :rear, dollies: :heavy } },
+    Reason {
+      rule: :skates_needed,
+      rig: Rig { truck: :mule, end: :rear, dollies: :heavy, winching: :drag },
+    },
+  ]
+}
+
+test "each reason's rig has the choices, and breaks its rule" (situation: Situation, picks: Picks) {
+  for reason in reasons(situation, picks) {
+    expect picks.allows(reason.rig) and reason.rule.is_broken(situation, reason.rig)
+  }
+}
