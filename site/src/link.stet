@@ -1,0 +1,112 @@
+// A plan is kept in the page's address, so Back undoes a step and a link carries the whole lesson.
+import ./towing/fleet { Dollies, Skates, Truck, Winching }
+import ./towing/picks { Picks }
+import ./towing/plan { Plan }
+import ./towing/rig { Rig }
+import ./towing/situation { Facing, Fault, Place, RoofHeight, Room, Situation, Trip }
+import ./towing/vehicles { End, Vehicle }
+
+// The parameters of the address.
+pub data Link { job: Text, rig: Text, compare: Text }
+
+const open_slot = "any"
+
+pub fn Link.of(plan: Plan) -> Link {
+  Link {
+    job: write_situation(plan.situation),
+    rig: write_picks(plan.picks),
+    compare: plan.compared.map(write_rig).join("-"),
+  }
+}
+
+pub fn Link.plan(self) -> Plan? {
+  var plan = Plan { situation: try read_situation(@job), picks: try read_picks(@rig) }
+  if @compare.is_empty() { return plan }
+  for code in @compare.split('-') { plan = plan.after(:compare([try read_rig(code)])) }
+
+  plan
+}
+
+fn write_situation(situation: Situation) -> Text {
+  Situation { vehicle, place, roof, facing, room, trip, .. } = situation
+  faults = Fault.all.filter(fault => situation.has(fault)).map(fault => ".{fault.name}").join("")
+  "{vehicle.name}.{place.name}.{roof}.{facing.name}.{room.name}.{trip.name}{faults}"
+}
+
+fn read_situation(code: Str) -> Situation? {
+  words = code.split('.').list()
+  [vehicle, place, roof, facing, room, trip, ..] = words else return none
+  var faults = Set<Fault>()
+  for word in words[6..] { faults.add(try Fault.from_name(word)) }
+
+  Situation {
+    vehicle: try Vehicle.from_name(vehicle),
+    faults,
+    place: try Place.from_name(place),
+    roof: try RoofHeight.of(try roof.to_int()),
+    facing: try Facing.from_name(facing),
+    room: try Room.from_name(room),
+    trip: try Trip.from_name(trip),
+  }
+}
+
+fn write_picks(picks: Picks) -> Text {
+  names = [
+    picks.truck?.name,
+    picks.end?.name,
+    picks.dollies?.name,
+    picks.skates?.name,
+    picks.winching?.name,
+  ]
+  names.map(name => name else open_slot).join(".")
+}
+
+fn read_picks(code: Str) -> Picks? {
+  [truck, end, dollies, skates, winching] = code.split('.').list() else return none
+  picks = Picks {
+    truck: Truck.from_name(truck),
+    end: End.from_name(end),
+    dollies: Dollies.from_name(dollies),
+    skates: Skates.from_name(skates),
+    winching: Winching.from_name(winching),
+  }
+
+  // A misspelled choice must not pass for an open slot.
+  if write_picks(picks) == code { picks } else { none }
+}
+
+pub fn write_rig(rig: Rig) -> Text { write_picks(Picks.of(rig)) }
+
+pub fn read_rig(code: Str) -> Rig? {
+  Picks { truck, end, dollies, skates, winching } = try read_picks(code)
+  Rig {
+    truck: try truck,
+    end: try end,
+    dollies: try dollies,
+    skates: try skates,
+    winching: try winching,
+  }
+}
+
+test "a plan comes back from its link" (situation: Situation, picks: Picks, rigs: List<Rig>) {
+  var plan = Plan { situation, picks }
+  for rig in rigs { plan = plan.after(:compare([rig])) }
+  expect Link.of(plan).plan() == plan
+}
+
+test "a damaged link isn't guessed at" {
+  good = Link {
+    job: "wagon.garage.84.nose_in.narrow.town.brake",
+    rig: "mule.any.any.any.any",
+    compare: "",
+  }
+
+  expect good.plan() is not none
+  expect Link {
+    ..good,
+    job: each("", "wagon.garage.12.nose_in.narrow.town", "{good.job}.rust"),
+  }.plan() is none
+
+  expect Link { ..good, rig: each("mule", "mole.any.any.any.any") }.plan() is none
+  expect Link { ..good, compare: good.rig }.plan() is none
+}
