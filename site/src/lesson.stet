@@ -1,0 +1,25 @@
+// The page's state. It all comes from the address, and changes only by a plan's own steps.
+import router
+import ./link { Link }
+import ./towing/plan { Plan, Step }
+import ./towing/puzzles { Puzzle }
+import ./towing/survey { Survey }
+
+live linked = Link {
+  job: router.query("job") else "",
+  rig: router.query("rig") else "",
+  compare: router.query("compare") else "",
+}.plan()
+
+live current = @linked else Plan { situation: Puzzle.garage.situation() }
+
+pub live is_link_damaged = @linked is none and router.query("job") is not none
+pub live situation = @current.situation
+pub live picks = @current.picks
+pub live survey = Survey(@situation)
+
+// Steps that have the same `gesture`, as a slider's do, are undone together.
+pub fn take_step(step: Step, gesture: Str = "") {
+  next = Link.of(@current.after(step))
+  router.step("?job={next.job}&rig={next.rig}&compare={next.compare}", gesture)
+}

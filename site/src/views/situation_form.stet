@@ -1,0 +1,109 @@
+// Where the trainer sets the vehicle, its damage and the way in.
+import ../lesson
+import ../towing/puzzles { Puzzle }
+import ../towing/situation {
+  Facing, Fault, Place, Room, Situation, Trip, highest_roof, lowest_roof,
+}
+import ../towing/vehicles { Vehicle }
+import ../words/story { story }
+import ../words/units { feet }
+
+fn change_to(situation: Situation, gesture: Str = "") {
+  lesson.take_step(:set_situation(situation), gesture)
+}
+
+fn set_fault(fault: Fault, is_present: Bool) {
+  var changed = lesson.situation
+  if is_present { changed.faults.add(fault) } else { changed.faults.swap_remove(fault) }
+  lesson.take_step(:set_situation(changed))
+}
+
+pub view SituationForm() {
+  <section class="situation" aria-labelledby="situation-title">
+    <header>
+      <h2 id="situation-title">"The situation"</h2>
+      <div class="puzzles" role="group" aria-label="Puzzles">
+        for puzzle in Puzzle.all {
+          <button
+            aria-pressed={puzzle.situation() == lesson.situation}
+            on.click={change_to(puzzle.situation())}
+          >
+            {puzzle.label}
+          </button>
+        }
+      </div>
+    </header>
+    <p class="story">{story(lesson.situation)}</p>
+    <div class="settings">
+      <VehicleAndAccess/>
+      <Damage/>
+    </div>
+  </section>
+}
+
+view VehicleAndAccess() {
+  now = lesson.situation
+
+  <div class="fields">
+    <label class="vehicle">
+      "Vehicle"
+      <select value={now.vehicle} on.change={change_to(Situation { ..now, vehicle: value })}>
+        for vehicle in Vehicle.all {
+          <option value={vehicle.name}>"{vehicle.label}, {vehicle.drive.label}"</option>
+        }
+      </select>
+    </label>
+    <label>
+      "Where"
+      <select value={now.place} on.change={change_to(Situation { ..now, place: value })}>
+        for place in Place.all { <option value={place.name}>{place.label}</option> }
+      </select>
+    </label>
+    <label>
+      if now.place == :garage { "Roof: {feet(now.roof)}" } else { "Roof: none" }
+      <input
+        type="range"
+        aria-label="Roof height in inches"
+        min={lowest_roof}
+        max={highest_roof}
+        disabled={now.place != :garage}
+        value={now.roof}
+        on.input={change_to(Situation { ..now, roof: value }, "roof")}
+      />
+    </label>
+    <label>
+      "Parked"
+      <select value={now.facing} on.change={change_to(Situation { ..now, facing: value })}>
+        for facing in Facing.all { <option value={facing.name}>{facing.label}</option> }
+      </select>
+    </label>
+    <label>
+      "Approach"
+      <select value={now.room} on.change={change_to(Situation { ..now, room: value })}>
+        for room in Room.all { <option value={room.name}>{room.label}</option> }
+      </select>
+    </label>
+    <label>
+      "Trip"
+      <select value={now.trip} on.change={change_to(Situation { ..now, trip: value })}>
+        for trip in Trip.all { <option value={trip.name}>{trip.label}</option> }
+      </select>
+    </label>
+  </div>
+}
+
+view Damage() {
+  <div class="damage" role="group" aria-labelledby="damage-title">
+    <span id="damage-title">"Damage"</span>
+    for fault in Fault.all {
+      <label>
+        <input
+          type="checkbox"
+          checked={lesson.situation.has(fault)}
+          on.change={set_fault(fault, checked)}
+        />
+        {fault.label}
+      </label>
+    }
+  </div>
+}

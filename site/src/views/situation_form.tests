@@ -1,0 +1,42 @@
+import test_tabs { css, open_tab }
+
+with test_tabs
+
+test "the page opens on the low garage" {
+  tab = open_tab("/")
+  expect tab.texts(css(".puzzles [aria-pressed=true]")) == ["The low garage"]
+  expect tab.texts(css(".story")) == [
+    "An all-wheel-drive wagon sits nose-in under a garage roof of 7 ft with its parking brake "
+      + "stuck. It weighs 3,900 lb, the lane is narrow, and the shop is across town.",
+  ]
+}
+
+test "every setting reaches the story, and outlasts a reload" {
+  tab = open_tab("/")
+  tab.type("Roof height in inches", "101")
+  expect tab.has_text(css(".story"), "roof of 8 ft 5 in")
+  tab.type("Vehicle", "minivan")
+  tab.type("Where", "bank")
+  tab.type("Parked", "nose_out")
+  tab.type("Approach", "wide")
+  tab.type("Trip", "highway")
+  for fault in ["Parking brake stuck", "Rear tire flat", "Steering broken"] { tab.click(fault) }
+  tab.reload()
+  expect tab.texts(css(".story")) == [
+    "A front-wheel-drive minivan sits nose-out at the foot of a bank with its steering broken and "
+      + "a rear tire flat. It weighs 4,550 lb, there is room to turn, and the shop is 40 highway "
+      + "miles away.",
+  ]
+  expect tab.is_disabled("Roof height in inches")
+  expect tab.count(css(".puzzles [aria-pressed=true]")) == 0
+}
+
+test "Back undoes one change at a time" {
+  tab = open_tab("/")
+  tab.click("The heavyweight")
+  tab.click("Stuck in Park")
+  tab.back()
+  expect not tab.is_checked("Stuck in Park") and tab.value("Vehicle") == "pickup"
+  tab.back()
+  expect tab.value("Vehicle") == "wagon"
+}

@@ -1,0 +1,40 @@
+// Tells a situation in words.
+import ../towing/situation { Fault, Situation }
+import ./units { feet, listed, pounds }
+
+pub fn story(situation: Situation) -> Text {
+  vehicle = situation.vehicle
+  article = if vehicle.drive == :all_wheel { "An" } else { "A" }
+  subject = "{article} {vehicle.drive.label.replace(" ", "-")} {vehicle.noun}"
+  room = match situation.room {
+    :wide => "there is room to turn"
+    :narrow => "the lane is narrow"
+  }
+
+  trip = match situation.trip {
+    :town => "across town"
+    :highway => "40 highway miles away"
+  }
+
+  "{subject} sits {whereabouts(situation)} with {damage(situation)}. "
+    + "It weighs {pounds(vehicle.weight())}, {room}, and the shop is {trip}."
+}
+
+fn whereabouts(situation: Situation) -> Text {
+  facing = match situation.facing {
+    :nose_in => "nose-in"
+    :nose_out => "nose-out"
+    :clear => "clear at both ends"
+  }
+
+  match situation.place {
+    :street => "{facing} on the street"
+    :garage => "{facing} under a garage roof of {feet(situation.roof)}"
+    :bank => "{facing} at the foot of a bank"
+  }
+}
+
+fn damage(situation: Situation) -> Text {
+  faults = Fault.all.filter(fault => situation.has(fault))
+  if faults.is_empty() { "a dead engine" } else { listed(faults.map(fault => "{fault.phrase}")) }
+}
