@@ -1,0 +1,120 @@
+// Says how a rig breaks a rule, with the figures of the case at hand.
+import ../towing/headroom
+import ../towing/rig { Rig }
+import ../towing/rules {
+  Rule, carried_weight, least_headroom, least_steering_percent, needs_skates,
+}
+import ../towing/situation { Situation }
+import ../towing/vehicles { End }
+import ../towing/weights
+import ./units { feet, pounds }
+
+// The rig has to break the rule.
+pub fn objection(rule: Rule, situation: Situation, rig: Rig) -> Text {
+  vehicle = situation.vehicle
+  (car, truck, trailing) = (vehicle.noun, rig.truck.label, rig.end.other())
+  carried = pounds(carried_weight(situation, rig))
+
+  match rule {
+    :reach if rig.winching == :turn =>
+      "Turning the {car} would leave its {rig.end.name} facing away from the truck."
+    :reach => "The truck can't get at the {car}'s {rig.end.name} unless the {car} is turned."
+    :firm_ground => "No truck can go down the bank, so the {car} has to be dragged up."
+    :lane => "The {truck} is too wide for the lane."
+    :headroom => too_tall(situation, rig)
+    :turning_room => "The lane leaves no room to turn the {car}."
+    :steered_turn => "The {car} can't be steered, so it can't be turned on the cable."
+    :winch_rating => "The bank takes a pull of {pounds(vehicle.weight())}, and the {truck}'s winch is rated for {pounds(rig.truck.winch)}."
+    :skates_needed => would_scrape(situation, rig)
+    :skates_spare if rig.winching == :without => "Skates are no use unless the {car} is winched."
+    :skates_spare => "A wheel that's free would roll off its skate."
+    :deck_winch if rig.truck.has_deck() => "The {car} can't climb the deck without the winch."
+    :deck_winch => "The {truck} has no deck to winch the {car} onto."
+    :deck_dollies => "Dollies can't be chained down on a flatbed's deck."
+    :cradle => "With a wheel off, neither a wheel-lift nor dollies can hold the front."
+    :crossbar => "The {truck}'s thick crossbar won't slide under the low {car}."
+    :lift_rating =>
+      "The {truck} would carry {carried}, and is rated for {pounds(rig.truck.capacity)}."
+    :steering_weight => {
+      "Hanging {carried} behind the {truck} leaves its steering axle "
+        + "{weights.steering_percent(vehicle, rig)}% of its weight, and it needs {least_steering_percent}%."
+    }
+    :driven_wheels =>
+      "The {trailing.name} wheels are driven, and rolling them would ruin the drivetrain."
+    :damaged_wheels => {
+      fault = situation.unroadworthy_by(trailing) else panic("the rule isn't broken")
+      "With {fault.phrase}, the {car} can't trail on its {trailing.name} wheels."
+    }
+    :dolly_rating => {
+      "The {trailing.name} axle weighs {pounds(vehicle.weight_on(trailing))}, and "
+        + "{rig.dollies.name} dollies are rated for {pounds(rig.dollies.capacity)}."
+    }
+    :dolly_distance => "Dolly wheels would overheat on the highway."
+  }
+}
+
+fn too_tall(situation: Situation, rig: Rig) -> Text {
+  peak = headroom.peak(situation.vehicle, rig)
+  "The {tallest_thing(situation, rig)} stands {feet(peak.height)}, so it needs a roof of "
+    + "{feet(peak.height + least_headroom)}. This one is {feet(situation.roof)}."
+}
+
+pub fn tallest_thing(situation: Situation, rig: Rig) -> Text {
+  match headroom.peak(situation.vehicle, rig).what {
+    :truck => rig.truck.label
+    :loaded_vehicle => "raised {situation.vehicle.noun}"
+    :dragged_vehicle => situation.vehicle.noun
+  }
+}
+
+fn would_scrape(situation: Situation, rig: Rig) -> Text {
+  for end in End.all {
+    if situation.seized_by(end) is some(fault) and not rig.skates.are_under(end) {
+      return "With {fault.phrase}, the {situation.vehicle.noun} needs {end.name} skates to be winched."
+    }
+  }
+
+  panic("the rule isn't broken")
+}
+
+// The same in two or three words, to follow "Ruled out by".
+pub fn cause(rule: Rule, situation: Situation) -> Text {
+  match rule {
+    :reach => "{situation.facing.label.lower_ascii()} parking"
+    :firm_ground => "the bank"
+    :lane | :turning_room => "the narrow lane"
+    :headroom => "the low roof"
+    :steered_turn => "the lost steering"
+    :winch_rating => "the winch's rating"
+    :skates_needed => "seized wheels"
+    :skates_spare => "wheels that roll"
+    :deck_winch | :deck_dollies => "how a deck loads"
+    :cradle => "the missing wheel"
+    :crossbar => "the low bodywork"
+    :lift_rating | :steering_weight | :dolly_rating => "the weight"
+    :driven_wheels => situation.vehicle.drive.label
+    :damaged_wheels => "the damage"
+    :dolly_distance => "the highway"
+  }
+}
+
+test "every broken rule can be put in words" (situation: Situation, rig: Rig) {
+  for rule in rules.broken_rules(situation, rig) {
+    expect objection(rule, situation, rig).ends_with(".")
+  }
+}
+
+test "an objection gives the figures" {
+  minivan = Situation { vehicle: :minivan, place: :garage }
+  rig = Rig { truck: :terrier, end: :rear, dollies: :light }
+  expect objection(:headroom, minivan, rig)
+    == "The raised minivan stands 7 ft, so it needs a roof of 7 ft 2 in. This one is 7 ft."
+  expect objection(:dolly_rating, minivan, rig)
+    == "The front axle weighs 2,550 lb, and light dollies are rated for 2,000 lb."
+  expect objection(:steering_weight, minivan, Rig { ..rig, end: :front })
+    == "Hanging 2,550 lb behind the Terrier leaves its steering axle 46% of its weight, and it needs 50%."
+  expect objection(:winch_rating, Situation { ..minivan, place: :bank }, rig)
+    == "The bank takes a pull of 4,550 lb, and the Terrier's winch is rated for 3,500 lb."
+  expect objection(:lift_rating, Situation { vehicle: :pickup }, rig)
+    == "The Terrier would carry 3,100 lb, and is rated for 3,000 lb."
+}
