@@ -39,3 +39,11 @@ h2 { font-size: 1.375rem }
 }
 .masthead h1 { margin-inline-end: auto; font-size: clamp(1.875rem, 3.4vw, 2.625rem); letter-spacing: -0.02em }
 .masthead p { flex: 1 1 12rem; max-width: 24rem; margin: 0; font-size: 0.75rem; line-height: 1.35; color: var(--soft-ink) }
+
+.kicker { margin: 0; font: 700 0.6875rem/1.3 var(--font-sans); letter-spacing: 0.08em; text-transform: uppercase; color: var(--soft-ink) }
+
+.workbench { display: grid; grid-template-columns: var(--side-column) minmax(0, 1fr); gap: 1.5rem var(--gutter); padding-top: 0.75rem; border-top: 1px solid var(--ink) }
+
+@media (max-width: 62rem) {
+  .workbench { grid-template-columns: minmax(0, 1fr) }
+}

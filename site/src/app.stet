@@ -1,5 +1,6 @@
 // A configurator and explainer for towing rigs, for someone who trains new drivers.
 import ./lesson
+import ./views/choices { Choices }
 import ./views/situation_form { SituationForm }
 
 view Page() {
@@ -12,6 +13,9 @@ view Page() {
         </p>
       }
       <SituationForm/>
+      <div class="workbench">
+        <Choices/>
+      </div>
     </main>
   </div>
 }

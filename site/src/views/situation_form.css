@@ -2,7 +2,7 @@
 header { grid-column: 1 / -1; display: grid; grid-template-columns: subgrid; align-items: center; row-gap: 0.5rem }
 
 .puzzles { display: flex; flex-wrap: wrap; gap: 0.375rem }
-.puzzles button { min-height: 1.75rem; padding: 0 0.75rem; border-radius: 1rem; font-size: 0.8125rem; background: none; box-shadow: none }
+.puzzles button { min-height: 1.75rem; padding: 0 0.75rem; border: 1px solid var(--hairline); border-radius: 1rem; font-size: 0.8125rem; background: none; box-shadow: none }
 .puzzles button:hover { border-color: var(--ink) }
 .puzzles button[aria-pressed=true] { background: var(--ink); border-color: var(--ink); color: white }
 

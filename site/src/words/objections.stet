@@ -77,8 +77,8 @@ fn would_scrape(situation: Situation, rig: Rig) -> Text {
   panic("the rule isn't broken")
 }
 
-// The same in two or three words, to follow "Ruled out by".
-pub fn cause(rule: Rule, situation: Situation) -> Text {
+// The part of the situation that brings a rule into play, or none for a rule that always applies.
+pub fn cause(rule: Rule, situation: Situation) -> Text? {
   match rule {
     :reach => "{situation.facing.label.lower_ascii()} parking"
     :firm_ground => "the bank"
@@ -88,7 +88,7 @@ pub fn cause(rule: Rule, situation: Situation) -> Text {
     :winch_rating => "the winch's rating"
     :skates_needed => "seized wheels"
     :skates_spare => "wheels that roll"
-    :deck_winch | :deck_dollies => "how a deck loads"
+    :deck_winch | :deck_dollies => none
     :cradle => "the missing wheel"
     :crossbar => "the low bodywork"
     :lift_rating | :steering_weight | :dolly_rating => "the weight"

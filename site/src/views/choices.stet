@@ -1,0 +1,83 @@
+// The five rows of options. A blocked option says which choices are responsible.
+import icons { Icon }
+import page
+import ../lesson
+import ../towing/blame
+import ../towing/picks { Choice, Picks, Slot }
+import ../towing/survey { Survey }
+import ../words/names { hint_for, name_of, quoted }
+import ../words/objections { cause }
+import ../words/units { listed }
+
+pub view Choices() {
+  <section class="choices" aria-labelledby="choices-title">
+    <header>
+      <h2 id="choices-title">"The rig"</h2>
+      <p>"Choose in any order."</p>
+      <button
+        class="small ghost"
+        disabled={lesson.picks == Picks {}}
+        on.click={lesson.take_step(:clear_all)}
+      >
+        "Clear choices"
+      </button>
+    </header>
+    for slot in Slot.all {
+      <div class="slot" role="group" aria-label={slot.label}>
+        <h3 class="kicker">{slot.label}</h3>
+        for i, option in slot.options() key i { <OptionButton option={option}/> }
+      </div>
+    }
+  </section>
+}
+
+view OptionButton(option: Choice) {
+  live is_chosen = lesson.picks.has(option)
+  live is_available = lesson.survey.is_available(lesson.picks, option)
+  var caption_id: HtmlName = "caption-{page.uuid()}"
+
+  fn press() {
+    lesson.take_step(if @is_chosen { :clear(option.slot()) } else { :choose(option) })
+  }
+
+  <button
+    class="plain option"
+    class.blocked={not @is_available}
+    aria-label={name_of(option)}
+    aria-describedby={@caption_id}
+    aria-pressed={@is_chosen}
+    on.click={press()}
+  >
+    <b>
+      {name_of(option)}
+      if not @is_available {
+        <Icon name={icons.ban}/>
+      } else if @is_chosen {
+        <Icon name={icons.check}/>
+      }
+    </b>
+    <small id={@caption_id}>
+      if @is_available {
+        {hint_for(option, lesson.situation.vehicle)}
+      } else {
+        "Ruled out by {responsible(lesson.survey, lesson.picks, option)}"
+      }
+    </small>
+  </button>
+}
+
+// Names the choices that block an option, or else the parts of the situation that do.
+fn responsible(survey: Survey, picks: Picks, option: Choice) -> Text {
+  if survey.is_available(Picks {}, option) {
+    groups = blame.culprits(survey, picks, option)
+    return groups.map(group => quoted(group.choices())).join(", and by ")
+  }
+
+  var causes = List<Text>()
+  for rule in blame.stopping_rules(survey.situation, Picks {}.plus(option)) {
+    words = cause(rule, survey.situation) else continue
+    if not causes.has(words) { causes.push(words) }
+  }
+
+  listed(causes)
+}

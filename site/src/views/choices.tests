@@ -1,0 +1,62 @@
+import test_tabs { BrowserTab, css, open_tab }
+
+with test_tabs
+
+fn available(tab: BrowserTab) -> List<Text> { tab.texts(css(".option:not(.blocked) b")) }
+
+fn chosen(tab: BrowserTab) -> List<Text> { tab.texts(css(".option[aria-pressed=true] b")) }
+
+fn caption(tab: BrowserTab, option: Str) -> Text {
+  tab.texts(css(".option[aria-label='{option}'] small")).join("")
+}
+
+test "each choice narrows the others, and a second press takes it back" {
+  tab = open_tab("/")
+  at_first = available(tab)
+  expect at_first == [
+    "Terrier garage wrecker", "Mule light wrecker", "Camel flatbed", "Rear end", "No dollies",
+    "Heavy dollies", "No skates", "Rear skates", "No winching", "Short drag out",
+  ]
+  tab.click("No dollies")
+  expect available(tab)
+    == ["Camel flatbed", "Rear end", "No dollies", "Heavy dollies", "Rear skates", "Short drag out"]
+  tab.click("No dollies")
+  expect available(tab) == at_first and chosen(tab) == []
+}
+
+test "a blocked option names what's responsible, and can't be chosen" {
+  tab = open_tab("/")
+  expect caption(tab, "Mule light wrecker") == "7 ft 8 in tall, carries 4,000 lb"
+  for option in ["No winching", "Rear end", "No skates", "Mule light wrecker"] { tab.click(option) }
+  expect chosen(tab) == ["Rear end", "No skates", "No winching"]
+  expect caption(tab, "Mule light wrecker") == "Ruled out by “No skates”, and by “No winching”"
+  expect caption(tab, "Ox heavy wrecker") == "Ruled out by the narrow lane"
+  expect caption(tab, "Front end") == "Ruled out by nose-in parking and the narrow lane"
+  tab.click("Clear choices")
+  expect chosen(tab) == [] and tab.is_disabled("Clear choices")
+}
+
+test "no change of situation swaps the equipment" {
+  tab = open_tab("/")
+  rig: List<Text> = [
+    "Terrier garage wrecker",
+    "Rear end",
+    "Heavy dollies",
+    "No skates",
+    "No winching",
+  ]
+  for option in rig { tab.click(option) }
+  tab.type("Roof height in inches", "81")
+  expect tab.texts(css(".blocked[aria-pressed=true] b")) == rig
+  for (field, setting) in [("Vehicle", "pickup"), ("Where", "bank"), ("Trip", "highway")] {
+    tab.type(field, setting)
+    expect chosen(tab) == rig
+  }
+
+  for button in ["Front wheel off", "The wrong end", "The low garage"] {
+    tab.click(button)
+    expect chosen(tab) == rig
+  }
+
+  expect tab.count(css(".blocked[aria-pressed=true]")) == 0
+}
