@@ -1,4 +1,5 @@
 // A configurator and explainer for towing rigs, for someone who trains new drivers.
+import ./drawing/road { RoadPicture }
 import ./lesson
 import ./views/choices { Choices }
 import ./views/situation_form { SituationForm }
@@ -15,6 +16,9 @@ view Page() {
       <SituationForm/>
       <div class="workbench">
         <Choices/>
+        <section class="explainer" aria-label="Diagram">
+          <RoadPicture situation={lesson.situation} rig={lesson.shown_rig}/>
+        </section>
       </div>
     </main>
   </div>

@@ -3,7 +3,7 @@ import router
 import ./link { Link }
 import ./towing/plan { Plan, Step }
 import ./towing/puzzles { Puzzle }
-import ./towing/survey { Survey }
+import ./towing/survey { Survey, closest_rig }
 
 live linked = Link {
   job: router.query("job") else "",
@@ -17,6 +17,7 @@ pub live is_link_damaged = @linked is none and router.query("job") is not none
 pub live situation = @current.situation
 pub live picks = @current.picks
 pub live survey = Survey(@situation)
+pub live shown_rig = closest_rig(@situation, @picks)
 
 // Steps that have the same `gesture`, as a slider's do, are undone together.
 pub fn take_step(step: Step, gesture: Str = "") {

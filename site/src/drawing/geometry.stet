@@ -1,0 +1,67 @@
+// Where things stand in a side view. The truck faces left, with its rear axle at x = 0. Lengths are
+// in inches, and y points up from the road.
+import ../towing/headroom
+import ../towing/rig { Rig }
+import ../towing/vehicles { End, Vehicle }
+import ./shapes { truck_nose, vehicle_shape }
+
+pub data Point { x: F64, y: F64 }
+
+// A vehicle's place. Its `lead` end is toward the truck, and that end's wheels rest at `foot`.
+// The other wheels are `drop` lower.
+pub data Pose { vehicle: Vehicle, lead: End, foot: Point, drop: F64 = 0.0 }
+
+pub fn loaded_pose(vehicle: Vehicle, rig: Rig) -> Pose {
+  rise = headroom.rise(rig, rig.end)
+  foot = Point { x: F64(rig.truck.chassis().overhang), y: F64(rise) }
+  Pose { vehicle, lead: rig.end, foot, drop: F64(rise - headroom.rise(rig, rig.end.other())) }
+}
+
+pub fn Pose.wheelbase(self) -> F64 { F64(@vehicle.body().wheelbase) }
+
+pub fn Pose.sine(self) -> F64 { @drop / @wheelbase() }
+
+pub fn Pose.cosine(self) -> F64 { (1.0 - @sine() * @sine()).sqrt() }
+
+// Where a point of the body ends up, given how far it is behind the front axle and how high.
+pub fn Pose.locate(self, behind_front: F64, height: F64) -> Point {
+  along = if @lead == :front { behind_front } else { @wheelbase() - behind_front }
+  Point {
+    x: @foot.x + along * @cosine() + height * @sine(),
+    y: @foot.y - along * @sine() + height * @cosine(),
+  }
+}
+
+pub fn Pose.hub(self, end: End) -> Point {
+  @locate(if end == :front { 0.0 } else { @wheelbase() }, vehicle_shape(@vehicle).wheel_radius)
+}
+
+pub fn Pose.far_bumper(self) -> F64 {
+  @foot.x + @wheelbase() + vehicle_shape(@vehicle).overhang(@lead.other())
+}
+
+pub fn front_axle(rig: Rig) -> F64 { -F64(rig.truck.chassis().wheelbase) }
+
+pub fn front_bumper(rig: Rig) -> F64 { front_axle(rig) - truck_nose }
+
+pub const picture_width = 900.0
+
+// Turns inches into the picture's units, in which y points down and the road is at `ground`.
+pub data Camera { scale: F64, origin: F64, ground: F64 }
+
+// Centers what's between `left` and `right`.
+pub fn Camera.centered(left: F64, right: F64, scale: F64, ground: F64) -> Camera {
+  Camera { scale, origin: (picture_width - (left + right) * scale) / 2.0, ground }
+}
+
+pub fn Camera.project(self, point: Point) -> Point {
+  Point { x: @origin + point.x * @scale, y: @ground - point.y * @scale }
+}
+
+test "the roof is drawn as high as the rules say it is" (vehicle: Vehicle, rig: Rig) {
+  corner = F64(headroom.high_corner(vehicle, rig))
+  drawn = loaded_pose(vehicle, rig).locate(corner, F64(vehicle.body().height))
+
+  // The rules round up, and ignore the half inch that a body loses by leaning.
+  expect -0.001 < F64(headroom.loaded_height(vehicle, rig)) - drawn.y < 1.5
+}

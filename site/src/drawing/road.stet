@@ -1,0 +1,75 @@
+// The loaded rig on its way, with the weight under each axle.
+import ../towing/rig { Rig }
+import ../towing/situation { Situation }
+import ../towing/vehicles { End, Vehicle }
+import ../towing/weights { weigh }
+import ../words/units { pounds }
+import ./geometry { Camera, Point, front_axle, front_bumper, loaded_pose, picture_width }
+import ./machines { Deck, Dolly, Stranded, TowTruck, WheelLift, World }
+
+const ground = 196.0
+
+// Every rig is drawn to the same scale, so that they can be compared.
+pub fn road_camera(vehicle: Vehicle, rig: Rig) -> Camera {
+  Camera.centered(front_bumper(rig), loaded_pose(vehicle, rig).far_bumper(), 1.6, ground)
+}
+
+// `children` are drawn on top, in the picture's units.
+pub view RoadPicture(situation: Situation, rig: Rig, children: view()) {
+  <svg
+    class="road-picture"
+    viewBox="0 0 {picture_width} 256"
+    role="img"
+    aria-label="Side view of the {rig.truck.label} taking the {situation.vehicle.noun} away, {rig.end.name} end first"
+  >
+    <rect class="road" y={ground} width={picture_width} height="7"/>
+    <path class="road-marks" d="M0 {ground + 3.5}H{picture_width}"/>
+    <World camera={road_camera(situation.vehicle, rig)}>
+      <Loaded situation={situation} rig={rig} is_driving={true}/>
+    </World>
+    <AxleWeights vehicle={situation.vehicle} rig={rig}/>
+    children()
+  </svg>
+}
+
+pub view Loaded(situation: Situation, rig: Rig, is_driving: Bool) {
+  pose = loaded_pose(situation.vehicle, rig)
+  trailing = rig.end.other()
+
+  <TowTruck truck={rig.truck} is_driving={is_driving}>
+    if rig.truck.has_deck() { <Deck/> } else { <WheelLift x={pose.foot.x} rise={pose.foot.y}/> }
+  </TowTruck>
+  <Stranded
+    situation={situation}
+    pose={pose}
+    rolling={End.all.filter(end => is_driving and rig.support(end) == :road)}
+  />
+  if rig.support(trailing) == :dollies {
+    <Dolly x={pose.hub(trailing).x} rise={F64(rig.dollies.rise)} is_driving={is_driving}/>
+  }
+}
+
+view AxleWeights(vehicle: Vehicle, rig: Rig) {
+  camera = road_camera(vehicle, rig)
+  weights = weigh(vehicle, rig)
+
+  <AxleWeight camera={camera} x={front_axle(rig)} weight={weights.steering}/>
+  <AxleWeight camera={camera} x={0.0} weight={weights.drive}/>
+  if weights.trailing > 0 {
+    <AxleWeight
+      camera={camera}
+      x={loaded_pose(vehicle, rig).hub(rig.end.other()).x}
+      weight={weights.trailing}
+    />
+  }
+}
+
+// The arrow's shaft is as wide as the weight is heavy.
+view AxleWeight(camera: Camera, x: F64, weight: Int) {
+  half = F64(weight) / 600.0
+
+  <g transform="translate({camera.project(Point { x, y: 0.0 }).x} {ground + 7.0})">
+    <path class="weight-arrow" d="M{-half} 0V12h-5L0 24L{half + 5.0} 12h-5V0Z"/>
+    <text class="weight" y="46">{pounds(weight)}</text>
+  </g>
+}
