@@ -1,5 +1,6 @@
 // A configurator and explainer for towing rigs, for someone who trains new drivers.
 import ./drawing/road { RoadPicture }
+import ./drawing/scene { ScenePicture }
 import ./lesson
 import ./views/choices { Choices }
 import ./views/situation_form { SituationForm }
@@ -17,6 +18,7 @@ view Page() {
       <div class="workbench">
         <Choices/>
         <section class="explainer" aria-label="Diagram">
+          <ScenePicture situation={lesson.situation} rig={lesson.shown_rig}/>
           <RoadPicture situation={lesson.situation} rig={lesson.shown_rig}/>
         </section>
       </div>

@@ -145,8 +145,8 @@ pub view WheelLift(x: F64, rise: F64) {
   <path class="cradle" d="M{x - 14.0} {rise + 6.0}l6-6h16l6 6"/>
 }
 
-pub const deck_front = -138.0
-pub const deck_length = 250.0
+const deck_front = -138.0
+const deck_length = 250.0
 
 pub view Deck() {
   <g transform="translate({deck_front} {deck_height})">
@@ -163,4 +163,35 @@ pub view Dolly(x: F64, rise: F64, is_driving: Bool) {
   <path class="gear" d="M{x - 19.0} 7L{x - 9.0} {rise - 1.0}h18L{x + 19.0} 7"/>
   <Wheel name="dolly" x={x - 20.0} radius={7.0} motion={motion}/>
   <Wheel name="dolly" x={x + 20.0} radius={7.0} motion={motion}/>
+}
+
+// The deck, slid back and tilted until its tail is on the road at `foot`.
+pub view LoweredDeck(foot: F64, sine: F64) {
+  cosine = (1.0 - sine * sine).sqrt()
+
+  <path class="ram" d="M-40 26L10 42"/>
+  <g transform="matrix({cosine} {-sine} {sine} {cosine} {foot} 0) translate({-deck_front - deck_length} {-deck_height})">
+    <Deck/>
+  </g>
+}
+
+pub view Outline(pose: Pose) {
+  shape = vehicle_shape(pose.vehicle)
+
+  <Posed pose={pose}>
+    <g class="outline">
+      <path d={shape.body}/>
+      <path d={shape.glass}/>
+      <circle cy={shape.wheel_radius} r={shape.wheel_radius}/>
+      <circle cx={pose.wheelbase()} cy={shape.wheel_radius} r={shape.wheel_radius}/>
+    </g>
+  </Posed>
+}
+
+pub view Skate(pose: Pose, end: End) {
+  <path
+    class="gear"
+    data-skate={end.name}
+    d="M{pose.hub(end).x - 16.0} {pose.foot.y + 7.0}l5-5.5h22l3 3"
+  />
 }
