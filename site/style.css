@@ -43,6 +43,7 @@ h2 { font-size: 1.375rem }
 .kicker { margin: 0; font: 700 0.6875rem/1.3 var(--font-sans); letter-spacing: 0.08em; text-transform: uppercase; color: var(--soft-ink) }
 
 .workbench { display: grid; grid-template-columns: var(--side-column) minmax(0, 1fr); gap: 1.5rem var(--gutter); padding-top: 0.75rem; border-top: 1px solid var(--ink) }
+.explainer { display: grid; grid-template-columns: minmax(0, 1fr); gap: 0.875rem; align-content: start }
 
 @media (max-width: 62rem) {
   .workbench { grid-template-columns: minmax(0, 1fr) }

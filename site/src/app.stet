@@ -1,6 +1,5 @@
 // A configurator and explainer for towing rigs, for someone who trains new drivers.
-import ./drawing/road { RoadPicture }
-import ./drawing/scene { ScenePicture }
+import ./drawing/diagram { Diagram }
 import ./lesson
 import ./views/choices { Choices }
 import ./views/situation_form { SituationForm }
@@ -18,8 +17,7 @@ view Page() {
       <div class="workbench">
         <Choices/>
         <section class="explainer" aria-label="Diagram">
-          <ScenePicture situation={lesson.situation} rig={lesson.shown_rig}/>
-          <RoadPicture situation={lesson.situation} rig={lesson.shown_rig}/>
+          <Diagram situation={lesson.situation} rig={lesson.shown_rig}/>
         </section>
       </div>
     </main>

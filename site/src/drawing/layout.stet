@@ -3,7 +3,7 @@ import ../towing/headroom
 import ../towing/rig { Rig }
 import ../towing/situation { Situation }
 import ./geometry { Camera, Point, Pose, front_axle, front_bumper, loaded_pose, picture_width }
-import ./shapes { beacon_x, vehicle_shape }
+import ./shapes { beacon_x, truck_shape, vehicle_shape }
 
 pub const ground = 196.0
 pub const bank_depth = 20.0
@@ -56,6 +56,17 @@ pub fn Layout.new(situation: Situation, rig: Rig) -> Layout {
   }
 }
 
+// The cable's ends, at the truck and at the vehicle.
+pub fn Layout.cable(self, rig: Rig) -> (Point, Point) {
+  drum = if rig.truck.has_deck() {
+    Point { x: -6.0, y: 55.0 }
+  } else {
+    Point { x: 20.0, y: truck_shape(rig.truck).boom }
+  }
+
+  (drum, @found.hub(@found.lead))
+}
+
 fn destination(situation: Situation, rig: Rig) -> Pose {
   loaded = loaded_pose(situation.vehicle, rig)
   if not (rig.truck.has_deck() and rig.winching.is_drag) { return loaded }
@@ -83,7 +94,8 @@ fn peak_point(rig: Rig, found: Pose, bound_for: Pose) -> Point {
   x = match peak.what {
     :truck => front_axle(rig) + beacon_x
     :loaded_vehicle => bound_for.locate(corner, height).x
-    :dragged_vehicle => found.locate(corner, height).x
+    :dragged_vehicle =>
+      found.locate(F64(vehicle.body().roof_start + vehicle.body().roof_end) / 2.0, height).x
   }
 
   Point { x, y: F64(peak.height) }

@@ -9,7 +9,6 @@ import ./geometry { Point, picture_width }
 import ./layout { Layout, bank_depth, bank_width, ramp_foot, ramp_sine, wall_thickness }
 import ./machines { LoweredDeck, Outline, Skate, Stranded, TowTruck, WheelLift, World }
 import ./road { Loaded }
-import ./shapes { truck_shape }
 
 // `children` are drawn on top, in the picture's units.
 pub view ScenePicture(situation: Situation, rig: Rig, children: view()) {
@@ -98,13 +97,7 @@ view Winched(situation: Situation, rig: Rig, layout: Layout) {
 }
 
 view Cable(rig: Rig, layout: Layout) {
-  drum = if rig.truck.has_deck() {
-    Point { x: -6.0, y: 55.0 }
-  } else {
-    Point { x: 20.0, y: truck_shape(rig.truck).boom }
-  }
-
-  hook = layout.found.hub(layout.found.lead)
+  (drum, hook) = layout.cable(rig)
 
   <path class="cable" d="M{drum.x} {drum.y}L{hook.x} {hook.y}"/>
   <g transform="translate({layout.brink + 4.0} 52)">

@@ -1,0 +1,67 @@
+// Ties each note to the point of the picture that it's about.
+import ../towing/rig { Rig }
+import ../towing/situation { Situation }
+import ../towing/vehicles { End }
+import ../words/notes { Note, Spot, Stage, notes }
+import ./geometry { Point, Pose, front_axle, loaded_pose }
+import ./layout { Layout }
+import ./road { road_camera }
+import ./shapes { truck_shape, vehicle_shape }
+
+// `target` is in the picture's units.
+pub data Callout { note: Note, target: Point }
+
+// They're in order from left to right, so that their lines don't cross.
+pub fn callouts(stage: Stage, situation: Situation, rig: Rig) -> List<Callout> {
+  layout = Layout(situation, rig)
+  camera = if stage == :scene { layout.camera } else { road_camera(situation.vehicle, rig) }
+  notes(stage, situation, rig)
+    .map(note => Callout {
+      note,
+      target: camera.project(place_of(note.spot, situation, rig, layout)),
+    })
+    .sorted_by(callout => callout.target.x)
+}
+
+fn place_of(spot: Spot, situation: Situation, rig: Rig, layout: Layout) -> Point {
+  truck = truck_shape(rig.truck)
+  loaded = loaded_pose(situation.vehicle, rig)
+  match spot {
+    :truck => Point { x: front_axle(rig), y: truck.hood }
+    :hookup => hookup_point(situation, rig, layout)
+    :roof => layout.peak
+    :skates => under_wheel(layout.found, skated_end(situation, rig))
+    :steering => Point { x: front_axle(rig), y: 2.0 * truck.wheel_radius }
+    :drive => Point { x: 0.0, y: 2.0 * truck.wheel_radius }
+    :load => atop_wheel(loaded, rig.end)
+    :trailing => atop_wheel(loaded, rig.end.other())
+  }
+}
+
+// That's on the lift's arm or the cable, or else at the end that the truck can't get hold of.
+fn hookup_point(situation: Situation, rig: Rig, layout: Layout) -> Point {
+  if layout.is_lifted_in_place { return Point { x: 36.0, y: layout.found.foot.y + 2.0 } }
+  if rig.winching == :without or not situation.is_exposed(rig.near_end()) {
+    return atop_wheel(layout.found, rig.end)
+  }
+
+  (drum, hook) = layout.cable(rig)
+  Point { x: (drum.x + hook.x) / 2.0, y: (drum.y + hook.y) / 2.0 }
+}
+
+// The end whose skates are wrong, or else one that has them.
+fn skated_end(situation: Situation, rig: Rig) -> End {
+  wrong =
+    End.all.first_where(end => rig.skates.are_under(end) != (situation.seized_by(end) is not none))
+  wrong else (if rig.skates.are_under(:front) { End.front } else { End.rear })
+}
+
+fn atop_wheel(pose: Pose, end: End) -> Point { from_hub(pose, end, 0.0, 1.0) }
+
+fn under_wheel(pose: Pose, end: End) -> Point { from_hub(pose, end, 1.1, -0.6) }
+
+// The offsets are in wheel radii.
+fn from_hub(pose: Pose, end: End, right: F64, up: F64) -> Point {
+  (hub, radius) = (pose.hub(end), vehicle_shape(pose.vehicle).wheel_radius)
+  Point { x: hub.x + right * radius, y: hub.y + up * radius }
+}

@@ -1,0 +1,172 @@
+// The annotations on the diagram. Each is about one spot. It says what happens there, or else which
+// rules the rig breaks there.
+import ../towing/fleet { lift_height }
+import ../towing/headroom
+import ../towing/rig { Rig }
+import ../towing/rules { Rule, broken_rules }
+import ../towing/situation { Situation }
+import ../towing/weights { weigh }
+import ./objections { objection, tallest_thing }
+import ./units { feet, pounds }
+
+pub type Stage = scene | road
+
+pub table Spot | stage: Stage {
+  truck        | :scene
+  hookup       | :scene
+  roof         | :scene
+  skates       | :scene
+  steering     | :road
+  drive        | :road
+  load         | :road
+  trailing     | :road
+}
+
+table spot_of(rule: Rule) -> Spot {
+  :lane or :firm_ground or :deck_winch              => :truck
+  :reach or :turning_room or :steered_turn or :winch_rating or :crossbar => :hookup
+  :headroom                                         => :roof
+  :skates_needed or :skates_spare                   => :skates
+  :steering_weight                                  => :steering
+  :cradle or :lift_rating                           => :load
+  :driven_wheels or :damaged_wheels                 => :trailing
+  :deck_dollies or :dolly_rating or :dolly_distance => :trailing
+}
+
+pub data Note { key spot: Spot, title: Text, body: Text, is_problem: Bool }
+
+pub fn notes(stage: Stage, situation: Situation, rig: Rig) -> List<Note> {
+  Spot.all.filter(spot => spot.stage == stage).filter_map(spot => note(spot, situation, rig))
+}
+
+fn note(spot: Spot, situation: Situation, rig: Rig) -> Note? {
+  broken = broken_rules(situation, rig).filter(rule => spot_of(rule) == spot)
+  if broken.first() is some(first) {
+    objections = broken.map(rule => objection(rule, situation, rig)).join(" ")
+    return Note { spot, title: "{first.title}.", body: objections, is_problem: true }
+  }
+
+  (title, body) = match spot {
+    :truck => about_truck(situation, rig)
+    :hookup => about_hookup(situation, rig)
+    :roof => try about_roof(situation, rig)
+    :skates => try about_skates(rig)
+    :steering => about_steering(situation, rig)
+    :drive => about_drive_axle(situation, rig)
+    :load => about_load(situation, rig)
+    :trailing => try about_trailing(situation, rig)
+  }
+
+  Note { spot, title, body, is_problem: false }
+}
+
+fn about_truck(situation: Situation, rig: Rig) -> (Text, Text) {
+  truck = "The {rig.truck.label}"
+  match situation.place {
+    :garage if rig.winching.is_drag =>
+      ("{truck} waits outside.", "Only its cable goes in, so its height doesn't matter.")
+    :garage => ("{truck} backs in.", "It stands {feet(rig.truck.height)} to the top of its beacon.")
+    :bank => ("{truck} stays up top.", "Its winch can pull {pounds(rig.truck.winch)}.")
+    :street => ("{truck} backs up.", "There's nothing overhead to hit.")
+  }
+}
+
+fn about_hookup(situation: Situation, rig: Rig) -> (Text, Text) {
+  (car, end) = (situation.vehicle.noun, rig.end.name)
+  match rig.winching {
+    :without if rig.truck.has_deck() or situation.place == :bank =>
+      ("No cable.", "Nothing brings the {car} to the truck.")
+    :without => ("Lifted where it stands.", "The cradle raises the {end} wheels {lift_height} in.")
+    :deck => ("Straight aboard.", "The winch pulls the {car} by its {end} end.")
+    :drag => ("A short drag.", "The cable pulls the {car} into the open, where it's loaded.")
+    :turn => (
+      "A drag and a turn.",
+      "The {car} is pulled out and steered around, until its {end} faces the truck.",
+    )
+  }
+}
+
+fn about_roof(situation: Situation, rig: Rig) -> (Text, Text)? {
+  spare = try headroom.spare_height(situation, rig)
+  height = feet(headroom.peak(situation.vehicle, rig).height)
+  (
+    "{spare} in of headroom.",
+    "The {tallest_thing(situation, rig)} is the tallest thing inside, at {height}.",
+  )
+}
+
+fn about_skates(rig: Rig) -> (Text, Text)? {
+  match rig.skates {
+    :without if rig.winching == :without => none
+    :without => ("No skates needed.", "All four wheels will roll a few feet.")
+    :both => ("Four skates.", "None of the wheels will roll, so they all slide.")
+    :front | :rear =>
+      ("{rig.skates.label}.", "This end won't roll, so it slides. The other wheels turn.")
+  }
+}
+
+fn about_steering(situation: Situation, rig: Rig) -> (Text, Text) {
+  change = weigh(situation.vehicle, rig).steering - rig.truck.chassis().front
+  if change >= 0 {
+    return ("Steering gains {pounds(change)}.", "The load's middle is ahead of the rear axle.")
+  }
+
+  (
+    "Steering loses {pounds(-change)}.",
+    "Weight behind the rear axle tips the nose up, like a seesaw.",
+  )
+}
+
+fn about_drive_axle(situation: Situation, rig: Rig) -> (Text, Text) {
+  gain = pounds(weigh(situation.vehicle, rig).drive - rig.truck.chassis().rear)
+  if rig.truck.has_deck() {
+    return ("The drive axle gains {gain}.", "It's right under the load.")
+  }
+
+  ("The pivot gains {gain}.", "That's the hanging load, plus all that the steering lost.")
+}
+
+fn about_load(situation: Situation, rig: Rig) -> (Text, Text) {
+  vehicle = situation.vehicle
+  if rig.truck.has_deck() {
+    return (
+      "All {pounds(vehicle.weight())} ride on deck.",
+      "None of the {vehicle.noun}'s wheels turn.",
+    )
+  }
+
+  (
+    "{pounds(vehicle.weight_on(rig.end))} hangs here,",
+    "{feet(rig.truck.chassis().overhang)} behind the axle. The {rig.end.name} wheels don't turn.",
+  )
+}
+
+fn about_trailing(situation: Situation, rig: Rig) -> (Text, Text)? {
+  end = rig.end.other()
+  if rig.support(end) == :deck { return none }
+  if rig.support(end) == :road {
+    return ("The {end.name} wheels turn.", "They're sound and aren't driven, so they can trail.")
+  }
+
+  why = if situation.vehicle.is_driven(end) {
+    "are driven, so they ride still"
+  } else if situation.unroadworthy_by(end) is not none {
+    "aren't fit to trail, so they ride still"
+  } else {
+    "ride still, though they could trail"
+  }
+
+  ("The dollies do the rolling.", "The {end.name} wheels {why}.")
+}
+
+test "the diagram objects to every broken rule, and to nothing else" (
+  situation: Situation,
+  rig: Rig,
+) {
+  problems = Stage.all.flat_map(stage => notes(stage, situation, rig)).filter(it => it.is_problem)
+  broken = broken_rules(situation, rig)
+  expect problems.is_empty() == broken.is_empty()
+  for rule in broken {
+    expect problems.any(it => it.body.contains(objection(rule, situation, rig)))
+  }
+}
