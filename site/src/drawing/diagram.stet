@@ -5,6 +5,7 @@ import ../towing/situation { Situation }
 import ./callouts { Callout, callouts }
 import ./geometry { picture_width }
 import ./road { RoadPicture }
+import ./scales { Scales }
 import ./scene { ScenePicture }
 
 pub view Diagram(situation: Situation, rig: Rig) {
@@ -21,6 +22,7 @@ pub view Diagram(situation: Situation, rig: Rig) {
     <Notes callouts={@on_road}/>
     <RoadPicture situation={situation} rig={rig}><Leaders callouts={@on_road}/></RoadPicture>
   </figure>
+  <Scales vehicle={situation.vehicle} rig={rig}/>
 }
 
 view Key() {
