@@ -45,6 +45,10 @@ h2 { font-size: 1.375rem }
 .workbench { display: grid; grid-template-columns: var(--side-column) minmax(0, 1fr); gap: 1.5rem var(--gutter); padding-top: 0.75rem; border-top: 1px solid var(--ink) }
 .explainer { display: grid; grid-template-columns: minmax(0, 1fr); gap: 0.875rem; align-content: start }
 
+.reasons { margin: 0; padding-inline-start: 1.125rem; font-size: 0.875rem; line-height: 1.4 }
+.reasons li { margin: 0 }
+.reasons small { white-space: nowrap; color: var(--soft-ink) }
+
 @media (max-width: 62rem) {
   .workbench { grid-template-columns: minmax(0, 1fr) }
 }

@@ -3,9 +3,10 @@ import ./drawing/diagram { Diagram }
 import ./lesson
 import ./views/choices { Choices }
 import ./views/situation_form { SituationForm }
+import ./views/verdict { Verdict }
 
 view Page() {
-  <div class="paper light">
+  <div class="paper light" on.keydown.escape={lesson.ask_about(none)}>
     <Masthead/>
     <main>
       if lesson.is_link_damaged {
@@ -17,6 +18,7 @@ view Page() {
       <div class="workbench">
         <Choices/>
         <section class="explainer" aria-label="Diagram">
+          <Verdict/>
           <Diagram situation={lesson.situation} rig={lesson.shown_rig}/>
         </section>
       </div>

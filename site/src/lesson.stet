@@ -1,6 +1,7 @@
 // The page's state. It all comes from the address, and changes only by a plan's own steps.
 import router
 import ./link { Link }
+import ./towing/picks { Choice }
 import ./towing/plan { Plan, Step }
 import ./towing/puzzles { Puzzle }
 import ./towing/survey { Survey, closest_rig }
@@ -17,10 +18,27 @@ pub live is_link_damaged = @linked is none and router.query("job") is not none
 pub live situation = @current.situation
 pub live picks = @current.picks
 pub live survey = Survey(@situation)
-pub live shown_rig = closest_rig(@situation, @picks)
+
+// The blocked option that she has asked about. The diagram shows it for as long as it's blocked.
+var asked: Choice? = none
+
+pub live question = if @asked is some(option) and not @survey.is_available(@picks, option) {
+  @asked
+} else {
+  none
+}
+
+pub live shown_rig =
+  closest_rig(@situation, @question.map(option => @picks.plus(option)) else @picks)
+
+pub fn ask_about(option: Choice?) {
+  @asked = option
+  if option is not none { Window.scroll_into_view("verdict") }
+}
 
 // Steps that have the same `gesture`, as a slider's do, are undone together.
 pub fn take_step(step: Step, gesture: Str = "") {
+  @asked = none
   next = Link.of(@current.after(step))
   router.step("?job={next.job}&rig={next.rig}&compare={next.compare}", gesture)
 }

@@ -63,6 +63,21 @@ pub fn culprits(survey: Survey, picks: Picks, option: Choice) -> List<Picks> {
   found
 }
 
+// The choices that play no part in ruling the option out.
+pub fn blameless(survey: Survey, picks: Picks, option: Choice) -> Picks {
+  // Clearing the others frees the option, unless the situation itself rules it out.
+  claim is_part(result, picks)
+  claim survey.is_available(result, option) == survey.is_available(Picks {}, option)
+
+  groups = culprits(survey, picks, option)
+  var kept = picks
+  for slot in Slot.all {
+    if groups.any(group => group.get(slot) is not none) { kept = kept.without(slot) }
+  }
+
+  kept
+}
+
 // Choices that rule an option out always hold a culprit, which is found by dropping what's spare.
 spec fn pared_down(survey: Survey, kept: Picks, option: Choice) -> Picks {
   require not survey.is_available(kept, option)

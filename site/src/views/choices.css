@@ -1,6 +1,6 @@
 .choices { display: grid; gap: 0.625rem; align-content: start }
-header { display: flex; align-items: baseline; gap: 0.625rem }
-header p { flex: 1; margin: 0; font-size: 0.75rem; color: var(--soft-ink) }
+header { display: flex; flex-wrap: wrap; align-items: baseline; justify-content: space-between }
+header p { flex-basis: 100%; margin: 0; font-size: 0.8125rem; color: var(--soft-ink) }
 
 .slot { display: grid; grid-template-columns: repeat(2, minmax(0, 1fr)); gap: 0.25rem }
 .slot h3 { grid-column: 1 / -1 }
@@ -28,6 +28,7 @@ header p { flex: 1; margin: 0; font-size: 0.75rem; color: var(--soft-ink) }
 .option[aria-pressed=true] small { color: var(--ink) }
 .option.blocked { border-color: var(--hairline); color: var(--soft-ink); background: repeating-linear-gradient(135deg, transparent 0 5px, var(--wash) 5px 8px) }
 .option.blocked b { font-weight: 400 }
+.option.asked { border-color: var(--red); box-shadow: 0 0 0 1px var(--red); background: var(--red-wash); color: var(--red) }
 .option.blocked:hover { border-color: var(--red) }
 .option.blocked[aria-pressed=true] { background: var(--red); border-color: var(--red) }
 .option.blocked[aria-pressed=true] :is(b, small) { color: white }

@@ -13,7 +13,6 @@ pub view Choices() {
   <section class="choices" aria-labelledby="choices-title">
     <header>
       <h2 id="choices-title">"The rig"</h2>
-      <p>"Choose in any order."</p>
       <button
         class="small ghost"
         disabled={lesson.picks == Picks {}}
@@ -21,6 +20,7 @@ pub view Choices() {
       >
         "Clear choices"
       </button>
+      <p>"Choose in any order. Press a ruled-out option to see why."</p>
     </header>
     for slot in Slot.all {
       <div class="slot" role="group" aria-label={slot.label}>
@@ -37,12 +37,19 @@ view OptionButton(option: Choice) {
   var caption_id: HtmlName = "caption-{page.uuid()}"
 
   fn press() {
-    lesson.take_step(if @is_chosen { :clear(option.slot()) } else { :choose(option) })
+    if @is_chosen {
+      lesson.take_step(:clear(option.slot()))
+    } else if @is_available {
+      lesson.take_step(:choose(option))
+    } else {
+      lesson.ask_about(if lesson.question == option { none } else { option })
+    }
   }
 
   <button
     class="plain option"
     class.blocked={not @is_available}
+    class.asked={lesson.question == option}
     aria-label={name_of(option)}
     aria-describedby={@caption_id}
     aria-pressed={@is_chosen}

@@ -1,0 +1,80 @@
+// The headline over the diagram, which says what's drawn there and why.
+import ../lesson
+import ../towing/blame
+import ../towing/picks { Choice, Picks }
+import ../words/names { name_of, quoted, title_of }
+import ./reasons { Reasons }
+
+pub view Verdict() {
+  <div id="verdict" role="status" tabindex="-1">
+    if lesson.question is some(option) { <WhyNot option={option}/> } else { <Progress/> }
+  </div>
+}
+
+view Progress() {
+  left = lesson.survey.completions(lesson.picks).size
+  rig = lesson.shown_rig
+
+  <div class="progress">
+    <div>
+      <h2>
+        if lesson.picks == Picks.of(rig) {
+          "This rig works"
+        } else if lesson.picks == Picks {} {
+          if left == 1 { "Only one rig can do this job" } else { "{left} rigs can do this job" }
+        } else {
+          if left == 1 {
+            "Your choices leave only one rig"
+          } else {
+            "Your choices leave {left} rigs"
+          }
+        }
+      </h2>
+      <p>
+        if left > 1 { "The quickest is drawn: " }
+        "{title_of(rig)}. It takes {rig.minutes()} minutes."
+      </p>
+    </div>
+    if lesson.picks != Picks.of(rig) {
+      <button class="small" on.click={lesson.take_step(:adopt(Picks.of(rig)))}>
+        "Choose this rig"
+      </button>
+    }
+  </div>
+}
+
+view WhyNot(option: Choice) {
+  groups = blame.culprits(lesson.survey, lesson.picks, option)
+
+  <div class="trouble">
+    <h2>"Why not “{name_of(option)}”?"</h2>
+    <div class="cases">
+      for i, group in groups key i {
+        <div>
+          <h3>
+            if group == Picks {} {
+              "The situation rules it out, whatever else you choose"
+            } else {
+              "Because you chose {quoted(group.choices())}"
+            }
+          </h3>
+          <Reasons situation={lesson.situation} picks={group.plus(option)}/>
+        </div>
+      }
+    </div>
+    <footer>
+      <p>"The drawing shows the attempt. Your choices haven't changed."</p>
+      if lesson.survey.is_available(Picks {}, option) { <Insist option={option}/> }
+      <button class="small" on.click={lesson.ask_about(none)}>"Back to my rig"</button>
+    </footer>
+  </div>
+}
+
+view Insist(option: Choice) {
+  kept = blame.blameless(lesson.survey, lesson.picks, option)
+  cleared = lesson.picks.choices().filter(choice => not kept.has(choice))
+
+  <button class="small" on.click={lesson.take_step(:adopt(kept.plus(option)))}>
+    "Choose it, and clear {quoted(cleared)}"
+  </button>
+}

@@ -1,0 +1,62 @@
+import test_tabs { BrowserTab, css, open_tab }
+
+with test_tabs
+
+fn headline(tab: BrowserTab) -> Text { tab.texts(css("#verdict h2")).join("") }
+
+fn chosen(tab: BrowserTab) -> List<Text> { tab.texts(css(".option[aria-pressed=true] b")) }
+
+test "the headline counts the rigs that are left" {
+  tab = open_tab("/")
+  expect headline(tab) == "4 rigs can do this job"
+  expect tab.texts(css("#verdict p"))
+    == ["The quickest is drawn: Terrier, rear end first, heavy dollies. It takes 17 minutes."]
+  tab.click("Short drag out")
+  expect headline(tab) == "Your choices leave 3 rigs"
+  tab.click("No dollies")
+  expect headline(tab) == "Your choices leave only one rig" and chosen(tab).size == 2
+  tab.click("Choose this rig")
+  expect headline(tab) == "This rig works"
+  expect chosen(tab) == ["Camel flatbed", "Rear end", "No dollies", "Rear skates", "Short drag out"]
+}
+
+test "pressing a blocked option draws what would go wrong" {
+  tab = open_tab("/")
+  tab.click("No winching")
+  tab.click("Mule light wrecker")
+  expect headline(tab) == "Why not “Mule light wrecker”?"
+  expect tab.texts(css("#verdict h3")) == ["Because you chose “No winching”"]
+  objection = "The Mule stands 7 ft 8 in, so it needs a roof of 7 ft 10 in. This one is 7 ft."
+  expect tab.texts(css("#verdict li")) == ["{objection} Rule 4"]
+  expect tab.texts(css(".notes .problem")) == ["Mind the roof. {objection}"]
+  expect tab.attribute(css(".at-scene [data-truck]"), "data-truck") == "mule"
+  expect chosen(tab) == ["No winching"]
+}
+
+test "the question goes away at her next move" {
+  tab = open_tab("/")
+  tab.click("Ox heavy wrecker")
+  expect tab.texts(css("#verdict button")) == ["Back to my rig"]
+  match each("Back to my rig", "Ox heavy wrecker", "Rear tire flat", "escape") {
+    "escape" => tab.press("escape")
+    button => tab.click(button)
+  }
+
+  expect headline(tab) == "4 rigs can do this job" and tab.count(css(".problem")) == 0
+}
+
+test "insisting clears just the choices that were named" {
+  tab = open_tab("/")
+  for option in [
+    "Terrier garage wrecker",
+    "Rear end",
+    "No skates",
+    "No winching",
+    "Mule light wrecker",
+  ] {
+    tab.click(option)
+  }
+
+  tab.click("Choose it, and clear “No skates” and “No winching”")
+  expect chosen(tab) == ["Mule light wrecker", "Rear end"]
+}
