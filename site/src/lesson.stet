@@ -1,6 +1,7 @@
 // The page's state. It all comes from the address, and changes only by a plan's own steps.
 import router
 import ./link { Link }
+import ./towing/blame
 import ./towing/picks { Choice }
 import ./towing/plan { Plan, Step }
 import ./towing/puzzles { Puzzle }
@@ -18,6 +19,7 @@ pub live is_link_damaged = @linked is none and router.query("job") is not none
 pub live situation = @current.situation
 pub live picks = @current.picks
 pub live survey = Survey(@situation)
+pub live clashes = blame.clashes(@survey, @picks)
 
 // The blocked option that she has asked about. The diagram shows it for as long as it's blocked.
 var asked: Choice? = none

@@ -91,6 +91,15 @@ spec fn pared_down(survey: Survey, kept: Picks, option: Choice) -> Picks {
   pared_down(survey, kept.without(spare), option)
 }
 
+// The smallest groups of these choices that no workable rig includes. There are some only after
+// the situation has changed.
+pub fn clashes(survey: Survey, picks: Picks) -> List<Picks> {
+  parts(picks).filter(group => {
+    not survey.can_finish(group)
+      and group.choices().all(choice => survey.can_finish(group.without(choice.slot())))
+  })
+}
+
 // A rule that stands in the way, and a rig that shows how.
 pub data Reason { key rule: Rule, rig: Rig }
 

@@ -33,13 +33,20 @@ pub view Choices() {
 
 view OptionButton(option: Choice) {
   live is_chosen = lesson.picks.has(option)
-  live is_available = lesson.survey.is_available(lesson.picks, option)
+
+  // Of the choices that she has made, only those that clash are marked.
+  live is_blocked = if @is_chosen {
+    lesson.clashes.any(group => group.has(option) or group == Picks {})
+  } else {
+    not lesson.survey.is_available(lesson.picks, option)
+  }
+
   var caption_id: HtmlName = "caption-{page.uuid()}"
 
   fn press() {
     if @is_chosen {
       lesson.take_step(:clear(option.slot()))
-    } else if @is_available {
+    } else if not @is_blocked {
       lesson.take_step(:choose(option))
     } else {
       lesson.ask_about(if lesson.question == option { none } else { option })
@@ -48,7 +55,7 @@ view OptionButton(option: Choice) {
 
   <button
     class="plain option"
-    class.blocked={not @is_available}
+    class.blocked={@is_blocked}
     class.asked={lesson.question == option}
     aria-label={name_of(option)}
     aria-describedby={@caption_id}
@@ -57,14 +64,14 @@ view OptionButton(option: Choice) {
   >
     <b>
       {name_of(option)}
-      if not @is_available {
+      if @is_blocked {
         <Icon name={icons.ban}/>
       } else if @is_chosen {
         <Icon name={icons.check}/>
       }
     </b>
     <small id={@caption_id}>
-      if @is_available {
+      if not @is_blocked {
         {hint_for(option, lesson.situation.vehicle)}
       } else {
         "Ruled out by {responsible(lesson.survey, lesson.picks, option)}"

@@ -47,7 +47,7 @@ test "no change of situation swaps the equipment" {
   ]
   for option in rig { tab.click(option) }
   tab.type("Roof height in inches", "81")
-  expect tab.texts(css(".blocked[aria-pressed=true] b")) == rig
+  expect tab.texts(css(".blocked[aria-pressed=true] b")) == ["No skates", "No winching"]
   for (field, setting) in [("Vehicle", "pickup"), ("Where", "bank"), ("Trip", "highway")] {
     tab.type(field, setting)
     expect chosen(tab) == rig

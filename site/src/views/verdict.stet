@@ -2,12 +2,21 @@
 import ../lesson
 import ../towing/blame
 import ../towing/picks { Choice, Picks }
+import ../towing/survey { Survey }
 import ../words/names { name_of, quoted, title_of }
 import ./reasons { Reasons }
 
 pub view Verdict() {
   <div id="verdict" role="status" tabindex="-1">
-    if lesson.question is some(option) { <WhyNot option={option}/> } else { <Progress/> }
+    if lesson.question is some(option) {
+      <WhyNot option={option}/>
+    } else if lesson.survey.workable.is_empty() {
+      <BeyondTheFleet/>
+    } else if not lesson.clashes.is_empty() {
+      <DeadEnd/>
+    } else {
+      <Progress/>
+    }
   </div>
 }
 
@@ -77,4 +86,46 @@ view Insist(option: Choice) {
   <button class="small" on.click={lesson.take_step(:adopt(kept.plus(option)))}>
     "Choose it, and clear {quoted(cleared)}"
   </button>
+}
+
+// More would crowd out the diagram, and every workable rig is listed further down.
+const repairs_offered = 3
+
+view DeadEnd() {
+  <div class="trouble">
+    <h2>"Your choices don't work in this situation"</h2>
+    <div class="cases">
+      for i, group in lesson.clashes key i {
+        <div>
+          <h3>
+            if group.choices().size == 1 {
+              "{quoted(group.choices())} is ruled out"
+            } else {
+              "{quoted(group.choices())} don't go together"
+            }
+          </h3>
+          <Reasons situation={lesson.situation} picks={group}/>
+        </div>
+      }
+    </div>
+    <footer>
+      <p>"Nothing has been swapped. Clear what's red, or take a fix."</p>
+      for i, repaired in lesson.survey.repairs(lesson.picks) if i < repairs_offered key i {
+        added = repaired.choices().filter(choice => not lesson.picks.has(choice))
+        <button class="small" on.click={lesson.take_step(:adopt(repaired))}>
+          "Switch to {quoted(added)}"
+        </button>
+      }
+    </footer>
+  </div>
+}
+
+view BeyondTheFleet() {
+  <div class="trouble">
+    <h2>"No rig in this fleet can do the job"</h2>
+    <Reasons situation={lesson.situation} picks={Picks {}}/>
+    <footer>
+      <p>"The right answer is to call for help. The drawing shows the closest attempt."</p>
+    </footer>
+  </div>
 }

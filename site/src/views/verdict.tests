@@ -60,3 +60,38 @@ test "insisting clears just the choices that were named" {
   tab.click("Choose it, and clear “No skates” and “No winching”")
   expect chosen(tab) == ["Mule light wrecker", "Rear end"]
 }
+
+test "choices that stop working are kept, explained, and mended only when she says" {
+  tab = open_tab("/")
+  for option in ["Terrier garage wrecker", "No winching"] { tab.click(option) }
+  tab.type("Roof height in inches", "81")
+  expect headline(tab) == "Your choices don't work in this situation"
+  expect tab.texts(css("#verdict h3")) == ["“No winching” is ruled out"]
+  expect chosen(tab) == ["Terrier garage wrecker", "No winching"]
+  tab.click("Switch to “Short drag out”")
+  expect chosen(tab) == ["Terrier garage wrecker", "Short drag out"]
+  expect headline(tab) == "Your choices leave only one rig"
+}
+
+test "two choices can clash, though each still works alone" {
+  tab = open_tab("/")
+  for button in ["Light steering", "Mule light wrecker", "No dollies", "Rear tire flat"] {
+    tab.click(button)
+  }
+
+  expect tab.texts(css("#verdict h3"))
+    == ["“Mule light wrecker” and “No dollies” don't go together"]
+  expect tab.texts(css("#verdict button"))
+    == ["Switch to “Light dollies”", "Switch to “Camel flatbed”", "Switch to “Heavy dollies”"]
+  tab.click("No dollies")
+  expect tab.count(css(".trouble")) == 0
+}
+
+test "a job that beats the fleet says so" {
+  tab = open_tab("/")
+  for button in ["The heavyweight", "Ox heavy wrecker", "Front wheel off"] { tab.click(button) }
+  expect headline(tab) == "No rig in this fleet can do the job"
+  expect tab.has_text(css("#verdict"), "The Camel would carry 7,600 lb, and is rated for 7,000 lb.")
+  expect tab.texts(css(".blocked[aria-pressed=true] b")) == ["Ox heavy wrecker"]
+  expect tab.count(css(".option.blocked")) == 17
+}
