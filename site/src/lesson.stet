@@ -5,7 +5,7 @@ import ./towing/blame
 import ./towing/picks { Choice }
 import ./towing/plan { Plan, Step }
 import ./towing/puzzles { Puzzle }
-import ./towing/survey { Survey, closest_rig }
+import ./towing/survey { Survey }
 
 live linked = Link {
   job: router.query("job") else "",
@@ -30,8 +30,7 @@ pub live question = if @asked is some(option) and not @survey.is_available(@pick
   none
 }
 
-pub live shown_rig =
-  closest_rig(@situation, @question.map(option => @picks.plus(option)) else @picks)
+pub live shown_rig = @survey.closest_rig(@question.map(option => @picks.plus(option)) else @picks)
 
 pub fn ask_about(option: Choice?) {
   @asked = option

@@ -63,6 +63,11 @@ pub fn culprits(survey: Survey, picks: Picks, option: Choice) -> List<Picks> {
   found
 }
 
+pub fn blamed(survey: Survey, picks: Picks, option: Choice) -> List<Choice> {
+  kept = blameless(survey, picks, option)
+  picks.choices().filter(choice => not kept.has(choice))
+}
+
 // The choices that play no part in ruling the option out.
 pub fn blameless(survey: Survey, picks: Picks, option: Choice) -> Picks {
   // Clearing the others frees the option, unless the situation itself rules it out.
@@ -128,14 +133,18 @@ fn stops(rules: [Rule], situation: Situation, rig: Rig) -> Bool {
   rules.any(rule => rule.is_broken(situation, rig))
 }
 
-// Each stopping rule, with the most nearly workable rig that gets past the others.
-pub fn reasons(situation: Situation, picks: Picks) -> List<Reason> {
+// Each stopping rule, with the likeliest rig that gets past the others. The likeliest comes first.
+pub fn reasons(survey: Survey, picks: Picks) -> List<Reason> {
+  situation = survey.situation
   stopping = stopping_rules(situation, picks)
-  stopping.map(rule => {
+  failing = failing_rigs(situation, picks)
+  found = stopping.map(rule => {
     others = stopping.filter(other => other != rule)
-    left = failing_rigs(situation, picks).filter(rig => not stops(others, situation, rig))
-    rig = left.min_by(it => (broken_rules(situation, it).size, it.minutes()))
+    left = failing.filter(rig => not stops(others, situation, rig))
+    rig = left.min_by(it => survey.remoteness(it))
       else panic("a rule is only kept if some rig gets past the others")
     Reason { rule, rig }
   })
+
+  found.sorted_by(reason => survey.remoteness(reason.rig))
 }

@@ -26,7 +26,7 @@ test "no choice is blamed for what the situation rules out" {
 
 test "the reasons close off every way out" {
   // The Mule is too tall to go in, and can't drag the wagon out without skates.
-  expect reasons(garage, Picks { truck: :mule, skates: :without }) == [
+  expect reasons(Survey(garage), Picks { truck: :mule, skates: :without }) == [
     Reason { rule: :headroom, rig: Rig { truck: :mule, end: :rear, dollies: :heavy } },
     Reason {
       rule: :skates_needed,
@@ -36,7 +36,7 @@ test "the reasons close off every way out" {
 }
 
 test "each reason's rig has the choices, and breaks its rule" (situation: Situation, picks: Picks) {
-  for reason in reasons(situation, picks) {
+  for reason in reasons(Survey(situation), picks) {
     expect picks.allows(reason.rig) and reason.rule.is_broken(situation, reason.rig)
   }
 }

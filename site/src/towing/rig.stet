@@ -25,6 +25,12 @@ pub fn Rig.near_end(self) -> End {
   if @winching == :turn { @end.other() } else { @end }
 }
 
+// Whether the pieces make no sense together, in any situation.
+pub fn Rig.is_mismatched(self) -> Bool {
+  if @truck.has_deck() { return @winching == :without or @dollies != :without }
+  @winching == :deck or (@winching == :without and @skates != :without)
+}
+
 pub fn Rig.minutes(self) -> Int {
   @truck.minutes + @dollies.minutes + @skates.minutes + @winching.minutes
 }

@@ -1,6 +1,6 @@
 // Which rigs work in a situation, and so which options are still open. There are only 384 rigs, so
 // every one is tried.
-import ./picks { Choice, Picks }
+import ./picks { Choice, Picks, Slot }
 import ./rig { Rig, all_rigs }
 import ./rules { broken_rules, is_workable }
 import ./situation { Situation }
@@ -43,12 +43,17 @@ pub fn Survey.is_available(self, picks: Picks, option: Choice) -> Bool {
 
 // The rig to draw for these choices. It's the quickest that works, or else the one that comes
 // closest to working.
-pub fn closest_rig(situation: Situation, picks: Picks) -> Rig {
+pub fn Survey.closest_rig(self, picks: Picks) -> Rig {
   claim picks.allows(result)
 
   allowed = all_rigs().filter(rig => picks.allows(rig))
-  allowed.min_by(rig => (broken_rules(situation, rig).size, rig.minutes()))
-    else panic("any choices are part of some rig")
+  allowed.min_by(rig => @remoteness(rig)) else panic("any choices are part of some rig")
+}
+
+// Orders rigs by how likely a driver is to try them, so that a mistake is shown on a sensible rig.
+pub fn Survey.remoteness(self, rig: Rig) -> (Bool, Int, Int, Int) {
+  hopeless_choices = Slot.all.count(slot => not @can_finish(Picks {}.plus(slot.choice_in(rig))))
+  (rig.is_mismatched(), broken_rules(@situation, rig).size, hopeless_choices, rig.minutes())
 }
 
 // The choices that this rig would replace.

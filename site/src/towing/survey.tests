@@ -52,5 +52,5 @@ test "repairs work, and fill no open slot" (situation: Situation, picks: Picks) 
 
 test "the rig that's drawn is the quickest that works" (situation: Situation, picks: Picks) {
   quickest = Survey(situation).completions(picks).first() else return
-  expect closest_rig(situation, picks) == quickest
+  expect Survey(situation).closest_rig(picks) == quickest
 }

@@ -1,13 +1,11 @@
 // The five rows of options. A blocked option says which choices are responsible.
 import icons { Icon }
-import page
 import ../lesson
 import ../towing/blame
 import ../towing/picks { Choice, Picks, Slot }
 import ../towing/survey { Survey }
 import ../words/names { hint_for, name_of, quoted }
 import ../words/objections { cause }
-import ../words/units { listed }
 
 pub view Choices() {
   <section class="choices" aria-labelledby="choices-title">
@@ -31,6 +29,8 @@ pub view Choices() {
   </section>
 }
 
+pub fn id_of(option: Choice) -> HtmlName { "option-{name_of(option).replace(" ", "-")}" }
+
 view OptionButton(option: Choice) {
   live is_chosen = lesson.picks.has(option)
 
@@ -41,7 +41,7 @@ view OptionButton(option: Choice) {
     not lesson.survey.is_available(lesson.picks, option)
   }
 
-  var caption_id: HtmlName = "caption-{page.uuid()}"
+  live caption_id: HtmlName = "caption-{id_of(option)}"
 
   fn press() {
     if @is_chosen {
@@ -54,6 +54,7 @@ view OptionButton(option: Choice) {
   }
 
   <button
+    id={id_of(option)}
     class="plain option"
     class.blocked={@is_blocked}
     class.asked={lesson.question == option}
@@ -80,18 +81,10 @@ view OptionButton(option: Choice) {
   </button>
 }
 
-// Names the choices that block an option, or else the parts of the situation that do.
+// Names the choices that block an option, or else the chief thing in the situation that does.
 fn responsible(survey: Survey, picks: Picks, option: Choice) -> Text {
-  if survey.is_available(Picks {}, option) {
-    groups = blame.culprits(survey, picks, option)
-    return groups.map(group => quoted(group.choices())).join(", and by ")
-  }
-
-  var causes = List<Text>()
-  for rule in blame.stopping_rules(survey.situation, Picks {}.plus(option)) {
-    words = cause(rule, survey.situation) else continue
-    if not causes.has(words) { causes.push(words) }
-  }
-
-  listed(causes)
+  if survey.is_available(Picks {}, option) { return quoted(blame.blamed(survey, picks, option)) }
+  reasons = blame.reasons(survey, Picks {}.plus(option))
+  causes = reasons.filter_map(reason => cause(reason.rule, survey.situation, reason.rig))
+  causes.first() else panic("every option suits some situation")
 }

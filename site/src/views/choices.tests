@@ -1,4 +1,5 @@
 import test_tabs { BrowserTab, css, open_tab }
+import ../towing/situation { Situation }
 
 with test_tabs
 
@@ -29,9 +30,10 @@ test "a blocked option names what's responsible, and can't be chosen" {
   expect caption(tab, "Mule light wrecker") == "7 ft 8 in tall, carries 4,000 lb"
   for option in ["No winching", "Rear end", "No skates", "Mule light wrecker"] { tab.click(option) }
   expect chosen(tab) == ["Rear end", "No skates", "No winching"]
-  expect caption(tab, "Mule light wrecker") == "Ruled out by “No skates”, and by “No winching”"
+  expect caption(tab, "Mule light wrecker") == "Ruled out by “No skates” and “No winching”"
   expect caption(tab, "Ox heavy wrecker") == "Ruled out by the narrow lane"
-  expect caption(tab, "Front end") == "Ruled out by nose-in parking and the narrow lane"
+  expect caption(tab, "Front end") == "Ruled out by nose-in parking"
+  expect caption(tab, "Light dollies") == "Ruled out by the weight"
   tab.click("Clear choices")
   expect chosen(tab) == [] and tab.is_disabled("Clear choices")
 }
@@ -59,4 +61,13 @@ test "no change of situation swaps the equipment" {
   }
 
   expect tab.count(css(".blocked[aria-pressed=true]")) == 0
+}
+
+test "every blocked option has something to blame" (
+  situation: Situation,
+  picks: Picks,
+  option: Choice,
+) {
+  survey = Survey(situation)
+  expect survey.is_available(picks, option) or not responsible(survey, picks, option).is_empty()
 }

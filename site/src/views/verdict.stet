@@ -4,6 +4,7 @@ import ../towing/blame
 import ../towing/picks { Choice, Picks }
 import ../towing/survey { Survey }
 import ../words/names { name_of, quoted, title_of }
+import ./choices { id_of }
 import ./reasons { Reasons }
 
 pub view Verdict() {
@@ -67,21 +68,29 @@ view WhyNot(option: Choice) {
               "Because you chose {quoted(group.choices())}"
             }
           </h3>
-          <Reasons situation={lesson.situation} picks={group.plus(option)}/>
+          <Reasons survey={lesson.survey} picks={group.plus(option)}/>
         </div>
       }
     </div>
     <footer>
       <p>"The drawing shows the attempt. Your choices haven't changed."</p>
       if lesson.survey.is_available(Picks {}, option) { <Insist option={option}/> }
-      <button class="small" on.click={lesson.ask_about(none)}>"Back to my rig"</button>
+      <button
+        class="small"
+        on.click={
+          lesson.ask_about(none)
+          Window.focus(id_of(option))
+        }
+      >
+        "Back to my rig"
+      </button>
     </footer>
   </div>
 }
 
 view Insist(option: Choice) {
   kept = blame.blameless(lesson.survey, lesson.picks, option)
-  cleared = lesson.picks.choices().filter(choice => not kept.has(choice))
+  cleared = blame.blamed(lesson.survey, lesson.picks, option)
 
   <button class="small" on.click={lesson.take_step(:adopt(kept.plus(option)))}>
     "Choose it, and clear {quoted(cleared)}"
@@ -104,7 +113,7 @@ view DeadEnd() {
               "{quoted(group.choices())} don't go together"
             }
           </h3>
-          <Reasons situation={lesson.situation} picks={group}/>
+          <Reasons survey={lesson.survey} picks={group}/>
         </div>
       }
     </div>
@@ -123,7 +132,7 @@ view DeadEnd() {
 view BeyondTheFleet() {
   <div class="trouble">
     <h2>"No rig in this fleet can do the job"</h2>
-    <Reasons situation={lesson.situation} picks={Picks {}}/>
+    <Reasons survey={lesson.survey} picks={Picks {}}/>
     <footer>
       <p>"The right answer is to call for help. The drawing shows the closest attempt."</p>
     </footer>

@@ -70,7 +70,8 @@ pub fn tallest_thing(situation: Situation, rig: Rig) -> Text {
 fn would_scrape(situation: Situation, rig: Rig) -> Text {
   for end in End.all {
     if situation.seized_by(end) is some(fault) and not rig.skates.are_under(end) {
-      return "With {fault.phrase}, the {situation.vehicle.noun} needs {end.name} skates to be winched."
+      which = if situation.seized_by(end.other()) == fault { "four" } else { end.name }
+      return "With {fault.phrase}, the {situation.vehicle.noun} needs {which} skates to be winched."
     }
   }
 
@@ -78,7 +79,7 @@ fn would_scrape(situation: Situation, rig: Rig) -> Text {
 }
 
 // The part of the situation that brings a rule into play, or none for a rule that always applies.
-pub fn cause(rule: Rule, situation: Situation) -> Text? {
+pub fn cause(rule: Rule, situation: Situation, rig: Rig) -> Text? {
   match rule {
     :reach => "{situation.facing.label.lower_ascii()} parking"
     :firm_ground => "the bank"
@@ -87,6 +88,7 @@ pub fn cause(rule: Rule, situation: Situation) -> Text? {
     :steered_turn => "the lost steering"
     :winch_rating => "the winch's rating"
     :skates_needed => "seized wheels"
+    :skates_spare if rig.winching == :without => none
     :skates_spare => "wheels that roll"
     :deck_winch | :deck_dollies => none
     :cradle => "the missing wheel"
