@@ -45,6 +45,9 @@ h2 { font-size: 1.375rem }
 .workbench { display: grid; grid-template-columns: var(--side-column) minmax(0, 1fr); gap: 1.5rem var(--gutter); padding-top: 0.75rem; border-top: 1px solid var(--ink) }
 .explainer { display: grid; grid-template-columns: minmax(0, 1fr); gap: 0.875rem; align-content: start }
 
+.chapter { display: grid; grid-template-columns: minmax(0, 1fr); gap: 0.75rem; margin-top: 1.25rem; padding-top: 0.75rem; border-top: 1px solid var(--ink) }
+.chapter > header { display: flex; flex-wrap: wrap; align-items: center; justify-content: space-between; gap: 0.5rem 1rem }
+
 .reasons { margin: 0; padding-inline-start: 1.125rem; font-size: 0.875rem; line-height: 1.4 }
 .reasons li { margin: 0 }
 .reasons small { white-space: nowrap; color: var(--soft-ink) }

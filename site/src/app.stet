@@ -2,6 +2,7 @@
 import ./drawing/diagram { Diagram }
 import ./lesson
 import ./views/choices { Choices }
+import ./views/rig_list { RigList }
 import ./views/situation_form { SituationForm }
 import ./views/verdict { Verdict }
 
@@ -22,6 +23,7 @@ view Page() {
           <Diagram situation={lesson.situation} rig={lesson.shown_rig}/>
         </section>
       </div>
+      <RigList/>
     </main>
   </div>
 }
