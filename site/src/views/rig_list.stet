@@ -10,6 +10,8 @@ import ../towing/weights { steering_percent, whole_weight }
 import ../words/names { gear_of, title_of }
 import ../words/units { clearance, pounds }
 
+const rows_a_page = 10
+
 data Row { rig: Rig, title: Text, minutes: Int, steering: Int, headroom: Int?, weight: Int }
 Row is fields.Fields
 
@@ -26,6 +28,7 @@ fn row_for(situation: Situation, rig: Rig) -> Row {
 
 pub view RigList() {
   var is_narrowed = false
+  var query = data_table.Query { page_size: rows_a_page }
 
   live rigs = lesson.survey.completions(if @is_narrowed { lesson.picks } else { Picks {} })
   live columns = [
@@ -40,8 +43,9 @@ pub view RigList() {
     @rigs.map(rig => row_for(lesson.situation, rig)),
     row => row.title,
     @columns,
+    @query,
     default_sort: "minutes",
-    is_paged: false,
+    on.query: @query = value,
   )
 
   <section class="chapter rig-list" aria-labelledby="list-title">
@@ -62,10 +66,10 @@ pub view RigList() {
           "No workable rig has all of your choices."
         }
       }
-      style.max-height="27rem"
     >
       view cell(row, field) { <Cell row={row} field={field}/> }
     </data_table.Table>
+    if @rigs.size > rows_a_page { <data_table.Footer table={@table}/> }
   </section>
 }
 

@@ -33,3 +33,13 @@ test "choosing a row makes all five choices" {
     == ["Terrier garage wrecker", "Rear end", "Heavy dollies", "No skates", "No winching"]
   expect tab.is_disabled("Choose Terrier, rear end first, heavy dollies")
 }
+
+test "a later page doesn't hide the rigs of a harder job" {
+  tab = open_tab("/?job=hatchback.street.84.clear.wide.town&rig=any.any.any.any.any")
+
+  // Three wreckers have five ways to hang it and three to winch it, and the flatbed has six rigs.
+  expect tab.is_visible("51 rigs can do this job") and tab.count(css(".rig-name")) == 10
+  tab.click("Next page")
+  tab.click("The long way home")
+  expect tab.texts(css(".rig-name")) == ["Camel, rear end first, four skates, short drag out"]
+}
