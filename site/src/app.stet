@@ -2,6 +2,7 @@
 import ./drawing/diagram { Diagram }
 import ./lesson
 import ./views/choices { Choices }
+import ./views/comparison { Comparison }
 import ./views/rig_list { RigList }
 import ./views/situation_form { SituationForm }
 import ./views/verdict { Verdict }
@@ -24,6 +25,7 @@ view Page() {
         </section>
       </div>
       <RigList/>
+      <Comparison/>
     </main>
   </div>
 }

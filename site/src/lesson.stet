@@ -18,6 +18,7 @@ live current = @linked else Plan { situation: Puzzle.garage.situation() }
 pub live is_link_damaged = @linked is none and router.query("job") is not none
 pub live situation = @current.situation
 pub live picks = @current.picks
+pub live compared = @current.compared
 pub live survey = Survey(@situation)
 pub live clashes = blame.clashes(@survey, @picks)
 

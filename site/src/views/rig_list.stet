@@ -80,8 +80,20 @@ view Cell(row: Row, field: Str) {
     "steering" => "{row.steering}%"
     "headroom" => "{clearance(row.headroom)}"
     "weight" => "{pounds(row.weight)}"
-    else => <div class="row"><ChooseButton rig={row.rig}/></div>
+    else => <div class="row"><CompareBox rig={row.rig}/><ChooseButton rig={row.rig}/></div>
   }
+}
+
+view CompareBox(rig: Rig) {
+  <label>
+    <input
+      type="checkbox"
+      aria-label="Compare {title_of(rig)}"
+      checked={lesson.compared.has(rig)}
+      on.change={lesson.take_step(if checked { :compare([rig]) } else { :stop_comparing(rig) })}
+    />
+    "Compare"
+  </label>
 }
 
 pub view ChooseButton(rig: Rig) {
