@@ -55,3 +55,11 @@ h2 { font-size: 1.375rem }
 @media (max-width: 62rem) {
   .workbench { grid-template-columns: minmax(0, 1fr) }
 }
+
+@page { margin: 0.5in }
+
+@media print {
+  body { background: none }
+  .paper { padding: 0 }
+  .paper:has(dialog[open]) > :is(header, main) { display: none }
+}

@@ -4,6 +4,7 @@ import ./lesson
 import ./views/choices { Choices }
 import ./views/comparison { Comparison }
 import ./views/rig_list { RigList }
+import ./views/sheet { SheetDialog }
 import ./views/situation_form { SituationForm }
 import ./views/verdict { Verdict }
 
@@ -27,6 +28,7 @@ view Page() {
       <RigList/>
       <Comparison/>
     </main>
+    if lesson.sheet is some(rig) { <SheetDialog rig={rig}/> }
   </div>
 }
 

@@ -1,11 +1,12 @@
 // The page's state. It all comes from the address, and changes only by a plan's own steps.
 import router
-import ./link { Link }
+import ./link { Link, read_rig, write_rig }
 import ./towing/blame
 import ./towing/picks { Choice }
 import ./towing/plan { Plan, Step }
 import ./towing/puzzles { Puzzle }
 import ./towing/survey { Survey }
+import ./towing/rig { Rig }
 
 live linked = Link {
   job: router.query("job") else "",
@@ -41,6 +42,24 @@ pub fn ask_about(option: Choice?) {
 // Steps that have the same `gesture`, as a slider's do, are undone together.
 pub fn take_step(step: Step, gesture: Str = "") {
   @asked = none
-  next = Link.of(@current.after(step))
-  router.step("?job={next.job}&rig={next.rig}&compare={next.compare}", gesture)
+  router.step(address_of(@current.after(step)), gesture)
+}
+
+// The rig whose teaching sheet is open. There's never a sheet for one that doesn't work.
+pub live sheet = if read_rig(router.query("sheet") else "") is some(rig)
+    and @survey.workable.has(rig) {
+  some(rig)
+} else {
+  none
+}
+
+pub fn open_sheet(rig: Rig) {
+  router.step(router.with_current_query("?sheet={write_rig(rig)}"))
+}
+
+pub fn close_sheet() { router.return_to(address_of(@current)) }
+
+fn address_of(plan: Plan) -> Href {
+  Link { job, rig, compare } = Link.of(plan)
+  "?job={job}&rig={rig}&compare={compare}"
 }

@@ -8,7 +8,7 @@ figcaption { display: flex; flex-wrap: wrap; justify-content: space-between; gap
 .wheel-key .seized { color: var(--red) }
 
 .notes { display: grid; grid-auto-flow: column; grid-auto-columns: minmax(0, 1fr); margin: 0.25rem 0 0; padding: 0; list-style: none }
-.notes li { margin: 0 1rem 0 0; padding-bottom: 0.25rem; border-bottom: 1px solid; font-size: var(--note-text, 0.8125rem); line-height: 1.3 }
+.notes li { margin: 0 1rem 0 0; padding-bottom: 0.25rem; border-bottom: 1px solid; font-size: 0.8125rem; line-height: 1.3 }
 .problem { color: var(--red) }
 
 .leader path { fill: none; stroke: currentColor; stroke-width: 0.9 }

@@ -1,7 +1,7 @@
 .scales { display: flex; flex-wrap: wrap; gap: 0.75rem 2rem; padding-top: 0.625rem; border-top: 1px solid var(--hairline); break-inside: avoid }
 .scales > div { flex: 1 1 14rem; display: grid; gap: 0.3125rem; align-content: start }
 .scales > div + div { flex: 2 1 26rem }
-p { margin: 0; font-size: var(--note-text, 0.8125rem); line-height: 1.35 }
+p { margin: 0; font-size: 0.8125rem; line-height: 1.35 }
 
 .gauge { position: relative; height: 0.625rem; margin-bottom: 0.875rem; background: var(--hairline) }
 .gauge-fill { height: 100%; background: var(--green); transition: width 0.3s }

@@ -14,6 +14,7 @@ import ../words/names { name_of, title_of }
 import ../words/objections { objection }
 import ../words/units { clearance, pounds }
 import ./rig_list { ChooseButton }
+import ./sheet { SheetButton }
 
 pub view Comparison() {
   <section class="chapter" aria-labelledby="comparison-title">
@@ -63,7 +64,10 @@ view Rival(rig: Rig) {
     <Figures rig={rig}/>
     <SteeringGauge vehicle={situation.vehicle} rig={rig}/>
     if broken.is_empty() {
-      <footer class="row"><ChooseButton rig={rig}/></footer>
+      <footer class="row">
+        <ChooseButton rig={rig}/>
+        <SheetButton rig={rig} class="small" aria-label="Teaching sheet for {title_of(rig)}"/>
+      </footer>
     } else {
       <p class="objections">
         <b>"This no longer works. "</b>

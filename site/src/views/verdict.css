@@ -1,6 +1,6 @@
 #verdict { scroll-margin: 0.75rem; outline: none }
 p { margin: 0; font-size: 0.875rem; color: var(--soft-ink) }
-button { height: auto; max-width: 100%; border: 1px solid #a9a18f; white-space: normal; background: white }
+button:not(.primary) { height: auto; max-width: 100%; border: 1px solid #a9a18f; white-space: normal; background: white }
 
 .progress { display: flex; flex-wrap: wrap; align-items: center; gap: 0.5rem }
 .progress > div { flex: 1 1 20rem }

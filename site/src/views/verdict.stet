@@ -6,6 +6,7 @@ import ../towing/survey { Survey }
 import ../words/names { name_of, quoted, title_of }
 import ./choices { id_of }
 import ./reasons { Reasons }
+import ./sheet { SheetButton }
 
 pub view Verdict() {
   <div id="verdict" role="status" tabindex="-1">
@@ -50,6 +51,7 @@ view Progress() {
         "Choose this rig"
       </button>
     }
+    <SheetButton rig={rig} class="small primary"/>
   </div>
 }
 

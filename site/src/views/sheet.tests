@@ -1,0 +1,67 @@
+import test_tabs { css, open_tab }
+
+with test_tabs
+
+test "the sheet has the rig, its weights, and an answer about every other option" {
+  tab = open_tab("/")
+  tab.click("Teaching sheet")
+  expect tab.texts(css(".sheet dd"))
+    == ["Terrier garage wrecker", "Rear end", "Heavy dollies", "No skates", "No winching", "17 min"]
+  expect tab.texts(css(".sheet .weight")) == ["1,939 lb", "6,161 lb", "2,360 lb"]
+  expect tab.has_text(css(".sheet"), "Training assumptions.")
+  answers = tab.texts(css(".others li"))
+  expect answers.size == 12
+  expect answers.has("Ox heavy wrecker? Never here. The Ox is too wide for the lane.")
+  expect answers.has(
+    "No dollies? The front wheels are driven, and rolling them would ruin the drivetrain. "
+      + "It works with “Camel flatbed”, “Rear skates” and “Short drag out”."
+  )
+}
+
+test "an option that works as well is said to" {
+  tab = open_tab("/")
+  tab.click("Over the edge")
+  tab.click("Teaching sheet")
+  expect tab.texts(css(".others li")).has("Heavy dollies? That works too, in 27 minutes.")
+}
+
+test "a compared rig gets its own sheet, and closing that changes nothing" {
+  tab = open_tab("/")
+  tab.click("No winching")
+  tab.click("Compare each truck's quickest rig")
+  tab.click("Teaching sheet for Camel, rear end first, rear skates, short drag out")
+  expect tab.texts(css(".sheet h2")) == ["The wagon and the Camel flatbed"]
+  expect tab.texts(css(".sheet .weight")) == ["6,754 lb", "9,746 lb"]
+  if each(true, false) { tab.back() } else { tab.click("Close") }
+  expect tab.count(css(".sheet")) == 0 and tab.count(css(".rival")) == 3
+  expect tab.texts(css(".option[aria-pressed=true] b")) == ["No winching"]
+}
+
+test "a note outlasts a stray Escape" {
+  tab = open_tab("/")
+  tab.click("Teaching sheet")
+  tab.type("Trainer's note", "Measure the roof first.")
+  tab.press("escape")
+  tab.click("Teaching sheet")
+  expect tab.texts(css(".sheet .note")) == ["From your trainer: Measure the roof first."]
+}
+
+test "not even a link gets a sheet for a rig that doesn't work" {
+  tab = open_tab("/?sheet=terrier.rear.heavy.without.without")
+  expect tab.count(css(".sheet")) == 1
+  tab.visit("/?sheet=mule.rear.heavy.without.without")
+  expect tab.count(css(".sheet")) == 0
+}
+
+test "only the sheet is printed, and it fits on a page" {
+  tab = open_tab("/")
+  tab.click(each("The low garage", "The long way home", "Over the edge"))
+  tab.click("Teaching sheet")
+  tab.type("Trainer's note", "Measure the roof first.")
+
+  // This is a page of Letter, inside half-inch margins.
+  tab.resize(720, 960)
+  tab.set_printing(true)
+  expect not tab.is_visible(css(".choices")) and not tab.is_visible(css(".sheet-tools"))
+  expect 600.0 < tab.bounding_box(css(".sheet")).height <= 960.0
+}

@@ -1,0 +1,23 @@
+// Answers a driver who looks at a workable rig, and asks about an option that it doesn't use.
+import ../towing/blame { reasons }
+import ../towing/picks { Choice, Picks }
+import ../towing/rig { Rig }
+import ../towing/rules { broken_rules }
+import ../towing/survey { Survey, displaced }
+import ./names { quoted }
+import ./objections { objection }
+
+pub fn what_about(option: Choice, survey: Survey, rig: Rig) -> Text {
+  alone = Picks {}.plus(option)
+  swapped = survey.closest_rig(Picks.of(rig).plus(option))
+  broken = broken_rules(survey.situation, swapped).first()
+    else return "That works too, in {swapped.minutes()} minutes."
+
+  fixes = survey.completions(alone).map(other => displaced(Picks.of(other), swapped))
+  if fixes.min_by(fix => fix.size) is some(fix) {
+    return "{objection(broken, survey.situation, swapped)} It works with {quoted(fix)}."
+  }
+
+  reason = reasons(survey, alone).first() else panic("a rig that doesn't work breaks some rule")
+  "Never here. {objection(reason.rule, survey.situation, reason.rig)}"
+}
