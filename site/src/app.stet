@@ -1,6 +1,7 @@
 // A configurator and explainer for towing rigs, for someone who trains new drivers.
 import ./drawing/diagram { Diagram }
 import ./lesson
+import ./views/assumptions { Assumptions }
 import ./views/choices { Choices }
 import ./views/comparison { Comparison }
 import ./views/rig_list { RigList }
@@ -27,6 +28,7 @@ view Page() {
       </div>
       <RigList/>
       <Comparison/>
+      <Assumptions/>
     </main>
     if lesson.sheet is some(rig) { <SheetDialog rig={rig}/> }
   </div>

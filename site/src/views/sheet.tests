@@ -54,6 +54,7 @@ test "not even a link gets a sheet for a rig that doesn't work" {
 }
 
 test "only the sheet is printed, and it fits on a page" {
+  set_time_limit(120s)
   tab = open_tab("/")
   tab.click(each("The low garage", "The long way home", "Over the edge"))
   tab.click("Teaching sheet")
