@@ -9,3 +9,23 @@ test "a damaged link says so, and shows the first puzzle" {
   tab.click("Light steering")
   expect tab.count(role(:alert)) == 0
 }
+
+test "the page fits a phone, where a small picture follows the choices" {
+  set_time_limit(120s)
+  tab = open_tab("/")
+  tab.resize(1280, 800)
+  expect not tab.is_visible(css(".glance"))
+  tab.resize(360, 740)
+  tab.click("Camel flatbed")
+  expect tab.texts(css(".glance .weight")) == ["6,754 lb", "9,746 lb"]
+  tab.click("Compare each truck's quickest rig")
+  expect not tab.overflows_horizontally(css("html"))
+  tab.click("Teaching sheet")
+  expect not tab.overflows_horizontally(css("dialog"))
+}
+
+test "random use never breaks the page" {
+  set_time_limit(120s)
+  tab = open_tab("/")
+  tab.run_random_steps(80)
+}

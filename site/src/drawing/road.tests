@@ -4,14 +4,14 @@ with test_tabs
 
 fn turning(tab: BrowserTab) -> List<Text> {
   wheels: List<Text> = ["steering", "drive", "front", "rear", "dolly"]
-  wheels.filter(name => tab.count(css(".road-picture .wheel-turning[data-wheel={name}]")) > 0)
+  wheels.filter(name => tab.count(css(".on-road .wheel-turning[data-wheel={name}]")) > 0)
 }
 
 test "on dollies, none of the wagon's own wheels turn" {
   tab = open_tab("/")
   expect turning(tab) == ["steering", "drive", "dolly"]
-  expect tab.attribute(css(".road-picture .wheel-seized"), "data-wheel") == "rear"
-  expect tab.texts(css(".road-picture .weight")) == ["1,939 lb", "6,161 lb", "2,360 lb"]
+  expect tab.attribute(css(".on-road .wheel-seized"), "data-wheel") == "rear"
+  expect tab.texts(css(".on-road .weight")) == ["1,939 lb", "6,161 lb", "2,360 lb"]
 }
 
 test "on a deck, the truck's wheels bear it all" {
@@ -20,7 +20,7 @@ test "on a deck, the truck's wheels bear it all" {
   expect turning(tab) == ["steering", "drive"]
 
   // 1,700 lb is 80 inches ahead of the axle and 2,200 lb is 28 behind, which moves 354 lb forward.
-  expect tab.texts(css(".road-picture .weight")) == ["6,754 lb", "9,746 lb"]
+  expect tab.texts(css(".on-road .weight")) == ["6,754 lb", "9,746 lb"]
 }
 
 test "a hatchback that's lifted by its nose trails on its rear wheels" {
@@ -28,5 +28,5 @@ test "a hatchback that's lifted by its nose trails on its rear wheels" {
   tab.click("The wrong end")
   tab.click("Mule light wrecker")
   expect turning(tab) == ["steering", "drive", "rear"]
-  expect tab.texts(css(".road-picture .weight")) == ["3,665 lb", "7,835 lb", "1,100 lb"]
+  expect tab.texts(css(".on-road .weight")) == ["3,665 lb", "7,835 lb", "1,100 lb"]
 }

@@ -32,3 +32,11 @@ header p { flex-basis: 100%; margin: 0; font-size: 0.8125rem; color: var(--soft-
 .option.blocked:hover { border-color: var(--red) }
 .option.blocked[aria-pressed=true] { background: var(--red); border-color: var(--red) }
 .option.blocked[aria-pressed=true] :is(b, small) { color: white }
+
+/* On a narrow screen the diagram is far below the options, so a small picture stays in view. */
+.glance { display: none }
+
+@media screen and (max-width: 62rem) and (min-height: 32rem) {
+  .glance { --picture-text: 28px; display: block; position: sticky; top: 0; z-index: 1; padding-inline: max(0px, 50% - 16rem); border-bottom: 1px solid var(--hairline); background: var(--newsprint) }
+  .option { scroll-margin-top: 10rem }
+}

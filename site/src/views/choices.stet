@@ -1,5 +1,6 @@
 // The five rows of options. A blocked option says which choices are responsible.
 import icons { Icon }
+import ../drawing/road { RoadPicture }
 import ../lesson
 import ../towing/blame
 import ../towing/picks { Choice, Picks, Slot }
@@ -20,6 +21,9 @@ pub view Choices() {
       </button>
       <p>"Choose in any order. Press a ruled-out option to see why."</p>
     </header>
+    <div class="glance" aria-hidden="true">
+      <RoadPicture situation={lesson.situation} rig={lesson.shown_rig}/>
+    </div>
     for slot in Slot.all {
       <div class="slot" role="group" aria-label={slot.label}>
         <h3 class="kicker">{slot.label}</h3>
