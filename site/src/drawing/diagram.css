@@ -2,9 +2,10 @@ figure { margin: 0; container-type: inline-size; break-inside: avoid }
 figcaption { display: flex; flex-wrap: wrap; justify-content: space-between; gap: 0.25rem 1rem }
 
 .wheel-key, .wheel-key span { display: flex; align-items: center; gap: 0.25rem; font-weight: 400; letter-spacing: 0; text-transform: none }
-.wheel-key { gap: 0.75rem }
+.wheel-key { flex-wrap: wrap; gap: 0.125rem 0.75rem }
 .wheel-key i { width: 1.3em; border-radius: 50%; background: #d9d4c8; font-style: normal; font-weight: 700; text-align: center }
 .wheel-key .turns { background: #2b86c5; color: white }
+.wheel-key .bound-for { height: 1.3em; border: 1px dashed; background: none }
 .wheel-key .seized { color: var(--red) }
 
 .notes { display: grid; grid-auto-flow: column; grid-auto-columns: minmax(0, 1fr); margin: 0.25rem 0 0; padding: 0; list-style: none }

@@ -30,6 +30,7 @@ view Key() {
     <span><i class="turns" aria-hidden="true">"↺"</i>"Turns"</span>
     <span><i aria-hidden="true">"•"</i>"Rides still"</span>
     <span><i class="seized" aria-hidden="true">"×"</i>"Seized"</span>
+    <span><i class="bound-for" aria-hidden="true"></i>"Where it's headed"</span>
   </span>
 }
 

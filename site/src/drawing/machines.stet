@@ -73,6 +73,15 @@ pub view Stranded(situation: Situation, pose: Pose, rolling: List<End>) {
       radius={shape.wheel_radius}
       motion={motion_of(situation, :front, rolling)}
     />
+    if situation.has(:flat) {
+      <ellipse
+        class="tire flat"
+        cx={pose.wheelbase()}
+        cy="3.5"
+        rx={shape.wheel_radius + 3.0}
+        ry="3.5"
+      />
+    }
     <Wheel
       name="rear"
       x={pose.wheelbase()}

@@ -30,3 +30,11 @@ test "a hatchback that's lifted by its nose trails on its rear wheels" {
   expect turning(tab) == ["steering", "drive", "rear"]
   expect tab.texts(css(".on-road .weight")) == ["3,665 lb", "7,835 lb", "1,100 lb"]
 }
+
+test "a flat tire and a missing wheel are drawn" {
+  tab = open_tab("/")
+  expect tab.count(css(".on-road .flat, .on-road .wheel-missing")) == 0
+  for fault in ["Rear tire flat", "Front wheel off"] { tab.click(fault) }
+  expect tab.count(css(".on-road .flat")) == 1
+  expect tab.attribute(css(".on-road .wheel-missing"), "data-wheel") == "front"
+}

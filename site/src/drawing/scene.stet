@@ -29,10 +29,10 @@ pub view ScenePicture(situation: Situation, rig: Rig, children: view()) {
         <Winched situation={situation} rig={rig} layout={layout}/>
       }
     </World>
+    children()
     if spare_height(situation, rig) is some(spare) {
       <Headroom roof={situation.roof} spare={spare} layout={layout}/>
     }
-    children()
   </svg>
 }
 

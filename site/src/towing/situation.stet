@@ -18,7 +18,7 @@ pub table Place | label: Str {
 pub table Facing | label: Str {
   nose_in        | "Nose-in"
   nose_out       | "Nose-out"
-  clear          | "Both ends clear"
+  clear          | "Ends clear"
 }
 
 pub table Room | label: Str {

@@ -20,7 +20,7 @@ pub fn quoted(choices: [Choice]) -> Text { listed(choices.map(choice => "“{nam
 pub fn hint_for(choice: Choice, vehicle: Vehicle) -> Text {
   match choice {
     :truck(truck) => "{feet(truck.height)} tall, carries {pounds(truck.capacity)}"
-    :end(end) => "Raises {pounds(vehicle.weight_on(end))}"
+    :end(end) => "{pounds(vehicle.weight_on(end))} on this axle"
     :dollies(:without) => "None fitted"
     :dollies(dollies) => "Carry {pounds(dollies.capacity)}"
     :skates(:without) => "Nothing slides"
