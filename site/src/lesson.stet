@@ -1,12 +1,12 @@
-// The page's state. It all comes from the address, and changes only by a plan's own steps.
+// The page's state. The plan comes from the address, and changes only by its own steps.
 import router
 import ./link { Link, read_rig, write_rig }
 import ./towing/blame
 import ./towing/picks { Choice }
 import ./towing/plan { Plan, Step }
 import ./towing/puzzles { Puzzle }
-import ./towing/survey { Survey }
 import ./towing/rig { Rig }
+import ./towing/survey { Survey }
 
 live linked = Link {
   job: router.query("job") else "",

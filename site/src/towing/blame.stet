@@ -6,7 +6,9 @@ import ./situation { Situation }
 import ./survey { Survey }
 
 // Whether every choice in `part` is also in `whole`.
-pub fn is_part(part: Picks, whole: Picks) -> Bool {
+fn is_part(part: Picks, whole: Picks) -> Bool {
+  claim result == every slot: Slot { part.get(slot) is none or part.get(slot) == whole.get(slot) }
+
   (part.truck is none or part.truck == whole.truck)
     and (part.end is none or part.end == whole.end)
     and (part.dollies is none or part.dollies == whole.dollies)
@@ -42,7 +44,15 @@ fn is_culprit(survey: Survey, group: Picks, option: Choice) -> Bool {
 // Every culprit among these choices. There may be several, each of which is enough.
 pub fn culprits(survey: Survey, picks: Picks, option: Choice) -> List<Picks> {
   // No choice is blamed unless she made it, and it plays a part.
-  claim every group in result { is_part(group, picks) and is_culprit(survey, group, option) }
+  claim every group in result {
+    is_part(group, picks) and not survey.is_available(group, option)
+  }
+
+  claim every group in result {
+    every slot: Slot {
+      group.get(slot) is none or survey.is_available(group.without(slot), option)
+    }
+  }
 
   // Nothing is left out, so once each group has lost a choice, the option is available.
   claim every kept: Picks {

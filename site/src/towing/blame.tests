@@ -40,3 +40,11 @@ test "each reason's rig has the choices, and breaks its rule" (situation: Situat
     expect picks.allows(reason.rig) and reason.rule.is_broken(situation, reason.rig)
   }
 }
+
+test "there's a clash just when the choices can't be finished" (
+  situation: Situation,
+  picks: Picks,
+) {
+  survey = Survey(situation)
+  expect clashes(survey, picks).is_empty() == survey.can_finish(picks)
+}
