@@ -38,3 +38,10 @@ test "a compared rig that stops working says why, and can't be chosen" {
     == ["This no longer works. Dolly wheels would overheat on the highway."]
   expect not tab.is_visible("Choose {terrier}")
 }
+
+test "a card says by how much its rig would hit the roof" {
+  tab = open_tab("/")
+  tab.click("Compare {terrier}")
+  tab.type("Roof height in inches", "78")
+  expect tab.texts(css(".rival dd")).has("2 in too tall")
+}

@@ -40,3 +40,10 @@ test "Back undoes one change at a time" {
   tab.back()
   expect tab.value("Vehicle") == "wagon"
 }
+
+test "Back undoes a whole slide of the roof" {
+  tab = open_tab("/")
+  for height in 85..=88 { tab.type("Roof height in inches", "{height}") }
+  tab.back()
+  expect tab.value("Roof height in inches") == "84"
+}
