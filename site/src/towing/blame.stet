@@ -73,6 +73,7 @@ pub fn culprits(survey: Survey, picks: Picks, option: Choice) -> List<Picks> {
   found
 }
 
+// The choices that are in some culprit.
 pub fn blamed(survey: Survey, picks: Picks, option: Choice) -> List<Choice> {
   kept = blameless(survey, picks, option)
   picks.choices().filter(choice => not kept.has(choice))
@@ -80,8 +81,12 @@ pub fn blamed(survey: Survey, picks: Picks, option: Choice) -> List<Choice> {
 
 // The choices that play no part in ruling the option out.
 pub fn blameless(survey: Survey, picks: Picks, option: Choice) -> Picks {
+  claim every slot: Slot {
+    is_blamed = any group in culprits(survey, picks, option) { group.get(slot) is not none }
+    result.get(slot) == if is_blamed { none } else { picks.get(slot) }
+  }
+
   // Clearing the others frees the option, unless the situation itself rules it out.
-  claim is_part(result, picks)
   claim survey.is_available(result, option) == survey.is_available(Picks {}, option)
 
   groups = culprits(survey, picks, option)
