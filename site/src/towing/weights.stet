@@ -20,6 +20,8 @@ pub fn whole_weight(vehicle: Vehicle, rig: Rig) -> Int {
 // axle, and the drive axle takes both the load and what the steering axle lost.
 pub fn weigh(vehicle: Vehicle, rig: Rig) -> Weights {
   spec empty = rig.truck.chassis()
+  spec first_axle = if rig.end == :front { vehicle.front } else { vehicle.rear }
+  spec last_axle = vehicle.front + vehicle.rear - first_axle + rig.dollies.weight
 
   // The weights on all wheels add up to the whole rig.
   claim result.steering + result.drive + result.trailing == whole_weight(vehicle, rig)
@@ -28,11 +30,24 @@ pub fn weigh(vehicle: Vehicle, rig: Rig) -> Weights {
 
   // A hanging load lightens the steering axle by the law of the lever. That's rounded to the pound,
   // and never so as to make the steering look safer.
-  spec excess =
-    (empty.front - result.steering) * empty.wheelbase - vehicle.weight_on(rig.end) * empty.overhang
+  spec excess = (empty.front - result.steering) * empty.wheelbase - first_axle * empty.overhang
   claim if not rig.truck.has_deck() {
     result.steering < empty.front and 0 <= excess < empty.wheelbase
   }
+
+  // The end that isn't lifted keeps its own weight, and the dollies' if it's on them.
+  claim result.trailing == if rig.truck == :camel { 0 } else { last_axle }
+
+  // A flatbed doesn't tip. About its steering axle, what the drive axle gains balances the two
+  // axles on the deck, to the pound. With the total, these claims leave each axle just one weight.
+  spec first_at = empty.wheelbase + empty.overhang
+  spec load_moment = first_axle * first_at + last_axle * (first_at + vehicle.body().wheelbase)
+  claim if rig.truck == :camel {
+    0 <= (result.drive - empty.rear) * empty.wheelbase - load_moment < empty.wheelbase
+  }
+
+  // The diagram always says that the drive axle gains.
+  claim result.drive > empty.rear
 
   chassis = rig.truck.chassis()
   leading = vehicle.weight_on(rig.end)
@@ -50,6 +65,9 @@ pub fn weigh(vehicle: Vehicle, rig: Rig) -> Weights {
 
 // The percentage of its empty weight that the steering axle keeps, rounded down.
 pub fn steering_percent(vehicle: Vehicle, rig: Rig) -> Int {
+  spec empty = rig.truck.chassis().front
+  claim result * empty <= 100 * weigh(vehicle, rig).steering < (result + 1) * empty
+
   weigh(vehicle, rig).steering * 100 / rig.truck.chassis().front
 }
 
@@ -66,4 +84,10 @@ test "a load on a deck adds to the steering axle" {
   // lb.
   rig = Rig { truck: :camel, end: :front, winching: :deck }
   expect weigh(:wagon, rig) == Weights { steering: 7011, drive: 9489, trailing: 0 }
+}
+
+test "a load on a deck lightens the steering axle if its heavy end is far enough back" {
+  // 3,100 lb rides 80 inches ahead of the rear axle and 4,500 lb 70 behind it, moving 319.05 lb.
+  rig = Rig { truck: :camel, end: :rear, winching: :deck }
+  expect weigh(:pickup, rig) == Weights { steering: 6080, drive: 14_120, trailing: 0 }
 }
