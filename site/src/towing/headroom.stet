@@ -21,9 +21,36 @@ pub fn high_corner(vehicle: Vehicle, rig: Rig) -> Int {
 
 // The height of the loaded vehicle's highest corner, rounded up.
 pub fn loaded_height(vehicle: Vehicle, rig: Rig) -> Int {
+  // It's the lowest whole number of inches that's above both corners of the roof.
+  claim is_under(result, vehicle, rig) and not is_under(result - 1, vehicle, rig)
+
   body = vehicle.body()
   slope = rise(rig, :rear) - rise(rig, :front)
   body.height + rise(rig, :front) + (slope * high_corner(vehicle, rig)).ceil_div(body.wheelbase)
+}
+
+// Whether neither corner of the loaded vehicle's roof is above this height. Each corner rises by a
+// blend of what the two axles rise, with more from the nearer one.
+pub spec fn is_under(height: Int, vehicle: Vehicle, rig: Rig) -> Bool {
+  body = vehicle.body()
+  leading = if rig.truck == :camel { fleet.deck_height } else { fleet.lift_height }
+  following = if rig.truck == :camel { fleet.deck_height } else { rig.dollies.rise }
+  (front, rear) = if rig.end == :front { (leading, following) } else { (following, leading) }
+  room = (height - body.height) * body.wheelbase
+
+  front * (body.wheelbase - body.roof_start) + rear * body.roof_start <= room
+    and front * (body.wheelbase - body.roof_end) + rear * body.roof_end <= room
+}
+
+// Whether all that goes into a garage is within this height. In a drag that's the vehicle and its
+// skates, and otherwise it's the truck and the loaded vehicle.
+pub spec fn fits_within(height: Int, vehicle: Vehicle, rig: Rig) -> Bool {
+  if rig.winching is :without | :deck {
+    return rig.truck.height <= height and is_under(height, vehicle, rig)
+  }
+
+  vehicle.body().height <= height
+    and (rig.skates == :without or vehicle.body().height + fleet.skate_height <= height)
 }
 
 pub type Tallest = truck | loaded_vehicle | dragged_vehicle
@@ -44,6 +71,12 @@ pub fn peak(vehicle: Vehicle, rig: Rig) -> Peak {
 
 // The gap under the roof, which is negative if the rig would hit it, and none under the open sky.
 pub fn spare_height(situation: Situation, rig: Rig) -> Int? {
+  claim (result is none) == (situation.place != :garage)
+  claim if result is some(spare) {
+    fits_within(situation.roof - spare, situation.vehicle, rig)
+      and not fits_within(situation.roof - spare - 1, situation.vehicle, rig)
+  }
+
   if situation.place != :garage { return none }
   situation.roof - peak(situation.vehicle, rig).height
 }

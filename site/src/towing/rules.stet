@@ -110,8 +110,67 @@ pub proof fn does_no_harm(situation: Situation, rig: Rig) {
   // The driver can still steer.
   claim 2 * weights.weigh(vehicle, rig).steering >= rig.truck.chassis().front
 
-  // Neither the truck nor the vehicle hits the roof.
+  // Whatever goes under a roof has 2 inches to spare, whether it's driven, lifted or dragged.
+  claim if situation.place == :garage { headroom.fits_within(situation.roof - 2, vehicle, rig) }
+
+  // A long roof stands higher before the dollies level it, and even then it doesn't touch.
   claim if is_truck_inside {
-    rig.truck.height < situation.roof and headroom.loaded_height(vehicle, rig) < situation.roof
+    headroom.is_under(situation.roof - 1, vehicle, Rig { ..rig, dollies: :without })
   }
+
+  // Nothing is overloaded.
+  claim is_within_ratings(situation, rig)
+
+  // No truck goes down a bank, or reaches for an end that's against a wall.
+  claim if situation.place == :bank { rig.winching is :drag | :turn }
+  claim if situation.facing == :nose_in { (rig.end == :front) == (rig.winching == :turn) }
+  claim if situation.facing == :nose_out { (rig.end == :rear) == (rig.winching == :turn) }
+
+  // Nothing gets wedged in a lane.
+  claim if situation.room == :narrow { rig.truck != :ox and rig.winching != :turn }
+
+  // The winch doesn't scrape a locked wheel or a bare hub along the ground.
+  spec is_front_stuck =
+    situation.has(:wheel) or (situation.has(:park) and vehicle.drive != :rear_wheel)
+  spec is_rear_stuck =
+    situation.has(:brake) or (situation.has(:park) and vehicle.drive != :front_wheel)
+  claim if rig.winching != :without and is_front_stuck { rig.skates is :front | :both }
+  claim if rig.winching != :without and is_rear_stuck { rig.skates is :rear | :both }
+}
+
+// Rules that refused every rig would do no harm either.
+pub proof fn refuses_only_for_cause(situation: Situation, rig: Rig) {
+  spec vehicle = situation.vehicle
+
+  claim if Rule.headroom.is_broken(situation, rig) {
+    situation.place == :garage and not headroom.fits_within(situation.roof - 2, vehicle, rig)
+  }
+
+  claim every rule in [Rule.winch_rating, :lift_rating, :dolly_rating] {
+    if rule.is_broken(situation, rig) { not is_within_ratings(situation, rig) }
+  }
+
+  claim if Rule.steering_weight.is_broken(situation, rig) {
+    2 * weights.weigh(vehicle, rig).steering < rig.truck.chassis().front
+  }
+
+  // An undamaged vehicle with room around it can be towed from anywhere.
+  spec fallback = Rig {
+    truck: if vehicle == :pickup { :ox } else { :camel },
+    end: :rear,
+    winching: if situation.facing == :nose_out { :turn } else { :drag },
+  }
+
+  claim if situation.faults.is_empty() and situation.room == :wide {
+    is_workable(situation, fallback)
+  }
+}
+
+// Whether the wheel-lift or the deck, the dollies and the winch each bear no more than they may.
+spec fn is_within_ratings(situation: Situation, rig: Rig) -> Bool {
+  (front, rear) = (situation.vehicle.front, situation.vehicle.rear)
+  if situation.place == :bank and front + rear > rig.truck.winch { return false }
+  if rig.truck == :camel { return front + rear <= rig.truck.capacity }
+  (lifted, trailing) = if rig.end == :front { (front, rear) } else { (rear, front) }
+  lifted <= rig.truck.capacity and (rig.dollies == :without or trailing <= rig.dollies.capacity)
 }
