@@ -37,6 +37,7 @@ pub fn Rig.minutes(self) -> Int {
 
 pub fn all_rigs() -> List<Rig> {
   claim every rig: Rig { result.has(rig) }
+  claim result.all_distinct(rig => rig)
 
   Truck.all.flat_map(truck => End.all.flat_map(end => rigs_with(truck, end)))
 }

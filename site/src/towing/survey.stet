@@ -7,8 +7,14 @@ import ./situation { Situation }
 
 pub type Survey { pub readonly situation: Situation, pub readonly workable: List<Rig> }
   claim every rig: Rig { @workable.has(rig) == is_workable(@situation, rig) }
+  claim @workable.all_distinct(rig => rig) and is_quickest_first(@workable)
 
-// The rigs are listed quickest first.
+spec fn is_quickest_first(rigs: [Rig]) -> Bool {
+  every later in 0..rigs.size {
+    every earlier in 0..later { rigs[earlier].minutes() <= rigs[later].minutes() }
+  }
+}
+
 pub fn Survey.new(situation: Situation) -> Survey {
   claim identical(result.situation, situation)
 
@@ -21,6 +27,9 @@ pub fn Survey.completions(self, picks: Picks) -> List<Rig> {
   claim every rig: Rig {
     result.has(rig) == (is_workable(@situation, rig) and picks.allows(rig))
   }
+
+  // The headline counts them, and the first is offered as the quickest.
+  claim result.all_distinct(rig => rig) and is_quickest_first(result)
 
   @workable.filter(rig => picks.allows(rig))
 }
@@ -45,6 +54,18 @@ pub fn Survey.is_available(self, picks: Picks, option: Choice) -> Bool {
 // closest to working.
 pub fn Survey.closest_rig(self, picks: Picks) -> Rig {
   claim picks.allows(result)
+  claim is_workable(@situation, result) == @can_finish(picks)
+  claim every rig: Rig {
+    if picks.allows(rig) and is_workable(@situation, rig) { result.minutes() <= rig.minutes() }
+  }
+
+  // If none works, no sensible attempt breaks fewer rules.
+  claim every rig: Rig {
+    if picks.allows(rig) and not rig.is_mismatched() {
+      not result.is_mismatched()
+        and broken_rules(@situation, result).size <= broken_rules(@situation, rig).size
+    }
+  }
 
   allowed = all_rigs().filter(rig => picks.allows(rig))
   allowed.min_by(rig => @remoteness(rig)) else panic("any choices are part of some rig")
@@ -52,6 +73,15 @@ pub fn Survey.closest_rig(self, picks: Picks) -> Rig {
 
 // Orders rigs by how likely a driver is to try them, so that a mistake is shown on a sensible rig.
 pub fn Survey.remoteness(self, rig: Rig) -> (Bool, Int, Int, Int) {
+  claim result.0 == rig.is_mismatched() and result.1 == broken_rules(@situation, rig).size
+
+  // So those that work come first, in order of time.
+  claim if is_workable(@situation, rig) {
+    result == (false, 0, 0, rig.minutes())
+  } else {
+    result.1 > 0
+  }
+
   hopeless_choices = Slot.all.count(slot => not @can_finish(Picks {}.plus(slot.choice_in(rig))))
   (rig.is_mismatched(), broken_rules(@situation, rig).size, hopeless_choices, rig.minutes())
 }
