@@ -127,12 +127,31 @@ pub data Reason { key rule: Rule, rig: Rig }
 // the most rigs are kept in preference, and none is kept that the others make needless.
 pub fn stopping_rules(situation: Situation, picks: Picks) -> List<Rule> {
   claim every rig: Rig {
-    if picks.allows(rig) and not is_workable(situation, rig) { stops(result, situation, rig) }
+    if picks.allows(rig) and not is_workable(situation, rig) {
+      any rule in result { rule.is_broken(situation, rig) }
+    }
+  }
+
+  // No rule is cited twice or without need: each stops some such rig that the others let by.
+  claim result.all_distinct(rule => rule)
+  claim every rule in result {
+    any rig: Rig {
+      picks.allows(rig) and breaks_only(rule, result, situation, rig)
+    }
   }
 
   rigs = failing_rigs(situation, picks)
   var kept: List<Rule> = Rule.all
-  for rule in Rule.all.reversed().sorted_by(it => rigs.count(rig => it.is_broken(situation, rig))) {
+  weakest_first =
+    Rule.all.reversed().sorted_by(it => rigs.count(rig => it.is_broken(situation, rig)))
+  for at, rule in weakest_first {
+    invariant kept.all_distinct(it => it)
+    invariant every rig in rigs { stops(kept, situation, rig) }
+    invariant every needed in kept {
+      weakest_first[at..].has(needed)
+        or any rig in rigs { breaks_only(needed, kept, situation, rig) }
+    }
+
     others = kept.filter(other => other != rule)
     if rigs.all(rig => stops(others, situation, rig)) { kept = others }
   }
@@ -140,7 +159,17 @@ pub fn stopping_rules(situation: Situation, picks: Picks) -> List<Rule> {
   kept
 }
 
+// Whether this is the one cited rule that the rig breaks.
+spec fn breaks_only(rule: Rule, cited: [Rule], situation: Situation, rig: Rig) -> Bool {
+  rule.is_broken(situation, rig)
+    and every other in cited { other == rule or not other.is_broken(situation, rig) }
+}
+
 fn failing_rigs(situation: Situation, picks: Picks) -> List<Rig> {
+  claim every rig: Rig {
+    result.has(rig) == (picks.allows(rig) and not is_workable(situation, rig))
+  }
+
   all_rigs().filter(rig => picks.allows(rig) and not is_workable(situation, rig))
 }
 
@@ -150,6 +179,26 @@ fn stops(rules: [Rule], situation: Situation, rig: Rig) -> Bool {
 
 // Each stopping rule, with the likeliest rig that gets past the others. The likeliest comes first.
 pub fn reasons(survey: Survey, picks: Picks) -> List<Reason> {
+  // Each is shown on a rig that has the choices, and breaks its rule and none of the others.
+  claim every reason in result {
+    picks.allows(reason.rig) and reason.rule.is_broken(survey.situation, reason.rig)
+  }
+
+  claim every reason in result {
+    every other in result {
+      other.rule == reason.rule or not other.rule.is_broken(survey.situation, reason.rig)
+    }
+  }
+
+  claim result.all_distinct(reason => reason.rule)
+
+  // Between them, they close off every way that doesn't work.
+  claim every rig: Rig {
+    if picks.allows(rig) and not is_workable(survey.situation, rig) {
+      any reason in result { reason.rule.is_broken(survey.situation, rig) }
+    }
+  }
+
   situation = survey.situation
   stopping = stopping_rules(situation, picks)
   failing = failing_rigs(situation, picks)
