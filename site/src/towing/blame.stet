@@ -54,6 +54,13 @@ pub fn culprits(survey: Survey, picks: Picks, option: Choice) -> List<Picks> {
     }
   }
 
+  claim every group in result { group.get(option.slot()) is none }
+
+  // No choice is blamed for what the situation alone rules out, or the other way around.
+  claim every group in result {
+    (group == Picks {}) == not survey.is_available(Picks {}, option)
+  }
+
   // Nothing is left out, so once each group has lost a choice, the option is available.
   claim every kept: Picks {
     if is_part(kept, picks) and not survey.is_available(kept, option) {
@@ -75,8 +82,39 @@ pub fn culprits(survey: Survey, picks: Picks, option: Choice) -> List<Picks> {
 
 // The choices that are in some culprit.
 pub fn blamed(survey: Survey, picks: Picks, option: Choice) -> List<Choice> {
+  claim every choice: Choice {
+    result.has(choice) == any group in culprits(survey, picks, option) { group.has(choice) }
+  }
+
+  // She made each of them, and none is the choice that the option would replace anyway.
+  claim every choice in result { picks.has(choice) and choice.slot() != option.slot() }
+  claim result.all_distinct(choice => choice)
+
+  // Something is named just when it's her choices that rule the option out.
+  claim result.is_empty()
+    == (survey.is_available(picks, option) or not survey.is_available(Picks {}, option))
+
+  // The button that insists on the option names all that it clears, and no more.
+  claim every choice: Choice {
+    result.has(choice) == (picks.has(choice) and not blameless(survey, picks, option).has(choice))
+  }
+
   kept = blameless(survey, picks, option)
-  picks.choices().filter(choice => not kept.has(choice))
+  named = picks.choices().filter(choice => not kept.has(choice))
+  prove every slot: Slot {
+    kept.get(slot) == picks.get(slot) or (picks.get(slot) is some(choice) and named.has(choice))
+  }
+
+  prove if named.is_empty() { kept == picks }
+  prove every choice in named {
+    any group in culprits(survey, picks, option) { group.has(choice) }
+  }
+
+  prove if not named.is_empty() {
+    survey.is_available(Picks {}, option) and not survey.is_available(picks, option)
+  }
+
+  named
 }
 
 // The choices that play no part in ruling the option out.
@@ -114,10 +152,76 @@ spec fn pared_down(survey: Survey, kept: Picks, option: Choice) -> Picks {
 // The smallest groups of these choices that no workable rig includes. There are some only after
 // the situation has changed.
 pub fn clashes(survey: Survey, picks: Picks) -> List<Picks> {
-  parts(picks).filter(group => {
-    not survey.can_finish(group)
-      and group.choices().all(choice => survey.can_finish(group.without(choice.slot())))
-  })
+  claim every group in result { is_part(group, picks) and not survey.can_finish(group) }
+  claim every group in result {
+    every slot: Slot {
+      group.get(slot) is none or survey.can_finish(group.without(slot))
+    }
+  }
+
+  // Nothing is left out, so once each group has lost a choice, the rest can be finished.
+  claim every kept: Picks {
+    if is_part(kept, picks) and not survey.can_finish(kept) {
+      any group in result { is_part(group, kept) }
+    }
+  }
+
+  claim result.is_empty() == survey.can_finish(picks)
+
+  found = parts(picks).filter(group => is_clash(survey, group))
+  prove every kept: Picks {
+    if is_part(kept, picks) and not survey.can_finish(kept) {
+      found.has(clash_within(survey, kept)) and any group in found { is_part(group, kept) }
+    }
+  }
+
+  found
+}
+
+fn is_clash(survey: Survey, group: Picks) -> Bool {
+  not survey.can_finish(group)
+    and Slot.all.all(slot => group.get(slot) is none or survey.can_finish(group.without(slot)))
+}
+
+// Choices that can't be finished always hold a clash, which is found by dropping what's spare.
+spec fn clash_within(survey: Survey, kept: Picks) -> Picks {
+  require not survey.can_finish(kept)
+  claim is_part(result, kept) and is_clash(survey, result)
+  decreases Slot.all.count(slot => kept.get(slot) is not none)
+
+  spare = Slot.all.first_where(slot => {
+    kept.get(slot) is not none and not survey.can_finish(kept.without(slot))
+  }) else return kept
+
+  clash_within(survey, kept.without(spare))
+}
+
+// Whether an option's button says that it's ruled out.
+pub fn is_blocked(survey: Survey, picks: Picks, option: Choice) -> Bool {
+  // At a dead end none of her choices is available, and only those that clash are marked.
+  claim if picks.has(option) and not survey.can_finish(picks) and survey.can_finish(Picks {}) {
+    result == any group in clashes(survey, picks) { group.has(option) }
+  } else {
+    result == not survey.is_available(picks, option)
+  }
+
+  // Even there, an option that no workable rig includes never looks fine.
+  claim result or survey.is_available(Picks {}, option)
+
+  if not picks.has(option) { return not survey.is_available(picks, option) }
+  clashes(survey, picks).any(group => group.has(option) or group == Picks {})
+}
+
+// At a dead end the page tells her to clear what's red, and that's enough.
+pub proof fn unmarked_choices_work(survey: Survey, picks: Picks, kept: Picks) {
+  require survey.can_finish(Picks {}) and is_part(kept, picks)
+  require every slot: Slot {
+    if kept.get(slot) is some(choice) {
+      is_blocked(survey, picks, choice) returns _ and not is_blocked(survey, picks, choice)
+    }
+  }
+
+  claim survey.can_finish(kept)
 }
 
 // A rule that stands in the way, and a rig that shows how.

@@ -14,6 +14,8 @@ pub table Slot | label: Str {
 pub type Choice = truck(Truck) | end(End) | dollies(Dollies) | skates(Skates) | winching(Winching)
 
 pub fn Slot.options(self) -> List<Choice> {
+  claim every option: Choice { result.has(option) == (option.slot() == self) }
+
   match self {
     :truck => Truck.all.map(truck => Choice.truck(truck))
     :end => End.all.map(end => Choice.end(end))
@@ -45,7 +47,17 @@ pub fn Choice.slot(self) -> Slot {
   }
 }
 
-pub fn Choice.is_in(self, rig: Rig) -> Bool { @slot().choice_in(rig) == self }
+pub fn Choice.is_in(self, rig: Rig) -> Bool {
+  claim result == match self {
+    :truck(truck) => rig.truck == truck
+    :end(end) => rig.end == end
+    :dollies(dollies) => rig.dollies == dollies
+    :skates(skates) => rig.skates == skates
+    :winching(winching) => rig.winching == winching
+  }
+
+  @slot().choice_in(rig) == self
+}
 
 pub data Picks {
   truck: Truck? = none,
@@ -80,7 +92,12 @@ pub fn Picks.get(self, slot: Slot) -> Choice? {
 
 pub fn Picks.has(self, choice: Choice) -> Bool { @get(choice.slot()) == choice }
 
-pub fn Picks.choices(self) -> List<Choice> { Slot.all.filter_map(slot => @get(slot)) }
+pub fn Picks.choices(self) -> List<Choice> {
+  claim every choice: Choice { result.has(choice) == @has(choice) }
+  claim result.all_distinct(choice => choice)
+
+  Slot.all.filter_map(slot => @get(slot))
+}
 
 // The choice takes the place of any other in its slot.
 pub fn Picks.plus(self, choice: Choice) -> Picks {

@@ -37,14 +37,7 @@ pub fn id_of(option: Choice) -> HtmlName { "option-{name_of(option).replace(" ",
 
 view OptionButton(option: Choice) {
   live is_chosen = lesson.picks.has(option)
-
-  // Of the choices that she has made, only those that clash are marked.
-  live is_blocked = if @is_chosen {
-    lesson.clashes.any(group => group.has(option) or group == Picks {})
-  } else {
-    not lesson.survey.is_available(lesson.picks, option)
-  }
-
+  live is_blocked = blame.is_blocked(lesson.survey, lesson.picks, option)
   live caption_id: HtmlName = "caption-{id_of(option)}"
 
   fn press() {
