@@ -88,21 +88,62 @@ pub fn Survey.remoteness(self, rig: Rig) -> (Bool, Int, Int, Int) {
 
 // The choices that this rig would replace.
 pub fn displaced(picks: Picks, rig: Rig) -> List<Choice> {
+  claim every choice: Choice {
+    result.has(choice) == (picks.has(choice) and not choice.is_in(rig))
+  }
+
+  claim result.size == swaps(picks, Picks.of(rig))
+
   picks.choices().filter(choice => not choice.is_in(rig))
 }
 
 // The ways to get back to a workable rig that swap the fewest choices, quickest first. A slot
 // that's still open stays open.
 pub fn Survey.repairs(self, picks: Picks) -> List<Picks> {
+  claim result.is_empty() == @workable.is_empty()
+  claim every repaired in result { @can_finish(repaired) and fill_same_slots(picks, repaired) }
+
+  claim every repaired in result {
+    every rig in @workable { swaps(picks, repaired) <= swaps(picks, Picks.of(rig)) }
+  }
+
   fewest = @workable.map(rig => displaced(picks, rig).size).min() else return []
   var found = List<Picks>()
-  for rig in @workable {
-    swaps = displaced(picks, rig)
-    if swaps.size > fewest { continue }
-    var repaired = picks
-    for choice in swaps { repaired = repaired.plus(choice.slot().choice_in(rig)) }
+  for at, rig in @workable {
+    invariant found.is_empty()
+      == every done in @workable[..at] { swaps(picks, Picks.of(done)) > fewest }
+    invariant every repaired in found {
+      @can_finish(repaired)
+        and fill_same_slots(picks, repaired)
+        and swaps(picks, repaired) <= fewest
+    }
+
+    if displaced(picks, rig).size > fewest { continue }
+    repaired = adapted(picks, rig)
     if not found.has(repaired) { found.push(repaired) }
   }
 
   found
+}
+
+// Swaps each choice that this rig doesn't have for the one that it does.
+fn adapted(picks: Picks, rig: Rig) -> Picks {
+  claim result.allows(rig) and fill_same_slots(picks, result)
+  claim swaps(picks, result) == swaps(picks, Picks.of(rig))
+
+  var swapped = picks
+  for slot in Slot.all {
+    if picks.get(slot) is not none { swapped = swapped.plus(slot.choice_in(rig)) }
+  }
+
+  swapped
+}
+
+spec fn fill_same_slots(a: Picks, b: Picks) -> Bool {
+  every slot: Slot { (a.get(slot) is none) == (b.get(slot) is none) }
+}
+
+// How many of her choices aren't among the new ones.
+spec fn swaps(picks: Picks, changed: Picks) -> Int {
+  Slot.all.count(slot => picks.get(slot) is not none and changed.get(slot) != picks.get(slot))
 }
