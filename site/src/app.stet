@@ -1,4 +1,5 @@
 // A configurator and explainer for towing rigs, for someone who trains new drivers.
+import router
 import ./drawing/diagram { Diagram }
 import ./lesson
 import ./views/assumptions { Assumptions }
@@ -8,6 +9,12 @@ import ./views/rig_list { RigList }
 import ./views/sheet { SheetDialog }
 import ./views/situation_form { SituationForm }
 import ./views/verdict { Verdict }
+
+// The plan lives in the address, so no control may write there behind its back.
+claim never uses router.Screens.step except [lesson.take_step, lesson.open_sheet]
+claim never uses router.Screens.return_to except [lesson.close_sheet]
+claim before router.push(_) { false }
+claim before router.replace(_) { false }
 
 view Page() {
   <div class="paper light" on.keydown.escape={lesson.ask_about(none)}>

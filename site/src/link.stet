@@ -20,6 +20,10 @@ pub fn Link.of(plan: Plan) -> Link {
 }
 
 pub fn Link.plan(self) -> Plan? {
+  claim if result is some(plan) {
+    read_picks(@rig) == plan.picks and plan.compared.all_distinct(rig => rig)
+  }
+
   var plan = Plan { situation: try read_situation(@job), picks: try read_picks(@rig) }
   if @compare.is_empty() { return plan }
   for code in @compare.split('-') { plan = plan.after(:compare([try read_rig(code)])) }
@@ -86,6 +90,13 @@ pub fn read_rig(code: Str) -> Rig? {
     skates: try skates,
     winching: try winching,
   }
+}
+
+// Every step goes through the address, so a slip here would swap her equipment.
+pub proof fn choices_come_back(plan: Plan, rig: Rig) {
+  claim read_picks(Link.of(plan).rig) == plan.picks
+  claim if Link.of(plan).plan() is some(back) { back.picks == plan.picks }
+  claim read_rig(write_rig(rig)) == rig
 }
 
 test "a plan comes back from its link" (situation: Situation, picks: Picks, rigs: List<Rig>) {

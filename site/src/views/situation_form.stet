@@ -19,6 +19,9 @@ fn set_fault(fault: Fault, is_present: Bool) {
 }
 
 pub view SituationForm() {
+  // No control here does anything but set the situation, and that never swaps her equipment.
+  claim before lesson.take_step(step, _) { step is :set_situation(_) }
+
   <section class="situation" aria-labelledby="situation-title">
     <header>
       <h2 id="situation-title">"The situation"</h2>
