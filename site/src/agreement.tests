@@ -1,12 +1,15 @@
 // No claim says what a view draws, so these hold the page to the proved functions.
-import test_tabs { open_tab }
-import ./readback { address_of, expect_diagram }
+import random { Rng }
+import test_tabs { BrowserTab, open_tab }
+import ./readback { address_of, expect_diagram, expect_lists, expect_page, offers }
 import ./towing/fleet { Dollies, Truck, Winching }
-import ./towing/picks { Picks }
-import ./towing/plan { Plan }
+import ./towing/picks { Choice, Picks, all_options }
+import ./towing/plan { Plan, Step }
 import ./towing/rig { Rig }
-import ./towing/situation { Situation }
+import ./towing/situation { Facing, Fault, Place, RoofHeight, Room, Situation, Trip }
+import ./towing/survey { Survey }
 import ./towing/vehicles { End, Vehicle }
+import ./words/names { name_of, title_of }
 
 with test_tabs
 
@@ -28,4 +31,145 @@ test "every load is drawn with its proved weights" {
     tab.type("Vehicle", vehicle.name)
     expect_diagram(tab, ".explainer", Situation { ..garage, vehicle }, rig)
   }
+}
+
+// The slider's ends, and each side of the heights at which a truck or a raised vehicle just fits.
+const roofs: List<RoofHeight> = [78, 81, 82, 85, 86, 93, 94, 103, 104, 113, 114, 126]
+
+// A tab, and the plan that it ought to be showing.
+data Session { tab: BrowserTab, plan: Plan, asked: Choice? = none }
+
+fn Session.new(plan: Plan) -> Session {
+  tab = open_tab(address_of(plan))
+  expect_page(tab, plan)
+  Session { tab, plan }
+}
+
+fn Session.expect_step(edit self, step: Step) {
+  @plan = @plan.after(step)
+  @asked = none
+  expect_page(@tab, @plan)
+}
+
+fn Session.press(edit self, option: Choice) {
+  @tab.click(name_of(option))
+  if @plan.picks.has(option) {
+    @expect_step(:clear(option.slot()))
+  } else if Survey(@plan.situation).is_available(@plan.picks, option) {
+    @expect_step(:choose(option))
+  } else {
+    @asked = if @asked == option { none } else { option }
+    expect_page(@tab, @plan, @asked)
+  }
+}
+
+fn one_of<T: Copy>(edit dice: Rng, items: [T]) -> T { items[dice.below(items.size)] }
+
+fn another<T: Copy + Equal>(edit dice: Rng, items: [T], now: T) -> T {
+  one_of(edit dice, items.filter(item => item != now))
+}
+
+fn Session.take_an_offer(edit self, edit dice: Rng) {
+  offered = offers(@plan, @asked)
+  if offered.is_empty() { return }
+  offer = one_of(edit dice, offered)
+  @tab.click(offer.label)
+  @expect_step(:adopt(offer.picks))
+  expect @plan.picks == offer.picks
+}
+
+fn Session.change_a_setting(edit self, edit dice: Rng) {
+  var changed = @plan.situation
+  match dice.below(7) {
+    0 => {
+      changed.vehicle = another(edit dice, Vehicle.all, changed.vehicle)
+      @tab.type("Vehicle", changed.vehicle.name)
+    }
+    1 => {
+      changed.place = another(edit dice, Place.all, changed.place)
+      @tab.type("Where", changed.place.name)
+    }
+    2 => {
+      changed.facing = another(edit dice, Facing.all, changed.facing)
+      @tab.type("Parked", changed.facing.name)
+    }
+    3 => {
+      changed.room = another(edit dice, Room.all, changed.room)
+      @tab.type("Approach", changed.room.name)
+    }
+    4 => {
+      changed.trip = another(edit dice, Trip.all, changed.trip)
+      @tab.type("Trip", changed.trip.name)
+    }
+    5 if changed.place == :garage => {
+      changed.roof = another(edit dice, roofs, changed.roof)
+      @tab.type("Roof height in inches", "{changed.roof}")
+    }
+    else => {
+      fault = one_of(edit dice, Fault.all)
+      if changed.has(fault) { changed.faults.swap_remove(fault) } else { changed.faults.add(fault) }
+      @tab.click(fault.label)
+    }
+  }
+
+  @expect_step(:set_situation(changed))
+}
+
+fn Session.tick_a_row(edit self, edit dice: Rng) {
+  workable = Survey(@plan.situation).workable
+  if workable.is_empty() { return }
+  rig = one_of(edit dice, workable[..min(10, workable.size)])
+  @tab.click("Compare {title_of(rig)}")
+  @expect_step(if @plan.compared.has(rig) { :stop_comparing(rig) } else { :compare([rig]) })
+}
+
+// Generated values lean toward the first of each list, and these are spread evenly.
+fn some_situation(edit dice: Rng) -> Situation {
+  Situation {
+    vehicle: one_of(edit dice, Vehicle.all),
+    faults: Set.of(Fault.all.filter(_ => dice.below(4) == 0)),
+    place: one_of(edit dice, Place.all),
+    roof: one_of(edit dice, roofs),
+    facing: one_of(edit dice, Facing.all),
+    room: one_of(edit dice, Room.all),
+    trip: one_of(edit dice, Trip.all),
+  }
+}
+
+fn teach_a_lesson(plan: Plan, edit dice: Rng) {
+  var session = Session(plan)
+  for _ in 0..2 {
+    for _ in 0..2 { session.press(one_of(edit dice, all_options())) }
+    session.take_an_offer(edit dice)
+    session.tick_a_row(edit dice)
+    for _ in 0..2 { session.change_a_setting(edit dice) }
+    session.take_an_offer(edit dice)
+  }
+
+  expect_lists(session.tab, session.plan)
+  survey = Survey(session.plan.situation)
+  if survey.can_finish(session.plan.picks) {
+    session.tab.click("Teaching sheet")
+    expect_diagram(session.tab, ".sheet", survey.situation, survey.closest_rig(session.plan.picks))
+    session.tab.click("Close")
+    expect_page(session.tab, session.plan)
+  }
+}
+
+test "the page follows the proved functions through whole lessons" {
+  set_time_limit(120s)
+  var dice = random.new(each(0..30))
+  teach_a_lesson(Plan { situation: some_situation(edit dice) }, edit dice)
+}
+
+test "the page shows any linked plan, and answers any press" (
+  situation: Situation,
+  picks: Picks,
+  compared: Rig,
+  option: Choice,
+) {
+  set_time_limit(120s)
+  var session = Session(Plan { situation, picks, compared: [compared] })
+  session.press(option)
+  expect_lists(session.tab, session.plan)
 }

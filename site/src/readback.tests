@@ -1,13 +1,19 @@
 // Reads the whole page back, and compares it with what the proved functions say of a plan.
 import test_tabs { BrowserTab, css }
 import ./link { Link }
+import ./towing/blame
 import ./towing/headroom { spare_height }
+import ./towing/picks { Choice, Picks, all_options }
 import ./towing/plan { Plan }
 import ./towing/rig { Rig }
 import ./towing/rules { Rule, is_workable }
 import ./towing/situation { Situation }
+import ./towing/survey { Survey }
 import ./towing/vehicles { End, Vehicle }
 import ./towing/weights { steering_percent, weigh, whole_weight }
+import ./words/names { hint_for, name_of, quoted, title_of }
+import ./words/objections { cause, objection }
+import ./words/units { clearance, pounds }
 
 pub fn address_of(plan: Plan) -> Text {
   Link { job, rig, compare } = Link.of(plan)
@@ -62,7 +68,8 @@ pub fn expect_diagram(tab: BrowserTab, within: Str, situation: Situation, rig: R
   titles = tab.texts(css("{within} .notes b"))
   weights = weigh(vehicle, rig)
   change = weights.steering - empty.front
-  steering = "Steering {if change < 0 { "loses" } else { "gains" }} {change.abs().with_commas()} lb."
+  steering =
+    "Steering {if change < 0 { "loses" } else { "gains" }} {change.abs().with_commas()} lb."
   expect titles.has(steering) != Rule.steering_weight.is_broken(situation, rig)
   expect titles.any(it => it.ends_with(" gains {(weights.drive - empty.rear).with_commas()} lb."))
   if spare_height(situation, rig) is some(spare) {
@@ -74,5 +81,129 @@ pub fn expect_diagram(tab: BrowserTab, within: Str, situation: Situation, rig: R
     borne = whole - weights.trailing - empty.front - empty.rear
     expect titles.has("{borne.with_commas()} lb hangs here,") != (rig.truck == :camel)
     expect titles.has("All {borne.with_commas()} lb ride on deck.") == (rig.truck == :camel)
+  }
+}
+
+// `asked` is the blocked option that she has just pressed, if there is one.
+pub fn expect_page(tab: BrowserTab, plan: Plan, asked: Choice? = none) {
+  (survey, picks) = (Survey(plan.situation), plan.picks)
+  drawn = survey.closest_rig(if asked is some(option) { picks.plus(option) } else { picks })
+  expect_buttons(tab, survey, picks)
+  expect_diagram(tab, ".explainer", plan.situation, drawn)
+  expect tab.texts(css("#verdict button")).filter(is_offer)
+    == offers(plan, asked).map(it => it.label)
+
+  if asked is some(option) {
+    groups = blame.culprits(survey, picks, option)
+    expect headline(tab) == "Why not “{name_of(option)}”?"
+    expect tab.texts(css("#verdict h3")).map(named_in) == groups.map(group => group.choices())
+    expect_reasons(tab, survey, groups.map(group => group.plus(option)))
+  } else if not survey.can_finish(Picks {}) {
+    expect headline(tab) == "No rig in this fleet can do the job"
+    expect_reasons(tab, survey, [Picks {}])
+  } else if not survey.can_finish(picks) {
+    groups = blame.clashes(survey, picks)
+    expect headline(tab) == "Your choices don't work in this situation"
+    expect tab.texts(css("#verdict h3")).map(named_in) == groups.map(group => group.choices())
+    expect_reasons(tab, survey, groups)
+  } else {
+    left = survey.completions(picks).size
+    expect (headline(tab) == "This rig works") == (picks.choices().size == 5)
+    expect figures(tab, ".progress h2").first() == if left > 1 { some(left) } else { none }
+    expect tab.has_text(css(".progress"), "{title_of(drawn)}. It takes {drawn.minutes()} minutes.")
+  }
+}
+
+fn headline(tab: BrowserTab) -> Text { tab.texts(css("#verdict h2")).join("") }
+
+fn named_in(sentence: Text) -> List<Choice> {
+  all_options().filter(option => sentence.contains("“{name_of(option)}”"))
+}
+
+fn expect_buttons(tab: BrowserTab, survey: Survey, picks: Picks) {
+  options = all_options()
+  blocked = options.filter(option => blame.is_blocked(survey, picks, option))
+  expect tab.texts(css(".option b")) == options.map(name_of)
+  expect tab.texts(css(".option[aria-pressed=true] b")) == picks.choices().map(name_of)
+  expect tab.texts(css(".option.blocked b")) == blocked.map(name_of)
+
+  captions = tab.texts(css(".option small"))
+  for i, option in options {
+    if not blocked.has(option) {
+      expect captions[i] == hint_for(option, survey.situation.vehicle)
+    } else if survey.is_available(Picks {}, option) {
+      expect captions[i].starts_with("Ruled out by “")
+      expect named_in(captions[i]) == blame.blamed(survey, picks, option)
+    } else {
+      causes = blame.reasons(survey, Picks {}.plus(option))
+        .filter_map(reason => cause(reason.rule, survey.situation, reason.rig))
+      expect captions[i] == "Ruled out by {causes[0]}"
+    }
+  }
+}
+
+fn expect_reasons(tab: BrowserTab, survey: Survey, attempts: [Picks]) {
+  reasons = attempts.flat_map(attempt => blame.reasons(survey, attempt))
+  items = tab.texts(css("#verdict li"))
+  expect items.size == reasons.size
+  for i, reason in reasons {
+    sentence = objection(reason.rule, survey.situation, reason.rig)
+    expect items[i].ends_with("{sentence} Rule {reason.rule.number()}")
+  }
+}
+
+// A button over the diagram that changes her choices, and the choices that its label promises.
+pub data Offer { label: Text, picks: Picks }
+
+fn is_offer(label: Text) -> Bool { label != "Teaching sheet" and label != "Back to my rig" }
+
+pub fn offers(plan: Plan, asked: Choice?) -> List<Offer> {
+  (survey, picks) = (Survey(plan.situation), plan.picks)
+  if asked is some(option) {
+    cleared = blame.blamed(survey, picks, option)
+    if cleared.is_empty() { return [] }
+    var kept = picks
+    for choice in cleared { kept = kept.without(choice.slot()) }
+    return [Offer { label: "Choose it, and clear {quoted(cleared)}", picks: kept.plus(option) }]
+  }
+
+  if survey.can_finish(picks) {
+    if picks.choices().size == 5 { return [] }
+    return [Offer { label: "Choose this rig", picks: Picks.of(survey.closest_rig(picks)) }]
+  }
+
+  repairs = survey.repairs(picks)
+  repairs[..min(3, repairs.size)].map(repaired => {
+    added = all_options().filter(option => repaired.has(option) and not picks.has(option))
+    Offer { label: "Switch to {quoted(added)}", picks: repaired }
+  })
+}
+
+// The first page of the table, and the cards that are side by side.
+pub fn expect_lists(tab: BrowserTab, plan: Plan) {
+  (situation, vehicle) = (plan.situation, plan.situation.vehicle)
+  workable = Survey(situation).workable
+  listed = workable[..min(10, workable.size)]
+  expect tab.texts(css(".rig-list td:not(:last-child)")) == listed.flat_map(rig => [
+    title_of(rig),
+    "{rig.minutes()} min",
+    "{steering_percent(vehicle, rig)}%",
+    clearance(spare_height(situation, rig)),
+    pounds(whole_weight(vehicle, rig)),
+  ])
+
+  expect tab.count(css(".rival")) == plan.compared.size
+  for i, rig in plan.compared {
+    card = ".rival:nth-child({i + 1})"
+    expect tab.attribute(css(card), "aria-label") == title_of(rig)
+    expect tab.texts(css("{card} dd"))[4..] == [
+      "{rig.minutes()} min",
+      clearance(spare_height(situation, rig)),
+      pounds(whole_weight(vehicle, rig)),
+      "{steering_percent(vehicle, rig)}%",
+    ]
+    expect shows(tab, "{card} footer button") == is_workable(situation, rig)
+    expect shows(tab, "{card} .objections") != is_workable(situation, rig)
+    expect_pictures(tab, card, situation, rig)
   }
 }
