@@ -303,6 +303,8 @@ pub fn reasons(survey: Survey, picks: Picks) -> List<Reason> {
     }
   }
 
+  claim never panics
+
   situation = survey.situation
   stopping = stopping_rules(situation, picks)
   failing = failing_rigs(situation, picks)

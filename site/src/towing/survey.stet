@@ -67,7 +67,19 @@ pub fn Survey.closest_rig(self, picks: Picks) -> Rig {
     }
   }
 
+  claim never panics
+
   allowed = all_rigs().filter(rig => picks.allows(rig))
+  spec any_rig = Rig {
+    truck: picks.truck else :mule,
+    end: picks.end else :front,
+    dollies: picks.dollies else :without,
+    skates: picks.skates else :without,
+    winching: picks.winching else :without,
+  }
+
+  prove allowed.has(any_rig)
+
   allowed.min_by(rig => @remoteness(rig)) else panic("any choices are part of some rig")
 }
 
@@ -83,6 +95,10 @@ pub fn Survey.remoteness(self, rig: Rig) -> (Bool, Int, Int, Int) {
   }
 
   hopeless_choices = Slot.all.count(slot => not @can_finish(Picks {}.plus(slot.choice_in(rig))))
+  prove if is_workable(@situation, rig) { not rig.is_mismatched() }
+  prove every slot: Slot { Picks {}.plus(slot.choice_in(rig)).allows(rig) }
+  prove if is_workable(@situation, rig) { hopeless_choices == 0 }
+
   (rig.is_mismatched(), broken_rules(@situation, rig).size, hopeless_choices, rig.minutes())
 }
 
