@@ -129,6 +129,14 @@ pub proof fn does_no_harm(situation: Situation, rig: Rig) {
   // Nothing gets wedged in a lane.
   claim if situation.room == :narrow { rig.truck != :ox and rig.winching != :turn }
 
+  // Nothing swings loose on the cable, falls out of a cradle, or is crushed by a crossbar.
+  claim if situation.has(:steering) { rig.winching != :turn }
+  claim if situation.has(:wheel) { rig.truck == :camel and rig.winching != :turn }
+  claim if vehicle == :coupe { rig.truck != :ox }
+
+  // No dolly burns out on the highway.
+  claim if situation.trip == :highway { rig.dollies == :without }
+
   // The winch doesn't scrape a locked wheel or a bare hub along the ground.
   spec is_front_stuck =
     situation.has(:wheel) or (situation.has(:park) and vehicle.drive != :rear_wheel)
