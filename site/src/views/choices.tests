@@ -1,5 +1,5 @@
 import test_tabs { BrowserTab, css, open_tab }
-import ../towing/situation { Situation }
+import ../towing/situation { Fault, Situation }
 
 with test_tabs
 
@@ -70,4 +70,33 @@ test "every blocked option has something to blame" (
 ) {
   survey = Survey(situation)
   expect survey.is_available(picks, option) or not responsible(survey, picks, option).is_empty()
+}
+
+fn chief_cause(option: Choice, situation: Situation, faults: [Fault] = []) -> Text {
+  responsible(Survey(Situation { ..situation, faults: Set.of(faults) }), Picks {}, option)
+}
+
+test "an option that the situation rules out names the part that does it" {
+  easy = Situation { vehicle: :hatchback }
+  expect chief_cause(:winching(:without), Situation { ..easy, place: :bank }) == "the bank"
+  expect chief_cause(:winching(:deck), Situation { ..easy, place: :garage }) == "the low roof"
+  expect chief_cause(:winching(:turn), Situation { ..easy, room: :narrow }) == "the narrow lane"
+  expect chief_cause(:dollies(:light), Situation { ..easy, trip: :highway }) == "the highway"
+  expect chief_cause(:end(:rear), Situation { ..easy, facing: :nose_out, room: :narrow })
+    == "nose-out parking"
+
+  expect chief_cause(:winching(:turn), easy, [:steering]) == "the lost steering"
+  expect chief_cause(:truck(:mule), easy, [:wheel]) == "the missing wheel"
+  expect chief_cause(:skates(:without), easy, [:wheel]) == "seized wheels"
+  expect chief_cause(:skates(:both), easy, [:brake]) == "wheels that roll"
+  expect chief_cause(:truck(:mule), Situation { ..easy, facing: :nose_out, trip: :highway }, [
+    :flat,
+  ]) == "the damage"
+
+  expect chief_cause(:truck(:ox), Situation { vehicle: :coupe }) == "the low bodywork"
+  expect chief_cause(:truck(:camel), Situation { vehicle: :pickup }) == "the weight"
+  expect chief_cause(:truck(:mule), Situation { vehicle: :wagon, trip: :highway })
+    == "all-wheel drive"
+  expect chief_cause(:truck(:terrier), Situation { vehicle: :wagon, place: :bank })
+    == "the winch's rating"
 }
