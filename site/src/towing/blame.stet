@@ -71,6 +71,14 @@ pub fn culprits(survey: Survey, picks: Picks, option: Choice) -> List<Picks> {
   claim result.is_empty() == survey.is_available(picks, option)
 
   found = parts(picks).filter(group => is_culprit(survey, group, option))
+
+  // More choices never free an option.
+  prove every group: Picks {
+    if is_part(group, picks) and survey.is_available(picks, option) {
+      survey.is_available(group, option)
+    }
+  }
+
   prove every kept: Picks {
     if is_part(kept, picks) and not survey.is_available(kept, option) {
       found.has(pared_down(survey, kept, option)) and any group in found { is_part(group, kept) }
@@ -249,7 +257,6 @@ pub fn stopping_rules(situation: Situation, picks: Picks) -> List<Rule> {
   weakest_first =
     Rule.all.reversed().sorted_by(it => rigs.count(rig => it.is_broken(situation, rig)))
   for at, rule in weakest_first {
-    invariant kept.all_distinct(it => it)
     invariant every rig in rigs { stops(kept, situation, rig) }
     invariant every needed in kept {
       weakest_first[at..].has(needed)

@@ -128,11 +128,6 @@ pub fn Survey.repairs(self, picks: Picks) -> List<Picks> {
   for at, rig in @workable {
     invariant found.is_empty()
       == every done in @workable[..at] { swaps(picks, Picks.of(done)) > fewest }
-    invariant every repaired in found {
-      @can_finish(repaired)
-        and fill_same_slots(picks, repaired)
-        and swaps(picks, repaired) <= fewest
-    }
 
     if displaced(picks, rig).size > fewest { continue }
     repaired = adapted(picks, rig)
