@@ -23,20 +23,36 @@ The situation, choices and comparison are in the address, so Back undoes a step 
 
 These are proved of the code in site/src/towing, for every situation and any choices.
 
-- **An option is available exactly when some complete, workable rig includes it,** along with your choices in the other four rows. A rig is workable if it breaks none of the 19 rules at the foot of the page. Only a change of situation can take you from choices that work to choices that don't.
-- **A blocked option names the choices responsible.** Each group of choices that's blamed is one that you made, rules the option out, and has no choice to spare. No group is missed. Clearing them all frees the option, unless the situation alone rules it out. The rules that are cited stop every rig that has the option and the group.
-- **Changing the situation never swaps your equipment,** or changes the rigs being compared.
-- **The weights on all wheels add up to the whole rig,** to the pound, even for a rig that doesn't work. None is negative, and a hanging load lightens the steering axle by the law of the lever.
-- **A workable rig** never trails driven or damaged wheels on the road, and keeps at least half of the steering axle's weight. If its truck goes under a roof, the heights worked out for the truck and the loaded vehicle are both lower than that roof.
+- **An option is available exactly when some complete, workable rig includes it,** along with your choices in the other four rows. A rig is workable if it breaks none of the 19 rules at the foot of the page. An option is marked as ruled out just when it isn't available, except that when your choices clash, only those in a clash are marked.
+- **A blocked option names the choices responsible.** Each group of choices that's blamed is one that you made, rules the option out, and has no choice to spare. No group is missed, and the choices that are named are just those in the groups. Clearing them frees the option. If the situation alone rules it out, none is named.
+- **The rules that are cited are enough, and each is needed.** Between them they stop every rig that has the option and the group. Each comes with such a rig, which breaks it and none of the others.
+- **Choices that stop working are blamed in the same way.** If any rig works, clearing the marked choices is enough, and there's a fix. Each fix can be finished, fills no open row, and swaps as few choices as any could.
+- **Changing the situation never swaps your equipment,** or changes the rigs being compared. Nor does comparing swap it. Clearing empties just what you cleared, and taking several choices at once gives you just those, or nothing changes if they don't work. No step but a change of situation takes you from choices that work to choices that don't.
+- **The rig to draw has your choices, works if any such rig does, and is the quickest of those.** Workable rigs are listed once each, quickest first.
+- **The weights on all wheels add up to the whole rig,** even for a rig that doesn't work, and each is fixed to the pound. The trailing wheels bear their own axle and any dollies, a hanging load lightens the steering axle by the law of the lever, and a flatbed's axles balance what's on its deck.
+- **The headroom is the gap over the tallest thing that goes in,** rounded down to the inch. That's the truck or a corner of the loaded vehicle's roof, or in a drag, the vehicle on its skates.
+- **A workable rig does no harm** (`does_no_harm` has the whole list). It has 2 in to spare under a roof, keeps half of the steering axle's weight, and is within the ratings of its lift or deck, its dollies and, on a bank, its winch. It never trails driven or damaged wheels, or winches a seized one without a skate.
+- **The rules on headroom, ratings and steering weight refuse no rig that's within those limits,** and an undamaged vehicle with room to turn can always be towed.
 
-The proofs are about calls that return, and don't show that the page never panics.
+Three things are proved of the page itself: the situation form takes no step but setting the situation, only a step or opening or closing the sheet asks the router to change the address, and the text that stands for your choices there reads back as the same choices. The first two rely on Stet's experimental model of pages.
 
-**Only tested:** that each towing rule does what its wording says; heights, times, and how a deck's load is shared between the axles; which of your choices are marked as clashing, and the fixes that are offered; that a plan comes back unchanged from the address; and all that the page itself does, including its controls, words, drawings and printed sheet.
+**Where the proofs stop.** They take the figures for the fleet and the vehicles as given. They're about calls that return: finding the reasons and the rig to draw is proved not to panic, but the rest of the page isn't. And no proof says what a view draws.
+
+**Only tested:**
+
+- That the page shows what the proved functions say. site/src/agreement.tests reads back the drawn weights for all 144 combinations of vehicle, truck, end and dollies. It also reads back the buttons, captions, verdict, pictures, the table's first page and the cards for generated plans, and through 30 random lessons.
+- That the other 14 rules refuse no more than their wording says.
+- The time on scene, by which "quickest" is judged.
+- Which reason comes first, and so which part of the situation a caption names.
+- That the situation and the compared rigs come back from the address, and that the browser hands back the address that it was given.
+- The sentences, the sheet's advice about other options, where things are drawn, and printing.
+
+**Checked at run time:** a link that can't be read is refused, and the page says so.
 
 ## What the brief left open
 
 - Picking a puzzle is a change of situation, so it keeps your choices too. Those that stop working turn red, and change only when you press a button that says how.
-- If the situation alone rules an option out, its caption gives the chief cause there. Pressing it gives the rest.
+- If the situation alone rules an option out, its caption gives the chief cause there, or one of them if they tie. Pressing it gives the rest.
 - On a flatbed, the lifting end is the one that goes up the deck first.
 - Dollies that aren't needed are workable, and only slower. Skates that aren't needed are ruled out.
 - The weights are static. A wheel-lift takes just the lifted axle's weight, dollies count when they're fitted, and skates weigh nothing.
@@ -52,6 +68,7 @@ The proofs are about calls that return, and don't show that the page never panic
 | drawing/ | The side views and their annotations |
 | views/ | The controls, the table, the comparison and the sheet |
 | lesson.stet, link.stet | The page's state, and how it's kept in the address |
+| agreement.tests, readback.tests | The tests that hold the page to the proved functions |
 
 It uses Stet's look, icons, extra/data_table, and the dialog and tabs widgets. It leaves these parts, which might have fit:
 
