@@ -23,7 +23,7 @@ The situation, choices and comparison are in the address, so Back undoes a step 
 
 These are proved of the code in site/src/towing, for every situation and any choices.
 
-- **An option is available exactly when some complete, workable rig includes it,** along with your choices in the other four rows. A rig is workable if it breaks none of the 19 rules at the foot of the page. An option is marked as ruled out just when it isn't available, except that when your choices clash, only those in a clash are marked.
+- **An option is available exactly when some complete, workable rig includes it,** along with your choices in the other four rows. A rig is workable if it breaks none of the 19 rules at the foot of the page. An option is marked as ruled out just when it isn't available, except that a choice you've already made isn't marked for a clash among the others.
 - **A blocked option names the choices responsible.** Each group of choices that's blamed is one that you made, rules the option out, and has no choice to spare. No group is missed, and the choices that are named are just those in the groups. Clearing them frees the option. If the situation alone rules it out, none is named.
 - **The rules that are cited are enough, and each is needed.** Between them they stop every rig that has the option and the group. Each comes with such a rig, which breaks it and none of the others.
 - **Choices that stop working are blamed in the same way.** If any rig works, clearing the marked choices is enough, and there's a fix. Each fix can be finished, fills no open row, and swaps as few choices as any could.
@@ -47,7 +47,7 @@ Three things are proved of the page itself: the situation form takes no step but
 - That the situation and the compared rigs come back from the address, and that the browser hands back the address that it was given.
 - The sentences, the sheet's advice about other options, where things are drawn, and printing.
 
-**Checked at run time:** a link that can't be read is refused, and the page says so.
+**Checked at run time:** a link that can't be read is refused, and the first puzzle is shown in its place.
 
 ## What the brief left open
 
