@@ -109,3 +109,12 @@ test "the obvious attempt is answered first, and then each way around it" {
   tab.click("Back to my rig")
   expect tab.is_focused("Light dollies")
 }
+
+test "a vehicle that's seized at each end by a different fault is told to use four skates" {
+  tab = open_tab("/")
+  for button in ["Stuck in Park", "Short drag out", "No skates"] { tab.click(button) }
+  expect tab.texts(css("#verdict li")) == [
+    "With its parking brake stuck and its shifter stuck in Park, the wagon needs four skates to be "
+      + "winched. Rule 8",
+  ]
+}
