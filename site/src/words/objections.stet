@@ -4,10 +4,10 @@ import ../towing/rig { Rig }
 import ../towing/rules {
   Rule, carried_weight, least_headroom, least_steering_percent, needs_skates,
 }
-import ../towing/situation { Situation }
+import ../towing/situation { Fault, Situation }
 import ../towing/vehicles { End }
 import ../towing/weights
-import ./units { feet, pounds }
+import ./units { feet, listed, pounds }
 
 // The rig has to break the rule.
 pub fn objection(rule: Rule, situation: Situation, rig: Rig) -> Text {
@@ -25,7 +25,7 @@ pub fn objection(rule: Rule, situation: Situation, rig: Rig) -> Text {
     :turning_room => "The lane leaves no room to turn the {car}."
     :steered_turn => "The {car} can't be steered, so it can't be turned on the cable."
     :winch_rating => "The bank takes a pull of {pounds(vehicle.weight())}, and the {truck}'s winch is rated for {pounds(rig.truck.winch)}."
-    :skates_needed => would_scrape(situation, rig)
+    :skates_needed => would_scrape(situation)
     :skates_spare if rig.winching == :without => "Skates are no use unless the {car} is winched."
     :skates_spare => "A wheel that's free would roll off its skate."
     :deck_winch if rig.truck.has_deck() => "The {car} can't climb the deck without the winch."
@@ -67,15 +67,18 @@ pub fn tallest_thing(situation: Situation, rig: Rig) -> Text {
   }
 }
 
-fn would_scrape(situation: Situation, rig: Rig) -> Text {
-  for end in End.all {
-    if situation.seized_by(end) is some(fault) and not rig.skates.are_under(end) {
-      which = if situation.seized_by(end.other()) == fault { "four" } else { end.name }
-      return "With {fault.phrase}, the {situation.vehicle.noun} needs {which} skates to be winched."
-    }
+// Asks for all the skates that the vehicle needs, whichever it has already.
+fn would_scrape(situation: Situation) -> Text {
+  seized = End.all.filter(end => situation.seized_by(end) is not none)
+  faults = Fault.all.filter(fault => seized.any(end => situation.seized_by(end) == fault))
+  which = match seized {
+    [] => panic("the rule isn't broken")
+    [end] => end.name
+    else => "four"
   }
 
-  panic("the rule isn't broken")
+  damage = listed(faults.map(fault => "{fault.phrase}"))
+  "With {damage}, the {situation.vehicle.noun} needs {which} skates to be winched."
 }
 
 // The part of the situation that brings a rule into play, or none for a rule that always applies.

@@ -1,5 +1,4 @@
 import ../towing/fleet { Skates }
-import ../towing/situation { Fault }
 import ../towing/vehicles { Vehicle }
 
 test "the skates that an objection asks for are the ones that the rules accept" {
