@@ -88,3 +88,11 @@ test "a load that the lift can bear may still leave too little on the steering" 
   terrier = Rig { truck: :terrier, end: :front }
   expect broken_rules(Situation { vehicle: :minivan }, terrier) == [:steering_weight]
 }
+
+test "a long roof needs its headroom before the dollies level it, too" {
+  // The wagon stands 81 inches with its rear lifted, and 80 once its front is on heavy dollies.
+  low = Situation { vehicle: :wagon, place: :garage, roof: 82 }
+  on_dollies = Rig { truck: :terrier, end: :rear, dollies: :heavy }
+  expect broken_rules(low, on_dollies) == [:headroom]
+  expect is_workable(Situation { ..low, roof: 83 }, on_dollies)
+}
