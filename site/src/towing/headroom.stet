@@ -43,10 +43,12 @@ pub spec fn is_under(height: Int, vehicle: Vehicle, rig: Rig) -> Bool {
 }
 
 // Whether all that goes into a garage is within this height. In a drag that's the vehicle and its
-// skates, and otherwise it's the truck and the loaded vehicle.
+// skates. Otherwise it's the truck and the raised vehicle, both before and after any dollies go on.
 pub spec fn fits_within(height: Int, vehicle: Vehicle, rig: Rig) -> Bool {
   if rig.winching is :without | :deck {
-    return rig.truck.height <= height and is_under(height, vehicle, rig)
+    return rig.truck.height <= height
+      and is_under(height, vehicle, Rig { ..rig, dollies: :without })
+      and is_under(height, vehicle, rig)
   }
 
   vehicle.body().height <= height

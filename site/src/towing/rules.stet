@@ -91,7 +91,6 @@ pub proof fn does_no_harm(situation: Situation, rig: Rig) {
 
   spec vehicle = situation.vehicle
   spec is_on_its_own_wheels = rig.truck != :camel and rig.dollies == :without
-  spec is_truck_inside = situation.place == :garage and rig.winching is :without | :deck
 
   // It doesn't wreck a transmission.
   claim if is_on_its_own_wheels {
@@ -112,11 +111,6 @@ pub proof fn does_no_harm(situation: Situation, rig: Rig) {
 
   // Whatever goes under a roof has 2 inches to spare, whether it's driven, lifted or dragged.
   claim if situation.place == :garage { headroom.fits_within(situation.roof - 2, vehicle, rig) }
-
-  // A long roof stands higher before the dollies level it, and even then it doesn't touch.
-  claim if is_truck_inside {
-    headroom.is_under(situation.roof - 1, vehicle, Rig { ..rig, dollies: :without })
-  }
 
   // Nothing is overloaded.
   claim is_within_ratings(situation, rig)
