@@ -30,7 +30,7 @@ These are proved of the code in site/src/towing, for every situation and any cho
 - **Changing the situation never swaps your equipment,** or changes the rigs being compared. Nor does comparing swap it. Clearing empties just what you cleared, and taking several choices at once gives you just those, or nothing changes if they don't work. No step but a change of situation takes you from choices that work to choices that don't.
 - **The rig to draw has your choices, works if any such rig does, and is the quickest of those.** Workable rigs are listed once each, quickest first.
 - **The weights on all wheels add up to the whole rig,** even for a rig that doesn't work, and each is fixed to the pound. The trailing wheels bear their own axle and any dollies, a hanging load lightens the steering axle by the law of the lever, and a flatbed's axles balance what's on its deck.
-- **The headroom is the gap over the tallest thing that goes in,** rounded down to the inch. That's the truck or a corner of the loaded vehicle's roof, or in a drag, the vehicle on its skates.
+- **The headroom is the gap over the tallest thing that goes in,** rounded down to the inch. That's the truck or a corner of the raised vehicle's roof, before or after any dollies go on, or in a drag, the vehicle on its skates.
 - **A workable rig does no harm** (`does_no_harm` has the whole list). It has 2 in to spare under a roof, keeps half of the steering axle's weight, and is within the ratings of its lift or deck, its dollies and, on a bank, its winch. It never trails driven or damaged wheels, or winches a seized one without a skate.
 - **The rules on headroom, ratings and steering weight refuse no rig that's within those limits,** and an undamaged vehicle with room to turn can always be towed.
 

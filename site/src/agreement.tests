@@ -34,7 +34,7 @@ test "every load is drawn with its proved weights" {
 }
 
 // The slider's ends, and each side of the heights at which a truck or a raised vehicle just fits.
-const roofs: List<RoofHeight> = [78, 81, 82, 85, 86, 93, 94, 103, 104, 113, 114, 126]
+const roofs: List<RoofHeight> = [78, 81, 82, 83, 85, 86, 87, 93, 94, 103, 104, 113, 114, 126]
 
 // A tab, and the plan that it ought to be showing.
 data Session { tab: BrowserTab, plan: Plan, asked: Choice? = none }

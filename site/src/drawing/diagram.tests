@@ -7,7 +7,7 @@ test "the notes explain the Terrier's lift" {
   expect tab.texts(css(".at-scene li")) == [
     "The Terrier backs in. It stands 6 ft 2 in to the top of its beacon.",
     "Lifted where it stands. The cradle raises the rear wheels 12 in.",
-    "4 in of headroom. The raised wagon is the tallest thing inside, at 6 ft 8 in.",
+    "3 in of headroom. The raised wagon is the tallest thing inside, at 6 ft 9 in until the dollies go on.",
   ]
   expect tab.texts(css(".on-road li")) == [
     "Steering loses 1,061 lb. Weight behind the rear axle tips the nose up, like a seesaw.",
@@ -47,6 +47,6 @@ test "the pictures put things where the figures say that they are" {
   labels = middles(tab, ".on-road .weight")
   for i, wheel in [steering, drive, trailing] { expect (labels[i] - wheel).abs() < inch }
 
-  // Here both pictures have the same scale, and there are four inches of headroom.
-  expect (tab.bounding_box(css(".at-scene .gap")).height / inch - 4.0).abs() < 0.25
+  // Here both pictures have the same scale, and there are three inches of headroom.
+  expect (tab.bounding_box(css(".at-scene .gap")).height / inch - 3.0).abs() < 0.25
 }

@@ -19,8 +19,8 @@ test "the headroom turns red as the roof comes down" {
   tab = open_tab("/")
   tab.click("No winching")
   tab.click("Rear end")
+  tab.type("Roof height in inches", "83")
+  expect tab.texts(css(".headroom:not(.too-low) text")) == ["Roof 6 ft 11 in"]
   tab.type("Roof height in inches", "82")
-  expect tab.texts(css(".headroom:not(.too-low) text")) == ["Roof 6 ft 10 in"]
-  tab.type("Roof height in inches", "81")
-  expect tab.texts(css(".headroom.too-low text")) == ["Roof 6 ft 9 in"]
+  expect tab.texts(css(".headroom.too-low text")) == ["Roof 6 ft 10 in"]
 }

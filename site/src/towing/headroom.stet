@@ -66,7 +66,9 @@ pub fn peak(vehicle: Vehicle, rig: Rig) -> Peak {
     return Peak { what: :dragged_vehicle, height: vehicle.body().height + skates }
   }
 
-  loaded = loaded_height(vehicle, rig)
+  // One end is lifted before the dollies go under the other, and a long roof is highest then.
+  loaded =
+    max(loaded_height(vehicle, Rig { ..rig, dollies: :without }), loaded_height(vehicle, rig))
   if rig.truck.height >= loaded { return Peak { what: :truck, height: rig.truck.height } }
   Peak { what: :loaded_vehicle, height: loaded }
 }

@@ -11,7 +11,7 @@ test "two rigs line up, each with its own figures and drawing" {
   tab.click("Compare {terrier}")
   expect tab.texts(css(".rival dd")).chunks(8).map(cells => cells.join(" | ")) == [
     "Rear end | No dollies | Rear skates | Short drag out | 29 min | 17 in | 16,500 lb | 105%",
-    "Rear end | Heavy dollies | No skates | No winching | 17 min | 4 in | 10,460 lb | 64%",
+    "Rear end | Heavy dollies | No skates | No winching | 17 min | 3 in | 10,460 lb | 64%",
   ]
   expect tab.texts(css(".rival:last-child mark")) == ["Heavy dollies", "No skates", "No winching"]
   expect tab.texts(css(".rival:first-child .weight")) == ["6,754 lb", "9,746 lb"]
@@ -43,5 +43,5 @@ test "a card says by how much its rig would hit the roof" {
   tab = open_tab("/")
   tab.click("Compare {terrier}")
   tab.type("Roof height in inches", "78")
-  expect tab.texts(css(".rival dd")).has("2 in too tall")
+  expect tab.texts(css(".rival dd")).has("3 in too tall")
 }

@@ -6,7 +6,7 @@ test "the table has every workable rig with its figures, quickest first" {
   tab = open_tab("/")
   expect tab.texts(css(".rig-list td:not(:last-child)")).chunks(5).map(cells => cells.join(" | "))
     == [
-      "Terrier, rear end first, heavy dollies | 17 min | 64% | 4 in | 10,460 lb",
+      "Terrier, rear end first, heavy dollies | 17 min | 64% | 3 in | 10,460 lb",
       "Camel, rear end first, rear skates, short drag out | 29 min | 105% | 17 in | 16,500 lb",
       "Terrier, rear end first, heavy dollies, rear skates, short drag out | 30 min | 64% | 17 in | 10,460 lb",
       "Mule, rear end first, heavy dollies, rear skates, short drag out | 32 min | 79% | 17 in | 13,860 lb",

@@ -6,7 +6,7 @@ import ../towing/rig { Rig }
 import ../towing/rules { Rule, broken_rules }
 import ../towing/situation { Situation }
 import ../towing/weights { weigh }
-import ./objections { objection, tallest_thing }
+import ./objections { objection, tallest_height, tallest_thing }
 import ./units { feet, pounds }
 
 pub type Stage = scene | road
@@ -88,10 +88,9 @@ fn about_hookup(situation: Situation, rig: Rig) -> (Text, Text) {
 
 fn about_roof(situation: Situation, rig: Rig) -> (Text, Text)? {
   spare = try headroom.spare_height(situation, rig)
-  height = feet(headroom.peak(situation.vehicle, rig).height)
   (
     "{spare} in of headroom.",
-    "The {tallest_thing(situation, rig)} is the tallest thing inside, at {height}.",
+    "The {tallest_thing(situation, rig)} is the tallest thing inside, at {tallest_height(situation, rig)}.",
   )
 }
 

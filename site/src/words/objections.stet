@@ -55,8 +55,8 @@ pub fn objection(rule: Rule, situation: Situation, rig: Rig) -> Text {
 
 fn too_tall(situation: Situation, rig: Rig) -> Text {
   peak = headroom.peak(situation.vehicle, rig)
-  "The {tallest_thing(situation, rig)} stands {feet(peak.height)}, so it needs a roof of "
-    + "{feet(peak.height + least_headroom)}. This one is {feet(situation.roof)}."
+  "The {tallest_thing(situation, rig)} stands {tallest_height(situation, rig)}, so it needs a roof "
+    + "of {feet(peak.height + least_headroom)}. This one is {feet(situation.roof)}."
 }
 
 pub fn tallest_thing(situation: Situation, rig: Rig) -> Text {
@@ -65,6 +65,14 @@ pub fn tallest_thing(situation: Situation, rig: Rig) -> Text {
     :loaded_vehicle => "raised {situation.vehicle.noun}"
     :dragged_vehicle => situation.vehicle.noun
   }
+}
+
+// The drawing has the dollies on, so this says if the vehicle is taller before that.
+pub fn tallest_height(situation: Situation, rig: Rig) -> Text {
+  peak = headroom.peak(situation.vehicle, rig)
+  settles =
+    peak.what == :loaded_vehicle and peak.height > headroom.loaded_height(situation.vehicle, rig)
+  if settles { "{feet(peak.height)} until the dollies go on" } else { feet(peak.height) }
 }
 
 // Asks for all the skates that the vehicle needs, whichever it has already.
@@ -113,7 +121,7 @@ test "an objection gives the figures" {
   minivan = Situation { vehicle: :minivan, place: :garage }
   rig = Rig { truck: :terrier, end: :rear, dollies: :light }
   expect objection(:headroom, minivan, rig)
-    == "The raised minivan stands 7 ft, so it needs a roof of 7 ft 2 in. This one is 7 ft."
+    == "The raised minivan stands 7 ft 1 in until the dollies go on, so it needs a roof of 7 ft 3 in. This one is 7 ft."
   expect objection(:dolly_rating, minivan, rig)
     == "The front axle weighs 2,550 lb, and light dollies are rated for 2,000 lb."
   expect objection(:steering_weight, minivan, Rig { ..rig, end: :front })
