@@ -46,6 +46,14 @@ test "a note outlasts a stray Escape" {
   expect tab.texts(css(".sheet .note")) == ["From your trainer: Measure the roof first."]
 }
 
+test "a note outlasts a reload" {
+  tab = open_tab("/")
+  tab.click("Teaching sheet")
+  tab.type("Trainer's note", "Measure the roof first.")
+  tab.reload()
+  expect tab.texts(css(".sheet .note")) == ["From your trainer: Measure the roof first."]
+}
+
 test "not even a link gets a sheet for a rig that doesn't work" {
   tab = open_tab("/?sheet=terrier.rear.heavy.without.without")
   expect tab.count(css(".sheet")) == 1
