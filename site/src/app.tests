@@ -1,4 +1,4 @@
-import test_tabs { css, open_tab, role }
+import test_tabs { BrowserTab, css, open_tab, role }
 
 with test_tabs
 
@@ -28,4 +28,33 @@ test "random use never breaks the page" {
   set_time_limit(120s)
   tab = open_tab("/")
   tab.run_random_steps(80)
+}
+
+// All that she can make: a situation, choices, a comparison, and a sheet with its note.
+fn her_work(tab: BrowserTab) -> List<Text> {
+  tab.texts(css(".story, .option[aria-pressed=true], .rival, .sheet"))
+    + [tab.value("Trainer's note")]
+}
+
+test "all that she has made is there when she comes back, however she left" {
+  set_time_limit(120s)
+  var tab = open_tab("/")
+  for button in ["Over the edge", "Rear tire flat", "Camel flatbed"] { tab.click(button) }
+  tab.click("Compare each truck's quickest rig")
+  tab.click("Teaching sheet")
+  tab.type("Trainer's note", each("Chock it.", " Ask: \"why not 2 × skates?\"\n<b>&\\ "))
+  (made, bookmark) = (her_work(tab), tab.address())
+  match each("reload", "back and forward", "close") {
+    "reload" => tab.reload()
+    "back and forward" => {
+      tab.back()
+      tab.forward()
+    }
+    else => {
+      tab.close()
+      tab = open_tab(bookmark)
+    }
+  }
+
+  expect her_work(tab) == made
 }
