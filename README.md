@@ -17,7 +17,7 @@ It's written in Stet, whose pages are experimental, and has been tried only in C
 4. Tick **Compare** in the table to put rigs side by side.
 5. Press **Teaching sheet** to print one, with a note of your own.
 
-The situation, choices and comparison are in the address, so Back undoes a step and a bookmark keeps a lesson. The note isn't, and lasts until a reload.
+The situation, choices and comparison are in the address, so Back undoes a step and a bookmark keeps a lesson. The note isn't. It's kept in this browser, and goes on every sheet until you change it.
 
 ## The rules that it keeps
 

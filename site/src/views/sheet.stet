@@ -1,5 +1,6 @@
 // One workable rig as a page to print and hand out.
 import icons { Icon }
+import storage
 import widgets/dialog
 import ../drawing/diagram { Diagram }
 import ../lesson
@@ -9,8 +10,8 @@ import ../words/alternatives { what_about }
 import ../words/names { name_of, title_of }
 import ../words/story { story }
 
-// This outlasts the dialog, so that a stray click outside it loses nothing.
-var trainers_note = ""
+// The browser keeps this, so that closing the sheet or the tab loses nothing.
+live trainers_note = storage.slot<Text>("trainers_note", "", area: :unsent)
 
 pub view SheetButton(rig: Rig, ...button) {
   <button on.click={lesson.open_sheet(rig)} ...>
@@ -30,7 +31,8 @@ pub view SheetDialog(rig: Rig) {
         aria-label="Trainer's note"
         placeholder="Add a note for your drivers"
         rows="1"
-        value={edit @trainers_note}
+        value={@trainers_note.value}
+        on.input={@trainers_note.set(value)}
       ></textarea>
       <button class="primary" autofocus on.click={Window.print()}>
         <Icon name={icons.printer}/>"Print"
@@ -54,8 +56,8 @@ view Sheet(rig: Rig) {
       }
       <div><dt class="kicker">"On scene"</dt><dd>"{rig.minutes()} min"</dd></div>
     </dl>
-    if not @trainers_note.is_blank() {
-      <p class="note"><b>"From your trainer: "</b>{@trainers_note.trim()}</p>
+    if not @trainers_note.value.is_blank() {
+      <p class="note"><b>"From your trainer: "</b>{@trainers_note.value.trim()}</p>
     }
     <Diagram situation={lesson.situation} rig={rig}/>
     <div class="others">

@@ -54,6 +54,22 @@ test "a note outlasts a reload" {
   expect tab.texts(css(".sheet .note")) == ["From your trainer: Measure the roof first."]
 }
 
+test "two tabs share the note, so neither writes over the other's words" {
+  (first, second) = (open_tab("/"), open_tab("/"))
+  for tab in [first, second] { tab.click("Teaching sheet") }
+  first.type("Trainer's note", "Measure.")
+  second.type("Trainer's note", "{second.value("Trainer's note")} Then lift.")
+  expect first.value("Trainer's note") == "Measure. Then lift."
+}
+
+test "a note that can't be saved can still be printed" {
+  tab = open_tab("/")
+  tab.set_storage_full(true)
+  tab.click("Teaching sheet")
+  tab.type("Trainer's note", "Measure.")
+  expect tab.texts(css(".sheet .note")) == ["From your trainer: Measure."]
+}
+
 test "not even a link gets a sheet for a rig that doesn't work" {
   tab = open_tab("/?sheet=terrier.rear.heavy.without.without")
   expect tab.count(css(".sheet")) == 1
