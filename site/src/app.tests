@@ -10,6 +10,17 @@ test "a damaged link says so, and shows the first puzzle" {
   expect tab.count(role(:alert)) == 0
 }
 
+test "a damaged link to a sheet doesn't open a sheet for another situation" {
+  rig = "terrier.rear.heavy.without.without"
+  tab = open_tab("/?job=hatchback.streeet.84.clear.wide.town&rig={rig}&sheet={rig}")
+  expect tab.count(css(".sheet")) == 0
+}
+
+test "a link that has lost its situation says so" {
+  tab = open_tab("/?rig=mule.any.any.any.any")
+  expect tab.count(role(:alert)) == 1
+}
+
 test "the page fits a phone, where a small picture follows the choices" {
   set_time_limit(120s)
   tab = open_tab("/")
