@@ -21,6 +21,18 @@ test "a link that has lost its situation says so" {
   expect tab.count(role(:alert)) == 1
 }
 
+test "a link is shown whole or refused whole, whichever part of it is damaged" {
+  // This rig works in the first puzzle too, so a part that got through would show there.
+  rig = "terrier.rear.heavy.without.without"
+  job = "job=hatchback.street.84.clear.wide.town"
+  whole: List<Text> = [job, "rig={rig}", "compare={rig}", "sheet={rig}"]
+  var parts = whole.map(part => if each(true, false) { part } else { "{part}x" })
+  if each(false, true) { _ = parts.remove(0) }
+  tab = open_tab("/?{parts.join("&")}")
+  shown = [".alert", ".option[aria-pressed=true]", ".rival", ".sheet"].map(it => tab.count(css(it)))
+  expect shown == if parts == whole { [0, 5, 1, 1] } else { [1, 0, 0, 0] }
+}
+
 test "the page fits a phone, where a small picture follows the choices" {
   set_time_limit(120s)
   tab = open_tab("/")
