@@ -47,7 +47,7 @@ Three things are proved of the page itself: the situation form takes no step but
 - That the situation and the compared rigs come back from the address, and that the browser hands back the address that it was given.
 - The sentences, the sheet's advice about other options, where things are drawn, and printing.
 
-**Checked at run time:** a link that can't be read is refused, and the first puzzle is shown in its place.
+**Checked at run time:** a link with any part that can't be read is refused whole, and the first puzzle is shown in its place.
 
 ## What the brief left open
 

@@ -8,15 +8,33 @@ import ./towing/puzzles { Puzzle }
 import ./towing/rig { Rig }
 import ./towing/survey { Survey }
 
+// What the address asks to be shown.
+data Request { plan: Plan, sheet: Rig? = none }
+
+fn first_puzzle() -> Plan { Plan { situation: Puzzle.garage.situation() } }
+
+// Returns none if any part can't be read, since the rest might then mean something else.
+fn read_request(link: Link, sheet_code: Text?) -> Request? {
+  plan = if link == Link { job: "", rig: "", compare: "" } {
+    first_puzzle()
+  } else {
+    try link.plan()
+  }
+
+  code = sheet_code else return Request { plan }
+  Request { plan, sheet: try read_rig(code) }
+}
+
 live linked = Link {
   job: router.query("job") else "",
   rig: router.query("rig") else "",
   compare: router.query("compare") else "",
-}.plan()
+}
 
-live current = @linked else Plan { situation: Puzzle.garage.situation() }
+live request = read_request(@linked, router.query("sheet"))
+live current = @request?.plan else first_puzzle()
 
-pub live is_link_damaged = @linked is none and router.query("job") is not none
+pub live is_link_damaged = @request is none
 pub live situation = @current.situation
 pub live picks = @current.picks
 pub live compared = @current.compared
@@ -46,8 +64,7 @@ pub fn take_step(step: Step, gesture: Str = "") {
 }
 
 // The rig whose teaching sheet is open. There's never a sheet for one that doesn't work.
-pub live sheet = if read_rig(router.query("sheet") else "") is some(rig)
-    and @survey.workable.has(rig) {
+pub live sheet = if @request?.sheet is some(rig) and @survey.workable.has(rig) {
   some(rig)
 } else {
   none
