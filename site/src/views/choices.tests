@@ -100,3 +100,8 @@ test "an option that the situation rules out names the part that does it" {
   expect chief_cause(:truck(:terrier), Situation { vehicle: :wagon, place: :bank })
     == "the winch's rating"
 }
+
+test "skates aren't blamed on the roof when no rig could do the job under any roof" {
+  tab = open_tab("/?job=pickup.garage.78.nose_out.narrow.town.brake&rig=any.any.any.any.any")
+  expect caption(tab, "No skates") == "Ruled out by the whole situation"
+}
