@@ -1,5 +1,6 @@
 import test_tabs { BrowserTab, css, open_tab }
 import ../towing/situation { Fault, Situation }
+import ../towing/vehicles { Vehicle }
 
 with test_tabs
 
@@ -104,4 +105,18 @@ test "an option that the situation rules out names the part that does it" {
 test "skates aren't blamed on the roof when no rig could do the job under any roof" {
   tab = open_tab("/?job=pickup.garage.78.nose_out.narrow.town.brake&rig=any.any.any.any.any")
   expect caption(tab, "No skates") == "Ruled out by the whole situation"
+}
+
+test "a caption singles out a cause just when another option in its row gets past it" (
+  situation: Situation,
+  picks: Picks,
+  slot: Slot,
+) {
+  for vehicle in Vehicle.all {
+    survey = Survey(Situation { ..situation, vehicle })
+    has_way_past = slot.options().any(other => survey.is_available(Picks {}, other))
+    for option in slot.options().filter(it => blame.is_blocked(survey, picks, it)) {
+      expect (responsible(survey, picks, option) != "the whole situation") == has_way_past
+    }
+  }
 }
