@@ -52,7 +52,7 @@ Three things are proved of the page itself: the situation form takes no step but
 ## What the brief left open
 
 - Picking a puzzle is a change of situation, so it keeps your choices too. Those that stop working turn red, and change only when you press a button that says how.
-- If the situation alone rules an option out, its caption gives the chief cause there, or one of them if they tie. Pressing it gives the rest.
+- If the situation alone rules an option out, its caption gives the chief cause there, or one of them if they tie. Pressing it gives the rest. If no rig at all can do the job, no caption singles out a cause.
 - On a flatbed, the lifting end is the one that goes up the deck first.
 - Dollies that aren't needed are workable, and only slower. Skates that aren't needed are ruled out.
 - The weights are static. A wheel-lift takes just the lifted axle's weight, dollies count when they're fitted, and skates weigh nothing.

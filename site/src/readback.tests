@@ -134,6 +134,8 @@ fn expect_buttons(tab: BrowserTab, survey: Survey, picks: Picks) {
     } else if survey.is_available(Picks {}, option) {
       expect captions[i].starts_with("Ruled out by “")
       expect named_in(captions[i]) == blame.blamed(survey, picks, option)
+    } else if not survey.can_finish(Picks {}) {
+      expect captions[i] == "Ruled out by the whole situation"
     } else {
       causes = blame.reasons(survey, Picks {}.plus(option))
         .filter_map(reason => cause(reason.rule, survey.situation, reason.rig))

@@ -81,6 +81,9 @@ view OptionButton(option: Choice) {
 // Names the choices that block an option, or else the chief thing in the situation that does.
 fn responsible(survey: Survey, picks: Picks, option: Choice) -> Text {
   if survey.is_available(Picks {}, option) { return quoted(blame.blamed(survey, picks, option)) }
+
+  // If no rig works, what stops the closest attempt may have nothing to do with this option.
+  if survey.workable.is_empty() { return "the whole situation" }
   reasons = blame.reasons(survey, Picks {}.plus(option))
   causes = reasons.filter_map(reason => cause(reason.rule, survey.situation, reason.rig))
   causes.first() else panic("every option suits some situation")
