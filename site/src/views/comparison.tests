@@ -45,3 +45,12 @@ test "a card says by how much its rig would hit the roof" {
   tab.type("Roof height in inches", "78")
   expect tab.texts(css(".rival dd")).has("3 in too tall")
 }
+
+test "rigs that differ only in their truck have that marked" {
+  tab = open_tab("/")
+  for truck in ["Terrier", "Mule"] {
+    tab.click("Compare {truck}, rear end first, heavy dollies, rear skates, short drag out")
+  }
+
+  expect tab.texts(css(".rival mark")) == ["Terrier garage wrecker", "Mule light wrecker"]
+}
