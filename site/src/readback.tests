@@ -204,6 +204,9 @@ pub fn expect_lists(tab: BrowserTab, plan: Plan) {
       pounds(whole_weight(vehicle, rig)),
       "{steering_percent(vehicle, rig)}%",
     ]
+    differing =
+      Picks.of(rig).choices().filter(it => plan.compared.any(other => not it.is_in(other)))
+    expect tab.texts(css("{card} mark")) == differing.map(name_of)
     expect shows(tab, "{card} footer button") == is_workable(situation, rig)
     expect shows(tab, "{card} .objections") != is_workable(situation, rig)
     expect_pictures(tab, card, situation, rig)
