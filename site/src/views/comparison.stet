@@ -6,7 +6,7 @@ import ../drawing/scene { ScenePicture }
 import ../lesson
 import ../towing/fleet { Truck }
 import ../towing/headroom { spare_height }
-import ../towing/picks { Picks, Slot }
+import ../towing/picks { Choice, Picks, Slot }
 import ../towing/rig { Rig }
 import ../towing/rules { broken_rules }
 import ../towing/weights { steering_percent, whole_weight }
@@ -50,7 +50,7 @@ view Rival(rig: Rig) {
 
   <article class="rival" class.unworkable={not broken.is_empty()} aria-label={title_of(rig)}>
     <header>
-      <h3>{name_of(:truck(rig.truck))}</h3>
+      <h3><ChoiceName choice={:truck(rig.truck)}/></h3>
       <button
         class="small ghost icon"
         aria-label="Remove {title_of(rig)}"
@@ -82,21 +82,20 @@ view Figures(rig: Rig) {
 
   <dl>
     for slot in Slot.all if slot != :truck {
-      choice = slot.choice_in(rig)
-      <div>
-        <dt>{slot.label}</dt>
-        <dd>
-          if lesson.compared.all(other => choice.is_in(other)) {
-            {name_of(choice)}
-          } else {
-            <mark>{name_of(choice)}</mark>
-          }
-        </dd>
-      </div>
+      <div><dt>{slot.label}</dt><dd><ChoiceName choice={slot.choice_in(rig)}/></dd></div>
     }
     <div><dt>"Time on scene"</dt><dd>"{rig.minutes()} min"</dd></div>
     <div><dt>"Headroom"</dt><dd>{clearance(spare_height(lesson.situation, rig))}</dd></div>
     <div><dt>"Whole rig"</dt><dd>{pounds(whole_weight(vehicle, rig))}</dd></div>
     <div><dt>"Steering keeps"</dt><dd>"{steering_percent(vehicle, rig)}%"</dd></div>
   </dl>
+}
+
+// It's marked unless all the rigs share it.
+view ChoiceName(choice: Choice) {
+  if lesson.compared.all(other => choice.is_in(other)) {
+    {name_of(choice)}
+  } else {
+    <mark>{name_of(choice)}</mark>
+  }
 }

@@ -13,7 +13,8 @@ test "two rigs line up, each with its own figures and drawing" {
     "Rear end | No dollies | Rear skates | Short drag out | 29 min | 17 in | 16,500 lb | 105%",
     "Rear end | Heavy dollies | No skates | No winching | 17 min | 3 in | 10,460 lb | 64%",
   ]
-  expect tab.texts(css(".rival:last-child mark")) == ["Heavy dollies", "No skates", "No winching"]
+  expect tab.texts(css(".rival:last-child mark"))
+    == ["Terrier garage wrecker", "Heavy dollies", "No skates", "No winching"]
   expect tab.texts(css(".rival:first-child .weight")) == ["6,754 lb", "9,746 lb"]
   expect tab.count(css(".option[aria-pressed=true]")) == 0
 }
