@@ -1,7 +1,7 @@
 // The towing rules, which are invented for training. A rig is workable if it breaks none of them.
 import ./headroom
 import ./rig { Rig }
-import ./situation { Situation }
+import ./situation { Fault, Situation }
 import ./vehicles { End }
 import ./weights
 
@@ -138,6 +138,10 @@ pub proof fn does_no_harm(situation: Situation, rig: Rig) {
     situation.has(:brake) or (situation.has(:park) and vehicle.drive != :front_wheel)
   claim if rig.winching != :without and is_front_stuck { rig.skates is :front | :both }
   claim if rig.winching != :without and is_rear_stuck { rig.skates is :rear | :both }
+
+  // No wheel rolls off its skate.
+  claim if rig.skates is :front | :both { is_front_stuck }
+  claim if rig.skates is :rear | :both { is_rear_stuck }
 }
 
 // Rules that refused every rig would do no harm either.
@@ -156,6 +160,14 @@ pub proof fn refuses_only_for_cause(situation: Situation, rig: Rig) {
     2 * weights.weigh(vehicle, rig).steering < rig.truck.chassis().front
   }
 
+  // Less damage, a higher roof, the open street, clear ends, more room or a shorter trip never
+  // rules out a rig, unless its skates are no longer needed.
+  claim every easier: Situation {
+    if is_no_harder(easier, situation) and is_workable(situation, rig) {
+      every rule: Rule { rule == :skates_spare or not rule.is_broken(easier, rig) }
+    }
+  }
+
   // An undamaged vehicle with room around it can be towed from anywhere.
   spec fallback = Rig {
     truck: if vehicle == :pickup { :ox } else { :camel },
@@ -166,6 +178,15 @@ pub proof fn refuses_only_for_cause(situation: Situation, rig: Rig) {
   claim if situation.faults.is_empty() and situation.room == :wide {
     is_workable(situation, fallback)
   }
+}
+
+spec fn is_no_harder(job: Situation, other: Situation) -> Bool {
+  job.vehicle == other.vehicle
+    and every fault: Fault { other.has(fault) or not job.has(fault) }
+    and (job.place == :street or (job.place == other.place and job.roof >= other.roof))
+    and (job.facing == :clear or job.facing == other.facing)
+    and (job.room == :wide or job.room == other.room)
+    and (job.trip == :town or job.trip == other.trip)
 }
 
 // Whether the wheel-lift or the deck, the dollies and the winch each bear no more than they may.

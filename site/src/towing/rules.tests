@@ -1,5 +1,3 @@
-import ./situation { Fault }
-
 const hatchback = Situation { vehicle: :hatchback }
 const front_lift = Rig { truck: :mule, end: :front }
 const rear_lift = Rig { truck: :mule, end: :rear }
