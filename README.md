@@ -9,6 +9,12 @@ It's written in Stet, whose pages are experimental, and has been tried only in C
     stet prove
     stet release        # writes the site to site/dist
 
+## Questions for the owner
+
+- **Should each sheet have its own note?** There's one note, so words written for one rig show on the next sheet until they're changed, and a link doesn't carry them. A note for each sheet would instead be hidden by any small change to the situation.
+- **Does the lift come before the dollies?** The page assumes so, which is the safer order for headroom. If the dollies go on first, a wagon or minivan that's lifted by its rear needs an inch less.
+- **Should all your choices turn red when some of them clash?** No workable rig then has them all, so none is strictly available. Only those in a clash are marked, to show which to clear.
+
 ## Using it
 
 1. Pick a puzzle, or set the vehicle, damage and access yourself.
@@ -31,8 +37,8 @@ These are proved of the code in site/src/towing, for every situation and any cho
 - **The rig to draw has your choices, works if any such rig does, and is the quickest of those.** Workable rigs are listed once each, quickest first.
 - **The weights on all wheels add up to the whole rig,** even for a rig that doesn't work, and each is fixed to the pound. The trailing wheels bear their own axle and any dollies, a hanging load lightens the steering axle by the law of the lever, and a flatbed's axles balance what's on its deck.
 - **The headroom is the gap over the tallest thing that goes in,** rounded down to the inch. That's the truck or a corner of the raised vehicle's roof, before or after any dollies go on, or in a drag, the vehicle on its skates.
-- **A workable rig does no harm** (`does_no_harm` has the whole list). It has 2 in to spare under a roof, keeps half of the steering axle's weight, and is within the ratings of its lift or deck, its dollies and, on a bank, its winch. It never trails driven or damaged wheels, or winches a seized one without a skate.
-- **The rules on headroom, ratings and steering weight refuse no rig that's within those limits,** and an undamaged vehicle with room to turn can always be towed.
+- **A workable rig does no harm** (`does_no_harm` has the whole list). It has 2 in to spare under a roof, keeps half of the steering axle's weight, and is within the ratings of its lift or deck, its dollies and, on a bank, its winch. It never trails driven or damaged wheels, winches a seized one without a skate, or skates a free one.
+- **The rules on headroom, ratings and steering weight refuse no rig that's within those limits,** and an undamaged vehicle with room to turn can always be towed. Easing a job for the same vehicle, as with less damage or a higher roof, never rules out a rig, except by the rule against needless skates.
 
 Three things are proved of the page itself: the situation form takes no step but setting the situation, only a step or opening or closing the sheet asks the router to change the address, and the text that stands for your choices there reads back as the same choices. The first two rely on Stet's experimental model of pages.
 
@@ -45,6 +51,7 @@ Three things are proved of the page itself: the situation form takes no step but
 - The time on scene, by which "quickest" is judged.
 - Which reason comes first, and so which part of the situation a caption names.
 - That the situation and the compared rigs come back from the address, and that the browser hands back the address that it was given.
+- That the note is kept.
 - The sentences, the sheet's advice about other options, where things are drawn, and printing.
 
 **Checked at run time:** a link with any part that can't be read is refused whole, and the first puzzle is shown in its place.
