@@ -90,3 +90,18 @@ test "only the sheet is printed, and it fits on a page" {
   expect not tab.is_visible(css(".choices")) and not tab.is_visible(css(".sheet-tools"))
   expect 600.0 < tab.bounding_box(css(".sheet")).height <= 960.0
 }
+
+fn printed_height(address: Str) -> F64 {
+  tab = open_tab(address)
+  tab.click("Teaching sheet")
+  tab.type("Trainer's note", "Measure the roof first.")
+  tab.resize(720, 960)
+  tab.set_printing(true)
+  tab.bounding_box(css(".sheet")).height
+}
+
+test "the sheet for a badly damaged minivan fits on a page" {
+  set_time_limit(120s)
+  job = "minivan.garage.88.nose_in.wide.town.brake.park.flat"
+  expect printed_height("/?job={job}&rig=any.any.any.any.any") <= 960.0
+}
