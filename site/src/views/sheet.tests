@@ -1,4 +1,10 @@
 import test_tabs { css, open_tab }
+import ../readback { address_of }
+import ../towing/picks { Picks }
+import ../towing/plan { Plan }
+import ../towing/situation { Facing, Fault, Situation }
+import ../towing/survey { Survey }
+import ../towing/vehicles { Vehicle }
 
 with test_tabs
 
@@ -104,4 +110,21 @@ test "the sheet for a badly damaged minivan fits on a page" {
   set_time_limit(120s)
   job = "minivan.garage.88.nose_in.wide.town.brake.park.flat"
   expect printed_height("/?job={job}&rig=any.any.any.any.any") <= 960.0
+}
+
+test "each vehicle's wordiest sheet in a low garage fits on a page" {
+  set_time_limit(120s)
+  survey = Survey(Situation {
+    vehicle: Vehicle.all[each(0..Vehicle.all.size)],
+    faults: Set.of([Fault.brake, Fault.park, Fault.flat]),
+    place: :garage,
+    roof: 88,
+    facing: each(Facing.nose_in, Facing.nose_out),
+  })
+
+  wordiest = survey.workable.max_by(
+    rig => all_options().sum(it => what_about(it, survey, rig).size)
+  ) else panic("some rig can do each of these jobs")
+  plan = Plan { situation: survey.situation, picks: Picks.of(wordiest) }
+  expect printed_height(address_of(plan)) <= 960.0
 }
