@@ -23,5 +23,5 @@ dd { margin: 0; font-size: 0.875rem; font-weight: 700 }
 @media print {
   .sheet-tools { display: none }
   /* This fits the sheet on one page of Letter or A4, with room for a short note. */
-  .sheet { zoom: 0.78; max-width: 52rem; margin-inline: auto }
+  .sheet { zoom: 0.73; max-width: 52rem; margin-inline: auto }
 }
