@@ -128,3 +128,11 @@ test "each vehicle's wordiest sheet in a low garage fits on a page" {
   plan = Plan { situation: survey.situation, picks: Picks.of(wordiest) }
   expect printed_height(address_of(plan)) <= 960.0
 }
+
+test "a note for the low garage isn't on the flatbed's sheet for the long way home" {
+  tab = open_tab("/")
+  tab.click("Teaching sheet")
+  tab.type("Trainer's note", "Use the heavy dollies.")
+  for button in ["Close", "The long way home", "Teaching sheet"] { tab.click(button) }
+  expect tab.texts(css(".sheet .note")) == []
+}
