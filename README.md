@@ -11,7 +11,6 @@ It's written in Stet, whose pages are experimental, and has been tried only in C
 
 ## Questions for the owner
 
-- **Should each sheet have its own note?** There's one note, so words written for one rig show on the next sheet until they're changed, and a link doesn't carry them. A note for each sheet would instead be hidden by any small change to the situation.
 - **Does the lift come before the dollies?** The page assumes so, which is the safer order for headroom. If the dollies go on first, a wagon or minivan that's lifted by its rear needs an inch less.
 - **Should all your choices turn red when some of them clash?** No workable rig then has them all, so none is strictly available. Only those in a clash are marked, to show which to clear.
 
@@ -23,7 +22,9 @@ It's written in Stet, whose pages are experimental, and has been tried only in C
 4. Tick **Compare** in the table to put rigs side by side.
 5. Press **Teaching sheet** to print one, with a note of your own.
 
-The situation, choices and comparison are in the address, so Back undoes a step and a bookmark keeps a lesson. The note isn't. It's kept in this browser, and goes on every sheet until you change it.
+The situation, choices and comparison are in the address, so Back undoes a step and a bookmark keeps a lesson. Notes aren't. They stay in this browser, whose tabs share them.
+
+Each sheet has its own note. Two sheets are the same when their situation and rig are, whatever is chosen or compared, and the roof's height counts only in a garage. A sheet with no note has a button that copies in the last note that you wrote, once there is one. Erasing a note doesn't change which that is. If this browser has a note from when all sheets shared one, that's the last note until you write another.
 
 ## The rules that it keeps
 
@@ -51,7 +52,7 @@ Three things are proved of the page itself: the situation form takes no step but
 - The time on scene, by which "quickest" is judged.
 - Which reason comes first, and so which part of the situation a caption names.
 - That the situation and the compared rigs come back from the address, and that the browser hands back the address that it was given.
-- That the note is kept.
+- That a note is kept, shows only on the sheet that it was written on or copied to, and is never changed by writing another.
 - The sentences, the sheet's advice about other options, where things are drawn, and printing.
 
 **Checked at run time:** a link with any part that can't be read is refused whole, and the first puzzle is shown in its place.
@@ -75,6 +76,7 @@ Three things are proved of the page itself: the situation form takes no step but
 | drawing/ | The side views and their annotations |
 | views/ | The controls, the table, the comparison and the sheet |
 | lesson.stet, link.stet | The page's state, and how it's kept in the address |
+| sheet_notes.stet | The trainer's notes, and how the browser keeps them |
 | agreement.tests, readback.tests | The tests that hold the page to the proved functions |
 
 It uses Stet's look, icons, extra/data_table, and the dialog and tabs widgets. It leaves these parts, which might have fit:

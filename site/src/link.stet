@@ -3,7 +3,7 @@ import ./towing/fleet { Dollies, Skates, Truck, Winching }
 import ./towing/picks { Picks }
 import ./towing/plan { Plan }
 import ./towing/rig { Rig }
-import ./towing/situation { Facing, Fault, Place, RoofHeight, Room, Situation, Trip }
+import ./towing/situation { Facing, Fault, Place, RoofHeight, Room, Situation, Trip, lowest_roof }
 import ./towing/vehicles { End, Vehicle }
 
 // The parameters of the address.
@@ -92,6 +92,13 @@ pub fn read_rig(code: Str) -> Rig? {
   }
 }
 
+// The name under which a sheet's note is saved, so a change here would lose her notes. The roof
+// counts only in a garage.
+pub fn sheet_key(situation: Situation, rig: Rig) -> Text {
+  roof = if situation.place == :garage { situation.roof } else { lowest_roof }
+  "{write_situation(Situation { ..situation, roof })}-{write_rig(rig)}"
+}
+
 // Every step goes through the address, so a slip here would swap her equipment.
 pub proof fn choices_come_back(plan: Plan, rig: Rig) {
   claim read_picks(Link.of(plan).rig) == plan.picks
@@ -120,4 +127,21 @@ test "a damaged link isn't guessed at" {
 
   expect Link { ..good, rig: each("mule", "mole.any.any.any.any") }.plan() is none
   expect Link { ..good, compare: good.rig }.plan() is none
+}
+
+expect sheet_key(
+  Situation { vehicle: :wagon, faults: Set.of([Fault.flat, Fault.brake]) },
+  Rig { truck: :mule, end: :rear, dollies: :heavy },
+) == "wagon.street.78.clear.wide.town.brake.flat-mule.rear.heavy.without.without"
+
+test "a sheet's key tells which rig and situation it's for, and only a garage has a roof" (
+  situation: Situation,
+  rig: Rig,
+  roof: RoofHeight,
+) {
+  (job, some(gear)) = sheet_key(situation, rig).cut('-') else panic("a key has two parts")
+  back = read_situation(job) else panic("a key can be read")
+  expect read_rig(gear) == rig and Situation { ..back, roof } == Situation { ..situation, roof }
+  expect (sheet_key(Situation { ..situation, roof }, rig) == sheet_key(situation, rig))
+    == (situation.place != :garage or roof == situation.roof)
 }

@@ -64,3 +64,136 @@ test "each sheet shows just what was last written on it, in either tab" {
     }
   }
 }
+
+const copy_button = "Copy in my last note"
+
+// Presses these buttons, and then opens the sheet for the rig that's drawn.
+fn open_sheet_after(tab: BrowserTab, buttons: [Text]) {
+  if tab.count(css(".sheet")) > 0 { tab.click("Close") }
+  for button in buttons { tab.click(button) }
+  tab.click(css("#verdict button", text: "Teaching sheet"))
+}
+
+fn low_garage_with_note() -> BrowserTab {
+  tab = open_tab("/")
+  open_sheet_after(tab, [])
+  expect not tab.is_visible(copy_button)
+  tab.type(field, "Use the heavy dollies.")
+  tab
+}
+
+test "a note stays with its rig and situation, whatever is chosen or compared" {
+  tab = low_garage_with_note()
+  open_sheet_after(tab, ["Camel flatbed"])
+  expect printed(tab) == ""
+  tab.click("Close")
+  tab.reload()
+  open_sheet_after(tab, [
+    "Clear choices",
+    "Rear end",
+    "Compare Terrier, rear end first, heavy dollies",
+    "Compare Camel, rear end first, rear skates, short drag out",
+  ])
+  expect printed(tab) == "Use the heavy dollies." and not tab.is_visible(copy_button)
+  expect not tab.address().contains("Use")
+
+  elsewhere = open_tab(tab.address(), browser: "phone")
+  expect elsewhere.count(css(".sheet")) == 1 and printed(elsewhere) == ""
+}
+
+test "the last note can be copied in, and editing the copy leaves the original alone" {
+  tab = low_garage_with_note()
+  tab.click("Close")
+  tab.type("Roof height in inches", "85")
+  open_sheet_after(tab, [])
+  expect printed(tab) == ""
+  tab.click(copy_button)
+  expect printed(tab) == "Use the heavy dollies." and tab.is_focused(field)
+  tab.type(field, "Chock it.")
+  tab.click("Close")
+  tab.type("Roof height in inches", "84")
+  open_sheet_after(tab, [])
+  expect printed(tab) == "Use the heavy dollies."
+
+  // Reading a note doesn't make it the last.
+  other = open_tab("/")
+  open_sheet_after(other, ["Over the edge"])
+  other.click(copy_button)
+  expect printed(other) == "Chock it."
+}
+
+test "the button that copies a note isn't printed" {
+  set_time_limit(120s)
+  tab = low_garage_with_note()
+  open_sheet_after(tab, ["Over the edge"])
+  expect tab.is_visible(copy_button)
+  tab.set_printing(true)
+  expect not tab.is_visible(copy_button)
+}
+
+test "a note on the street outlasts a change to the roof of a garage" {
+  tab = open_tab("/")
+  open_sheet_after(tab, ["The wrong end"])
+  tab.type(field, "Mind the curb.")
+  tab.click("Close")
+  tab.type("Where", "garage")
+  tab.type("Roof height in inches", "108")
+  tab.type("Where", "street")
+  open_sheet_after(tab, [])
+  expect printed(tab) == "Mind the curb."
+}
+
+test "the note that all sheets once shared is on none until it's copied" {
+  tab = open_tab("/")
+  tab.store(:unsent, "trainers_note", `"Chock it."`, is_heard: false)
+  tab.reload()
+  open_sheet_after(tab, [])
+  expect printed(tab) == "" and tab.value(field) == ""
+  tab.click(copy_button)
+  expect printed(tab) == "Chock it."
+  open_sheet_after(tab, ["The long way home"])
+  expect printed(tab) == ""
+}
+
+fn backspace(tab: BrowserTab, letters: Int) {
+  tab.press_in(field, "end")
+  for _ in 0..letters { tab.press("backspace") }
+}
+
+test "erasing a note leaves the last note as it was" {
+  tab = low_garage_with_note()
+  open_sheet_after(tab, ["Over the edge"])
+  tab.type(field, "Chock it. Twice.")
+  backspace(tab, " Twice.".size)
+  open_sheet_after(tab, ["The low garage"])
+  if each(true, false) {
+    backspace(tab, tab.value(field).size)
+  } else {
+    tab.type(field, each("", " "))
+  }
+
+  tab.click(copy_button)
+  expect printed(tab) == "Chock it."
+}
+
+test "a note that can't be saved lasts as long as the tab" {
+  tab = open_tab("/")
+  tab.set_storage_full(true)
+  open_sheet_after(tab, [])
+  tab.type(field, "Measure.")
+  open_sheet_after(tab, [])
+  expect printed(tab) == "Measure."
+}
+
+test "two tabs write on different sheets at the same time" {
+  (first, second) = (open_tab("/"), open_tab("/"))
+  open_sheet_after(first, [])
+  open_sheet_after(second, ["Over the edge"])
+  for (one, other) in [("u", "g"), ("p", "o")] {
+    first.press_in(field, one)
+    second.press_in(field, other)
+  }
+
+  for tab in [first, second] { tab.reload() }
+  expect printed(first) == "up" and printed(second) == "go"
+}

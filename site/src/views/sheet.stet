@@ -1,17 +1,14 @@
 // One workable rig as a page to print and hand out.
 import icons { Icon }
-import storage
 import widgets/dialog
 import ../drawing/diagram { Diagram }
 import ../lesson
+import ../sheet_notes { note_on, write_note }
 import ../towing/picks { Slot, all_options }
 import ../towing/rig { Rig }
 import ../words/alternatives { what_about }
 import ../words/names { name_of, title_of }
 import ../words/story { story }
-
-// The browser keeps this, so that closing the sheet or the tab loses nothing.
-live trainers_note = storage.slot<Text>("trainers_note", "", area: :unsent)
 
 pub view SheetButton(rig: Rig, ...button) {
   <button on.click={lesson.open_sheet(rig)} ...>
@@ -27,13 +24,7 @@ pub view SheetDialog(rig: Rig) {
     on.close={lesson.close_sheet()}
   >
     <div class="sheet-tools">
-      <textarea
-        aria-label="Trainer's note"
-        placeholder="Add a note for your drivers"
-        rows="1"
-        value={@trainers_note.value}
-        on.input={@trainers_note.set(value)}
-      ></textarea>
+      <NoteEditor rig={rig}/>
       <button class="primary" autofocus on.click={Window.print()}>
         <Icon name={icons.printer}/>"Print"
       </button>
@@ -43,7 +34,33 @@ pub view SheetDialog(rig: Rig) {
   </dialog.Dialog>
 }
 
+view NoteEditor(rig: Rig) {
+  live note = note_on(lesson.situation, rig)
+
+  <textarea
+    id="trainers-note"
+    aria-label="Trainer's note"
+    placeholder="Add a note to this sheet"
+    rows="1"
+    readonly={sheet_notes.is_loading}
+    value={@note}
+    on.input={write_note(lesson.situation, rig, value)}
+  ></textarea>
+  if @note.is_blank() and not sheet_notes.last_note.is_blank() and not sheet_notes.is_loading {
+    <button
+      on.click={
+        write_note(lesson.situation, rig, sheet_notes.last_note)
+        Window.focus("trainers-note")
+      }
+    >
+      "Copy in my last note"
+    </button>
+  }
+}
+
 view Sheet(rig: Rig) {
+  live note = note_on(lesson.situation, rig)
+
   <article class="sheet">
     <div>
       <p class="kicker">"Rigging the Right Tow · Teaching sheet"</p>
@@ -56,8 +73,8 @@ view Sheet(rig: Rig) {
       }
       <div><dt class="kicker">"On scene"</dt><dd>"{rig.minutes()} min"</dd></div>
     </dl>
-    if not @trainers_note.value.is_blank() {
-      <p class="note"><b>"From your trainer: "</b>{@trainers_note.value.trim()}</p>
+    if not @note.is_blank() {
+      <p class="note"><b>"From your trainer: "</b>{@note.trim()}</p>
     }
     <Diagram situation={lesson.situation} rig={rig}/>
     <div class="others">

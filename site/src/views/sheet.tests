@@ -60,7 +60,7 @@ test "a note outlasts a reload" {
   expect tab.texts(css(".sheet .note")) == ["From your trainer: Measure the roof first."]
 }
 
-test "two tabs share the note, so neither writes over the other's words" {
+test "two tabs share a sheet's note, so neither writes over the other's words" {
   (first, second) = (open_tab("/"), open_tab("/"))
   for tab in [first, second] { tab.click("Teaching sheet") }
   first.type("Trainer's note", "Measure.")
