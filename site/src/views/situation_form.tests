@@ -47,3 +47,10 @@ test "Back undoes a whole slide of the roof" {
   tab.back()
   expect tab.value("Roof height in inches") == "84"
 }
+
+test "an undamaged electric sedan has a dead battery, and a hatchback a dead engine" {
+  tab = open_tab("/?job=electric.street.84.clear.wide.town&rig=any.any.any.any.any")
+  expect tab.has_text(css(".story"), "sits clear at both ends on the street with a dead battery.")
+  tab.type("Vehicle", "hatchback")
+  expect tab.has_text(css(".story"), "sits clear at both ends on the street with a dead engine.")
+}
