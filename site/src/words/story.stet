@@ -1,5 +1,6 @@
 // Tells a situation in words.
 import ../towing/situation { Fault, Situation }
+import ../towing/vehicles { Vehicle }
 import ./units { feet, listed, pounds }
 
 pub fn story(situation: Situation) -> Text {
@@ -37,4 +38,14 @@ fn whereabouts(situation: Situation) -> Text {
 fn damage(situation: Situation) -> Text {
   faults = Fault.all.filter(fault => situation.has(fault))
   if faults.is_empty() { "a dead engine" } else { listed(faults.map(fault => "{fault.phrase}")) }
+}
+
+test "only an undamaged vehicle has broken down, and by a part that it has" {
+  faults = Set.of(Fault.all.filter(_ => each(false, true)))
+  for vehicle in Vehicle.all {
+    told = story(Situation { vehicle, faults })
+    is_electric = vehicle.label.contains("Electric")
+    expect told.contains("battery") == (faults.is_empty() and is_electric)
+    expect told.contains("engine") == (faults.is_empty() and not is_electric)
+  }
 }
