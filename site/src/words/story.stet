@@ -37,7 +37,8 @@ fn whereabouts(situation: Situation) -> Text {
 
 fn damage(situation: Situation) -> Text {
   faults = Fault.all.filter(fault => situation.has(fault))
-  if faults.is_empty() { "a dead engine" } else { listed(faults.map(fault => "{fault.phrase}")) }
+  if not faults.is_empty() { return listed(faults.map(fault => "{fault.phrase}")) }
+  if situation.vehicle == :electric { "a dead battery" } else { "a dead engine" }
 }
 
 test "only an undamaged vehicle has broken down, and by a part that it has" {
