@@ -20,6 +20,9 @@ pub fn address_of(plan: Plan) -> Text {
   "/?job={job}&rig={rig}&compare={compare}"
 }
 
+// As `texts` gives it, with plain spaces for no-break ones.
+fn as_read(text: Str) -> Text { text.replace("\u{a0}", " ") }
+
 // The whole numbers in these elements, in the order in which they're read.
 pub fn figures(tab: BrowserTab, selector: Str) -> List<Int> {
   text = tab.texts(css(selector)).join(" ").replace(",", "").replace("%", "")
@@ -110,7 +113,10 @@ pub fn expect_page(tab: BrowserTab, plan: Plan, asked: Choice? = none) {
     left = survey.completions(picks).size
     expect (headline(tab) == "This rig works") == (picks.choices().size == 5)
     expect figures(tab, ".progress h2").first() == if left > 1 { some(left) } else { none }
-    expect tab.has_text(css(".progress"), "{title_of(drawn)}. It takes {drawn.minutes()} minutes.")
+    expect tab.has_text(
+      css(".progress"),
+      "{title_of(drawn)}. It takes {drawn.minutes()}\u{a0}minutes.",
+    )
   }
 }
 
@@ -130,7 +136,7 @@ fn expect_buttons(tab: BrowserTab, survey: Survey, picks: Picks) {
   captions = tab.texts(css(".option small"))
   for i, option in options {
     if not blocked.has(option) {
-      expect captions[i] == hint_for(option, survey.situation.vehicle)
+      expect captions[i] == as_read(hint_for(option, survey.situation.vehicle))
     } else if survey.is_available(Picks {}, option) {
       expect captions[i].starts_with("Ruled out by “")
       expect named_in(captions[i]) == blame.blamed(survey, picks, option)
@@ -149,7 +155,7 @@ fn expect_reasons(tab: BrowserTab, survey: Survey, attempts: [Picks]) {
   items = tab.texts(css("#verdict li"))
   expect items.size == reasons.size
   for i, reason in reasons {
-    sentence = objection(reason.rule, survey.situation, reason.rig)
+    sentence = as_read(objection(reason.rule, survey.situation, reason.rig))
     expect items[i].ends_with("{sentence} Rule {reason.rule.number()}")
   }
 }
@@ -190,8 +196,8 @@ pub fn expect_lists(tab: BrowserTab, plan: Plan) {
     title_of(rig),
     "{rig.minutes()} min",
     "{steering_percent(vehicle, rig)}%",
-    clearance(spare_height(situation, rig)),
-    pounds(whole_weight(vehicle, rig)),
+    as_read(clearance(spare_height(situation, rig))),
+    as_read(pounds(whole_weight(vehicle, rig))),
   ])
 
   expect tab.count(css(".rival")) == plan.compared.size
@@ -200,8 +206,8 @@ pub fn expect_lists(tab: BrowserTab, plan: Plan) {
     expect tab.attribute(css(card), "aria-label") == title_of(rig)
     expect tab.texts(css("{card} dd"))[4..] == [
       "{rig.minutes()} min",
-      clearance(spare_height(situation, rig)),
-      pounds(whole_weight(vehicle, rig)),
+      as_read(clearance(spare_height(situation, rig))),
+      as_read(pounds(whole_weight(vehicle, rig))),
       "{steering_percent(vehicle, rig)}%",
     ]
     differing =

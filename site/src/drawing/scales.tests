@@ -15,7 +15,7 @@ test "the wheels add up to the whole rig" with test_tabs {
 
 test "the gauge shows what the steering axle keeps" with test_tabs {
   tab = open_tab("/")
-  expect tab.has_text(css(".steering-words"), "Keeps 64% of the 3,000 lb")
+  expect tab.has_text(css(".steering-words"), "Keeps 64% of the 3,000\u{a0}lb")
   expect (tab.attribute(css(".gauge-fill"), "style") else "").contains("51.2%")
   expect tab.count(css(".too-light")) == 0
   tab.visit("/?job=minivan.street.84.clear.wide.town&rig=terrier.front.any.any.any")

@@ -12,7 +12,7 @@ import ../towing/rules { broken_rules }
 import ../towing/weights { steering_percent, whole_weight }
 import ../words/names { name_of, title_of }
 import ../words/objections { objection }
-import ../words/units { clearance, pounds }
+import ../words/units { clearance, pounds, short_minutes }
 import ./rig_list { ChooseButton }
 import ./sheet { SheetButton }
 
@@ -84,7 +84,7 @@ view Figures(rig: Rig) {
     for slot in Slot.all if slot != :truck {
       <div><dt>{slot.label}</dt><dd><ChoiceName choice={slot.choice_in(rig)}/></dd></div>
     }
-    <div><dt>"Time on scene"</dt><dd>"{rig.minutes()} min"</dd></div>
+    <div><dt>"Time on scene"</dt><dd>{short_minutes(rig.minutes())}</dd></div>
     <div><dt>"Headroom"</dt><dd>{clearance(spare_height(lesson.situation, rig))}</dd></div>
     <div><dt>"Whole rig"</dt><dd>{pounds(whole_weight(vehicle, rig))}</dd></div>
     <div><dt>"Steering keeps"</dt><dd>"{steering_percent(vehicle, rig)}%"</dd></div>

@@ -8,7 +8,7 @@ import ../towing/rig { Rig }
 import ../towing/situation { Situation }
 import ../towing/weights { steering_percent, whole_weight }
 import ../words/names { gear_of, title_of }
-import ../words/units { clearance, pounds }
+import ../words/units { clearance, pounds, short_minutes }
 
 const rows_a_page = 10
 
@@ -76,7 +76,7 @@ pub view RigList() {
 view Cell(row: Row, field: Str) {
   match field {
     "title" => <span class="rig-name"><b>{row.rig.truck.label}</b>", {gear_of(row.rig)}"</span>
-    "minutes" => "{row.minutes} min"
+    "minutes" => "{short_minutes(row.minutes)}"
     "steering" => "{row.steering}%"
     "headroom" => "{clearance(row.headroom)}"
     "weight" => "{pounds(row.weight)}"

@@ -9,6 +9,7 @@ import ../towing/rig { Rig }
 import ../words/alternatives { what_about }
 import ../words/names { name_of, title_of }
 import ../words/story { story }
+import ../words/units { short_minutes }
 
 pub view SheetButton(rig: Rig, ...button) {
   <button on.click={lesson.open_sheet(rig)} ...>
@@ -71,7 +72,7 @@ view Sheet(rig: Rig) {
       for slot in Slot.all {
         <div><dt class="kicker">{slot.label}</dt><dd>{name_of(slot.choice_in(rig))}</dd></div>
       }
-      <div><dt class="kicker">"On scene"</dt><dd>"{rig.minutes()} min"</dd></div>
+      <div><dt class="kicker">"On scene"</dt><dd>{short_minutes(rig.minutes())}</dd></div>
     </dl>
     if not @note.is_blank() {
       <p class="note"><b>"From your trainer: "</b>{@note.trim()}</p>

@@ -14,7 +14,7 @@ test "the page opens on the low garage" {
 test "every setting reaches the story, and outlasts a reload" {
   tab = open_tab("/")
   tab.type("Roof height in inches", "101")
-  expect tab.has_text(css(".story"), "roof of 8 ft 5 in")
+  expect tab.has_text(css(".story"), "roof of 8\u{a0}ft\u{a0}5\u{a0}in")
   tab.type("Vehicle", "minivan")
   tab.type("Where", "bank")
   tab.type("Parked", "nose_out")

@@ -4,6 +4,7 @@ import ../towing/blame
 import ../towing/picks { Choice, Picks }
 import ../towing/survey { Survey }
 import ../words/names { name_of, quoted, title_of }
+import ../words/units { minutes }
 import ./choices { id_of }
 import ./reasons { Reasons }
 import ./sheet { SheetButton }
@@ -43,7 +44,7 @@ view Progress() {
       </h2>
       <p>
         if left > 1 { "The quickest is drawn: " }
-        "{title_of(rig)}. It takes {rig.minutes()} minutes."
+        "{title_of(rig)}. It takes {minutes(rig.minutes())}."
       </p>
     </div>
     if lesson.picks != Picks.of(rig) {

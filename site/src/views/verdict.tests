@@ -91,7 +91,10 @@ test "a job that beats the fleet says so" {
   tab = open_tab("/")
   for button in ["The heavyweight", "Ox heavy wrecker", "Front wheel off"] { tab.click(button) }
   expect headline(tab) == "No rig in this fleet can do the job"
-  expect tab.has_text(css("#verdict"), "The Camel would carry 7,600 lb, and is rated for 7,000 lb.")
+  expect tab.has_text(
+    css("#verdict"),
+    "The Camel would carry 7,600\u{a0}lb, and is rated for 7,000\u{a0}lb.",
+  )
   expect tab.texts(css(".blocked[aria-pressed=true] b")) == ["Ox heavy wrecker"]
   expect tab.count(css(".option.blocked")) == 17
 }

@@ -6,12 +6,13 @@ import ../towing/rules { broken_rules }
 import ../towing/survey { Survey, displaced }
 import ./names { quoted }
 import ./objections { objection }
+import ./units { minutes }
 
 pub fn what_about(option: Choice, survey: Survey, rig: Rig) -> Text {
   alone = Picks {}.plus(option)
   swapped = survey.closest_rig(Picks.of(rig).plus(option))
   broken = broken_rules(survey.situation, swapped).first()
-    else return "That works too, in {swapped.minutes()} minutes."
+    else return "That works too, in {minutes(swapped.minutes())}."
 
   fixes = survey.completions(alone).map(other => displaced(Picks.of(other), swapped))
   if fixes.min_by(fix => fix.size) is some(fix) {

@@ -19,8 +19,8 @@ test "a driver who does what the sheet says has a workable rig" (situation: Situ
   for option in all_options().filter(it => survey.is_available(Picks {}, it)) {
     answer = what_about(option, survey, rig)
     var told = Picks.of(rig).plus(option)
-    minutes = survey.closest_rig(told).minutes()
-    expect (answer == "That works too, in {minutes} minutes.") == survey.can_finish(told)
+    time = survey.closest_rig(told).minutes()
+    expect (answer == "That works too, in {time}\u{a0}minutes.") == survey.can_finish(told)
     for fix in all_options() {
       if answer.contains("“{name_of(fix)}”") { told = told.plus(fix) }
     }

@@ -7,7 +7,7 @@ import ../towing/rules { Rule, broken_rules }
 import ../towing/situation { Situation }
 import ../towing/weights { weigh }
 import ./objections { objection, tallest_height, tallest_thing }
-import ./units { feet, pounds }
+import ./units { feet, inches, pounds }
 
 pub type Stage = scene | road
 
@@ -76,7 +76,8 @@ fn about_hookup(situation: Situation, rig: Rig) -> (Text, Text) {
   match rig.winching {
     :without if rig.truck.has_deck() or situation.place == :bank =>
       ("No cable.", "Nothing brings the {car} to the truck.")
-    :without => ("Lifted where it stands.", "The cradle raises the {end} wheels {lift_height} in.")
+    :without =>
+      ("Lifted where it stands.", "The cradle raises the {end} wheels {inches(lift_height)}.")
     :deck => ("Straight aboard.", "The winch pulls the {car} by its {end} end.")
     :drag => ("A short drag.", "The cable pulls the {car} into the open, where it's loaded.")
     :turn => (
@@ -89,7 +90,7 @@ fn about_hookup(situation: Situation, rig: Rig) -> (Text, Text) {
 fn about_roof(situation: Situation, rig: Rig) -> (Text, Text)? {
   spare = try headroom.spare_height(situation, rig)
   (
-    "{spare} in of headroom.",
+    "{inches(spare)} of headroom.",
     "The {tallest_thing(situation, rig)} is the tallest thing inside, at {tallest_height(situation, rig)}.",
   )
 }

@@ -116,18 +116,3 @@ test "every broken rule can be put in words" (situation: Situation, rig: Rig) {
     expect objection(rule, situation, rig).ends_with(".")
   }
 }
-
-test "an objection gives the figures" {
-  minivan = Situation { vehicle: :minivan, place: :garage }
-  rig = Rig { truck: :terrier, end: :rear, dollies: :light }
-  expect objection(:headroom, minivan, rig)
-    == "The raised minivan stands 7 ft 1 in until the dollies go on, so it needs a roof of 7 ft 3 in. This one is 7 ft."
-  expect objection(:dolly_rating, minivan, rig)
-    == "The front axle weighs 2,550 lb, and light dollies are rated for 2,000 lb."
-  expect objection(:steering_weight, minivan, Rig { ..rig, end: :front })
-    == "Hanging 2,550 lb behind the Terrier leaves its steering axle 46% of its weight, and it needs 50%."
-  expect objection(:winch_rating, Situation { ..minivan, place: :bank }, rig)
-    == "The bank takes a pull of 4,550 lb, and the Terrier's winch is rated for 3,500 lb."
-  expect objection(:lift_rating, Situation { vehicle: :pickup }, rig)
-    == "The Terrier would carry 3,100 lb, and is rated for 3,000 lb."
-}

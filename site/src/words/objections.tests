@@ -15,3 +15,22 @@ test "the skates that an objection asks for are the ones that the rules accept" 
     }
   }
 }
+
+fn as_read(rule: Rule, situation: Situation, rig: Rig) -> Text {
+  objection(rule, situation, rig).replace("\u{a0}", " ")
+}
+
+test "an objection gives the figures" {
+  minivan = Situation { vehicle: :minivan, place: :garage }
+  rig = Rig { truck: :terrier, end: :rear, dollies: :light }
+  expect as_read(:headroom, minivan, rig)
+    == "The raised minivan stands 7 ft 1 in until the dollies go on, so it needs a roof of 7 ft 3 in. This one is 7 ft."
+  expect as_read(:dolly_rating, minivan, rig)
+    == "The front axle weighs 2,550 lb, and light dollies are rated for 2,000 lb."
+  expect as_read(:steering_weight, minivan, Rig { ..rig, end: :front })
+    == "Hanging 2,550 lb behind the Terrier leaves its steering axle 46% of its weight, and it needs 50%."
+  expect as_read(:winch_rating, Situation { ..minivan, place: :bank }, rig)
+    == "The bank takes a pull of 4,550 lb, and the Terrier's winch is rated for 3,500 lb."
+  expect as_read(:lift_rating, Situation { vehicle: :pickup }, rig)
+    == "The Terrier would carry 3,100 lb, and is rated for 3,000 lb."
+}

@@ -1,7 +1,7 @@
 // The towing rules, as a driver would be told them.
 import ../towing/fleet { Dollies }
 import ../towing/rules { Rule, least_headroom, least_steering_percent }
-import ./units { pounds }
+import ./units { inches, pounds }
 
 pub fn wording(rule: Rule) -> Text {
   match rule {
@@ -9,7 +9,7 @@ pub fn wording(rule: Rule) -> Text {
     :firm_ground => "A vehicle that's down a bank is dragged up before it's loaded."
     :lane => "The Ox can't enter a narrow lane."
     :headroom =>
-      "Whatever goes under a roof needs {least_headroom} in to spare, even once it's raised."
+      "Whatever goes under a roof needs {inches(least_headroom)} to spare, even once it's raised."
     :turning_room => "A vehicle can't be turned in a narrow lane."
     :steered_turn => "A turn takes working steering and both front wheels."
     :winch_rating =>

@@ -1,7 +1,7 @@
 // Tells a situation in words.
 import ../towing/situation { Fault, Situation }
 import ../towing/vehicles { Vehicle }
-import ./units { feet, listed, pounds }
+import ./units { feet, listed, pounds, unbroken }
 
 pub fn story(situation: Situation) -> Text {
   vehicle = situation.vehicle
@@ -14,7 +14,7 @@ pub fn story(situation: Situation) -> Text {
 
   trip = match situation.trip {
     :town => "across town"
-    :highway => "40 highway miles away"
+    :highway => "{unbroken("40 highway miles")} away"
   }
 
   "{subject} sits {whereabouts(situation)} with {damage(situation)}. "

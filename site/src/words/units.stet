@@ -1,13 +1,22 @@
-pub fn pounds(weight: Int) -> Text { "{weight.with_commas()} lb" }
+// Joins a figure's words with no-break spaces, so that it's never split between lines.
+pub fn unbroken(figure: Str) -> Text { figure.replace(" ", "\u{a0}") }
 
-pub fn feet(inches: Int) -> Text {
-  if inches % 12 == 0 { "{inches / 12} ft" } else { "{inches / 12} ft {inches % 12} in" }
+pub fn pounds(weight: Int) -> Text { unbroken("{weight.with_commas()} lb") }
+
+pub fn inches(length: Int) -> Text { unbroken("{length} in") }
+
+pub fn feet(length: Int) -> Text {
+  unbroken(if length % 12 == 0 { "{length / 12} ft" } else { "{length / 12} ft {length % 12} in" })
 }
+
+pub fn minutes(time: Int) -> Text { unbroken("{time} minutes") }
+
+pub fn short_minutes(time: Int) -> Text { unbroken("{time} min") }
 
 // The gap under a roof, if there is a roof.
 pub fn clearance(spare: Int?) -> Text {
-  inches = spare else return "Open sky"
-  if inches < 0 { "{-inches} in too tall" } else { "{inches} in" }
+  gap = spare else return "Open sky"
+  if gap < 0 { "{inches(-gap)} too tall" } else { inches(gap) }
 }
 
 // Joins items as a sentence does: "a, b and c".
@@ -17,5 +26,6 @@ pub fn listed(items: [Text]) -> Text {
   "{items[..last].join(", ")} and {items[last]}"
 }
 
-expect pounds(10_460) == "10,460 lb" and feet(94) == "7 ft 10 in" and feet(84) == "7 ft"
+expect pounds(10_460) == "10,460\u{a0}lb"
+expect feet(94) == "7\u{a0}ft\u{a0}10\u{a0}in" and feet(84) == "7\u{a0}ft"
 expect listed(["a"]) == "a" and listed(["a", "b", "c"]) == "a, b and c"
