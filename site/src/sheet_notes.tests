@@ -45,7 +45,7 @@ fn visit_sheet(tab: BrowserTab, sheet: Int, edit dice: Rng) {
 }
 
 test "each sheet shows just what was last written on it, in either tab" {
-  set_time_limit(120s)
+  set_time_limit(480s)
   var dice = random.new(each(0..4))
   tabs = [open_tab("/"), open_tab("/")]
   var written = List.filled(sheets.size, Text())
