@@ -121,3 +121,23 @@ test "a vehicle that's seized at each end by a different fault is told to use fo
       + "winched. Rule 8",
   ]
 }
+
+test "two attempts at the rear end are told apart by their dollies" {
+  tab = open_tab("/")
+  for button in ["Over the edge", "Choose this rig", "The wrong end"] { tab.click(button) }
+  clash = "“Terrier garage wrecker” and “Short drag out” don't go together"
+  at = tab.texts(css("#verdict h3")).find(clash) else panic("they clash")
+  expect tab.texts(css(".cases > :nth-child({at + 1}) li")) == [
+    "Front end? The truck can't get at the hatchback's front unless the hatchback is turned. Rule 1",
+    "Rear end + Light dollies? Dolly wheels would overheat on the highway. Rule 19",
+    "Rear end + No dollies? The front wheels are driven, and rolling them would ruin the "
+      + "drivetrain. Rule 16",
+  ]
+}
+
+test "the first reason says that dollies are being tried" {
+  tab = open_tab("/")
+  for button in ["The long way home", "Mule light wrecker"] { tab.click(button) }
+  expect tab.texts(css("#verdict li"))[0]
+    == "Heavy dollies? Dolly wheels would overheat on the highway. Rule 19"
+}
