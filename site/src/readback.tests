@@ -5,7 +5,7 @@ import ./towing/blame
 import ./towing/headroom { spare_height }
 import ./towing/picks { Choice, Picks, all_options }
 import ./towing/plan { Plan }
-import ./towing/rig { Rig }
+import ./towing/rig { Rig, all_rigs }
 import ./towing/rules { Rule, is_workable }
 import ./towing/situation { Situation }
 import ./towing/survey { Survey }
@@ -151,12 +151,33 @@ fn expect_buttons(tab: BrowserTab, survey: Survey, picks: Picks) {
 }
 
 fn expect_reasons(tab: BrowserTab, survey: Survey, attempts: [Picks]) {
-  reasons = attempts.flat_map(attempt => blame.reasons(survey, attempt))
   items = tab.texts(css("#verdict li"))
-  expect items.size == reasons.size
-  for i, reason in reasons {
-    sentence = as_read(objection(reason.rule, survey.situation, reason.rig))
-    expect items[i].ends_with("{sentence} Rule {reason.rule.number()}")
+  var read_so_far = 0
+  for attempt in attempts {
+    var lead_ins = Set<Text>()
+    for reason in blame.reasons(survey, attempt) {
+      sentence = as_read(objection(reason.rule, survey.situation, reason.rig))
+      lead_in = items[read_so_far].strip_suffix("{sentence} Rule {reason.rule.number()}")
+        else panic("each item ends with its reason")
+      expect lead_ins.add(lead_in)
+      expect_enough_named(lead_in, survey.situation, attempt, reason)
+      read_so_far += 1
+    }
+  }
+
+  expect items.size == read_so_far
+}
+
+// A reason has to hold, word for word, however a driver rigs whatever goes unnamed.
+fn expect_enough_named(lead_in: Str, situation: Situation, picks: Picks, reason: blame.Reason) {
+  named = all_options().filter(option => lead_in.contains(name_of(option)))
+  expect named.all(option => option.is_in(reason.rig) and not picks.has(option))
+  sentence = objection(reason.rule, situation, reason.rig)
+  for rig in all_rigs() {
+    if picks.allows(rig) and named.all(option => option.is_in(rig)) {
+      expect reason.rule.is_broken(situation, rig)
+      expect objection(reason.rule, situation, rig) == sentence
+    }
   }
 }
 
