@@ -33,6 +33,7 @@ These are proved of the code in site/src/towing, for every situation and any cho
 - **An option is available exactly when some complete, workable rig includes it,** along with your choices in the other four rows. A rig is workable if it breaks none of the 19 rules at the foot of the page. An option is marked as ruled out just when it isn't available, except that a choice you've already made isn't marked for a clash among the others.
 - **A blocked option names the choices responsible.** Each group of choices that's blamed is one that you made, rules the option out, and has no choice to spare. No group is missed, and the choices that are named are just those in the groups. Clearing them frees the option. If the situation alone rules it out, none is named.
 - **The rules that are cited are enough, and each is needed.** Between them they stop every rig that has the option and the group. Each comes with such a rig, which breaks it and none of the others.
+- **A reason's lead-in names enough gear.** Its rule stops every rig that has that gear with the option and the group, and no two reasons in a list name the same gear.
 - **Choices that stop working are blamed in the same way.** If any rig works, clearing the marked choices is enough, and there's a fix. Each fix can be finished, fills no open row, and swaps as few choices as any could.
 - **Changing the situation never swaps your equipment,** or changes the rigs being compared. Nor does comparing swap it. Clearing empties just what you cleared, and taking several choices at once gives you just those, or nothing changes if they don't work. No step but a change of situation takes you from choices that work to choices that don't.
 - **The rig to draw has your choices, works if any such rig does, and is the quickest of those.** Workable rigs are listed once each, quickest first.
@@ -50,6 +51,7 @@ Three things are proved of the page itself: the situation form takes no step but
 - That the page shows what the proved functions say. site/src/agreement.tests reads back the drawn weights for all 144 combinations of vehicle, truck, end and dollies. It also reads back the buttons, captions, verdict, pictures, the table's first page and the cards for generated plans, and through 30 random lessons.
 - That the other 14 rules refuse no more than their wording says.
 - The time on scene, by which "quickest" is judged.
+- That a reason's wording, too, holds for every rig that its lead-in allows.
 - Which reason comes first, and so which part of the situation a caption names.
 - That the situation and the compared rigs come back from the address, and that the browser hands back the address that it was given.
 - That a note is kept, shows only on the sheet that it was written on or copied to, and is never changed by writing another.

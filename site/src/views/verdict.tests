@@ -104,8 +104,10 @@ test "the obvious attempt is answered first, and then each way around it" {
   tab.click("Light dollies")
   expect tab.texts(css(".notes .problem b")) == ["Stay within the dollies."]
   expect tab.texts(css("#verdict li")) == [
-    "The front axle weighs 2,200 lb, and light dollies are rated for 2,000 lb. Rule 18",
-    "Front end? The truck can't get at the wagon's front unless the wagon is turned. Rule 1",
+    "Terrier garage wrecker + Rear end? The front axle weighs 2,200 lb, and light dollies are "
+      + "rated for 2,000 lb. Rule 18",
+    "Front end + No winching? The truck can't get at the wagon's front unless the wagon is "
+      + "turned. Rule 1",
     "Front end + Drag and turn? The lane leaves no room to turn the wagon. Rule 5",
     "Camel flatbed + Short drag out? Dollies can't be chained down on a flatbed's deck. Rule 11",
   ]
