@@ -136,3 +136,17 @@ test "a note for the low garage isn't on the flatbed's sheet for the long way ho
   for button in ["Close", "The long way home", "Teaching sheet"] { tab.click(button) }
   expect tab.texts(css(".sheet .note")) == []
 }
+
+test "the sheet gives both reasons why the Mule can't take the long way home" {
+  tab = open_tab("/")
+  for button in ["The long way home", "Teaching sheet"] { tab.click(button) }
+  answers = tab.texts(css(".others li"))
+  expect answers[1]
+    == "Mule light wrecker? Never here. Dollies would overheat on the highway (rule 19). "
+      + "A lift without dollies would roll driven wheels (rule 16)."
+  expect answers[2] == "Ox heavy wrecker? Never here. The Ox is too wide for the lane (rule 3)."
+  expect answers.has(
+    "No winching? Never here. The steering would be too light on the Terrier (rule 15). "
+      + "Inside, the roof is too low for the Mule, Ox or Camel (rule 4)."
+  )
+}
