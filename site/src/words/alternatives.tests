@@ -1,5 +1,8 @@
 import ../towing/picks { all_options }
+import ../towing/rig { all_rigs }
+import ../towing/rules { Rule }
 import ../towing/situation { Situation }
+import ../towing/vehicles { Vehicle }
 import ./names { name_of }
 
 test "an answer says never just when no workable rig has the option" (
@@ -26,5 +29,30 @@ test "a driver who does what the sheet says has a workable rig" (situation: Situ
     }
 
     expect told.has(option) and survey.can_finish(told)
+  }
+}
+
+// The rules that an answer gives by number, each with the words before it.
+fn rules_given(answer: Str) -> List<(Rule, Text)> {
+  answer.split(')').list().filter_map(sentence => {
+    (words, number) = sentence.cut_text("(rule\u{a0}")
+    (Rule.all[try (try number).to_int() - 1], Text(words))
+  })
+}
+
+test "a never gives the page's rules, which between them stop every rig with the option" (
+  situation: Situation,
+  option: Choice,
+) {
+  for vehicle in Vehicle.all {
+    survey = Survey(Situation { ..situation, vehicle })
+    drawn = survey.workable.first() else continue
+    if survey.is_available(Picks {}, option) { continue }
+    given = rules_given(what_about(option, survey, drawn)).map(it => it.0)
+    for rig in all_rigs().filter(it => option.is_in(it)) {
+      expect given.any(rule => rule.is_broken(survey.situation, rig))
+    }
+
+    expect given == reasons(survey, Picks {}.plus(option)).map(reason => reason.rule)
   }
 }
