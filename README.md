@@ -34,6 +34,7 @@ These are proved of the code in site/src/towing, for every situation and any cho
 - **A blocked option names the choices responsible.** Each group of choices that's blamed is one that you made, rules the option out, and has no choice to spare. No group is missed, and the choices that are named are just those in the groups. Clearing them frees the option. If the situation alone rules it out, none is named.
 - **The rules that are cited are enough, and each is needed.** Between them they stop every rig that has the option and the group. Each comes with such a rig, which breaks it and none of the others.
 - **A reason's lead-in names enough gear.** Its rule stops every rig that has that gear with the option and the group, and no two reasons in a list name the same gear.
+- **A sheet's “Never here” has all the rules** that are cited when the option is pressed with nothing chosen, and between them they stop every rig that has it. Putting them in words is only tested.
 - **Choices that stop working are blamed in the same way.** If any rig works, clearing the marked choices is enough, and there's a fix. Each fix can be finished, fills no open row, and swaps as few choices as any could.
 - **Changing the situation never swaps your equipment,** or changes the rigs being compared. Nor does comparing swap it. Clearing empties just what you cleared, and taking several choices at once gives you just those, or nothing changes if they don't work. No step but a change of situation takes you from choices that work to choices that don't.
 - **The rig to draw has your choices, works if any such rig does, and is the quickest of those.** Workable rigs are listed once each, quickest first.

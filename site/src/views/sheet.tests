@@ -17,7 +17,7 @@ test "the sheet has the rig, its weights, and an answer about every other option
   expect tab.has_text(css(".sheet"), "Training assumptions.")
   answers = tab.texts(css(".others li"))
   expect answers.size == 12
-  expect answers.has("Ox heavy wrecker? Never here. The Ox is too wide for the lane.")
+  expect answers.has("Ox heavy wrecker? Never here. The Ox is too wide for the lane (rule 3).")
   expect answers.has(
     "No dollies? The front wheels are driven, and rolling them would ruin the drivetrain. "
       + "It works with “Camel flatbed”, “Rear skates” and “Short drag out”."

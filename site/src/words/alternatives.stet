@@ -1,10 +1,10 @@
 // Answers a driver who looks at a workable rig, and asks about an option that it doesn't use.
-import ../towing/blame { reasons }
 import ../towing/picks { Choice, Picks }
 import ../towing/rig { Rig }
 import ../towing/rules { broken_rules }
 import ../towing/survey { Survey, displaced }
 import ./names { quoted }
+import ./never { why_never }
 import ./objections { objection }
 import ./units { minutes }
 
@@ -19,6 +19,5 @@ pub fn what_about(option: Choice, survey: Survey, rig: Rig) -> Text {
     return "{objection(broken, survey.situation, swapped)} It works with {quoted(fix)}."
   }
 
-  reason = reasons(survey, alone).first() else panic("a rig that doesn't work breaks some rule")
-  "Never here. {objection(reason.rule, survey.situation, reason.rig)}"
+  "Never here. {why_never(option, survey)}"
 }

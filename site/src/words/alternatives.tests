@@ -1,3 +1,4 @@
+import ../towing/blame { reasons }
 import ../towing/picks { all_options }
 import ../towing/rig { all_rigs }
 import ../towing/rules { Rule }

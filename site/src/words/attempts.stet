@@ -22,7 +22,10 @@ pub fn attempts(survey: Survey, picks: Picks) -> List<Attempt> {
 
   found = reasons(survey, picks)
   first = found.first() else return []
-  found.map(reason => Attempt { reason, gear: gear_tried(survey.situation, picks, reason, first.rig) })
+  found.map(reason => Attempt {
+    reason,
+    gear: gear_tried(survey.situation, picks, reason, first.rig),
+  })
 }
 
 // The gear that the reason depends on, and how it gets around the `first` attempt.
@@ -41,7 +44,9 @@ fn gear_tried(situation: Situation, picks: Picks, reason: Reason, first: Rig) ->
   var named = Picks.of(reason.rig)
   for slot in Slot.all {
     invariant named.allows(reason.rig)
-    invariant every rig: Rig { if named.allows(rig) { reason.rule.is_broken(situation, rig) } }
+    invariant every rig: Rig {
+      if named.allows(rig) { reason.rule.is_broken(situation, rig) }
+    }
 
     // Different dollies and skates often just follow from a change of truck, end or winching.
     is_workaround = slot is not :dollies | :skates and not slot.choice_in(reason.rig).is_in(first)
@@ -55,7 +60,9 @@ fn gear_tried(situation: Situation, picks: Picks, reason: Reason, first: Rig) ->
 // Whether every rig with these choices meets the reason's objection, in the same words.
 fn always_holds(situation: Situation, picks: Picks, reason: Reason) -> Bool {
   claim if result {
-    every rig: Rig { if picks.allows(rig) { reason.rule.is_broken(situation, rig) } }
+    every rig: Rig {
+      if picks.allows(rig) { reason.rule.is_broken(situation, rig) }
+    }
   }
 
   words = objection(reason.rule, situation, reason.rig)

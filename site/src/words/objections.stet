@@ -75,18 +75,19 @@ pub fn tallest_height(situation: Situation, rig: Rig) -> Text {
   if settles { "{feet(peak.height)} until the dollies go on" } else { feet(peak.height) }
 }
 
-// Asks for all the skates that the vehicle needs, whichever it has already.
 fn would_scrape(situation: Situation) -> Text {
-  seized = End.all.filter(end => situation.seized_by(end) is not none)
-  faults = Fault.all.filter(fault => seized.any(end => situation.seized_by(end) == fault))
-  which = match seized {
+  faults = Fault.all.filter(fault => End.all.any(end => situation.seized_by(end) == fault))
+  damage = listed(faults.map(fault => "{fault.phrase}"))
+  "With {damage}, the {situation.vehicle.noun} needs {skates_wanted(situation)} skates to be winched."
+}
+
+// All the skates that the vehicle needs, whichever it has already.
+pub fn skates_wanted(situation: Situation) -> Text {
+  match End.all.filter(end => situation.seized_by(end) is not none) {
     [] => panic("the rule isn't broken")
     [end] => end.name
     else => "four"
   }
-
-  damage = listed(faults.map(fault => "{fault.phrase}"))
-  "With {damage}, the {situation.vehicle.noun} needs {which} skates to be winched."
 }
 
 // The part of the situation that brings a rule into play, or none for a rule that always applies.

@@ -44,7 +44,7 @@ fn damage(situation: Situation) -> Text {
 test "only an undamaged vehicle has broken down, and by a part that it has" {
   faults = Set.of(Fault.all.filter(_ => each(false, true)))
   for vehicle in Vehicle.all {
-    told = story(Situation { vehicle, faults })
+    told = story(Situation { vehicle, faults: copy faults })
     is_electric = vehicle.label.contains("Electric")
     expect told.contains("battery") == (faults.is_empty() and is_electric)
     expect told.contains("engine") == (faults.is_empty() and not is_electric)

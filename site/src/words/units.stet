@@ -20,10 +20,10 @@ pub fn clearance(spare: Int?) -> Text {
 }
 
 // Joins items as a sentence does: "a, b and c".
-pub fn listed(items: [Text]) -> Text {
+pub fn listed(items: [Text], last_word: Str = "and") -> Text {
   if items.size <= 1 { return items.join("") }
   last = items.size - 1
-  "{items[..last].join(", ")} and {items[last]}"
+  "{items[..last].join(", ")} {last_word} {items[last]}"
 }
 
 expect pounds(10_460) == "10,460\u{a0}lb"
