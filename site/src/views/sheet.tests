@@ -97,19 +97,40 @@ test "only the sheet is printed, and it fits on a page" {
   expect 600.0 < tab.bounding_box(css(".sheet")).height <= 960.0
 }
 
-fn printed_height(address: Str) -> F64 {
+fn expect_one_page(address: Str) {
   tab = open_tab(address)
   tab.click("Teaching sheet")
   tab.type("Trainer's note", "Measure the roof first.")
-  tab.resize(720, 960)
   tab.set_printing(true)
-  tab.bounding_box(css(".sheet")).height
+
+  // These are Letter and A4, inside half-inch margins. The dialog's own padding is printed too.
+  for (width, height) in [(720, 960), (697, 1026)] {
+    tab.resize(width, height)
+    printed = tab.bounding_box(css("dialog"))
+    expect printed.y + printed.height <= F64(height)
+
+    // The sheet isn't shrunk to fit: a line of its smallest text is 12.3 pixels tall.
+    expect tab.bounding_box(css(".small-print")).height > 18.5
+    expect tab.bounding_box(css(".sheet .road-picture")).width > 607.0
+  }
 }
 
 test "the sheet for a badly damaged minivan fits on a page" {
   set_time_limit(120s)
   job = "minivan.garage.88.nose_in.wide.town.brake.park.flat"
-  expect printed_height("/?job={job}&rig=any.any.any.any.any") <= 960.0
+  expect_one_page("/?job={job}&rig=any.any.any.any.any")
+}
+
+test "a sheet with long answers fits on a page" {
+  set_time_limit(120s)
+  (job, rig) = each(
+    ("electric.garage.90.nose_in.narrow.highway.park", "any.any.any.any.any"),
+    ("minivan.garage.105.nose_in.wide.highway.steering", "any.any.any.any.any"),
+    ("minivan.garage.85.nose_in.wide.highway.brake.park.flat", "camel.rear.without.both.drag"),
+    ("pickup.garage.87.nose_out.wide.town.brake.park.flat", "mule.rear.without.rear.turn"),
+  )
+
+  expect_one_page("/?job={job}&rig={rig}")
 }
 
 test "each vehicle's wordiest sheet in a low garage fits on a page" {
@@ -126,7 +147,7 @@ test "each vehicle's wordiest sheet in a low garage fits on a page" {
     rig => all_options().sum(it => what_about(it, survey, rig).size)
   ) else panic("some rig can do each of these jobs")
   plan = Plan { situation: survey.situation, picks: Picks.of(wordiest) }
-  expect printed_height(address_of(plan)) <= 960.0
+  expect_one_page(address_of(plan))
 }
 
 test "a note for the low garage isn't on the flatbed's sheet for the long way home" {
