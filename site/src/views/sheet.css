@@ -21,6 +21,7 @@ dd { margin: 0; font-size: 0.875rem; font-weight: 700 }
 .others li { margin: 0 0 0.1875rem; break-inside: avoid }
 
 @media print {
+  .sheet-dialog { padding: 0 }
   .sheet-tools { display: none }
   /* This fits the sheet on one page of Letter or A4, with room for a short note. */
   .sheet { zoom: 0.73; max-width: 52rem; margin-inline: auto }

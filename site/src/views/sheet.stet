@@ -4,12 +4,12 @@ import widgets/dialog
 import ../drawing/diagram { Diagram }
 import ../lesson
 import ../sheet_notes { note_on, write_note }
-import ../towing/picks { Slot, all_options }
+import ../towing/picks { Slot }
 import ../towing/rig { Rig }
-import ../words/alternatives { what_about }
+import ../words/alternatives { answers }
 import ../words/names { name_of, title_of }
 import ../words/story { story }
-import ../words/units { short_minutes }
+import ../words/units { listed, short_minutes }
 
 pub view SheetButton(rig: Rig, ...button) {
   <button on.click={lesson.open_sheet(rig)} ...>
@@ -81,8 +81,8 @@ view Sheet(rig: Rig) {
     <div class="others">
       <h3 class="kicker">"What about the other options?"</h3>
       <ul>
-        for option in all_options() if not option.is_in(rig) key name_of(option) {
-          <li><b>"{name_of(option)}? "</b>{what_about(option, lesson.survey, rig)}</li>
+        for answer in answers(lesson.survey, rig) {
+          <li><b>"{listed(answer.options.map(name_of), last_word: "or")}? "</b>{answer.words}</li>
         }
       </ul>
     </div>

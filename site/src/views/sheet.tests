@@ -15,10 +15,14 @@ test "the sheet has the rig, its weights, and an answer about every other option
     == ["Terrier garage wrecker", "Rear end", "Heavy dollies", "No skates", "No winching", "17 min"]
   expect tab.texts(css(".sheet .weight")) == ["1,939 lb", "6,161 lb", "2,360 lb"]
   expect tab.has_text(css(".sheet"), "Training assumptions.")
-  answers = tab.texts(css(".others li"))
-  expect answers.size == 12
-  expect answers.has("Ox heavy wrecker? Never here. The Ox is too wide for the lane (rule 3).")
-  expect answers.has(
+  lines = tab.texts(css(".others li"))
+  expect tab.texts(css(".others li b")) == [
+    "Mule light wrecker?", "Ox heavy wrecker?", "Camel flatbed?", "Front end?", "No dollies?",
+    "Light dollies?", "Front skates or Four skates?", "Rear skates?", "Straight aboard?",
+    "Short drag out?", "Drag and turn?",
+  ]
+  expect lines.has("Ox heavy wrecker? Never here. The Ox is too wide for the lane (rule 3).")
+  expect lines.has(
     "No dollies? The front wheels are driven, and rolling them would ruin the drivetrain. "
       + "It works with “Camel flatbed”, “Rear skates” and “Short drag out”."
   )
@@ -103,7 +107,7 @@ fn expect_one_page(address: Str) {
   tab.type("Trainer's note", "Measure the roof first.")
   tab.set_printing(true)
 
-  // These are Letter and A4, inside half-inch margins. The dialog's own padding is printed too.
+  // These are Letter and A4, inside half-inch margins. Any padding on the dialog is printed too.
   for (width, height) in [(720, 960), (697, 1026)] {
     tab.resize(width, height)
     printed = tab.bounding_box(css("dialog"))
@@ -143,9 +147,8 @@ test "each vehicle's wordiest sheet in a low garage fits on a page" {
     facing: each(Facing.nose_in, Facing.nose_out),
   })
 
-  wordiest = survey.workable.max_by(
-    rig => all_options().sum(it => what_about(it, survey, rig).size)
-  ) else panic("some rig can do each of these jobs")
+  wordiest = survey.workable.max_by(rig => answers(survey, rig).sum(it => it.words.size))
+    else panic("some rig can do each of these jobs")
   plan = Plan { situation: survey.situation, picks: Picks.of(wordiest) }
   expect_one_page(address_of(plan))
 }
@@ -161,12 +164,12 @@ test "a note for the low garage isn't on the flatbed's sheet for the long way ho
 test "the sheet gives both reasons why the Mule can't take the long way home" {
   tab = open_tab("/")
   for button in ["The long way home", "Teaching sheet"] { tab.click(button) }
-  answers = tab.texts(css(".others li"))
-  expect answers[1]
+  lines = tab.texts(css(".others li"))
+  expect lines[1]
     == "Mule light wrecker? Never here. Dollies would overheat on the highway (rule 19). "
       + "A lift without dollies would roll driven wheels (rule 16)."
-  expect answers[2] == "Ox heavy wrecker? Never here. The Ox is too wide for the lane (rule 3)."
-  expect answers.has(
+  expect lines[2] == "Ox heavy wrecker? Never here. The Ox is too wide for the lane (rule 3)."
+  expect lines.has(
     "No winching? Never here. The steering would be too light on the Terrier (rule 15). "
       + "Inside, the roof is too low for the Mule, Ox or Camel (rule 4)."
   )

@@ -1,5 +1,5 @@
 // Answers a driver who looks at a workable rig, and asks about an option that it doesn't use.
-import ../towing/picks { Choice, Picks }
+import ../towing/picks { Choice, Picks, all_options }
 import ../towing/rig { Rig }
 import ../towing/rules { broken_rules }
 import ../towing/survey { Survey, displaced }
@@ -8,7 +8,21 @@ import ./never { why_never }
 import ./objections { objection }
 import ./units { minutes }
 
-pub fn what_about(option: Choice, survey: Survey, rig: Rig) -> Text {
+// A line of the sheet, which options with the same answer share.
+pub data Answer { options: List<Choice>, key words: Text }
+
+pub fn answers(survey: Survey, rig: Rig) -> List<Answer> {
+  var sharing = Map<Text, List<Choice>>()
+  for option in all_options() {
+    if not option.is_in(rig) {
+      sharing.get_or_insert(what_about(option, survey, rig), []).push(option)
+    }
+  }
+
+  sharing.map((words, options) => Answer { options, words })
+}
+
+fn what_about(option: Choice, survey: Survey, rig: Rig) -> Text {
   alone = Picks {}.plus(option)
   swapped = survey.closest_rig(Picks.of(rig).plus(option))
   broken = broken_rules(survey.situation, swapped).first()

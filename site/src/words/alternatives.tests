@@ -1,5 +1,4 @@
 import ../towing/blame { reasons }
-import ../towing/picks { all_options }
 import ../towing/rig { all_rigs }
 import ../towing/rules { Rule }
 import ../towing/situation { Situation }
@@ -55,5 +54,16 @@ test "a never gives the page's rules, which between them stop every rig with the
     }
 
     expect given == reasons(survey, Picks {}.plus(option)).map(reason => reason.rule)
+  }
+}
+
+test "each other option is on one line, which has its own answer" (situation: Situation, row: u8) {
+  survey = Survey(situation)
+  if survey.workable.is_empty() { return }
+  rig = survey.workable[Int(row) % survey.workable.size]
+  lines = answers(survey, rig)
+  for option in all_options() {
+    expect lines.filter(line => line.options.has(option)).map(line => line.words)
+      == if option.is_in(rig) { [] } else { [what_about(option, survey, rig)] }
   }
 }
