@@ -1,4 +1,5 @@
-import test_tabs { css, open_tab }
+import test_tabs { css, open_tab, role }
+import ../readback { figures }
 
 with test_tabs
 
@@ -18,4 +19,18 @@ test "the tables have the figures that the sums use" {
   tab.click("The vehicles")
   expect tab.texts(css(".assumptions tbody tr:nth-child(2) td")).join(" | ")
     == "Wagon | all-wheel drive | 66 | 2,200 | 1,700"
+}
+
+test "every figure in the low garage's sums is given" {
+  tab = open_tab("/")
+  var given = List<Int>()
+  for topic in tab.texts(role(:tab)) {
+    tab.click(topic)
+    given.extend(figures(tab, ".assumptions td"))
+  }
+
+  (steering, time, height) = ([6400, 1700, 80, 2200, 108, 210], [16, 3, 10], [66, 12, 128, 108])
+  for sum in [steering[..], time[..], height[..]] {
+    expect sum.filter(figure => not given.has(figure)) == []
+  }
 }
