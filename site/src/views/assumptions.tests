@@ -1,5 +1,10 @@
-import test_tabs { css, open_tab, role }
+import test_tabs { BrowserTab, css, open_tab, role }
 import ../readback { figures }
+import ../towing/headroom { spare_height }
+import ../towing/picks { Slot }
+import ../towing/rig { Rig, all_rigs }
+import ../towing/situation { Situation }
+import ../towing/weights { Weights, steering_percent, weigh, whole_weight }
 
 with test_tabs
 
@@ -32,5 +37,90 @@ test "every figure in the low garage's sums is given" {
   (steering, time, height) = ([6400, 1700, 80, 2200, 108, 210], [16, 3, 10], [66, 12, 128, 108])
   for sum in [steering[..], time[..], height[..]] {
     expect sum.filter(figure => not given.has(figure)) == []
+  }
+}
+
+// Each figure in the tables, by the headings of its row and its column.
+data Printed { cells: Map<(Text, Text), Int> }
+
+fn Printed.new(tab: BrowserTab) -> Printed {
+  var cells = Map<(Text, Text), Int>()
+  for topic in tab.texts(role(:tab)) {
+    tab.click(topic)
+    headings = tab.texts(css(".assumptions thead th"))
+    for row in 1..=tab.count(css(".assumptions tbody tr")) {
+      texts = tab.texts(css(".assumptions tbody tr:nth-child({row}) td"))
+      for i, text in texts {
+        if text.replace(",", "").to_int() is some(figure) {
+          cells[(texts[0], headings[i])] = figure
+        }
+      }
+    }
+  }
+
+  Printed { cells }
+}
+
+fn Printed.at(self, row: Text, column: Text) -> Int {
+  @cells.get((row, column)) else panic("“{column}” isn't given for “{row}”")
+}
+
+// The next three follow "The sums" as a driver would, with no figure but those in the tables.
+fn Printed.weights(self, car: Text, rig: Rig) -> Weights {
+  truck = name_of(:truck(rig.truck))
+  (front, rear) = (@at(car, "Front axle, lb"), @at(car, "Rear axle, lb"))
+  (first, other) = if rig.end == :front { (front, rear) } else { (rear, front) }
+  far = other + @at(name_of(:dollies(rig.dollies)), "Weighs, lb")
+  (moment, carried, trailing) = if rig.truck == :camel {
+    lead = @at(truck, "Deck lead, in")
+    (first * lead - far * (@at(car, "Wheelbase, in") - lead), first + far, 0)
+  } else {
+    (-first * @at(truck, "Overhang, in"), first, far)
+  }
+
+  (empty_steering, empty_drive) = (@at(truck, "Steering axle, lb"), @at(truck, "Drive axle, lb"))
+  steering = empty_steering + moment.floor_div(@at(truck, "Wheelbase, in"))
+  Weights { steering, drive: empty_steering + empty_drive + carried - steering, trailing }
+}
+
+fn Printed.tallest(self, car: Text, rig: Rig) -> Int {
+  (truck, height) = (name_of(:truck(rig.truck)), @at(car, "Height, in"))
+  if rig.winching is :drag | :turn {
+    return height + @at(name_of(:skates(rig.skates)), "Raises, in")
+  }
+
+  (lift, wheelbase) = (@at(truck, "Raises, in"), @at(car, "Wheelbase, in"))
+  if rig.truck == :camel { return max(@at(truck, "Height, in"), height + lift) }
+
+  reach = if rig.end == :rear {
+    @at(car, "Roof ends, in")
+  } else {
+    wheelbase - @at(car, "Roof starts, in")
+  }
+
+  dollies = @at(name_of(:dollies(rig.dollies)), "Raises, in")
+  before = height + (lift * reach).ceil_div(wheelbase)
+  after = height + dollies + ((lift - dollies) * reach).ceil_div(wheelbase)
+  max(@at(truck, "Height, in"), max(before, after))
+}
+
+fn Printed.minutes(self, rig: Rig) -> Int {
+  [Slot.truck, :dollies, :skates, :winching].sum(it => @at(name_of(it.choice_in(rig)), "Minutes"))
+}
+
+test "a driver gets every weight, headroom and time from the tables alone" {
+  set_time_limit(120s)
+  printed = Printed(open_tab("/"))
+  for vehicle in Vehicle.all {
+    garage = Situation { vehicle, place: :garage }
+    for rig in all_rigs() {
+      weights = printed.weights(vehicle.label, rig)
+      empty = printed.at(name_of(:truck(rig.truck)), "Steering axle, lb")
+      expect weights == weigh(vehicle, rig)
+      expect weights.steering * 100 / empty == steering_percent(vehicle, rig)
+      expect weights.steering + weights.drive + weights.trailing == whole_weight(vehicle, rig)
+      expect garage.roof - printed.tallest(vehicle.label, rig) == spare_height(garage, rig)
+      expect printed.minutes(rig) == rig.minutes()
+    }
   }
 }
