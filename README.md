@@ -51,6 +51,7 @@ Three things are proved of the page itself: the situation form takes no step but
 
 - That the page shows what the proved functions say. site/src/agreement.tests reads back the drawn weights for all 144 combinations of vehicle, truck, end and dollies. It also reads back the buttons, captions, verdict, pictures, the table's first page and the cards for generated plans, and through 30 random lessons.
 - That the other 14 rules refuse no more than their wording says.
+- That Training assumptions gives every figure behind the weights, the headroom and the time. A test works them out from its tables alone, for every vehicle and rig.
 - The time on scene, by which "quickest" is judged.
 - That a reason's wording, too, holds for every rig that its lead-in allows.
 - Which reason comes first, and so which part of the situation a caption names.

@@ -2,16 +2,19 @@
 import fields
 import extra/data_table { column }
 import widgets/tabs
-import ../towing/fleet { Truck }
+import ../towing/fleet { Dollies, Skates, Truck, Winching, deck_height, lift_height, skate_height }
 import ../towing/rules { Rule }
 import ../towing/vehicles { Vehicle }
 import ../words/names { name_of }
 import ../words/rulebook { wording }
+import ../words/sums { Sum, working }
 
 table Topic | label: Str {
   rules     | "The rules"
   trucks    | "The trucks"
   vehicles  | "The vehicles"
+  gear      | "The gear"
+  sums      | "The sums"
 }
 
 pub view Assumptions() {
@@ -38,6 +41,8 @@ pub view Assumptions() {
         :rules => <Rulebook/>
         :trucks => <Trucks/>
         :vehicles => <Vehicles/>
+        :gear => <Gear/>
+        :sums => <Sums/>
       }
     </tabs.Panel>
   </section>
@@ -49,6 +54,12 @@ view Rulebook() {
   </ol>
 }
 
+view Sums() {
+  <ul class="sums">
+    for sum in Sum.all { <li><b>"{sum.title}. "</b>{working(sum)}</li> }
+  </ul>
+}
+
 fn with_commas(cell: Str) -> Text { cell.to_int()?.with_commas() else cell }
 
 data TruckRow {
@@ -58,8 +69,11 @@ data TruckRow {
   rear: Int,
   wheelbase: Int,
   overhang: Int?,
+  deck_lead: Int?,
+  rise: Int,
   capacity: Int,
   winch: Int,
+  minutes: Int,
 }
 
 TruckRow is fields.Fields
@@ -73,8 +87,11 @@ fn truck_row(truck: Truck) -> TruckRow {
     rear: chassis.rear,
     wheelbase: chassis.wheelbase,
     overhang: if truck.has_deck() { none } else { chassis.overhang },
+    deck_lead: if truck.has_deck() { -chassis.overhang } else { none },
+    rise: if truck.has_deck() { deck_height } else { lift_height },
     capacity: truck.capacity,
     winch: truck.winch,
+    minutes: truck.minutes,
   }
 }
 
@@ -86,8 +103,11 @@ view Trucks() {
     column("rear", "Drive axle, lb"),
     column("wheelbase", "Wheelbase, in"),
     column("overhang", "Overhang, in"),
+    column("deck_lead", "Deck lead, in"),
+    column("rise", "Raises, in"),
     column("capacity", "Carries, lb"),
     column("winch", "Winch, lb"),
+    column("minutes", "Minutes"),
   ]
   live table = data_table.table(Truck.all.map(truck_row), row => row.name, @columns)
 
@@ -96,16 +116,30 @@ view Trucks() {
   </data_table.Table>
 }
 
-data VehicleRow { name: Text, drive: Text, height: Int, front: Int, rear: Int }
+data VehicleRow {
+  name: Text,
+  drive: Text,
+  height: Int,
+  front: Int,
+  rear: Int,
+  wheelbase: Int,
+  roof_start: Int,
+  roof_end: Int,
+}
+
 VehicleRow is fields.Fields
 
 fn vehicle_row(vehicle: Vehicle) -> VehicleRow {
+  body = vehicle.body()
   VehicleRow {
     name: vehicle.label,
     drive: vehicle.drive.label,
-    height: vehicle.body().height,
+    height: body.height,
     front: vehicle.front,
     rear: vehicle.rear,
+    wheelbase: body.wheelbase,
+    roof_start: body.roof_start,
+    roof_end: body.roof_end,
   }
 }
 
@@ -116,10 +150,57 @@ view Vehicles() {
     column("height", "Height, in"),
     column("front", "Front axle, lb"),
     column("rear", "Rear axle, lb"),
+    column("wheelbase", "Wheelbase, in"),
+    column("roof_start", "Roof starts, in"),
+    column("roof_end", "Roof ends, in"),
   ]
   live table = data_table.table(Vehicle.all.map(vehicle_row), row => row.name, @columns)
 
   <data_table.Table table={@table} label="Vehicles">
+    view cell(row, field) { {with_commas(@table.cell_text(row, field))} }
+  </data_table.Table>
+}
+
+data GearRow {
+  name: Text,
+  weight: Int? = none,
+  rise: Int? = none,
+  capacity: Int? = none,
+  minutes: Int,
+}
+
+GearRow is fields.Fields
+
+fn gear_rows() -> List<GearRow> {
+  dollies = Dollies.all.map(it => GearRow {
+    name: it.label,
+    weight: it.weight,
+    rise: it.rise,
+    capacity: it.capacity,
+    minutes: it.minutes,
+  })
+
+  skates = Skates.all.map(it => GearRow {
+    name: it.label,
+    weight: 0,
+    rise: if it == :without { 0 } else { skate_height },
+    minutes: it.minutes,
+  })
+
+  dollies + skates + Winching.all.map(it => GearRow { name: it.label, minutes: it.minutes })
+}
+
+view Gear() {
+  live columns = [
+    column("name", "Gear"),
+    column("weight", "Weighs, lb"),
+    column("rise", "Raises, in"),
+    column("capacity", "Carries, lb"),
+    column("minutes", "Minutes"),
+  ]
+  live table = data_table.table(gear_rows(), row => row.name, @columns)
+
+  <data_table.Table table={@table} label="Gear">
     view cell(row, field) { {with_commas(@table.cell_text(row, field))} }
   </data_table.Table>
 }

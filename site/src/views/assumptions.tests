@@ -20,10 +20,10 @@ test "the tables have the figures that the sums use" {
   tab = open_tab("/")
   tab.click("The trucks")
   expect tab.texts(css(".assumptions tbody tr:first-child td")).join(" | ")
-    == "Terrier garage wrecker | 74 | 3,000 | 3,400 | 125 | 78 | 3,000 | 3,500"
+    == "Terrier garage wrecker | 74 | 3,000 | 3,400 | 125 | 78 |  | 12 | 3,000 | 3,500 | 6"
   tab.click("The vehicles")
   expect tab.texts(css(".assumptions tbody tr:nth-child(2) td")).join(" | ")
-    == "Wagon | all-wheel drive | 66 | 2,200 | 1,700"
+    == "Wagon | all-wheel drive | 66 | 2,200 | 1,700 | 108 | 44 | 128"
 }
 
 test "every figure in the low garage's sums is given" {
@@ -123,4 +123,19 @@ test "a driver gets every weight, headroom and time from the tables alone" {
       expect printed.minutes(rig) == rig.minutes()
     }
   }
+}
+
+test "the sums say how the figures combine, and which way they're rounded" {
+  tab = open_tab("/")
+  tab.click("The sums")
+  sums = tab.texts(css(".sums li"))
+  expect sums.size == 11
+  expect sums[2].starts_with(
+    "Steering axle, with a deck. Its empty weight + (the first axle × the deck lead − the other axle "
+      + "× (the vehicle's wheelbase − the deck lead)) ÷ the truck's wheelbase, rounded down."
+  )
+  expect sums[7].starts_with(
+    "Height on a wheel-lift. The vehicle's height + what the truck raises it × the span ÷ the "
+      + "vehicle's wheelbase, rounded up."
+  )
 }
