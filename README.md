@@ -9,11 +9,6 @@ It's written in Stet, whose pages are experimental, and has been tried only in C
     stet prove
     stet release        # writes the site to site/dist
 
-## Questions for the owner
-
-- **Does the lift come before the dollies?** The page assumes so, which is the safer order for headroom. If the dollies go on first, a wagon or minivan that's lifted by its rear needs an inch less.
-- **Should all your choices turn red when some of them clash?** No workable rig then has them all, so none is strictly available. Only those in a clash are marked, to show which to clear.
-
 ## Using it
 
 1. Pick a puzzle, or set the vehicle, damage and access yourself.
@@ -63,7 +58,7 @@ Three things are proved of the page itself: the situation form takes no step but
 
 ## What the brief left open
 
-- Picking a puzzle is a change of situation, so it keeps your choices too. Those that stop working turn red, and change only when you press a button that says how.
+- Picking a puzzle is a change of situation, so it keeps your choices too. Only those in a clash turn red, and change only when you press a button that says how.
 - If the situation alone rules an option out, its caption gives the chief cause there, or one of them if they tie. Pressing it gives the rest. If no rig at all can do the job, no caption singles out a cause.
 - On a flatbed, the lifting end is the one that goes up the deck first.
 - Dollies that aren't needed are workable, and only slower. Skates that aren't needed are ruled out.

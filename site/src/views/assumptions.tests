@@ -16,6 +16,10 @@ test "a reason's number finds its rule" {
     == ["Fit the lane. The Ox can't enter a narrow lane."]
 }
 
+test "rule 4 says that the lift comes before the dollies" {
+  expect open_tab("/").has_text(css(".rulebook li:nth-child(4)"), "lift comes before the dollies")
+}
+
 test "the tables have the figures that the sums use" {
   tab = open_tab("/")
   tab.click("The trucks")
