@@ -52,7 +52,9 @@ Three things are proved of the page itself: the situation form takes no step but
 - Which reason comes first, and so which part of the situation a caption names.
 - That the situation and the compared rigs come back from the address, and that the browser hands back the address that it was given.
 - That a note is kept, shows only on the sheet that it was written on or copied to, and is never changed by writing another.
-- The sentences, the sheet's advice about other options, where things are drawn, and printing.
+- That a sheet with a one-line note fits one page of Letter or A4. It's tried on 17 wordy sheets, in Chromium. A longer note can run onto a second page.
+- That a figure stays on one line with its units. Those in your own note are left as you typed them.
+- The sentences, the sheet's advice about other options, and where things are drawn.
 
 **Checked at run time:** a link with any part that can't be read is refused whole, and the first puzzle is shown in its place.
 
@@ -71,7 +73,7 @@ Three things are proved of the page itself: the situation form takes no step but
 | In site/src | What's there |
 |-|-|
 | towing/ | The fleet, the rules, the search and the blame, with their claims. It has no vars or views. |
-| words/ | The sentences: stories, objections, notes and the rulebook |
+| words/ | The sentences: stories, objections and their lead-ins, the sheet's answers, the diagram's notes, the rulebook and the sums |
 | drawing/ | The side views and their annotations |
 | views/ | The controls, the table, the comparison and the sheet |
 | lesson.stet, link.stet | The page's state, and how it's kept in the address |

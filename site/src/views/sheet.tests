@@ -113,7 +113,7 @@ fn expect_one_page(address: Str) {
     printed = tab.bounding_box(css("dialog"))
     expect printed.y + printed.height <= F64(height)
 
-    // The sheet isn't shrunk to fit: a line of its smallest text is 12.3 pixels tall.
+    // Neither the type nor the pictures may be shrunk to make it fit.
     expect tab.bounding_box(css(".small-print")).height > 18.5
     expect tab.bounding_box(css(".sheet .road-picture")).width > 607.0
   }

@@ -12,6 +12,15 @@ pub data Attempt { reason: Reason, gear: List<Choice> }
 pub fn attempts(survey: Survey, picks: Picks) -> List<Attempt> {
   claim result.map(attempt => attempt.reason) == reasons(survey, picks)
 
+  // A reason's rule is broken however a driver rigs what its lead-in doesn't name.
+  claim every attempt in result {
+    every rig: Rig {
+      if picks.allows(rig) and attempt.gear.all(choice => choice.is_in(rig)) {
+        attempt.reason.rule.is_broken(survey.situation, rig)
+      }
+    }
+  }
+
   // No lead-in could be taken for another attempt's, so no two are the same.
   claim every attempt in result {
     every other in result {

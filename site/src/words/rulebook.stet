@@ -8,8 +8,7 @@ pub fn wording(rule: Rule) -> Text {
     :reach => "The lifting end has to face the truck. A turn swaps the ends."
     :firm_ground => "A vehicle that's down a bank is dragged up before it's loaded."
     :lane => "The Ox can't enter a narrow lane."
-    :headroom =>
-      "Whatever goes under a roof needs {inches(least_headroom)} to spare, even once it's raised. The lift comes before the dollies, so measure both before and after they go on."
+    :headroom => "Whatever goes under a roof needs {inches(least_headroom)} to spare, even once it's raised. The lift comes before the dollies, so measure both before and after they go on."
     :turning_room => "A vehicle can't be turned in a narrow lane."
     :steered_turn => "A turn takes working steering and both front wheels."
     :winch_rating =>
