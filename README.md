@@ -11,15 +11,28 @@ It's written in Stet, whose pages are experimental, and has been tried only in C
 
 ## Using it
 
-1. Pick a puzzle, or set the vehicle, damage and access yourself.
-2. Choose the truck, lifting end, dollies, skates and winching, in any order. Press a choice again to clear it. Until all five are made, the quickest rig that has your choices is drawn.
+1. Pick a puzzle, or set the vehicle, damage, access and cargo yourself.
+2. Choose the truck, lifting end, dollies, skates, winching and whether to unload, in any order. Press a choice again to clear it. Until all six are made, the quickest rig that has your choices is drawn.
 3. Press a ruled-out option to see why. The diagram draws the attempt, with what goes wrong in red.
 4. Tick **Compare** in the table to put rigs side by side.
 5. Press **Teaching sheet** to print one, with a note of your own.
 
 The situation, choices and comparison are in the address, so Back undoes a step and a bookmark keeps a lesson. Notes aren't. They stay in this browser, whose tabs share them.
 
-Each sheet has its own note. Two sheets are the same when their situation and rig are, whatever is chosen or compared, and the roof's height counts only in a garage. A sheet with no note has a button that copies in the last note that you wrote, once there is one. Erasing a note doesn't change which that is. If this browser has a note from when all sheets shared one, that's the last note until you write another.
+Each sheet has its own note. Two sheets are the same when their situation and rig are, whatever is chosen or compared, but the roof's height counts only in a garage, and the load's place only when there's a load. A sheet with no note has a button that copies in the last note that you wrote, once there is one. Erasing a note doesn't change which that is. If this browser has a note from when all sheets shared one, that's the last note until you write another.
+
+## Cargo
+
+Cargo is a load of up to 1,200 lb, in steps of 50, and a weightless roof box up to 24 in tall. The load is in the cabin (midway between the axles), in the trunk or bed (over the rear axle) or on a hitch carrier (40 in behind that axle). Changing the vehicle keeps the cargo, and picking a puzzle replaces it.
+
+- **Left aboard,** the load adds to the rear axle its weight × its distance behind the front axle ÷ the wheelbase, rounded up, and the front axle takes the rest. The box adds to the vehicle's height. Every rule and sum uses these figures.
+- **Unloaded,** the vehicle is towed empty. The load rides wholly on the truck's drive axle and counts against no lift, deck or dolly rating, and the box counts for no headroom. That takes a minute for each 50 lb, and 5 for a box.
+- **Down a bank,** cargo comes off only after the pull, so the winch bears the load either way.
+- **With no cargo,** there's nothing to unload (rule 20), and a sheet doesn't mention any.
+- **No wheel bears less than nothing.** If the lever would take the steering axle below 0 lb, it bears 0, the drive axle bears all that doesn't trail, and the diagram says that the front wheels lift.
+- **A box that's too tall for the garage stays as you set it.** Only rigs that unload can then work.
+- **Rigs that are equally quick** are in the order of their gear, and then aboard comes first.
+- **A link from before there was cargo** opens with none, and with the sixth row open. Its compared rigs and its sheet leave it aboard, and notes stay on their sheets. A link with cargo outside the limits is refused whole.
 
 ## The rules that it keeps
 
