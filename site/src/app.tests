@@ -25,7 +25,7 @@ test "a link is shown whole or refused whole, whichever part of it is damaged" {
   // This rig works in the first puzzle too, so a part that got through would show there.
   rig = "terrier.rear.heavy.without.without"
   job = "job=hatchback.street.84.clear.wide.town"
-  whole: List<Text> = [job, "rig={rig}", "compare={rig}", "sheet={rig}"]
+  whole: List<Text> = [job, "cargo=50.trunk.1", "rig={rig}", "compare={rig}", "sheet={rig}"]
   var parts = whole.map(part => if each(true, false) { part } else { "{part}x" })
   if each(false, true) { _ = parts.remove(0) }
   tab = open_tab("/?{parts.join("&")}")
@@ -80,4 +80,13 @@ test "all that she has made is there when she comes back, however she left" {
   }
 
   expect her_work(tab) == made
+}
+
+test "a link with a load of 1,250 lb or of 75 lb is refused" {
+  load = each(1200, 1250, 75)
+  job = "hatchback.street.84.clear.wide.town"
+  tab = open_tab("/?job={job}&cargo={load}.trunk.0&rig=mule.any.any.any.any")
+  expect tab.count(role(:alert)) == if load == 1200 { 0 } else { 1 }
+  expect tab.value("Load in pounds") == if load == 1200 { "1200" } else { "0" }
+  expect tab.value("Vehicle") == if load == 1200 { "hatchback" } else { "wagon" }
 }

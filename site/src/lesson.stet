@@ -27,6 +27,7 @@ fn read_request(link: Link, sheet_code: Text?) -> Request? {
 
 live linked = Link {
   job: router.query("job") else "",
+  cargo: router.query("cargo") else "",
   rig: router.query("rig") else "",
   compare: router.query("compare") else "",
 }
@@ -77,6 +78,6 @@ pub fn open_sheet(rig: Rig) {
 pub fn close_sheet() { router.return_to(address_of(@current)) }
 
 fn address_of(plan: Plan) -> Href {
-  Link { job, rig, compare } = Link.of(plan)
-  "?job={job}&rig={rig}&compare={compare}"
+  Link { job, cargo, rig, compare } = Link.of(plan)
+  "?job={job}&cargo={cargo}&rig={rig}&compare={compare}"
 }

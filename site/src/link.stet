@@ -1,4 +1,5 @@
 // A plan is kept in the page's address, so Back undoes a step and a link carries the whole lesson.
+import ./towing/cargo { BoxHeight, Cargo, Load, Stowage }
 import ./towing/fleet { Dollies, Skates, Truck, Winching }
 import ./towing/picks { Picks }
 import ./towing/plan { Plan }
@@ -6,14 +7,15 @@ import ./towing/rig { Rig }
 import ./towing/situation { Facing, Fault, Place, RoofHeight, Room, Situation, Trip, lowest_roof }
 import ./towing/vehicles { End, Vehicle }
 
-// The parameters of the address.
-pub data Link { job: Text, rig: Text, compare: Text }
+// The parameters of the address. Links from before there was cargo have no `cargo`.
+pub data Link { job: Text, cargo: Text = "", rig: Text, compare: Text }
 
 const open_slot = "any"
 
 pub fn Link.of(plan: Plan) -> Link {
   Link {
-    job: write_situation(plan.situation),
+    job: write_job(plan.situation),
+    cargo: write_cargo(plan.situation.cargo),
     rig: write_picks(plan.picks),
     compare: plan.compared.map(write_rig).join("-"),
   }
@@ -24,21 +26,21 @@ pub fn Link.plan(self) -> Plan? {
     read_picks(@rig) == plan.picks and plan.compared.all_distinct(rig => rig)
   }
 
-  var plan = Plan { situation: try read_situation(@job), picks: try read_picks(@rig) }
+  var plan = Plan { situation: try read_situation(@job, @cargo), picks: try read_picks(@rig) }
   if @compare.is_empty() { return plan }
   for code in @compare.split('-') { plan = plan.after(:compare([try read_rig(code)])) }
 
   plan
 }
 
-fn write_situation(situation: Situation) -> Text {
+fn write_job(situation: Situation) -> Text {
   Situation { vehicle, place, roof, facing, room, trip, .. } = situation
   faults = Fault.all.filter(fault => situation.has(fault)).map(fault => ".{fault.name}").join("")
   "{vehicle.name}.{place.name}.{roof}.{facing.name}.{room.name}.{trip.name}{faults}"
 }
 
-fn read_situation(code: Str) -> Situation? {
-  words = code.split('.').list()
+fn read_situation(job: Str, cargo: Str) -> Situation? {
+  words = job.split('.').list()
   [vehicle, place, roof, facing, room, trip, ..] = words else return none
   var faults = Set<Fault>()
   for word in words[6..] { faults.add(try Fault.from_name(word)) }
@@ -51,6 +53,21 @@ fn read_situation(code: Str) -> Situation? {
     facing: try Facing.from_name(facing),
     room: try Room.from_name(room),
     trip: try Trip.from_name(trip),
+    cargo: try read_cargo(cargo),
+  }
+}
+
+fn write_cargo(cargo: Cargo) -> Text {
+  if cargo == Cargo {} { "" } else { "{cargo.load}.{cargo.stowage.name}.{cargo.box}" }
+}
+
+fn read_cargo(code: Str) -> Cargo? {
+  if code.is_empty() { return Cargo {} }
+  [load, stowage, box] = code.split('.').list() else return none
+  Cargo {
+    load: try Load.of(try load.to_int()),
+    stowage: try Stowage.from_name(stowage),
+    box: try BoxHeight.of(try box.to_int()),
   }
 }
 
@@ -93,10 +110,13 @@ pub fn read_rig(code: Str) -> Rig? {
 }
 
 // The name under which a sheet's note is saved, so a change here would lose her notes. The roof
-// counts only in a garage.
+// counts only in a garage, and the load's place only when there's a load.
 pub fn sheet_key(situation: Situation, rig: Rig) -> Text {
   roof = if situation.place == :garage { situation.roof } else { lowest_roof }
-  "{write_situation(Situation { ..situation, roof })}-{write_rig(rig)}"
+  key = "{write_job(Situation { ..situation, roof })}-{write_rig(rig)}"
+  cargo = situation.cargo
+  if cargo.is_empty() { return key }
+  "{key}-{write_cargo(if cargo.load == 0 { Cargo { box: cargo.box } } else { cargo })}"
 }
 
 // Every step goes through the address, so a slip here would swap her equipment.
@@ -139,9 +159,34 @@ test "a sheet's key tells which rig and situation it's for, and only a garage ha
   rig: Rig,
   roof: RoofHeight,
 ) {
-  (job, some(gear)) = sheet_key(situation, rig).cut('-') else panic("a key has two parts")
-  back = read_situation(job) else panic("a key can be read")
+  key = sheet_key(situation, rig)
+  (job, some(rest)) = key.cut('-') else panic("a key has two parts or three")
+  (gear, cargo) = rest.cut('-')
+  var back = read_situation(job, cargo else "") else panic("a key can be read")
+  if back.cargo.load == 0 { back.cargo.stowage = situation.cargo.stowage }
   expect read_rig(gear) == rig and Situation { ..back, roof } == Situation { ..situation, roof }
   expect (sheet_key(Situation { ..situation, roof }, rig) == sheet_key(situation, rig))
     == (situation.place != :garage or roof == situation.roof)
+}
+
+test "a load's place tells sheets apart only when there's a load" (situation: Situation, rig: Rig) {
+  var moved = situation
+  for stowage in Stowage.all {
+    moved.cargo.stowage = stowage
+    expect (sheet_key(moved, rig) == sheet_key(situation, rig))
+      == (situation.cargo.load == 0 or stowage == situation.cargo.stowage)
+  }
+}
+
+test read_cargo {
+  ""              => Cargo { load: 0, stowage: :cabin, box: 0 }
+  "1200.hitch.24" => Cargo { load: 1200, stowage: :hitch, box: 24 }
+  "1250.hitch.0"  => none
+  "75.hitch.0"    => none
+  "-50.hitch.0"   => none
+  "50.hitch.25"   => none
+  "50.hitch.-1"   => none
+  "50.roof.0"     => none
+  "50.hitch"      => none
+  "50.hitch.0.0"  => none
 }

@@ -1,4 +1,5 @@
-// What the driver finds on arrival: the vehicle, its damage and the way in.
+// What the driver finds on arrival: the vehicle, its damage, its cargo and the way in.
+import ./cargo { Cargo }
 import ./vehicles { End, Vehicle }
 
 pub table Fault | label: Str            | phrase: Str {
@@ -44,6 +45,7 @@ pub data Situation {
   facing: Facing = :clear,
   room: Room = :wide,
   trip: Trip = :town,
+  cargo: Cargo = Cargo {},
 }
 
 pub fn Situation.has(self, fault: Fault) -> Bool { @faults.has(fault) }

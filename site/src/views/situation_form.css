@@ -11,7 +11,7 @@ header { grid-column: 1 / -1; display: grid; grid-template-columns: subgrid; ali
 .settings { display: grid; gap: 0.625rem; align-content: start }
 .fields { display: flex; flex-wrap: wrap; gap: 0.5rem }
 .fields label { flex: 1 1 7rem; gap: 0.125rem; grid-template-rows: auto 1fr }
-.fields .vehicle { flex-basis: 13.5rem }
+.fields :is(.vehicle, .load) { flex-basis: 13.5rem }
 .fields label, .damage span { font-size: 0.75rem; font-weight: 700 }
 .fields select, .fields input { width: 100%; min-width: 0; align-self: center; font-size: 0.8125rem; font-weight: 400 }
 

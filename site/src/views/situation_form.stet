@@ -1,15 +1,20 @@
-// Where the trainer sets the vehicle, its damage and the way in.
+// Where the trainer sets the vehicle, its damage, its cargo and the way in.
 import ../lesson
+import ../towing/cargo { Cargo, Stowage, heaviest_load, load_step, tallest_box }
 import ../towing/puzzles { Puzzle }
 import ../towing/situation {
   Facing, Fault, Place, Room, Situation, Trip, highest_roof, lowest_roof,
 }
 import ../towing/vehicles { Vehicle }
 import ../words/story { story }
-import ../words/units { feet }
+import ../words/units { feet, inches, pounds }
 
 fn change_to(situation: Situation, gesture: Str = "") {
   lesson.take_step(:set_situation(situation), gesture)
+}
+
+fn set_cargo(cargo: Cargo, gesture: Str = "") {
+  change_to(Situation { ..lesson.situation, cargo }, gesture)
 }
 
 fn set_fault(fault: Fault, is_present: Bool) {
@@ -39,6 +44,7 @@ pub view SituationForm() {
     <p class="story">{story(lesson.situation)}</p>
     <div class="settings">
       <VehicleAndAccess/>
+      <CargoFields/>
       <Damage/>
     </div>
   </section>
@@ -91,6 +97,42 @@ view VehicleAndAccess() {
       <select value={now.trip} on.change={change_to(Situation { ..now, trip: value })}>
         for trip in Trip.all { <option value={trip.name}>{trip.label}</option> }
       </select>
+    </label>
+  </div>
+}
+
+view CargoFields() {
+  now = lesson.situation.cargo
+
+  <div class="fields" role="group" aria-label="What it carries">
+    <label class="load">
+      "Load: {if now.load == 0 { "none" } else { pounds(now.load) }}"
+      <input
+        type="range"
+        aria-label="Load in pounds"
+        min="0"
+        max={heaviest_load}
+        step={load_step}
+        value={now.load}
+        on.input={set_cargo(Cargo { ..now, load: value }, "load")}
+      />
+    </label>
+    <label>
+      "Load's place"
+      <select value={now.stowage} on.change={set_cargo(Cargo { ..now, stowage: value })}>
+        for stowage in Stowage.all { <option value={stowage.name}>{stowage.label}</option> }
+      </select>
+    </label>
+    <label>
+      "Roof box: {if now.box == 0 { "none" } else { inches(now.box) }}"
+      <input
+        type="range"
+        aria-label="Roof box in inches"
+        min="0"
+        max={tallest_box}
+        value={now.box}
+        on.input={set_cargo(Cargo { ..now, box: value }, "box")}
+      />
     </label>
   </div>
 }

@@ -54,3 +54,32 @@ test "an undamaged electric sedan has a dead battery, and a hatchback a dead eng
   tab.type("Vehicle", "hatchback")
   expect tab.has_text(css(".story"), "sits clear at both ends on the street with a dead engine.")
 }
+
+test "the story tells of the cargo, which outlasts a change of vehicle and a reload" {
+  tab = open_tab("/")
+  tab.type("Load's place", "trunk")
+  expect tab.texts(css(".story")).join("").ends_with("and the shop is across town.")
+  tab.type("Roof box in inches", "8")
+  expect tab.has_text(css(".story"), "across town. It carries a roof box 8\u{a0}in tall.")
+  tab.type("Load in pounds", "1200")
+  expect tab.has_text(css(".story"), "It carries 1,200\u{a0}lb in the trunk and a roof box")
+  tab.type("Vehicle", "pickup")
+  tab.reload()
+  expect tab.texts(css(".story"))
+    .join("")
+    .ends_with(
+      "It weighs 7,600 lb empty, the lane is narrow, and the shop is across town. "
+        + "It carries 1,200 lb in the bed and a roof box 8 in tall."
+    )
+  expect tab.value("Load in pounds") == "1200" and tab.value("Roof box in inches") == "8"
+}
+
+test "Back undoes a whole slide of the box, and then of the load" {
+  tab = open_tab("/")
+  for load in [50, 100, 150] { tab.type("Load in pounds", "{load}") }
+  for height in 1..=3 { tab.type("Roof box in inches", "{height}") }
+  tab.back()
+  expect tab.value("Load in pounds") == "150" and tab.value("Roof box in inches") == "0"
+  tab.back()
+  expect tab.value("Load in pounds") == "0"
+}

@@ -1,7 +1,7 @@
 // Tells a situation in words.
 import ../towing/situation { Fault, Situation }
 import ../towing/vehicles { Vehicle }
-import ./units { feet, listed, pounds, unbroken }
+import ./units { feet, inches, listed, pounds, unbroken }
 
 pub fn story(situation: Situation) -> Text {
   vehicle = situation.vehicle
@@ -17,8 +17,30 @@ pub fn story(situation: Situation) -> Text {
     :highway => "{unbroken("40 highway miles")} away"
   }
 
+  empty = if situation.cargo.load > 0 { " empty" } else { "" }
   "{subject} sits {whereabouts(situation)} with {damage(situation)}. "
-    + "It weighs {pounds(vehicle.weight())}, {room}, and the shop is {trip}."
+    + "It weighs {pounds(vehicle.weight())}{empty}, {room}, and the shop is {trip}."
+    + what_it_carries(situation)
+}
+
+fn what_it_carries(situation: Situation) -> Text {
+  cargo = situation.cargo
+  var carried = List<Text>()
+  if cargo.load > 0 { carried.push(load_in_place(situation)) }
+  if cargo.box > 0 { carried.push("a roof box {inches(cargo.box)} tall") }
+  if carried.is_empty() { "" } else { " It carries {listed(carried)}." }
+}
+
+// As in "600 lb in the trunk".
+pub fn load_in_place(situation: Situation) -> Text {
+  place = match situation.cargo.stowage {
+    :cabin => "in the cabin"
+    :trunk if situation.vehicle == :pickup => "in the bed"
+    :trunk => "in the trunk"
+    :hitch => "on a hitch carrier"
+  }
+
+  "{pounds(situation.cargo.load)} {place}"
 }
 
 fn whereabouts(situation: Situation) -> Text {
