@@ -9,7 +9,7 @@ import ./towing/rig { Rig, all_rigs }
 import ./towing/rules { Rule, is_workable }
 import ./towing/situation { Situation }
 import ./towing/survey { Survey }
-import ./towing/vehicles { End, Vehicle }
+import ./towing/vehicles { End }
 import ./towing/weights { steering_percent, weigh, whole_weight }
 import ./words/names { hint_for, name_of, quoted, title_of }
 import ./words/objections { cause, objection }
@@ -29,15 +29,15 @@ pub fn figures(tab: BrowserTab, selector: Str) -> List<Int> {
   text.words().list().filter_map(word => word.to_int())
 }
 
-fn axle_weights(vehicle: Vehicle, rig: Rig) -> List<Int> {
-  weights = weigh(vehicle, rig)
-  [weights.steering, weights.drive, weights.trailing].filter(weight => weight > 0)
+fn axle_weights(situation: Situation, rig: Rig) -> List<Int> {
+  weights = weigh(situation, rig)
+  [weights.steering, weights.drive] + [weights.trailing].filter(weight => weight > 0)
 }
 
 // The two side views and the gauge, wherever they're drawn.
 pub fn expect_pictures(tab: BrowserTab, within: Str, situation: Situation, rig: Rig) {
   expect tab.count(css("{within} [data-truck={rig.truck.name}]")) == 2
-  expect figures(tab, "{within} .weight") == axle_weights(situation.vehicle, rig)
+  expect figures(tab, "{within} .weight") == axle_weights(situation, rig)
 
   turning = "{within} .road-picture .wheel-turning"
   is_hanging = rig.truck != :camel
@@ -60,20 +60,26 @@ pub fn expect_diagram(tab: BrowserTab, within: Str, situation: Situation, rig: R
   expect_pictures(tab, within, situation, rig)
 
   (vehicle, empty) = (situation.vehicle, rig.truck.chassis())
-  whole = whole_weight(vehicle, rig)
-  parts = [empty.front + empty.rear, vehicle.front + vehicle.rear, rig.dollies.weight]
+  whole = whole_weight(situation, rig)
+  parts = [
+    empty.front + empty.rear,
+    vehicle.front + vehicle.rear,
+    rig.dollies.weight,
+    situation.cargo.load,
+  ]
   expect figures(tab, "{within} .parts .sum") == parts.filter(weight => weight > 0) + [whole]
-  expect figures(tab, "{within} .wheels .sum") == axle_weights(vehicle, rig) + [whole]
+  expect figures(tab, "{within} .wheels .sum") == axle_weights(situation, rig) + [whole]
   expect figures(tab, "{within} .steering-words")
-    == [steering_percent(vehicle, rig), empty.front, 50]
+    == [steering_percent(situation, rig), empty.front, 50]
 
   // A note gives way to an objection about its spot.
   titles = tab.texts(css("{within} .notes b"))
-  weights = weigh(vehicle, rig)
+  weights = weigh(situation, rig)
   change = weights.steering - empty.front
   steering =
     "Steering {if change < 0 { "loses" } else { "gains" }} {change.abs().with_commas()} lb."
   expect titles.has(steering) != Rule.steering_weight.is_broken(situation, rig)
+  expect tab.has_text(css("{within} .on-road"), "front wheels lift") == (weights.steering == 0)
   expect titles.any(it => it.ends_with(" gains {(weights.drive - empty.rear).with_commas()} lb."))
   if spare_height(situation, rig) is some(spare) {
     expect titles.has("{spare} in of headroom.") == (spare >= 2)
@@ -210,15 +216,15 @@ pub fn offers(plan: Plan, asked: Choice?) -> List<Offer> {
 
 // The first page of the table, and the cards that are side by side.
 pub fn expect_lists(tab: BrowserTab, plan: Plan) {
-  (situation, vehicle) = (plan.situation, plan.situation.vehicle)
+  situation = plan.situation
   workable = Survey(situation).workable
   listed = workable[..min(10, workable.size)]
   expect tab.texts(css(".rig-list td:not(:last-child)")) == listed.flat_map(rig => [
     title_of(rig),
     "{rig.minutes()} min",
-    "{steering_percent(vehicle, rig)}%",
+    "{steering_percent(situation, rig)}%",
     as_read(clearance(spare_height(situation, rig))),
-    as_read(pounds(whole_weight(vehicle, rig))),
+    as_read(pounds(whole_weight(situation, rig))),
   ])
 
   expect tab.count(css(".rival")) == plan.compared.size
@@ -228,8 +234,8 @@ pub fn expect_lists(tab: BrowserTab, plan: Plan) {
     expect tab.texts(css("{card} dd"))[4..] == [
       "{rig.minutes()} min",
       as_read(clearance(spare_height(situation, rig))),
-      as_read(pounds(whole_weight(vehicle, rig))),
-      "{steering_percent(vehicle, rig)}%",
+      as_read(pounds(whole_weight(situation, rig))),
+      "{steering_percent(situation, rig)}%",
     ]
     differing =
       Picks.of(rig).choices().filter(it => plan.compared.any(other => not it.is_in(other)))

@@ -22,7 +22,7 @@ pub view Diagram(situation: Situation, rig: Rig) {
     <Notes callouts={@on_road}/>
     <RoadPicture situation={situation} rig={rig}><Leaders callouts={@on_road}/></RoadPicture>
   </figure>
-  <Scales vehicle={situation.vehicle} rig={rig}/>
+  <Scales situation={situation} rig={rig}/>
 }
 
 view Key() {

@@ -2,6 +2,7 @@
 // in inches, and y points up from the road.
 import ../towing/headroom
 import ../towing/rig { Rig }
+import ../towing/situation { Situation }
 import ../towing/vehicles { End, Vehicle }
 import ./shapes { truck_nose, vehicle_shape }
 
@@ -63,5 +64,5 @@ test "the roof is drawn as high as the rules say it is" (vehicle: Vehicle, rig: 
   drawn = loaded_pose(vehicle, rig).locate(corner, F64(vehicle.body().height))
 
   // The rules round up, and ignore the half inch that a body loses by leaning.
-  expect -0.001 < F64(headroom.loaded_height(vehicle, rig)) - drawn.y < 1.5
+  expect -0.001 < F64(headroom.loaded_height(Situation { vehicle }, rig)) - drawn.y < 1.5
 }

@@ -51,7 +51,7 @@ pub fn Layout.new(situation: Situation, rig: Rig) -> Layout {
     door: if rig.winching.is_drag { brink + 20.0 } else { left },
     brink,
     wall,
-    peak: peak_point(rig, found, bound_for),
+    peak: peak_point(situation, rig, found, bound_for),
     camera: camera_for(situation, left, wall + wall_thickness),
   }
 }
@@ -87,9 +87,9 @@ fn parked_beyond(brink: F64, situation: Situation, rig: Rig) -> Pose {
   Pose { vehicle: situation.vehicle, lead, foot: Point { x, y } }
 }
 
-fn peak_point(rig: Rig, found: Pose, bound_for: Pose) -> Point {
+fn peak_point(situation: Situation, rig: Rig, found: Pose, bound_for: Pose) -> Point {
   vehicle = found.vehicle
-  peak = headroom.peak(vehicle, rig)
+  peak = headroom.peak(situation, rig)
   (corner, height) = (F64(headroom.high_corner(vehicle, rig)), F64(vehicle.body().height))
   x = match peak.what {
     :truck => front_axle(rig) + beacon_x

@@ -27,7 +27,7 @@ pub view RoadPicture(situation: Situation, rig: Rig, children: view()) {
     <World camera={road_camera(situation.vehicle, rig)}>
       <Loaded situation={situation} rig={rig} is_driving={true}/>
     </World>
-    <AxleWeights vehicle={situation.vehicle} rig={rig}/>
+    <AxleWeights situation={situation} rig={rig}/>
     children()
   </svg>
 }
@@ -49,16 +49,16 @@ pub view Loaded(situation: Situation, rig: Rig, is_driving: Bool) {
   }
 }
 
-view AxleWeights(vehicle: Vehicle, rig: Rig) {
-  camera = road_camera(vehicle, rig)
-  weights = weigh(vehicle, rig)
+view AxleWeights(situation: Situation, rig: Rig) {
+  camera = road_camera(situation.vehicle, rig)
+  weights = weigh(situation, rig)
 
   <AxleWeight camera={camera} x={front_axle(rig)} weight={weights.steering}/>
   <AxleWeight camera={camera} x={0.0} weight={weights.drive}/>
   if weights.trailing > 0 {
     <AxleWeight
       camera={camera}
-      x={loaded_pose(vehicle, rig).hub(rig.end.other()).x}
+      x={loaded_pose(situation.vehicle, rig).hub(rig.end.other()).x}
       weight={weights.trailing}
     />
   }
@@ -69,7 +69,9 @@ view AxleWeight(camera: Camera, x: F64, weight: Int) {
   half = F64(weight) / 600.0
 
   <g transform="translate({camera.project(Point { x, y: 0.0 }).x} {ground + 7.0})">
-    <path class="weight-arrow" d="M{-half} 0V12h-5L0 24L{half + 5.0} 12h-5V0Z"/>
+    if weight > 0 {
+      <path class="weight-arrow" d="M{-half} 0V12h-5L0 24L{half + 5.0} 12h-5V0Z"/>
+    }
     <text class="weight" y="46">{pounds(weight)}</text>
   </g>
 }

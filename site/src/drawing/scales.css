@@ -14,4 +14,5 @@ p { margin: 0; font-size: 0.8125rem; line-height: 1.35 }
 .parts .bar span:nth-child(1) { background: var(--amber) }
 .parts .bar span:nth-child(2) { background: #b4c2c9 }
 .parts .bar span:nth-child(3) { background: var(--green) }
+.parts .bar span.load { background: var(--cargo) }
 .sum b { white-space: nowrap }

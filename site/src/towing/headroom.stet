@@ -1,4 +1,5 @@
 // How tall things get where the vehicle is picked up.
+import ./cargo { Cargo }
 import ./fleet
 import ./rig { Rig }
 import ./situation { Situation }
@@ -20,23 +21,29 @@ pub fn high_corner(vehicle: Vehicle, rig: Rig) -> Int {
 }
 
 // The height of the loaded vehicle's highest corner, rounded up.
-pub fn loaded_height(vehicle: Vehicle, rig: Rig) -> Int {
+pub fn loaded_height(situation: Situation, rig: Rig) -> Int {
   // It's the lowest whole number of inches that's above both corners of the roof.
-  claim is_under(result, vehicle, rig) and not is_under(result - 1, vehicle, rig)
+  claim is_under(result, situation, rig) and not is_under(result - 1, situation, rig)
 
-  body = vehicle.body()
+  body = situation.vehicle.body()
   slope = rise(rig, :rear) - rise(rig, :front)
-  body.height + rise(rig, :front) + (slope * high_corner(vehicle, rig)).ceil_div(body.wheelbase)
+  tilt = (slope * high_corner(situation.vehicle, rig)).ceil_div(body.wheelbase)
+  situation.laden().height() + rise(rig, :front) + tilt
+}
+
+// A box adds its height to the vehicle's, all along the roof.
+spec fn standing_height(situation: Situation) -> Int {
+  situation.vehicle.body().height + situation.cargo.box
 }
 
 // Whether neither corner of the loaded vehicle's roof is above this height. Each corner rises by a
 // blend of what the two axles rise, with more from the nearer one.
-pub spec fn is_under(height: Int, vehicle: Vehicle, rig: Rig) -> Bool {
-  body = vehicle.body()
+pub spec fn is_under(height: Int, situation: Situation, rig: Rig) -> Bool {
+  body = situation.vehicle.body()
   leading = if rig.truck == :camel { fleet.deck_height } else { fleet.lift_height }
   following = if rig.truck == :camel { fleet.deck_height } else { rig.dollies.rise }
   (front, rear) = if rig.end == :front { (leading, following) } else { (following, leading) }
-  room = (height - body.height) * body.wheelbase
+  room = (height - standing_height(situation)) * body.wheelbase
 
   front * (body.wheelbase - body.roof_start) + rear * body.roof_start <= room
     and front * (body.wheelbase - body.roof_end) + rear * body.roof_end <= room
@@ -44,15 +51,15 @@ pub spec fn is_under(height: Int, vehicle: Vehicle, rig: Rig) -> Bool {
 
 // Whether all that goes into a garage is within this height. In a drag that's the vehicle and its
 // skates. Otherwise it's the truck and the raised vehicle, both before and after any dollies go on.
-pub spec fn fits_within(height: Int, vehicle: Vehicle, rig: Rig) -> Bool {
+pub spec fn fits_within(height: Int, situation: Situation, rig: Rig) -> Bool {
   if rig.winching is :without | :deck {
     return rig.truck.height <= height
-      and is_under(height, vehicle, Rig { ..rig, dollies: :without })
-      and is_under(height, vehicle, rig)
+      and is_under(height, situation, Rig { ..rig, dollies: :without })
+      and is_under(height, situation, rig)
   }
 
-  vehicle.body().height <= height
-    and (rig.skates == :without or vehicle.body().height + fleet.skate_height <= height)
+  standing_height(situation) <= height
+    and (rig.skates == :without or standing_height(situation) + fleet.skate_height <= height)
 }
 
 pub type Tallest = truck | loaded_vehicle | dragged_vehicle
@@ -60,15 +67,15 @@ pub data Peak { what: Tallest, height: Int }
 
 // The tallest thing at the spot where the vehicle was found. During a drag the truck stays in the
 // open, and nothing is lifted until the vehicle is out there too.
-pub fn peak(vehicle: Vehicle, rig: Rig) -> Peak {
+pub fn peak(situation: Situation, rig: Rig) -> Peak {
   if rig.winching.is_drag {
     skates = if rig.skates == :without { 0 } else { fleet.skate_height }
-    return Peak { what: :dragged_vehicle, height: vehicle.body().height + skates }
+    return Peak { what: :dragged_vehicle, height: situation.laden().height() + skates }
   }
 
   // One end is lifted before the dollies go under the other, and a long roof is highest then.
   loaded =
-    max(loaded_height(vehicle, Rig { ..rig, dollies: :without }), loaded_height(vehicle, rig))
+    max(loaded_height(situation, Rig { ..rig, dollies: :without }), loaded_height(situation, rig))
   if rig.truck.height >= loaded { return Peak { what: :truck, height: rig.truck.height } }
   Peak { what: :loaded_vehicle, height: loaded }
 }
@@ -77,20 +84,21 @@ pub fn peak(vehicle: Vehicle, rig: Rig) -> Peak {
 pub fn spare_height(situation: Situation, rig: Rig) -> Int? {
   claim (result is none) == (situation.place != :garage)
   claim if result is some(spare) {
-    fits_within(situation.roof - spare, situation.vehicle, rig)
-      and not fits_within(situation.roof - spare - 1, situation.vehicle, rig)
+    fits_within(situation.roof - spare, situation, rig)
+      and not fits_within(situation.roof - spare - 1, situation, rig)
   }
 
   if situation.place != :garage { return none }
-  situation.roof - peak(situation.vehicle, rig).height
+  situation.roof - peak(situation, rig).height
 }
 
 test "a roof that overhangs the lifted axle rises further than the wheels do" {
   // The wagon's roof ends 128 inches along a wheelbase of 108, so a 12-inch lift raises it 14.2.
-  expect loaded_height(:wagon, Rig { truck: :terrier, end: :rear }) == 66 + 15
-  expect loaded_height(:wagon, Rig { truck: :terrier, end: :rear, dollies: :heavy }) == 66 + 14
-  expect loaded_height(:wagon, Rig { truck: :terrier, end: :front }) == 66 + 8
-  expect loaded_height(:wagon, Rig { truck: :camel, end: :front }) == 66 + 42
+  wagon = Situation { vehicle: :wagon }
+  expect loaded_height(wagon, Rig { truck: :terrier, end: :rear }) == 66 + 15
+  expect loaded_height(wagon, Rig { truck: :terrier, end: :rear, dollies: :heavy }) == 66 + 14
+  expect loaded_height(wagon, Rig { truck: :terrier, end: :front }) == 66 + 8
+  expect loaded_height(wagon, Rig { truck: :camel, end: :front }) == 66 + 42
 }
 
 test "headroom is measured over whatever goes under the roof" {
@@ -101,4 +109,11 @@ test "headroom is measured over whatever goes under the roof" {
   expect spare_height(garage, Rig { truck: :ox, end: :rear, skates: :rear, winching: :turn }) == 17
   expect spare_height(Situation { ..garage, place: :street }, Rig { truck: :ox, end: :rear })
     is none
+}
+
+test "a roof box adds its height to the vehicle's, but not to the truck's" {
+  boxed = Situation { vehicle: :wagon, place: :garage, roof: 84, cargo: Cargo { box: 5 } }
+  expect spare_height(boxed, Rig { truck: :terrier, end: :rear }) == -2
+  expect spare_height(boxed, Rig { truck: :mule, end: :rear }) == -8
+  expect spare_height(boxed, Rig { truck: :mule, end: :rear, winching: :drag }) == 13
 }

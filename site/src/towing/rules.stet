@@ -43,7 +43,7 @@ pub fn Rule.is_broken(self, situation: Situation, rig: Rig) -> Bool {
     :headroom => headroom.spare_height(situation, rig) is some(spare) and spare < least_headroom
     :turning_room => rig.winching == :turn and situation.room == :narrow
     :steered_turn => rig.winching == :turn and (situation.has(:steering) or situation.has(:wheel))
-    :winch_rating => situation.place == :bank and vehicle.weight() > rig.truck.winch
+    :winch_rating => situation.place == :bank and situation.laden().weight() > rig.truck.winch
     :skates_needed =>
       End.all.any(end => needs_skates(situation, rig, end) and not rig.skates.are_under(end))
     :skates_spare =>
@@ -53,12 +53,12 @@ pub fn Rule.is_broken(self, situation: Situation, rig: Rig) -> Bool {
     :cradle => situation.has(:wheel) and not rig.truck.has_deck()
     :crossbar => vehicle.is_low_slung() and rig.truck.is_bulky()
     :lift_rating => carried_weight(situation, rig) > rig.truck.capacity
-    :steering_weight => weights.steering_percent(vehicle, rig) < least_steering_percent
+    :steering_weight => weights.steering_percent(situation, rig) < least_steering_percent
     :driven_wheels => rig.support(trailing) == :road and vehicle.is_driven(trailing)
     :damaged_wheels =>
       rig.support(trailing) == :road and situation.unroadworthy_by(trailing) is not none
-    :dolly_rating =>
-      rig.support(trailing) == :dollies and vehicle.weight_on(trailing) > rig.dollies.capacity
+    :dolly_rating => rig.support(trailing) == :dollies
+      and situation.laden().weight_on(trailing) > rig.dollies.capacity
     :dolly_distance => rig.support(trailing) == :dollies and situation.trip == :highway
   }
 }
@@ -69,8 +69,8 @@ pub fn needs_skates(situation: Situation, rig: Rig, end: End) -> Bool {
 
 // What the wheel-lift or the deck has to bear.
 pub fn carried_weight(situation: Situation, rig: Rig) -> Int {
-  vehicle = situation.vehicle
-  if rig.truck.has_deck() { vehicle.weight() } else { vehicle.weight_on(rig.end) }
+  towed = situation.laden()
+  if rig.truck.has_deck() { towed.weight() } else { towed.weight_on(rig.end) }
 }
 
 pub fn is_workable(situation: Situation, rig: Rig) -> Bool {
@@ -107,10 +107,10 @@ pub proof fn does_no_harm(situation: Situation, rig: Rig) {
   }
 
   // The driver can still steer.
-  claim 2 * weights.weigh(vehicle, rig).steering >= rig.truck.chassis().front
+  claim 2 * weights.weigh(situation, rig).steering >= rig.truck.chassis().front
 
   // Whatever goes under a roof has 2 inches to spare, whether it's driven, lifted or dragged.
-  claim if situation.place == :garage { headroom.fits_within(situation.roof - 2, vehicle, rig) }
+  claim if situation.place == :garage { headroom.fits_within(situation.roof - 2, situation, rig) }
 
   // Nothing is overloaded.
   claim is_within_ratings(situation, rig)
@@ -149,7 +149,7 @@ pub proof fn refuses_only_for_cause(situation: Situation, rig: Rig) {
   spec vehicle = situation.vehicle
 
   claim if Rule.headroom.is_broken(situation, rig) {
-    situation.place == :garage and not headroom.fits_within(situation.roof - 2, vehicle, rig)
+    situation.place == :garage and not headroom.fits_within(situation.roof - 2, situation, rig)
   }
 
   claim every rule in [Rule.winch_rating, :lift_rating, :dolly_rating] {
@@ -157,7 +157,7 @@ pub proof fn refuses_only_for_cause(situation: Situation, rig: Rig) {
   }
 
   claim if Rule.steering_weight.is_broken(situation, rig) {
-    2 * weights.weigh(vehicle, rig).steering < rig.truck.chassis().front
+    2 * weights.weigh(situation, rig).steering < rig.truck.chassis().front
   }
 
   // Less damage, a higher roof, the open street, clear ends, more room or a shorter trip never
@@ -175,13 +175,14 @@ pub proof fn refuses_only_for_cause(situation: Situation, rig: Rig) {
     winching: if situation.facing == :nose_out { :turn } else { :drag },
   }
 
-  claim if situation.faults.is_empty() and situation.room == :wide {
+  claim if situation.faults.is_empty() and situation.room == :wide and situation.cargo.is_empty() {
     is_workable(situation, fallback)
   }
 }
 
 spec fn is_no_harder(job: Situation, other: Situation) -> Bool {
   job.vehicle == other.vehicle
+    and job.cargo == other.cargo
     and every fault: Fault { other.has(fault) or not job.has(fault) }
     and (job.place == :street or (job.place == other.place and job.roof >= other.roof))
     and (job.facing == :clear or job.facing == other.facing)
@@ -191,7 +192,7 @@ spec fn is_no_harder(job: Situation, other: Situation) -> Bool {
 
 // Whether the wheel-lift or the deck, the dollies and the winch each bear no more than they may.
 spec fn is_within_ratings(situation: Situation, rig: Rig) -> Bool {
-  (front, rear) = (situation.vehicle.front, situation.vehicle.rear)
+  (front, rear) = (situation.laden().weight_on(:front), situation.laden().weight_on(:rear))
   if situation.place == :bank and front + rear > rig.truck.winch { return false }
   if rig.truck == :camel { return front + rear <= rig.truck.capacity }
   (lifted, trailing) = if rig.end == :front { (front, rear) } else { (rear, front) }

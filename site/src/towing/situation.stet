@@ -1,5 +1,5 @@
 // What the driver finds on arrival: the vehicle, its damage, its cargo and the way in.
-import ./cargo { Cargo }
+import ./cargo { Cargo, Laden }
 import ./vehicles { End, Vehicle }
 
 pub table Fault | label: Str            | phrase: Str {
@@ -47,6 +47,8 @@ pub data Situation {
   trip: Trip = :town,
   cargo: Cargo = Cargo {},
 }
+
+pub fn Situation.laden(self) -> Laden { Laden { vehicle: @vehicle, cargo: @cargo } }
 
 pub fn Situation.has(self, fault: Fault) -> Bool { @faults.has(fault) }
 

@@ -1,39 +1,48 @@
 // How the weight of a loaded rig is shared among its wheels.
+import ./cargo { Cargo }
 import ./rig { Rig }
-import ./vehicles { Vehicle }
+import ./situation { Situation }
 
 // `trailing` is on the vehicle's own wheels or on its dollies, and is 0 when it rides on a deck.
 pub data Weights { steering: Int, drive: Int, trailing: Int }
 
-pub fn whole_weight(vehicle: Vehicle, rig: Rig) -> Int {
+pub fn whole_weight(situation: Situation, rig: Rig) -> Int {
   claim result
     == rig.truck.chassis().front
       + rig.truck.chassis().rear
-      + vehicle.front
-      + vehicle.rear
+      + situation.vehicle.front
+      + situation.vehicle.rear
       + rig.dollies.weight
+      + situation.cargo.load
 
-  rig.truck.weight() + vehicle.weight() + rig.dollies.weight
+  rig.truck.weight() + situation.laden().weight() + rig.dollies.weight
 }
 
 // The truck is a lever that pivots on its rear axle. A load behind that axle lifts the steering
 // axle, and the drive axle takes both the load and what the steering axle lost.
-pub fn weigh(vehicle: Vehicle, rig: Rig) -> Weights {
+pub fn weigh(situation: Situation, rig: Rig) -> Weights {
   spec empty = rig.truck.chassis()
-  spec first_axle = if rig.end == :front { vehicle.front } else { vehicle.rear }
-  spec last_axle = vehicle.front + vehicle.rear - first_axle + rig.dollies.weight
+  spec first_axle = situation.laden().weight_on(rig.end)
+  spec last_axle = situation.laden().weight() - first_axle + rig.dollies.weight
 
   // The weights on all wheels add up to the whole rig.
-  claim result.steering + result.drive + result.trailing == whole_weight(vehicle, rig)
-  claim result.steering > 0 and result.drive > 0 and result.trailing >= 0
+  claim result.steering + result.drive + result.trailing == whole_weight(situation, rig)
+
+  // No wheel bears less than nothing, and only a load can take all the weight off the steering.
+  claim result.steering >= 0 and result.drive > 0 and result.trailing >= 0
+  claim result.steering > 0 or situation.cargo.load > 0
   claim (result.trailing == 0) == rig.truck.has_deck()
 
   // A hanging load lightens the steering axle by the law of the lever. That's rounded to the pound,
-  // and never so as to make the steering look safer.
+  // and never so as to make the steering look safer. It stops at 0, where the front wheels lift.
   spec excess = (empty.front - result.steering) * empty.wheelbase - first_axle * empty.overhang
   claim if not rig.truck.has_deck() {
-    result.steering < empty.front and 0 <= excess < empty.wheelbase
+    result.steering < empty.front
+      and (0 <= excess < empty.wheelbase or (result.steering == 0 and excess < 0))
   }
+
+  claim lifts_front_wheels(situation, rig) == (not rig.truck.has_deck() and excess < 0)
+  claim lifts_front_wheels(situation, rig) == (result.steering == 0)
 
   // The end that isn't lifted keeps its own weight, and the dollies' if it's on them.
   claim result.trailing == if rig.truck == :camel { 0 } else { last_axle }
@@ -41,7 +50,8 @@ pub fn weigh(vehicle: Vehicle, rig: Rig) -> Weights {
   // A flatbed doesn't tip. About its steering axle, what the drive axle gains balances the two
   // axles on the deck, to the pound. With the total, these claims leave each axle just one weight.
   spec first_at = empty.wheelbase + empty.overhang
-  spec load_moment = first_axle * first_at + last_axle * (first_at + vehicle.body().wheelbase)
+  spec load_moment =
+    first_axle * first_at + last_axle * (first_at + situation.vehicle.body().wheelbase)
   claim if rig.truck == :camel {
     0 <= (result.drive - empty.rear) * empty.wheelbase - load_moment < empty.wheelbase
   }
@@ -49,11 +59,24 @@ pub fn weigh(vehicle: Vehicle, rig: Rig) -> Weights {
   // The diagram always says that the drive axle gains.
   claim result.drive > empty.rear
 
-  chassis = rig.truck.chassis()
-  leading = vehicle.weight_on(rig.end)
-  following = vehicle.weight_on(rig.end.other()) + rig.dollies.weight
+  levered = by_the_lever(situation, rig)
+  if levered.steering >= 0 { return levered }
+  Weights { ..levered, steering: 0, drive: levered.drive + levered.steering }
+}
+
+// Whether the truck's front wheels come off the road.
+pub fn lifts_front_wheels(situation: Situation, rig: Rig) -> Bool {
+  by_the_lever(situation, rig).steering < 0
+}
+
+// The weights if the road could hold the steering axle down.
+fn by_the_lever(situation: Situation, rig: Rig) -> Weights {
+  (chassis, towed) = (rig.truck.chassis(), situation.laden())
+  leading = towed.weight_on(rig.end)
+  following = towed.weight_on(rig.end.other()) + rig.dollies.weight
   also_aboard = if rig.truck.has_deck() { following } else { 0 }
-  moment = leading * chassis.overhang + also_aboard * (chassis.overhang + vehicle.body().wheelbase)
+  moment =
+    leading * chassis.overhang + also_aboard * (chassis.overhang + towed.vehicle.body().wheelbase)
   shifted = moment.ceil_div(chassis.wheelbase)
 
   Weights {
@@ -64,30 +87,45 @@ pub fn weigh(vehicle: Vehicle, rig: Rig) -> Weights {
 }
 
 // The percentage of its empty weight that the steering axle keeps, rounded down.
-pub fn steering_percent(vehicle: Vehicle, rig: Rig) -> Int {
+pub fn steering_percent(situation: Situation, rig: Rig) -> Int {
   spec empty = rig.truck.chassis().front
-  claim result * empty <= 100 * weigh(vehicle, rig).steering < (result + 1) * empty
+  claim result * empty <= 100 * weigh(situation, rig).steering < (result + 1) * empty
 
-  weigh(vehicle, rig).steering * 100 / rig.truck.chassis().front
+  weigh(situation, rig).steering * 100 / rig.truck.chassis().front
 }
+
+const wagon = Situation { vehicle: :wagon }
 
 test "a hanging load moves weight from the steering axle to the drive axle" {
   // 1,700 lb at 78 inches, over a wheelbase of 125, moves 1,060.8 lb.
   rig = Rig { truck: :terrier, end: :rear, dollies: :heavy }
-  expect weigh(:wagon, rig) == Weights { steering: 1939, drive: 6161, trailing: 2360 }
-  expect whole_weight(:wagon, rig) == 10_460
-  expect steering_percent(:wagon, rig) == 64
+  expect weigh(wagon, rig) == Weights { steering: 1939, drive: 6161, trailing: 2360 }
+  expect whole_weight(wagon, rig) == 10_460
+  expect steering_percent(wagon, rig) == 64
 }
 
 test "a load on a deck adds to the steering axle" {
   // 2,200 lb rides 80 inches ahead of the rear axle and 1,700 lb 28 behind it, which moves 611.4
   // lb.
   rig = Rig { truck: :camel, end: :front, winching: :deck }
-  expect weigh(:wagon, rig) == Weights { steering: 7011, drive: 9489, trailing: 0 }
+  expect weigh(wagon, rig) == Weights { steering: 7011, drive: 9489, trailing: 0 }
 }
 
 test "a load on a deck lightens the steering axle if its heavy end is far enough back" {
   // 3,100 lb rides 80 inches ahead of the rear axle and 4,500 lb 70 behind it, moving 319.05 lb.
   rig = Rig { truck: :camel, end: :rear, winching: :deck }
-  expect weigh(:pickup, rig) == Weights { steering: 6080, drive: 14_120, trailing: 0 }
+  expect weigh(Situation { vehicle: :pickup }, rig)
+    == Weights { steering: 6080, drive: 14_120, trailing: 0 }
+}
+
+test "the front wheels lift where the lever would take the steering below nothing" {
+  // 4,800 lb moves 2,995.2 of the Terrier's 3,000 lb, and 4,825 lb would move 3,010.8.
+  rig = Rig { truck: :terrier, end: :front }
+  pickup = Situation { vehicle: :pickup, cargo: Cargo { load: 600 } }
+  expect weigh(pickup, rig) == Weights { steering: 4, drive: 11_196, trailing: 3400 }
+  expect not lifts_front_wheels(pickup, rig)
+
+  heavier = Situation { ..pickup, cargo: Cargo { load: 650 } }
+  expect weigh(heavier, rig) == Weights { steering: 0, drive: 11_225, trailing: 3425 }
+  expect lifts_front_wheels(heavier, rig)
 }

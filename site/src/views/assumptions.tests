@@ -120,9 +120,9 @@ test "a driver gets every weight, headroom and time from the tables alone" {
     for rig in all_rigs() {
       weights = printed.weights(vehicle.label, rig)
       empty = printed.at(name_of(:truck(rig.truck)), "Steering axle, lb")
-      expect weights == weigh(vehicle, rig)
-      expect weights.steering * 100 / empty == steering_percent(vehicle, rig)
-      expect weights.steering + weights.drive + weights.trailing == whole_weight(vehicle, rig)
+      expect weights == weigh(garage, rig)
+      expect weights.steering * 100 / empty == steering_percent(garage, rig)
+      expect weights.steering + weights.drive + weights.trailing == whole_weight(garage, rig)
       expect garage.roof - printed.tallest(vehicle.label, rig) == spare_height(garage, rig)
       expect printed.minutes(rig) == rig.minutes()
     }

@@ -62,7 +62,7 @@ view Rival(rig: Rig) {
     <ScenePicture situation={situation} rig={rig}/>
     <RoadPicture situation={situation} rig={rig}/>
     <Figures rig={rig}/>
-    <SteeringGauge vehicle={situation.vehicle} rig={rig}/>
+    <SteeringGauge situation={situation} rig={rig}/>
     if broken.is_empty() {
       <footer class="row">
         <ChooseButton rig={rig}/>
@@ -78,16 +78,16 @@ view Rival(rig: Rig) {
 }
 
 view Figures(rig: Rig) {
-  vehicle = lesson.situation.vehicle
+  situation = lesson.situation
 
   <dl>
     for slot in Slot.all if slot != :truck {
       <div><dt>{slot.label}</dt><dd><ChoiceName choice={slot.choice_in(rig)}/></dd></div>
     }
     <div><dt>"Time on scene"</dt><dd>{short_minutes(rig.minutes())}</dd></div>
-    <div><dt>"Headroom"</dt><dd>{clearance(spare_height(lesson.situation, rig))}</dd></div>
-    <div><dt>"Whole rig"</dt><dd>{pounds(whole_weight(vehicle, rig))}</dd></div>
-    <div><dt>"Steering keeps"</dt><dd>"{steering_percent(vehicle, rig)}%"</dd></div>
+    <div><dt>"Headroom"</dt><dd>{clearance(spare_height(situation, rig))}</dd></div>
+    <div><dt>"Whole rig"</dt><dd>{pounds(whole_weight(situation, rig))}</dd></div>
+    <div><dt>"Steering keeps"</dt><dd>"{steering_percent(situation, rig)}%"</dd></div>
   </dl>
 }
 

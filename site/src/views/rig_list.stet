@@ -20,9 +20,9 @@ fn row_for(situation: Situation, rig: Rig) -> Row {
     rig,
     title: title_of(rig),
     minutes: rig.minutes(),
-    steering: steering_percent(situation.vehicle, rig),
+    steering: steering_percent(situation, rig),
     headroom: spare_height(situation, rig),
-    weight: whole_weight(situation.vehicle, rig),
+    weight: whole_weight(situation, rig),
   }
 }
 

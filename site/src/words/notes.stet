@@ -3,7 +3,7 @@
 import ../towing/fleet { lift_height }
 import ../towing/headroom
 import ../towing/rig { Rig }
-import ../towing/rules { Rule, broken_rules }
+import ../towing/rules { Rule, broken_rules, carried_weight }
 import ../towing/situation { Situation }
 import ../towing/weights { weigh }
 import ./objections { objection, tallest_height, tallest_thing }
@@ -106,7 +106,7 @@ fn about_skates(rig: Rig) -> (Text, Text)? {
 }
 
 fn about_steering(situation: Situation, rig: Rig) -> (Text, Text) {
-  change = weigh(situation.vehicle, rig).steering - rig.truck.chassis().front
+  change = weigh(situation, rig).steering - rig.truck.chassis().front
   if change >= 0 {
     return ("Steering gains {pounds(change)}.", "The load's middle is ahead of the rear axle.")
   }
@@ -118,7 +118,7 @@ fn about_steering(situation: Situation, rig: Rig) -> (Text, Text) {
 }
 
 fn about_drive_axle(situation: Situation, rig: Rig) -> (Text, Text) {
-  gain = pounds(weigh(situation.vehicle, rig).drive - rig.truck.chassis().rear)
+  gain = pounds(weigh(situation, rig).drive - rig.truck.chassis().rear)
   if rig.truck.has_deck() {
     return ("The drive axle gains {gain}.", "It's right under the load.")
   }
@@ -127,16 +127,13 @@ fn about_drive_axle(situation: Situation, rig: Rig) -> (Text, Text) {
 }
 
 fn about_load(situation: Situation, rig: Rig) -> (Text, Text) {
-  vehicle = situation.vehicle
+  carried = pounds(carried_weight(situation, rig))
   if rig.truck.has_deck() {
-    return (
-      "All {pounds(vehicle.weight())} ride on deck.",
-      "None of the {vehicle.noun}'s wheels turn.",
-    )
+    return ("All {carried} ride on deck.", "None of the {situation.vehicle.noun}'s wheels turn.")
   }
 
   (
-    "{pounds(vehicle.weight_on(rig.end))} hangs here,",
+    "{carried} hangs here,",
     "{feet(rig.truck.chassis().overhang)} behind the axle. The {rig.end.name} wheels don't turn.",
   )
 }

@@ -24,7 +24,7 @@ pub fn objection(rule: Rule, situation: Situation, rig: Rig) -> Text {
     :headroom => too_tall(situation, rig)
     :turning_room => "The lane leaves no room to turn the {car}."
     :steered_turn => "The {car} can't be steered, so it can't be turned on the cable."
-    :winch_rating => "The bank takes a pull of {pounds(vehicle.weight())}, and the {truck}'s winch is rated for {pounds(rig.truck.winch)}."
+    :winch_rating => "The bank takes a pull of {pounds(situation.laden().weight())}, and the {truck}'s winch is rated for {pounds(rig.truck.winch)}."
     :skates_needed => would_scrape(situation)
     :skates_spare if rig.winching == :without => "Skates are no use unless the {car} is winched."
     :skates_spare => "A wheel that's free would roll off its skate."
@@ -35,9 +35,11 @@ pub fn objection(rule: Rule, situation: Situation, rig: Rig) -> Text {
     :crossbar => "The {truck}'s thick crossbar won't slide under the low {car}."
     :lift_rating =>
       "The {truck} would carry {carried}, and is rated for {pounds(rig.truck.capacity)}."
+    :steering_weight if weights.lifts_front_wheels(situation, rig) =>
+      "With {carried} hanging behind the {truck}, its front wheels lift off the road."
     :steering_weight => {
       "Hanging {carried} behind the {truck} leaves its steering axle "
-        + "{weights.steering_percent(vehicle, rig)}% of its weight, and it needs {least_steering_percent}%."
+        + "{weights.steering_percent(situation, rig)}% of its weight, and it needs {least_steering_percent}%."
     }
     :driven_wheels =>
       "The {trailing.name} wheels are driven, and rolling them would ruin the drivetrain."
@@ -46,7 +48,7 @@ pub fn objection(rule: Rule, situation: Situation, rig: Rig) -> Text {
       "With {fault.phrase}, the {car} can't trail on its {trailing.name} wheels."
     }
     :dolly_rating => {
-      "The {trailing.name} axle weighs {pounds(vehicle.weight_on(trailing))}, and "
+      "The {trailing.name} axle weighs {pounds(situation.laden().weight_on(trailing))}, and "
         + "{rig.dollies.name} dollies are rated for {pounds(rig.dollies.capacity)}."
     }
     :dolly_distance => "Dolly wheels would overheat on the highway."
@@ -54,13 +56,13 @@ pub fn objection(rule: Rule, situation: Situation, rig: Rig) -> Text {
 }
 
 fn too_tall(situation: Situation, rig: Rig) -> Text {
-  peak = headroom.peak(situation.vehicle, rig)
+  peak = headroom.peak(situation, rig)
   "The {tallest_thing(situation, rig)} stands {tallest_height(situation, rig)}, so it needs a roof "
     + "of {feet(peak.height + least_headroom)}. This one is {feet(situation.roof)}."
 }
 
 pub fn tallest_thing(situation: Situation, rig: Rig) -> Text {
-  match headroom.peak(situation.vehicle, rig).what {
+  match headroom.peak(situation, rig).what {
     :truck => rig.truck.label
     :loaded_vehicle => "raised {situation.vehicle.noun}"
     :dragged_vehicle => situation.vehicle.noun
@@ -69,9 +71,8 @@ pub fn tallest_thing(situation: Situation, rig: Rig) -> Text {
 
 // The drawing has the dollies on, so this says if the vehicle is taller before that.
 pub fn tallest_height(situation: Situation, rig: Rig) -> Text {
-  peak = headroom.peak(situation.vehicle, rig)
-  settles =
-    peak.what == :loaded_vehicle and peak.height > headroom.loaded_height(situation.vehicle, rig)
+  peak = headroom.peak(situation, rig)
+  settles = peak.what == :loaded_vehicle and peak.height > headroom.loaded_height(situation, rig)
   if settles { "{feet(peak.height)} until the dollies go on" } else { feet(peak.height) }
 }
 
