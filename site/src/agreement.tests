@@ -2,6 +2,7 @@
 import random { Rng }
 import test_tabs { BrowserTab, open_tab }
 import ./readback { address_of, expect_diagram, expect_lists, expect_page, offers }
+import ./towing/cargo { BoxHeight, Cargo, Load, Stowage }
 import ./towing/fleet { Dollies, Truck, Winching }
 import ./towing/picks { Choice, Picks, all_options }
 import ./towing/plan { Plan, Step }
@@ -13,7 +14,7 @@ import ./words/names { name_of, title_of }
 
 with test_tabs
 
-// Skates and winching weigh nothing, so these are all the weights that can be drawn.
+// Skates and winching weigh nothing, so these are all the weights that an empty vehicle gives.
 test "every load is drawn with its proved weights" {
   set_time_limit(120s)
   truck = Truck.all[each(0..Truck.all.size)]
@@ -35,6 +36,9 @@ test "every load is drawn with its proved weights" {
 
 // The slider's ends, and each side of the heights at which a truck or a raised vehicle just fits.
 const roofs: List<RoofHeight> = [78, 81, 82, 83, 85, 86, 87, 93, 94, 103, 104, 113, 114, 126]
+
+const loads: List<Load> = [0, 50, 150, 450, 600, 750, 1200]
+const boxes: List<BoxHeight> = [0, 1, 2, 10, 16, 24]
 
 // A tab, and the plan that it ought to be showing.
 data Session { tab: BrowserTab, plan: Plan, asked: Choice? = none }
@@ -80,7 +84,7 @@ fn Session.take_an_offer(edit self, edit dice: Rng) {
 
 fn Session.change_a_setting(edit self, edit dice: Rng) {
   var changed = @plan.situation
-  match dice.below(7) {
+  match dice.below(10) {
     0 => {
       changed.vehicle = another(edit dice, Vehicle.all, changed.vehicle)
       @tab.type("Vehicle", changed.vehicle.name)
@@ -105,6 +109,18 @@ fn Session.change_a_setting(edit self, edit dice: Rng) {
       changed.roof = another(edit dice, roofs, changed.roof)
       @tab.type("Roof height in inches", "{changed.roof}")
     }
+    6 => {
+      changed.cargo.load = another(edit dice, loads, changed.cargo.load)
+      @tab.type("Load in pounds", "{changed.cargo.load}")
+    }
+    7 => {
+      changed.cargo.stowage = another(edit dice, Stowage.all, changed.cargo.stowage)
+      @tab.type("Load's place", changed.cargo.stowage.name)
+    }
+    8 => {
+      changed.cargo.box = another(edit dice, boxes, changed.cargo.box)
+      @tab.type("Roof box in inches", "{changed.cargo.box}")
+    }
     else => {
       fault = one_of(edit dice, Fault.all)
       if changed.has(fault) { changed.faults.swap_remove(fault) } else { changed.faults.add(fault) }
@@ -119,7 +135,7 @@ fn Session.tick_a_row(edit self, edit dice: Rng) {
   workable = Survey(@plan.situation).workable
   if workable.is_empty() { return }
   rig = one_of(edit dice, workable[..min(10, workable.size)])
-  @tab.click("Compare {title_of(rig)}")
+  @tab.click("Compare {title_of(rig, @plan.situation.cargo)}")
   @expect_step(if @plan.compared.has(rig) { :stop_comparing(rig) } else { :compare([rig]) })
 }
 
@@ -133,6 +149,15 @@ fn some_situation(edit dice: Rng) -> Situation {
     facing: one_of(edit dice, Facing.all),
     room: one_of(edit dice, Room.all),
     trip: one_of(edit dice, Trip.all),
+    cargo: if dice.below(3) == 0 { Cargo {} } else { some_cargo(edit dice) },
+  }
+}
+
+fn some_cargo(edit dice: Rng) -> Cargo {
+  Cargo {
+    load: one_of(edit dice, loads),
+    stowage: one_of(edit dice, Stowage.all),
+    box: one_of(edit dice, boxes),
   }
 }
 

@@ -37,6 +37,7 @@ live current = @request?.plan else first_puzzle()
 
 pub live is_link_damaged = @request is none
 pub live situation = @current.situation
+pub live cargo = @situation.cargo
 pub live picks = @current.picks
 pub live compared = @current.compared
 pub live survey = Survey(@situation)
@@ -78,6 +79,6 @@ pub fn open_sheet(rig: Rig) {
 pub fn close_sheet() { router.return_to(address_of(@current)) }
 
 fn address_of(plan: Plan) -> Href {
-  Link { job, cargo, rig, compare } = Link.of(plan)
-  "?job={job}&cargo={cargo}&rig={rig}&compare={compare}"
+  next = Link.of(plan)
+  "?job={next.job}&cargo={next.cargo}&rig={next.rig}&compare={next.compare}"
 }

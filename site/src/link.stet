@@ -1,5 +1,5 @@
 // A plan is kept in the page's address, so Back undoes a step and a link carries the whole lesson.
-import ./towing/cargo { BoxHeight, Cargo, Load, Stowage }
+import ./towing/cargo { BoxHeight, Cargo, Handling, Load, Stowage }
 import ./towing/fleet { Dollies, Skates, Truck, Winching }
 import ./towing/picks { Picks }
 import ./towing/plan { Plan }
@@ -71,6 +71,7 @@ fn read_cargo(code: Str) -> Cargo? {
   }
 }
 
+// The sixth row is left out while it's open, as it is in links from before there was one.
 fn write_picks(picks: Picks) -> Text {
   names = [
     picks.truck?.name,
@@ -79,33 +80,41 @@ fn write_picks(picks: Picks) -> Text {
     picks.skates?.name,
     picks.winching?.name,
   ]
-  names.map(name => name else open_slot).join(".")
+  gear = names.map(name => name else open_slot).join(".")
+  if picks.handling is some(handling) { "{gear}.{handling.name}" } else { gear }
 }
 
 fn read_picks(code: Str) -> Picks? {
-  [truck, end, dollies, skates, winching] = code.split('.').list() else return none
+  words = code.split('.').list()
+  [truck, end, dollies, skates, winching, ..] = words else return none
   picks = Picks {
     truck: Truck.from_name(truck),
     end: End.from_name(end),
     dollies: Dollies.from_name(dollies),
     skates: Skates.from_name(skates),
     winching: Winching.from_name(winching),
+    handling: Handling.from_name(words.get(5) else open_slot),
   }
 
   // A misspelled choice must not pass for an open slot.
   if write_picks(picks) == code { picks } else { none }
 }
 
-pub fn write_rig(rig: Rig) -> Text { write_picks(Picks.of(rig)) }
+// A rig leaves its cargo aboard unless it says otherwise, so older links and notes keep their rigs.
+pub fn write_rig(rig: Rig) -> Text {
+  picks = Picks.of(rig)
+  write_picks(if rig.handling == :aboard { picks.without(:handling) } else { picks })
+}
 
 pub fn read_rig(code: Str) -> Rig? {
-  Picks { truck, end, dollies, skates, winching } = try read_picks(code)
+  Picks { truck, end, dollies, skates, winching, handling } = try read_picks(code)
   Rig {
     truck: try truck,
     end: try end,
     dollies: try dollies,
     skates: try skates,
     winching: try winching,
+    handling: handling else :aboard,
   }
 }
 
@@ -146,6 +155,7 @@ test "a damaged link isn't guessed at" {
   }.plan() is none
 
   expect Link { ..good, rig: each("mule", "mole.any.any.any.any") }.plan() is none
+  expect Link { ..good, rig: each("{good.rig}.abroad", "{good.rig}.aboard.aboard") }.plan() is none
   expect Link { ..good, compare: good.rig }.plan() is none
 }
 

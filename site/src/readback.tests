@@ -87,7 +87,8 @@ pub fn expect_diagram(tab: BrowserTab, within: Str, situation: Situation, rig: R
 
   expect shows(tab, "{within} .notes .problem") != is_workable(situation, rig)
   if is_workable(situation, rig) {
-    borne = whole - weights.trailing - empty.front - empty.rear
+    unloaded = if rig.handling == :unloaded { situation.cargo.load } else { 0 }
+    borne = whole - weights.trailing - empty.front - empty.rear - unloaded
     expect titles.has("{borne.with_commas()} lb hangs here,") != (rig.truck == :camel)
     expect titles.has("All {borne.with_commas()} lb ride on deck.") == (rig.truck == :camel)
   }
@@ -116,12 +117,12 @@ pub fn expect_page(tab: BrowserTab, plan: Plan, asked: Choice? = none) {
     expect tab.texts(css("#verdict h3")).map(named_in) == groups.map(group => group.choices())
     expect_reasons(tab, survey, groups)
   } else {
-    left = survey.completions(picks).size
-    expect (headline(tab) == "This rig works") == (picks.choices().size == 5)
+    (left, cargo) = (survey.completions(picks).size, plan.situation.cargo)
+    expect (headline(tab) == "This rig works") == (picks.choices().size == 6)
     expect figures(tab, ".progress h2").first() == if left > 1 { some(left) } else { none }
     expect tab.has_text(
       css(".progress"),
-      "{title_of(drawn)}. It takes {drawn.minutes()}\u{a0}minutes.",
+      "{title_of(drawn, cargo)}. It takes {drawn.minutes(cargo)}\u{a0}minutes.",
     )
   }
 }
@@ -142,7 +143,7 @@ fn expect_buttons(tab: BrowserTab, survey: Survey, picks: Picks) {
   captions = tab.texts(css(".option small"))
   for i, option in options {
     if not blocked.has(option) {
-      expect captions[i] == as_read(hint_for(option, survey.situation.vehicle))
+      expect captions[i] == as_read(hint_for(option, survey.situation, picks))
     } else if survey.is_available(Picks {}, option) {
       expect captions[i].starts_with("Ruled out by “")
       expect named_in(captions[i]) == blame.blamed(survey, picks, option)
@@ -203,7 +204,7 @@ pub fn offers(plan: Plan, asked: Choice?) -> List<Offer> {
   }
 
   if survey.can_finish(picks) {
-    if picks.choices().size == 5 { return [] }
+    if picks.choices().size == 6 { return [] }
     return [Offer { label: "Choose this rig", picks: Picks.of(survey.closest_rig(picks)) }]
   }
 
@@ -220,8 +221,8 @@ pub fn expect_lists(tab: BrowserTab, plan: Plan) {
   workable = Survey(situation).workable
   listed = workable[..min(10, workable.size)]
   expect tab.texts(css(".rig-list td:not(:last-child)")) == listed.flat_map(rig => [
-    title_of(rig),
-    "{rig.minutes()} min",
+    title_of(rig, situation.cargo),
+    "{rig.minutes(situation.cargo)} min",
     "{steering_percent(situation, rig)}%",
     as_read(clearance(spare_height(situation, rig))),
     as_read(pounds(whole_weight(situation, rig))),
@@ -230,9 +231,9 @@ pub fn expect_lists(tab: BrowserTab, plan: Plan) {
   expect tab.count(css(".rival")) == plan.compared.size
   for i, rig in plan.compared {
     card = ".rival:nth-child({i + 1})"
-    expect tab.attribute(css(card), "aria-label") == title_of(rig)
-    expect tab.texts(css("{card} dd"))[4..] == [
-      "{rig.minutes()} min",
+    expect tab.attribute(css(card), "aria-label") == title_of(rig, situation.cargo)
+    expect tab.texts(css("{card} dd"))[5..] == [
+      "{rig.minutes(situation.cargo)} min",
       as_read(clearance(spare_height(situation, rig))),
       as_read(pounds(whole_weight(situation, rig))),
       "{steering_percent(situation, rig)}%",

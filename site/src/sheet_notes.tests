@@ -1,5 +1,6 @@
 import random { Rng }
 import test_tabs { BrowserTab, css, open_tab }
+import ./towing/puzzles { Puzzle }
 
 with test_tabs
 
@@ -196,4 +197,38 @@ test "two tabs write on different sheets at the same time" {
 
   for tab in [first, second] { tab.reload() }
   expect printed(first) == "up" and printed(second) == "go"
+}
+
+test "a link and a note from before there was cargo still open, and cargo makes new sheets" {
+  (job, terrier) =
+    ("wagon.garage.84.nose_in.narrow.town.brake", "terrier.rear.heavy.without.without")
+  expect sheet_key(Puzzle.garage.situation(), Rig { truck: :terrier, end: :rear, dollies: :heavy })
+    == "{job}-{terrier}"
+
+  tab = low_garage_with_note()
+  tab.visit(
+    "/?job={job}&rig={terrier}&compare={terrier}-camel.rear.without.rear.drag&sheet={terrier}"
+  )
+  expect printed(tab) == "Use the heavy dollies."
+  tab.click("Close")
+  expect tab.count(css(".option[aria-pressed=true]")) == 5
+  expect tab.texts(css(".rival dd")).count(cell => cell == "Leave it aboard") == 2
+
+  tab.type("Load's place", "hitch")
+  open_sheet_after(tab, [])
+  expect printed(tab) == "Use the heavy dollies."
+
+  tab.click("Close")
+  tab.type("Load in pounds", "50")
+  handlings: List<Text> = ["Leave it aboard", "Unload it first"]
+  for handling in handlings {
+    open_sheet_after(tab, [handling])
+    expect printed(tab) == ""
+    tab.type(field, "{handling}!")
+  }
+
+  for handling in handlings {
+    open_sheet_after(tab, [handling])
+    expect printed(tab) == "{handling}!"
+  }
 }

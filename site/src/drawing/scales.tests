@@ -35,6 +35,7 @@ test "a pickup with 1,200 lb in its cabin lifts the Terrier's front wheels" with
     "Heavy dollies",
     "No skates",
     "No winching",
+    "Leave it aboard",
   ] {
     tab.click(option)
   }

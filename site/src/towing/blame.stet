@@ -14,6 +14,7 @@ fn is_part(part: Picks, whole: Picks) -> Bool {
     and (part.dollies is none or part.dollies == whole.dollies)
     and (part.skates is none or part.skates == whole.skates)
     and (part.winching is none or part.winching == whole.winching)
+    and (part.handling is none or part.handling == whole.handling)
 }
 
 // Every way to keep some of these choices and drop the rest, leaving alone the first `settled`

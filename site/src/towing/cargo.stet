@@ -36,6 +36,21 @@ pub data Cargo {
 
 pub fn Cargo.is_empty(self) -> Bool { @load == 0 and @box == 0 }
 
+pub table Handling | label: Str {
+  aboard           | "Leave it aboard"
+  unloaded         | "Unload it first"
+}
+
+// The load comes off `load_step` pounds at a time.
+pub const minutes_a_step = 1
+pub const minutes_a_box = 5
+
+pub fn Cargo.minutes_to_unload(self) -> Int {
+  claim 50 * result == @load + if @box > 0 { 50 * 5 } else { 0 }
+
+  @load / load_step * minutes_a_step + if @box > 0 { minutes_a_box } else { 0 }
+}
+
 // A vehicle with whatever is on it.
 pub data Laden { vehicle: Vehicle, cargo: Cargo = Cargo {} }
 

@@ -28,12 +28,12 @@ pub fn loaded_height(situation: Situation, rig: Rig) -> Int {
   body = situation.vehicle.body()
   slope = rise(rig, :rear) - rise(rig, :front)
   tilt = (slope * high_corner(situation.vehicle, rig)).ceil_div(body.wheelbase)
-  situation.laden().height() + rise(rig, :front) + tilt
+  rig.towed(situation).height() + rise(rig, :front) + tilt
 }
 
-// A box adds its height to the vehicle's, all along the roof.
-spec fn standing_height(situation: Situation) -> Int {
-  situation.vehicle.body().height + situation.cargo.box
+// A box that's left aboard adds its height to the vehicle's, all along the roof.
+spec fn standing_height(situation: Situation, rig: Rig) -> Int {
+  situation.vehicle.body().height + if rig.handling == :aboard { situation.cargo.box } else { 0 }
 }
 
 // Whether neither corner of the loaded vehicle's roof is above this height. Each corner rises by a
@@ -43,7 +43,7 @@ pub spec fn is_under(height: Int, situation: Situation, rig: Rig) -> Bool {
   leading = if rig.truck == :camel { fleet.deck_height } else { fleet.lift_height }
   following = if rig.truck == :camel { fleet.deck_height } else { rig.dollies.rise }
   (front, rear) = if rig.end == :front { (leading, following) } else { (following, leading) }
-  room = (height - standing_height(situation)) * body.wheelbase
+  room = (height - standing_height(situation, rig)) * body.wheelbase
 
   front * (body.wheelbase - body.roof_start) + rear * body.roof_start <= room
     and front * (body.wheelbase - body.roof_end) + rear * body.roof_end <= room
@@ -58,8 +58,8 @@ pub spec fn fits_within(height: Int, situation: Situation, rig: Rig) -> Bool {
       and is_under(height, situation, rig)
   }
 
-  standing_height(situation) <= height
-    and (rig.skates == :without or standing_height(situation) + fleet.skate_height <= height)
+  standing_height(situation, rig) <= height
+    and (rig.skates == :without or standing_height(situation, rig) + fleet.skate_height <= height)
 }
 
 pub type Tallest = truck | loaded_vehicle | dragged_vehicle
@@ -70,7 +70,7 @@ pub data Peak { what: Tallest, height: Int }
 pub fn peak(situation: Situation, rig: Rig) -> Peak {
   if rig.winching.is_drag {
     skates = if rig.skates == :without { 0 } else { fleet.skate_height }
-    return Peak { what: :dragged_vehicle, height: situation.laden().height() + skates }
+    return Peak { what: :dragged_vehicle, height: rig.towed(situation).height() + skates }
   }
 
   // One end is lifted before the dollies go under the other, and a long roof is highest then.
@@ -116,4 +116,5 @@ test "a roof box adds its height to the vehicle's, but not to the truck's" {
   expect spare_height(boxed, Rig { truck: :terrier, end: :rear }) == -2
   expect spare_height(boxed, Rig { truck: :mule, end: :rear }) == -8
   expect spare_height(boxed, Rig { truck: :mule, end: :rear, winching: :drag }) == 13
+  expect spare_height(boxed, Rig { truck: :terrier, end: :rear, handling: :unloaded }) == 3
 }

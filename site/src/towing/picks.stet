@@ -1,4 +1,5 @@
 // The trainer's choices so far, which she makes in any order.
+import ./cargo { Handling }
 import ./fleet { Dollies, Skates, Truck, Winching }
 import ./rig { Rig }
 import ./vehicles { End }
@@ -9,9 +10,16 @@ pub table Slot | label: Str {
   dollies      | "Dollies"
   skates       | "Skates"
   winching     | "Winching"
+  handling     | "Cargo"
 }
 
-pub type Choice = truck(Truck) | end(End) | dollies(Dollies) | skates(Skates) | winching(Winching)
+pub type Choice =
+  | truck(Truck)
+  | end(End)
+  | dollies(Dollies)
+  | skates(Skates)
+  | winching(Winching)
+  | handling(Handling)
 
 pub fn Slot.options(self) -> List<Choice> {
   claim every option: Choice { result.has(option) == (option.slot() == self) }
@@ -22,6 +30,7 @@ pub fn Slot.options(self) -> List<Choice> {
     :dollies => Dollies.all.map(dollies => Choice.dollies(dollies))
     :skates => Skates.all.map(skates => Choice.skates(skates))
     :winching => Winching.all.map(winching => Choice.winching(winching))
+    :handling => Handling.all.map(handling => Choice.handling(handling))
   }
 }
 
@@ -34,6 +43,7 @@ pub fn Slot.choice_in(self, rig: Rig) -> Choice {
     :dollies => :dollies(rig.dollies)
     :skates => :skates(rig.skates)
     :winching => :winching(rig.winching)
+    :handling => :handling(rig.handling)
   }
 }
 
@@ -44,6 +54,7 @@ pub fn Choice.slot(self) -> Slot {
     :dollies(_) => :dollies
     :skates(_) => :skates
     :winching(_) => :winching
+    :handling(_) => :handling
   }
 }
 
@@ -54,6 +65,7 @@ pub fn Choice.is_in(self, rig: Rig) -> Bool {
     :dollies(dollies) => rig.dollies == dollies
     :skates(skates) => rig.skates == skates
     :winching(winching) => rig.winching == winching
+    :handling(handling) => rig.handling == handling
   }
 
   @slot().choice_in(rig) == self
@@ -65,6 +77,7 @@ pub data Picks {
   dollies: Dollies? = none,
   skates: Skates? = none,
   winching: Winching? = none,
+  handling: Handling? = none,
 }
 
 // The picks that leave just this rig.
@@ -77,6 +90,7 @@ pub fn Picks.of(rig: Rig) -> Picks {
     dollies: rig.dollies,
     skates: rig.skates,
     winching: rig.winching,
+    handling: rig.handling,
   }
 }
 
@@ -87,6 +101,7 @@ pub fn Picks.get(self, slot: Slot) -> Choice? {
     :dollies => Choice.dollies(try @dollies)
     :skates => Choice.skates(try @skates)
     :winching => Choice.winching(try @winching)
+    :handling => Choice.handling(try @handling)
   }
 }
 
@@ -111,6 +126,7 @@ pub fn Picks.plus(self, choice: Choice) -> Picks {
     :dollies(dollies) => Picks { ..self, dollies }
     :skates(skates) => Picks { ..self, skates }
     :winching(winching) => Picks { ..self, winching }
+    :handling(handling) => Picks { ..self, handling }
   }
 }
 
@@ -125,6 +141,7 @@ pub fn Picks.without(self, cleared: Slot) -> Picks {
     :dollies => Picks { ..self, dollies: none }
     :skates => Picks { ..self, skates: none }
     :winching => Picks { ..self, winching: none }
+    :handling => Picks { ..self, handling: none }
   }
 }
 
@@ -139,6 +156,7 @@ pub fn Picks.allows(self, rig: Rig) -> Bool {
     and (@dollies is none or @dollies == rig.dollies)
     and (@skates is none or @skates == rig.skates)
     and (@winching is none or @winching == rig.winching)
+    and (@handling is none or @handling == rig.handling)
 }
 
-expect all_options().size == 17
+expect all_options().size == 19

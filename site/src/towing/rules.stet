@@ -1,4 +1,5 @@
 // The towing rules, which are invented for training. A rig is workable if it breaks none of them.
+import ./cargo { Cargo }
 import ./headroom
 import ./rig { Rig }
 import ./situation { Fault, Situation }
@@ -28,6 +29,7 @@ pub table Rule    | title: Str {
   damaged_wheels  | "Damaged wheels stay off the road"
   dolly_rating    | "Stay within the dollies"
   dolly_distance  | "Dollies are for town"
+  unloading       | "Unload only what's there"
 }
 
 pub fn Rule.number(self) -> Int { Int(self) + 1 }
@@ -43,7 +45,7 @@ pub fn Rule.is_broken(self, situation: Situation, rig: Rig) -> Bool {
     :headroom => headroom.spare_height(situation, rig) is some(spare) and spare < least_headroom
     :turning_room => rig.winching == :turn and situation.room == :narrow
     :steered_turn => rig.winching == :turn and (situation.has(:steering) or situation.has(:wheel))
-    :winch_rating => situation.place == :bank and situation.laden().weight() > rig.truck.winch
+    :winch_rating => situation.place == :bank and situation.as_found().weight() > rig.truck.winch
     :skates_needed =>
       End.all.any(end => needs_skates(situation, rig, end) and not rig.skates.are_under(end))
     :skates_spare =>
@@ -58,8 +60,9 @@ pub fn Rule.is_broken(self, situation: Situation, rig: Rig) -> Bool {
     :damaged_wheels =>
       rig.support(trailing) == :road and situation.unroadworthy_by(trailing) is not none
     :dolly_rating => rig.support(trailing) == :dollies
-      and situation.laden().weight_on(trailing) > rig.dollies.capacity
+      and rig.towed(situation).weight_on(trailing) > rig.dollies.capacity
     :dolly_distance => rig.support(trailing) == :dollies and situation.trip == :highway
+    :unloading => rig.handling == :unloaded and situation.cargo.is_empty()
   }
 }
 
@@ -69,7 +72,7 @@ pub fn needs_skates(situation: Situation, rig: Rig, end: End) -> Bool {
 
 // What the wheel-lift or the deck has to bear.
 pub fn carried_weight(situation: Situation, rig: Rig) -> Int {
-  towed = situation.laden()
+  towed = rig.towed(situation)
   if rig.truck.has_deck() { towed.weight() } else { towed.weight_on(rig.end) }
 }
 
@@ -111,6 +114,14 @@ pub proof fn does_no_harm(situation: Situation, rig: Rig) {
 
   // Whatever goes under a roof has 2 inches to spare, whether it's driven, lifted or dragged.
   claim if situation.place == :garage { headroom.fits_within(situation.roof - 2, situation, rig) }
+
+  // A box that wouldn't clear the roof as the vehicle stands comes off.
+  claim if situation.place == :garage and rig.handling == :aboard {
+    vehicle.body().height + situation.cargo.box + 2 <= situation.roof
+  }
+
+  // Nobody is sent to unload an empty vehicle.
+  claim if rig.handling == :unloaded { situation.cargo.load > 0 or situation.cargo.box > 0 }
 
   // Nothing is overloaded.
   claim is_within_ratings(situation, rig)
@@ -168,15 +179,28 @@ pub proof fn refuses_only_for_cause(situation: Situation, rig: Rig) {
     }
   }
 
-  // An undamaged vehicle with room around it can be towed from anywhere.
+  // An undamaged vehicle with room around it can be towed from anywhere, whatever it carries.
   spec fallback = Rig {
     truck: if vehicle == :pickup { :ox } else { :camel },
     end: :rear,
     winching: if situation.facing == :nose_out { :turn } else { :drag },
+    handling: if situation.cargo.is_empty() { :aboard } else { :unloaded },
   }
 
-  claim if situation.faults.is_empty() and situation.room == :wide and situation.cargo.is_empty() {
+  claim if situation.faults.is_empty() and situation.room == :wide {
     is_workable(situation, fallback)
+  }
+}
+
+// Unloading leaves the job as it would be with no cargo, except for the pull up a bank.
+pub proof fn unloading_tows_it_empty(situation: Situation, rig: Rig) {
+  require not situation.cargo.is_empty()
+
+  spec empty = Situation { ..situation, cargo: Cargo {} }
+  claim every rule: Rule {
+    rule == :winch_rating
+      or rule.is_broken(situation, Rig { ..rig, handling: :unloaded })
+        == rule.is_broken(empty, Rig { ..rig, handling: :aboard })
   }
 }
 
@@ -192,8 +216,9 @@ spec fn is_no_harder(job: Situation, other: Situation) -> Bool {
 
 // Whether the wheel-lift or the deck, the dollies and the winch each bear no more than they may.
 spec fn is_within_ratings(situation: Situation, rig: Rig) -> Bool {
-  (front, rear) = (situation.laden().weight_on(:front), situation.laden().weight_on(:rear))
-  if situation.place == :bank and front + rear > rig.truck.winch { return false }
+  (front, rear) = (rig.towed(situation).weight_on(:front), rig.towed(situation).weight_on(:rear))
+  pull = situation.vehicle.front + situation.vehicle.rear + situation.cargo.load
+  if situation.place == :bank and pull > rig.truck.winch { return false }
   if rig.truck == :camel { return front + rear <= rig.truck.capacity }
   (lifted, trailing) = if rig.end == :front { (front, rear) } else { (rear, front) }
   lifted <= rig.truck.capacity and (rig.dollies == :without or trailing <= rig.dollies.capacity)

@@ -48,7 +48,8 @@ pub data Situation {
   cargo: Cargo = Cargo {},
 }
 
-pub fn Situation.laden(self) -> Laden { Laden { vehicle: @vehicle, cargo: @cargo } }
+// The vehicle before anything is unloaded.
+pub fn Situation.as_found(self) -> Laden { Laden { vehicle: @vehicle, cargo: @cargo } }
 
 pub fn Situation.has(self, fault: Fault) -> Bool { @faults.has(fault) }
 

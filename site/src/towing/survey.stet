@@ -1,5 +1,6 @@
-// Which rigs work in a situation, and so which options are still open. There are only 384 rigs, so
+// Which rigs work in a situation, and so which options are still open. There are only 768 rigs, so
 // every one is tried.
+import ./cargo { Cargo }
 import ./picks { Choice, Picks, Slot }
 import ./rig { Rig, all_rigs }
 import ./rules { broken_rules, is_workable }
@@ -7,11 +8,11 @@ import ./situation { Situation }
 
 pub type Survey { pub readonly situation: Situation, pub readonly workable: List<Rig> }
   claim every rig: Rig { @workable.has(rig) == is_workable(@situation, rig) }
-  claim @workable.all_distinct(rig => rig) and is_quickest_first(@workable)
+  claim @workable.all_distinct(rig => rig) and is_quickest_first(@workable, @situation.cargo)
 
-spec fn is_quickest_first(rigs: [Rig]) -> Bool {
+spec fn is_quickest_first(rigs: [Rig], cargo: Cargo) -> Bool {
   every later in 0..rigs.size {
-    every earlier in 0..later { rigs[earlier].minutes() <= rigs[later].minutes() }
+    every earlier in 0..later { rigs[earlier].minutes(cargo) <= rigs[later].minutes(cargo) }
   }
 }
 
@@ -19,7 +20,7 @@ pub fn Survey.new(situation: Situation) -> Survey {
   claim identical(result.situation, situation)
 
   workable = all_rigs().filter(rig => is_workable(situation, rig))
-  Survey { situation, workable: workable.sorted_by(rig => rig.minutes()) }
+  Survey { situation, workable: workable.sorted_by(rig => rig.minutes(situation.cargo)) }
 }
 
 // The workable rigs that include all of these choices.
@@ -29,7 +30,7 @@ pub fn Survey.completions(self, picks: Picks) -> List<Rig> {
   }
 
   // The headline counts them, and the first is offered as the quickest.
-  claim result.all_distinct(rig => rig) and is_quickest_first(result)
+  claim result.all_distinct(rig => rig) and is_quickest_first(result, @situation.cargo)
 
   @workable.filter(rig => picks.allows(rig))
 }
@@ -41,7 +42,7 @@ pub fn Survey.can_finish(self, picks: Picks) -> Bool {
 }
 
 // An option is available exactly when some complete, workable rig includes it, along with the
-// choices in the other four slots.
+// choices in the other five slots.
 pub fn Survey.is_available(self, picks: Picks, option: Choice) -> Bool {
   claim result == any rig: Rig {
     is_workable(@situation, rig) and option.is_in(rig) and picks.without(option.slot()).allows(rig)
@@ -56,7 +57,9 @@ pub fn Survey.closest_rig(self, picks: Picks) -> Rig {
   claim picks.allows(result)
   claim is_workable(@situation, result) == @can_finish(picks)
   claim every rig: Rig {
-    if picks.allows(rig) and is_workable(@situation, rig) { result.minutes() <= rig.minutes() }
+    if picks.allows(rig) and is_workable(@situation, rig) {
+      result.minutes(@situation.cargo) <= rig.minutes(@situation.cargo)
+    }
   }
 
   // If none works, no sensible attempt breaks fewer rules.
@@ -76,6 +79,7 @@ pub fn Survey.closest_rig(self, picks: Picks) -> Rig {
     dollies: picks.dollies else :without,
     skates: picks.skates else :without,
     winching: picks.winching else :without,
+    handling: picks.handling else :aboard,
   }
 
   prove allowed.has(any_rig)
@@ -89,7 +93,7 @@ pub fn Survey.remoteness(self, rig: Rig) -> (Bool, Int, Int, Int) {
 
   // So those that work come first, in order of time.
   claim if is_workable(@situation, rig) {
-    result == (false, 0, 0, rig.minutes())
+    result == (false, 0, 0, rig.minutes(@situation.cargo))
   } else {
     result.1 > 0
   }
@@ -99,7 +103,12 @@ pub fn Survey.remoteness(self, rig: Rig) -> (Bool, Int, Int, Int) {
   prove every slot: Slot { Picks {}.plus(slot.choice_in(rig)).allows(rig) }
   prove if is_workable(@situation, rig) { hopeless_choices == 0 }
 
-  (rig.is_mismatched(), broken_rules(@situation, rig).size, hopeless_choices, rig.minutes())
+  (
+    rig.is_mismatched(),
+    broken_rules(@situation, rig).size,
+    hopeless_choices,
+    rig.minutes(@situation.cargo),
+  )
 }
 
 // The choices that this rig would replace.

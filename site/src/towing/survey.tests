@@ -20,15 +20,15 @@ test "without dollies, only a short drag and a flatbed are left" {
   open = all_options().filter(option => survey.is_available(Picks { dollies: :without }, option))
   expect open == [
     :truck(:camel), :end(:rear), :dollies(:without), :dollies(:heavy), :skates(:rear),
-    :winching(:drag),
+    :winching(:drag), :handling(:aboard),
   ]
 }
 
-test "every puzzle has an answer, and every option is part of one" {
+test "every puzzle has an answer, and every option but unloading is part of one" {
   surveys = Puzzle.all.map(puzzle => Survey(puzzle.situation()))
   expect surveys.all(survey => not survey.workable.is_empty())
   unused = all_options().filter(option => not surveys.any(it => it.is_available(Picks {}, option)))
-  expect unused == []
+  expect unused == [:handling(:unloaded)]
 }
 
 test "some situations beat the whole fleet" {

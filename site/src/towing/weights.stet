@@ -15,15 +15,16 @@ pub fn whole_weight(situation: Situation, rig: Rig) -> Int {
       + rig.dollies.weight
       + situation.cargo.load
 
-  rig.truck.weight() + situation.laden().weight() + rig.dollies.weight
+  rig.truck.weight() + situation.as_found().weight() + rig.dollies.weight
 }
 
 // The truck is a lever that pivots on its rear axle. A load behind that axle lifts the steering
 // axle, and the drive axle takes both the load and what the steering axle lost.
 pub fn weigh(situation: Situation, rig: Rig) -> Weights {
   spec empty = rig.truck.chassis()
-  spec first_axle = situation.laden().weight_on(rig.end)
-  spec last_axle = situation.laden().weight() - first_axle + rig.dollies.weight
+  spec first_axle = rig.towed(situation).weight_on(rig.end)
+  spec last_axle = rig.towed(situation).weight() - first_axle + rig.dollies.weight
+  spec unloaded = if rig.handling == :unloaded { situation.cargo.load } else { 0 }
 
   // The weights on all wheels add up to the whole rig.
   claim result.steering + result.drive + result.trailing == whole_weight(situation, rig)
@@ -53,7 +54,13 @@ pub fn weigh(situation: Situation, rig: Rig) -> Weights {
   spec load_moment =
     first_axle * first_at + last_axle * (first_at + situation.vehicle.body().wheelbase)
   claim if rig.truck == :camel {
-    0 <= (result.drive - empty.rear) * empty.wheelbase - load_moment < empty.wheelbase
+    0 <= (result.drive - empty.rear - unloaded) * empty.wheelbase - load_moment < empty.wheelbase
+  }
+
+  // An unloaded load is wholly on the drive axle, and the vehicle is towed empty.
+  spec if_empty = by_the_lever(Situation { ..situation, cargo: Cargo {} }, rig)
+  claim if rig.handling == :unloaded {
+    result == Weights { ..if_empty, drive: if_empty.drive + situation.cargo.load }
   }
 
   // The diagram always says that the drive axle gains.
@@ -71,7 +78,7 @@ pub fn lifts_front_wheels(situation: Situation, rig: Rig) -> Bool {
 
 // The weights if the road could hold the steering axle down.
 fn by_the_lever(situation: Situation, rig: Rig) -> Weights {
-  (chassis, towed) = (rig.truck.chassis(), situation.laden())
+  (chassis, towed) = (rig.truck.chassis(), rig.towed(situation))
   leading = towed.weight_on(rig.end)
   following = towed.weight_on(rig.end.other()) + rig.dollies.weight
   also_aboard = if rig.truck.has_deck() { following } else { 0 }
@@ -81,7 +88,7 @@ fn by_the_lever(situation: Situation, rig: Rig) -> Weights {
 
   Weights {
     steering: chassis.front - shifted,
-    drive: chassis.rear + leading + also_aboard + shifted,
+    drive: chassis.rear + leading + also_aboard + shifted + rig.load_on_truck(situation),
     trailing: following - also_aboard,
   }
 }

@@ -124,7 +124,7 @@ test "a driver gets every weight, headroom and time from the tables alone" {
       expect weights.steering * 100 / empty == steering_percent(garage, rig)
       expect weights.steering + weights.drive + weights.trailing == whole_weight(garage, rig)
       expect garage.roof - printed.tallest(vehicle.label, rig) == spare_height(garage, rig)
-      expect printed.minutes(rig) == rig.minutes()
+      expect printed.minutes(rig) == rig.minutes(garage.cargo)
     }
   }
 }

@@ -1,4 +1,4 @@
-// The five rows of options. A blocked option says which choices are responsible.
+// The six rows of options. A blocked option says which choices are responsible.
 import icons { Icon }
 import ../drawing/road { RoadPicture }
 import ../lesson
@@ -70,7 +70,7 @@ view OptionButton(option: Choice) {
     </b>
     <small id={@caption_id}>
       if not @is_blocked {
-        {hint_for(option, lesson.situation.vehicle)}
+        {hint_for(option, lesson.situation, lesson.picks)}
       } else {
         "Ruled out by {responsible(lesson.survey, lesson.picks, option)}"
       }

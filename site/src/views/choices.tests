@@ -17,11 +17,13 @@ test "each choice narrows the others, and a second press takes it back" {
   at_first = available(tab)
   expect at_first == [
     "Terrier garage wrecker", "Mule light wrecker", "Camel flatbed", "Rear end", "No dollies",
-    "Heavy dollies", "No skates", "Rear skates", "No winching", "Short drag out",
+    "Heavy dollies", "No skates", "Rear skates", "No winching", "Short drag out", "Leave it aboard",
   ]
   tab.click("No dollies")
-  expect available(tab)
-    == ["Camel flatbed", "Rear end", "No dollies", "Heavy dollies", "Rear skates", "Short drag out"]
+  expect available(tab) == [
+    "Camel flatbed", "Rear end", "No dollies", "Heavy dollies", "Rear skates", "Short drag out",
+    "Leave it aboard",
+  ]
   tab.click("No dollies")
   expect available(tab) == at_first and chosen(tab) == []
 }

@@ -26,7 +26,7 @@ pub view Comparison() {
     </header>
     if lesson.compared.is_empty() { <Invitation/> }
     <div class="rivals" tabindex="-1">
-      for rig in lesson.compared key title_of(rig) { <Rival rig={rig}/> }
+      for rig in lesson.compared key title_of(rig, lesson.cargo) { <Rival rig={rig}/> }
     </div>
   </section>
 }
@@ -48,12 +48,16 @@ view Rival(rig: Rig) {
   situation = lesson.situation
   broken = broken_rules(situation, rig)
 
-  <article class="rival" class.unworkable={not broken.is_empty()} aria-label={title_of(rig)}>
+  <article
+    class="rival"
+    class.unworkable={not broken.is_empty()}
+    aria-label={title_of(rig, lesson.cargo)}
+  >
     <header>
       <h3><ChoiceName choice={:truck(rig.truck)}/></h3>
       <button
         class="small ghost icon"
-        aria-label="Remove {title_of(rig)}"
+        aria-label="Remove {title_of(rig, lesson.cargo)}"
         on.click={lesson.take_step(:stop_comparing(rig))}
       >
         <Icon name={icons.x}/>
@@ -66,7 +70,11 @@ view Rival(rig: Rig) {
     if broken.is_empty() {
       <footer class="row">
         <ChooseButton rig={rig}/>
-        <SheetButton rig={rig} class="small" aria-label="Teaching sheet for {title_of(rig)}"/>
+        <SheetButton
+          rig={rig}
+          class="small"
+          aria-label="Teaching sheet for {title_of(rig, lesson.cargo)}"
+        />
       </footer>
     } else {
       <p class="objections">
@@ -84,7 +92,7 @@ view Figures(rig: Rig) {
     for slot in Slot.all if slot != :truck {
       <div><dt>{slot.label}</dt><dd><ChoiceName choice={slot.choice_in(rig)}/></dd></div>
     }
-    <div><dt>"Time on scene"</dt><dd>{short_minutes(rig.minutes())}</dd></div>
+    <div><dt>"Time on scene"</dt><dd>{short_minutes(rig.minutes(lesson.cargo))}</dd></div>
     <div><dt>"Headroom"</dt><dd>{clearance(spare_height(situation, rig))}</dd></div>
     <div><dt>"Whole rig"</dt><dd>{pounds(whole_weight(situation, rig))}</dd></div>
     <div><dt>"Steering keeps"</dt><dd>"{steering_percent(situation, rig)}%"</dd></div>

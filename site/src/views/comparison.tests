@@ -9,9 +9,9 @@ test "two rigs line up, each with its own figures and drawing" {
   tab = open_tab("/")
   tab.click("Compare {camel}")
   tab.click("Compare {terrier}")
-  expect tab.texts(css(".rival dd")).chunks(8).map(cells => cells.join(" | ")) == [
-    "Rear end | No dollies | Rear skates | Short drag out | 29 min | 17 in | 16,500 lb | 105%",
-    "Rear end | Heavy dollies | No skates | No winching | 17 min | 3 in | 10,460 lb | 64%",
+  expect tab.texts(css(".rival dd")).chunks(9).map(cells => cells.join(" | ")) == [
+    "Rear end | No dollies | Rear skates | Short drag out | Leave it aboard | 29 min | 17 in | 16,500 lb | 105%",
+    "Rear end | Heavy dollies | No skates | No winching | Leave it aboard | 17 min | 3 in | 10,460 lb | 64%",
   ]
   expect tab.texts(css(".rival:last-child mark"))
     == ["Terrier garage wrecker", "Heavy dollies", "No skates", "No winching"]

@@ -18,8 +18,8 @@ Row is fields.Fields
 fn row_for(situation: Situation, rig: Rig) -> Row {
   Row {
     rig,
-    title: title_of(rig),
-    minutes: rig.minutes(),
+    title: title_of(rig, situation.cargo),
+    minutes: rig.minutes(situation.cargo),
     steering: steering_percent(situation, rig),
     headroom: spare_height(situation, rig),
     weight: whole_weight(situation, rig),
@@ -75,7 +75,9 @@ pub view RigList() {
 
 view Cell(row: Row, field: Str) {
   match field {
-    "title" => <span class="rig-name"><b>{row.rig.truck.label}</b>", {gear_of(row.rig)}"</span>
+    "title" => <span class="rig-name">
+      <b>{row.rig.truck.label}</b>", {gear_of(row.rig, lesson.cargo)}"
+    </span>
     "minutes" => "{short_minutes(row.minutes)}"
     "steering" => "{row.steering}%"
     "headroom" => "{clearance(row.headroom)}"
@@ -88,7 +90,7 @@ view CompareBox(rig: Rig) {
   <label>
     <input
       type="checkbox"
-      aria-label="Compare {title_of(rig)}"
+      aria-label="Compare {title_of(rig, lesson.cargo)}"
       checked={lesson.compared.has(rig)}
       on.change={lesson.take_step(if checked { :compare([rig]) } else { :stop_comparing(rig) })}
     />
@@ -101,7 +103,7 @@ pub view ChooseButton(rig: Rig) {
 
   <button
     class="small"
-    aria-label="Choose {title_of(rig)}"
+    aria-label="Choose {title_of(rig, lesson.cargo)}"
     disabled={is_chosen}
     on.click={
       lesson.take_step(:adopt(Picks.of(rig)))

@@ -25,12 +25,18 @@ test "the table can follow her choices, down to none" {
   expect tab.is_visible("No workable rig has all of your choices.")
 }
 
-test "choosing a row makes all five choices" {
+test "choosing a row makes all six choices" {
   tab = open_tab("/")
   tab.click("Camel flatbed")
   tab.click("Choose Terrier, rear end first, heavy dollies")
-  expect tab.texts(css(".option[aria-pressed=true] b"))
-    == ["Terrier garage wrecker", "Rear end", "Heavy dollies", "No skates", "No winching"]
+  expect tab.texts(css(".option[aria-pressed=true] b")) == [
+    "Terrier garage wrecker",
+    "Rear end",
+    "Heavy dollies",
+    "No skates",
+    "No winching",
+    "Leave it aboard",
+  ]
   expect tab.is_disabled("Choose Terrier, rear end first, heavy dollies")
 }
 

@@ -4,9 +4,8 @@ import widgets/dialog
 import ../drawing/diagram { Diagram }
 import ../lesson
 import ../sheet_notes { note_on, write_note }
-import ../towing/picks { Slot }
 import ../towing/rig { Rig }
-import ../words/alternatives { answers }
+import ../words/alternatives { answers, slots_on_sheet }
 import ../words/names { name_of, title_of }
 import ../words/story { story }
 import ../words/units { listed, short_minutes }
@@ -21,7 +20,7 @@ pub view SheetButton(rig: Rig, ...button) {
 pub view SheetDialog(rig: Rig) {
   <dialog.Dialog
     class="sheet-dialog"
-    aria-label="Sheet for {title_of(rig)}"
+    aria-label="Sheet for {title_of(rig, lesson.cargo)}"
     on.close={lesson.close_sheet()}
   >
     <div class="sheet-tools">
@@ -69,10 +68,12 @@ view Sheet(rig: Rig) {
       <p class="sheet-story">{story(lesson.situation)}</p>
     </div>
     <dl>
-      for slot in Slot.all {
+      for slot in slots_on_sheet(lesson.cargo) {
         <div><dt class="kicker">{slot.label}</dt><dd>{name_of(slot.choice_in(rig))}</dd></div>
       }
-      <div><dt class="kicker">"On scene"</dt><dd>{short_minutes(rig.minutes())}</dd></div>
+      <div>
+        <dt class="kicker">"On scene"</dt><dd>{short_minutes(rig.minutes(lesson.cargo))}</dd>
+      </div>
     </dl>
     if not @note.is_blank() {
       <p class="note"><b>"From your trainer: "</b>{@note.trim()}</p>

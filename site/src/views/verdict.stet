@@ -44,7 +44,7 @@ view Progress() {
       </h2>
       <p>
         if left > 1 { "The quickest is drawn: " }
-        "{title_of(rig)}. It takes {minutes(rig.minutes())}."
+        "{title_of(rig, lesson.cargo)}. It takes {minutes(rig.minutes(lesson.cargo))}."
       </p>
     </div>
     if lesson.picks != Picks.of(rig) {

@@ -17,7 +17,9 @@ test "the headline counts the rigs that are left" {
   expect headline(tab) == "Your choices leave only one rig" and chosen(tab).size == 2
   tab.click("Choose this rig")
   expect headline(tab) == "This rig works"
-  expect chosen(tab) == ["Camel flatbed", "Rear end", "No dollies", "Rear skates", "Short drag out"]
+  expect chosen(tab) == [
+    "Camel flatbed", "Rear end", "No dollies", "Rear skates", "Short drag out", "Leave it aboard",
+  ]
 }
 
 test "pressing a blocked option draws what would go wrong" {
@@ -96,7 +98,7 @@ test "a job that beats the fleet says so" {
     "The Camel would carry 7,600\u{a0}lb, and is rated for 7,000\u{a0}lb.",
   )
   expect tab.texts(css(".blocked[aria-pressed=true] b")) == ["Ox heavy wrecker"]
-  expect tab.count(css(".option.blocked")) == 17
+  expect tab.count(css(".option.blocked")) == 19
 }
 
 test "the obvious attempt is answered first, and then each way around it" {

@@ -1,5 +1,6 @@
 // Answers a driver who looks at a workable rig, and asks about an option that it doesn't use.
-import ../towing/picks { Choice, Picks, all_options }
+import ../towing/cargo { Cargo }
+import ../towing/picks { Choice, Picks, Slot }
 import ../towing/rig { Rig }
 import ../towing/rules { broken_rules }
 import ../towing/survey { Survey, displaced }
@@ -11,9 +12,14 @@ import ./units { minutes }
 // A line of the sheet, which options with the same answer share.
 pub data Answer { options: List<Choice>, key words: Text }
 
+// A sheet with no cargo doesn't mention any.
+pub fn slots_on_sheet(cargo: Cargo) -> List<Slot> {
+  Slot.all.filter(slot => slot != :handling or not cargo.is_empty())
+}
+
 pub fn answers(survey: Survey, rig: Rig) -> List<Answer> {
   var sharing = Map<Text, List<Choice>>()
-  for option in all_options() {
+  for option in slots_on_sheet(survey.situation.cargo).flat_map(slot => slot.options()) {
     if not option.is_in(rig) {
       sharing.get_or_insert(what_about(option, survey, rig), []).push(option)
     }
@@ -26,7 +32,7 @@ fn what_about(option: Choice, survey: Survey, rig: Rig) -> Text {
   alone = Picks {}.plus(option)
   swapped = survey.closest_rig(Picks.of(rig).plus(option))
   broken = broken_rules(survey.situation, swapped).first()
-    else return "That works too, in {minutes(swapped.minutes())}."
+    else return "That works too, in {minutes(swapped.minutes(survey.situation.cargo))}."
 
   fixes = survey.completions(alone).map(other => displaced(Picks.of(other), swapped))
   if fixes.min_by(fix => fix.size) is some(fix) {

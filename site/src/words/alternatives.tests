@@ -1,4 +1,5 @@
 import ../towing/blame { reasons }
+import ../towing/picks { all_options }
 import ../towing/rig { all_rigs }
 import ../towing/rules { Rule }
 import ../towing/situation { Situation }
@@ -22,7 +23,7 @@ test "a driver who does what the sheet says has a workable rig" (situation: Situ
   for option in all_options().filter(it => survey.is_available(Picks {}, it)) {
     answer = what_about(option, survey, rig)
     var told = Picks.of(rig).plus(option)
-    time = survey.closest_rig(told).minutes()
+    time = survey.closest_rig(told).minutes(situation.cargo)
     expect (answer == "That works too, in {time}\u{a0}minutes.") == survey.can_finish(told)
     for fix in all_options() {
       if answer.contains("“{name_of(fix)}”") { told = told.plus(fix) }
@@ -63,7 +64,8 @@ test "each other option is on one line, which has its own answer" (situation: Si
   rig = survey.workable[Int(row) % survey.workable.size]
   lines = answers(survey, rig)
   for option in all_options() {
+    is_moot = option.slot() == :handling and situation.cargo.is_empty()
     expect lines.filter(line => line.options.has(option)).map(line => line.words)
-      == if option.is_in(rig) { [] } else { [what_about(option, survey, rig)] }
+      == if option.is_in(rig) or is_moot { [] } else { [what_about(option, survey, rig)] }
   }
 }

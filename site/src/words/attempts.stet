@@ -57,8 +57,9 @@ fn gear_tried(situation: Situation, picks: Picks, reason: Reason, first: Rig) ->
       if named.allows(rig) { reason.rule.is_broken(situation, rig) }
     }
 
-    // Different dollies and skates often just follow from a change of truck, end or winching.
-    is_workaround = slot is not :dollies | :skates and not slot.choice_in(reason.rig).is_in(first)
+    // The other choices often just follow from a change of truck, end or winching.
+    is_workaround =
+      slot is :truck | :end | :winching and not slot.choice_in(reason.rig).is_in(first)
     if is_workaround or picks.get(slot) is not none { continue }
     if always_holds(situation, named.without(slot), reason) { named = named.without(slot) }
   }

@@ -78,6 +78,7 @@ fn in_brief(barrier: Barrier, situation: Situation) -> Text {
     :damaged_wheels => "{lift_in(rigs)} without dollies would trail damaged wheels"
     :dolly_rating => overloaded_dollies(rigs)
     :dolly_distance => "Dollies would overheat on the highway"
+    :unloading => "There's nothing to unload"
   }
 }
 

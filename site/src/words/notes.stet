@@ -25,6 +25,7 @@ pub table Spot | stage: Stage {
 table spot_of(rule: Rule) -> Spot {
   :lane or :firm_ground or :deck_winch              => :truck
   :reach or :turning_room or :steered_turn or :winch_rating or :crossbar => :hookup
+  :unloading                                        => :hookup
   :headroom                                         => :roof
   :skates_needed or :skates_spare                   => :skates
   :steering_weight                                  => :steering

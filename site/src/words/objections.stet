@@ -24,7 +24,7 @@ pub fn objection(rule: Rule, situation: Situation, rig: Rig) -> Text {
     :headroom => too_tall(situation, rig)
     :turning_room => "The lane leaves no room to turn the {car}."
     :steered_turn => "The {car} can't be steered, so it can't be turned on the cable."
-    :winch_rating => "The bank takes a pull of {pounds(situation.laden().weight())}, and the {truck}'s winch is rated for {pounds(rig.truck.winch)}."
+    :winch_rating => "The bank takes a pull of {pounds(situation.as_found().weight())}, and the {truck}'s winch is rated for {pounds(rig.truck.winch)}."
     :skates_needed => would_scrape(situation)
     :skates_spare if rig.winching == :without => "Skates are no use unless the {car} is winched."
     :skates_spare => "A wheel that's free would roll off its skate."
@@ -48,10 +48,11 @@ pub fn objection(rule: Rule, situation: Situation, rig: Rig) -> Text {
       "With {fault.phrase}, the {car} can't trail on its {trailing.name} wheels."
     }
     :dolly_rating => {
-      "The {trailing.name} axle weighs {pounds(situation.laden().weight_on(trailing))}, and "
+      "The {trailing.name} axle weighs {pounds(rig.towed(situation).weight_on(trailing))}, and "
         + "{rig.dollies.name} dollies are rated for {pounds(rig.dollies.capacity)}."
     }
     :dolly_distance => "Dolly wheels would overheat on the highway."
+    :unloading => "The {car} has no cargo, so there's nothing to unload."
   }
 }
 
@@ -110,6 +111,7 @@ pub fn cause(rule: Rule, situation: Situation, rig: Rig) -> Text? {
     :driven_wheels => situation.vehicle.drive.label
     :damaged_wheels => "the damage"
     :dolly_distance => "the highway"
+    :unloading => "the lack of cargo"
   }
 }
 

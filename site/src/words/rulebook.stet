@@ -28,5 +28,6 @@ pub fn wording(rule: Rule) -> Text {
       "A locked, flat or missing wheel can't trail, and nor can a front end with broken steering."
     :dolly_rating => "Light dollies carry {pounds(Dollies.light.capacity)}, and heavy ones {pounds(Dollies.heavy.capacity)}."
     :dolly_distance => "Dollies don't go on the highway."
+    :unloading => "With no cargo, there's nothing to unload."
   }
 }

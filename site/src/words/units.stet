@@ -9,7 +9,7 @@ pub fn feet(length: Int) -> Text {
   unbroken(if length % 12 == 0 { "{length / 12} ft" } else { "{length / 12} ft {length % 12} in" })
 }
 
-pub fn minutes(time: Int) -> Text { unbroken("{time} minutes") }
+pub fn minutes(time: Int) -> Text { unbroken(time.with_noun("minute", "minutes")) }
 
 pub fn short_minutes(time: Int) -> Text { unbroken("{time} min") }
 
