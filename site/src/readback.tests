@@ -149,6 +149,9 @@ fn expect_buttons(tab: BrowserTab, survey: Survey, picks: Picks) {
       expect named_in(captions[i]) == blame.blamed(survey, picks, option)
     } else if not survey.can_finish(Picks {}) {
       expect captions[i] == "Ruled out by the whole situation"
+    } else if Survey(survey.situation.emptied()).is_available(Picks {}, option) {
+      expect captions[i] is "Ruled out by the load" | "Ruled out by the roof box"
+        | "Ruled out by the cargo"
     } else {
       causes = blame.reasons(survey, Picks {}.plus(option))
         .filter_map(reason => cause(reason.rule, survey.situation, reason.rig))

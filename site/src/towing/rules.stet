@@ -1,5 +1,4 @@
 // The towing rules, which are invented for training. A rig is workable if it breaks none of them.
-import ./cargo { Cargo }
 import ./headroom
 import ./rig { Rig }
 import ./situation { Fault, Situation }
@@ -64,6 +63,17 @@ pub fn Rule.is_broken(self, situation: Situation, rig: Rig) -> Bool {
     :dolly_distance => rig.support(trailing) == :dollies and situation.trip == :highway
     :unloading => rig.handling == :unloaded and situation.cargo.is_empty()
   }
+}
+
+// Whether the rig breaks the rule, and wouldn't if there were no cargo.
+pub fn Rule.is_broken_by_cargo(self, situation: Situation, rig: Rig) -> Bool {
+  // Only the box can be blamed for the headroom, and only the load for anything else.
+  claim if result and self == :headroom { situation.cargo.box > 0 and rig.handling == :aboard }
+  claim if result and self != :headroom {
+    situation.cargo.load > 0 and (rig.handling == :aboard or self == :winch_rating)
+  }
+
+  @is_broken(situation, rig) and not @is_broken(situation.emptied(), rig)
 }
 
 pub fn needs_skates(situation: Situation, rig: Rig, end: End) -> Bool {
@@ -196,11 +206,10 @@ pub proof fn refuses_only_for_cause(situation: Situation, rig: Rig) {
 pub proof fn unloading_tows_it_empty(situation: Situation, rig: Rig) {
   require not situation.cargo.is_empty()
 
-  spec empty = Situation { ..situation, cargo: Cargo {} }
   claim every rule: Rule {
     rule == :winch_rating
       or rule.is_broken(situation, Rig { ..rig, handling: :unloaded })
-        == rule.is_broken(empty, Rig { ..rig, handling: :aboard })
+        == rule.is_broken(situation.emptied(), Rig { ..rig, handling: :aboard })
   }
 }
 

@@ -51,6 +51,8 @@ pub data Situation {
 // The vehicle before anything is unloaded.
 pub fn Situation.as_found(self) -> Laden { Laden { vehicle: @vehicle, cargo: @cargo } }
 
+pub fn Situation.emptied(self) -> Situation { Situation { ..self, cargo: Cargo {} } }
+
 pub fn Situation.has(self, fault: Fault) -> Bool { @faults.has(fault) }
 
 // Returns the fault that keeps the wheels at this end from rolling even a few feet.

@@ -58,7 +58,7 @@ pub fn weigh(situation: Situation, rig: Rig) -> Weights {
   }
 
   // An unloaded load is wholly on the drive axle, and the vehicle is towed empty.
-  spec if_empty = by_the_lever(Situation { ..situation, cargo: Cargo {} }, rig)
+  spec if_empty = by_the_lever(situation.emptied(), rig)
   claim if rig.handling == :unloaded {
     result == Weights { ..if_empty, drive: if_empty.drive + situation.cargo.load }
   }

@@ -1,5 +1,5 @@
 import test_tabs { BrowserTab, css, open_tab }
-import ../towing/situation { Fault, Situation }
+import ../towing/situation { Fault }
 import ../towing/vehicles { Vehicle }
 
 with test_tabs
@@ -121,4 +121,22 @@ test "a caption singles out a cause just when another option in its row gets pas
       expect (responsible(survey, picks, option) != "the whole situation") == has_way_past
     }
   }
+}
+
+test "cargo is blamed just when the option would be available without it" {
+  garage = Situation { vehicle: :wagon, place: :garage, facing: :nose_in, room: :narrow }
+  laden = Situation { ..garage, cargo: Cargo { load: 600, box: 17 } }
+  expect chief_cause(:handling(:aboard), laden) == "the roof box"
+  expect chief_cause(:dollies(:light), laden) == "the weight"
+  expect chief_cause(:handling(:unloaded), garage) == "the lack of cargo"
+
+  bank = Situation { vehicle: :coupe, place: :bank, cargo: Cargo { load: 150, box: 24 } }
+  expect chief_cause(:truck(:terrier), bank) == "the load"
+  expect chief_cause(:truck(:terrier), Situation { ..bank, vehicle: :wagon })
+    == "the winch's rating"
+
+  // Only the Mule can do this job, and either the load or the box would stop it.
+  cargo = Cargo { load: 1200, stowage: :trunk, box: 24 }
+  expect chief_cause(:handling(:aboard), Situation { ..garage, vehicle: :pickup, cargo })
+    == "the cargo"
 }

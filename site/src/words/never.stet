@@ -1,6 +1,7 @@
 // Says briefly why no rig with an option works. Nobody can press paper for more, so each sentence
 // speaks for all the rigs that its rule stops, and not just for the likeliest.
 import ../towing/blame { reasons }
+import ../towing/cargo { Handling }
 import ../towing/fleet { Dollies, Truck }
 import ../towing/picks { Choice, Picks }
 import ../towing/rig { Rig, all_rigs }
@@ -9,7 +10,7 @@ import ../towing/situation { Situation }
 import ../towing/survey { Survey }
 import ../towing/vehicles { End }
 import ./objections { skates_wanted }
-import ./units { listed, unbroken }
+import ./units { as_clause, feet, listed, pounds, unbroken }
 
 pub fn why_never(option: Choice, survey: Survey) -> Text {
   barriers(option, survey)
@@ -17,7 +18,7 @@ pub fn why_never(option: Choice, survey: Survey) -> Text {
     .join(" ")
 }
 
-// A rule, and the rigs that it's the first to stop.
+// A rule, and the rigs for which it's the chief one.
 data Barrier { rule: Rule, rigs: List<Rig> }
 
 fn barriers(option: Choice, survey: Survey) -> List<Barrier> {
@@ -37,12 +38,13 @@ fn barriers(option: Choice, survey: Survey) -> List<Barrier> {
   tried = all_rigs().filter(rig => option.is_in(rig))
   found = cited.map(rule => Barrier {
     rule,
-    rigs: tried.filter(rig => cited.first_where(it => it.is_broken(survey.situation, rig)) == rule),
+    rigs: tried.filter(rig => chief_rule(cited, survey.situation, rig) == rule),
   })
 
   prove every rig in tried {
     if not survey.is_available(Picks {}, option) {
-      cited.find_where(it => it.is_broken(survey.situation, rig)) is some(at)
+      chief_rule(cited, survey.situation, rig) is some(rule)
+        and cited.find(rule) is some(at)
         and found[at].rigs.has(rig)
     }
   }
@@ -50,7 +52,75 @@ fn barriers(option: Choice, survey: Survey) -> List<Barrier> {
   found
 }
 
+// The first rule that stops the rig, unless that depends on the cargo and a later one doesn't.
+fn chief_rule(cited: [Rule], situation: Situation, rig: Rig) -> Rule? {
+  claim (result is none) == cited.all(rule => not rule.is_broken(situation, rig))
+  claim if result is some(rule) { cited.has(rule) and rule.is_broken(situation, rig) }
+
+  regardless = cited.first_where(
+    it => it.is_broken(situation, rig) and when_broken(it, situation, rig) == :regardless
+  )
+
+  if regardless is not none { return regardless }
+  cited.first_where(it => it.is_broken(situation, rig))
+}
+
+// Cargo can break a rule, but a load on the hitch can also keep one, by lightening the front.
+type When = regardless | laden | unloaded
+
+// The rig has to break the rule.
+fn when_broken(rule: Rule, situation: Situation, rig: Rig) -> When {
+  if situation.cargo.is_empty() { return :regardless }
+  if rule.is_broken_by_cargo(situation, rig) { return :laden }
+  if rule.is_broken(situation, Rig { ..rig, handling: :aboard }) { :regardless } else { :unloaded }
+}
+
+// Says what the rule stops whatever is done with the cargo, and then what depends on that.
 fn in_brief(barrier: Barrier, situation: Situation) -> Text {
+  var clauses = List<Text>()
+  for when in When.all {
+    rigs = barrier.rigs.filter(rig => when_broken(barrier.rule, situation, rig) == when)
+    if rigs.is_empty() { continue }
+    part = Barrier { ..barrier, rigs }
+    words = match when {
+      :regardless => what_it_stops(part, situation, Handling.all)
+      :laden => what_cargo_stops(part, situation)
+      :unloaded => "Unloaded, {as_clause(what_it_stops(part, situation, [:unloaded]))}"
+    }
+
+    clauses.push(if clauses.is_empty() { words } else { as_clause(words) })
+  }
+
+  clauses.join("; ")
+}
+
+fn what_cargo_stops(barrier: Barrier, situation: Situation) -> Text {
+  (laden, rigs) = (situation.as_found(), barrier.rigs)
+  if barrier.rule == :headroom {
+    dragged = rigs.filter(rig => rig.winching.is_drag)
+    too_tall = if dragged.is_empty() {
+      "to load inside with {trucks_stopped(barrier, situation, [:aboard])}"
+    } else if dragged.all(rig => rig.skates != :without) {
+      "to load inside, or to drag out on skates"
+    } else {
+      "even to drag out"
+    }
+
+    return "With the box it stands {feet(laden.height())}, too tall {too_tall}"
+  }
+
+  axles = ends_in(rigs).map(end => if barrier.rule == :dolly_rating { end.other() } else { end })
+  figures = if barrier.rule == :winch_rating {
+    "it {pounds(laden.weight())}"
+  } else {
+    listed(axles.map(end => "its {end.name} {pounds(laden.weight_on(end))}"))
+  }
+
+  "The load makes {figures}, so {as_clause(what_it_stops(barrier, situation, [:aboard]))}"
+}
+
+// The words hold for each of `handlings`.
+fn what_it_stops(barrier: Barrier, situation: Situation, handlings: [Handling]) -> Text {
   rigs = barrier.rigs
   match barrier.rule {
     :reach if situation.is_exposed(:rear) =>
@@ -58,10 +128,11 @@ fn in_brief(barrier: Barrier, situation: Situation) -> Text {
     :reach => "Only its front is in reach, until a turn swaps the ends"
     :firm_ground => "It has to be dragged up the bank"
     :lane => "The Ox is too wide for the lane"
-    :headroom => "Inside, the roof is too low for {trucks_stopped(barrier, situation)}"
+    :headroom => "Inside, the roof is too low for {trucks_stopped(barrier, situation, handlings)}"
     :turning_room => "The lane leaves no room to turn"
     :steered_turn => "It can't be steered through a turn"
-    :winch_rating => "The bank is too hard a pull for {trucks_stopped(barrier, situation)}"
+    :winch_rating =>
+      "The bank is too hard a pull for {trucks_stopped(barrier, situation, handlings)}"
     :skates_needed => "Winching it takes {skates_wanted(situation)} skates"
     :skates_spare if rigs.all(rig => rig.winching == :without) =>
       "Skates are no use without winching"
@@ -72,8 +143,9 @@ fn in_brief(barrier: Barrier, situation: Situation) -> Text {
     :deck_dollies => "Dollies can't go on the Camel's deck"
     :cradle => "With a wheel off, it needs a flatbed"
     :crossbar => "The Ox's crossbar won't go under it"
-    :lift_rating => "It's too heavy for {trucks_stopped(barrier, situation)}"
-    :steering_weight => "The steering would be too light on {trucks_stopped(barrier, situation)}"
+    :lift_rating => "It's too heavy for {trucks_stopped(barrier, situation, handlings)}"
+    :steering_weight =>
+      "The steering would be too light on {trucks_stopped(barrier, situation, handlings)}"
     :driven_wheels => "{lift_in(rigs)} without dollies would roll driven wheels"
     :damaged_wheels => "{lift_in(rigs)} without dollies would trail damaged wheels"
     :dolly_rating => overloaded_dollies(rigs)
@@ -89,20 +161,23 @@ fn lift_in(rigs: [Rig]) -> Text {
 }
 
 // As in "the Mule or Ox, or the Terrier lifting the rear". A truck is named by itself only if the
-// rule stops it at both ends.
-fn trucks_stopped(barrier: Barrier, situation: Situation) -> Text {
+// rule stops it at both ends, and for the same reason.
+fn trucks_stopped(barrier: Barrier, situation: Situation, handlings: [Handling]) -> Text {
   var whole = List<Text>(), partly = List<Text>()
   for truck in Truck.all {
     rigs = barrier.rigs.filter(rig => rig.truck == truck)
     if rigs.is_empty() { continue }
-    if End.all.all(end => barrier.rule.is_broken(situation, Rig { truck, end })) {
+    is_one_sided = handlings.size == 1 and ends_in(rigs).size == 1
+    if not is_one_sided
+        and End.all.all(end => stops(barrier.rule, situation, Rig { truck, end }, handlings)) {
       whole.push(truck.label)
       continue
     }
 
-    lifts = ends_in(rigs).map(
-      end => "lifting the {end.name}{dollies_to_blame(barrier.rule, situation, Rig { truck, end })}"
-    )
+    lifts = ends_in(rigs).map(end => {
+      dollies = dollies_to_blame(barrier.rule, situation, Rig { truck, end }, handlings)
+      "lifting the {end.name}{dollies}"
+    })
 
     partly.push("the {truck.label} {lifts.join(", or ")}")
   }
@@ -111,10 +186,14 @@ fn trucks_stopped(barrier: Barrier, situation: Situation) -> Text {
   partly.join(", or ")
 }
 
+fn stops(rule: Rule, situation: Situation, rig: Rig, handlings: [Handling]) -> Bool {
+  handlings.all(handling => rule.is_broken(situation, Rig { ..rig, handling }))
+}
+
 // Dollies can raise a vehicle the last inch or two into the roof.
-fn dollies_to_blame(rule: Rule, situation: Situation, bare: Rig) -> Text {
-  if rule.is_broken(situation, bare) { return "" }
-  if rule.is_broken(situation, Rig { ..bare, dollies: :light }) { return " with dollies" }
+fn dollies_to_blame(rule: Rule, situation: Situation, bare: Rig, handlings: [Handling]) -> Text {
+  if stops(rule, situation, bare, handlings) { return "" }
+  if stops(rule, situation, Rig { ..bare, dollies: :light }, handlings) { return " with dollies" }
   " with heavy dollies"
 }
 

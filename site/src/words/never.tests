@@ -1,3 +1,5 @@
+import ../towing/cargo { Cargo }
+import ../towing/puzzles { Puzzle }
 import ../towing/situation { Fault }
 import ../towing/vehicles { Vehicle }
 
@@ -42,7 +44,7 @@ test "skates are refused for a wheel that's free, or for want of winching" {
     == "Winching it takes four skates (rule 8). Skates are no use without winching (rule 9)."
 }
 
-test "a sentence about trucks names just those that its rule is the first to stop" (
+test "a sentence about trucks names just those that its rule is the chief one for" (
   situation: Situation,
   option: Choice,
 ) {
@@ -52,9 +54,57 @@ test "a sentence about trucks names just those that its rule is the first to sto
     if survey.workable.is_empty() or survey.is_available(Picks {}, option) { continue }
     for barrier in barriers(option, survey).filter(it => about_trucks.has(it.rule)) {
       words = in_brief(barrier, survey.situation)
+
+      // A box that's too tall for a drag is too tall whatever the truck.
+      stops_drags = barrier.rule == :headroom and barrier.rigs.any(rig => rig.winching.is_drag)
+      expect words.contains("drag out") == stops_drags
+      named = barrier.rigs.filter(
+        rig => not stops_drags or barrier.rule.is_broken(survey.situation.emptied(), rig)
+      )
+
       for truck in Truck.all {
-        expect words.contains(truck.label) == barrier.rigs.any(rig => rig.truck == truck)
+        expect words.contains(truck.label) == named.any(rig => rig.truck == truck)
       }
     }
   }
+}
+
+fn carrying(puzzle: Puzzle, cargo: Cargo) -> Situation { Situation { ..puzzle.situation(), cargo } }
+
+test "a box is blamed, by its height, for just what would fit without it" {
+  expect as_read(:handling(:aboard), carrying(:garage, Cargo { box: 16 }))
+    == "Inside, the roof is too low for the Mule, Ox or Camel; with the box it stands 6 ft 10 in, "
+      + "too tall to load inside, or to drag out on skates (rule 4). "
+      + "Winching it takes rear skates (rule 8)."
+  expect as_read(:handling(:aboard), carrying(:garage, Cargo { box: 17 }))
+    .ends_with("it stands 6 ft 11 in, too tall even to drag out (rule 4).")
+}
+
+test "a load is blamed, by the laden weight, for just what would work without it" {
+  expect as_read(:truck(:terrier), carrying(:over_the_edge, Cargo { load: 150 }))
+    == "The load makes it 3,550 lb, so the bank is too hard a pull for the Terrier (rule 7)."
+
+  cargo = Cargo { load: 1200, stowage: :trunk }
+  expect as_read(:handling(:aboard), Situation { vehicle: :pickup, room: :narrow, cargo })
+    == "The Ox is too wide for the lane (rule 3). It's too heavy for the Terrier or Camel, or the "
+      + "Mule lifting the front; the load makes its rear 4,300 lb, so it's too heavy for the Mule "
+      + "lifting the rear (rule 14)."
+}
+
+test "cargo goes unmentioned where an option fails without it" {
+  // Aboard, this load and box would each stop the Terrier, but the highway does that anyway.
+  laden = carrying(:garage, Cargo { load: 800, stowage: :trunk, box: 3 })
+  said = as_read(:truck(:terrier), Situation { ..laden, trip: :highway })
+  expect said == as_read(:truck(:terrier), Situation { ..laden.emptied(), trip: :highway })
+}
+
+test "a rule that a load on the hitch gets past is said to hold only once that's unloaded" {
+  cargo = Cargo { load: 450, stowage: :hitch }
+  electric = Situation { vehicle: :electric, facing: :nose_in, room: :narrow, cargo }
+  expect as_read(:truck(:terrier), electric)
+    == "The steering would be too light on the Terrier lifting the rear; unloaded, the steering "
+      + "would be too light on the Terrier lifting the front (rule 15). "
+      + "A front lift without dollies would roll driven wheels (rule 16). "
+      + "It's too heavy for light dollies under the rear; the load makes its rear 3,256 lb, so it's "
+      + "too heavy for heavy dollies under the rear (rule 18)."
 }

@@ -7,10 +7,31 @@ import ../towing/rules {
 import ../towing/situation { Fault, Situation }
 import ../towing/vehicles { End }
 import ../towing/weights
-import ./units { feet, listed, pounds }
+import ./units { as_clause, feet, listed, pounds }
 
 // The rig has to break the rule.
 pub fn objection(rule: Rule, situation: Situation, rig: Rig) -> Text {
+  words = how_broken(rule, situation, rig)
+  if not counts_cargo(rule, situation, rig) { return words }
+  lead = if rule.is_broken_by_cargo(situation, rig) { "Because of" } else { "With" }
+  after = if rule == :winch_rating { " Cargo comes off only after the pull." } else { "" }
+  "{lead} the {if rule == :headroom { "box" } else { "load" }}, {as_clause(words)}{after}"
+}
+
+// Whether cargo changes the figure that an objection quotes.
+fn counts_cargo(rule: Rule, situation: Situation, rig: Rig) -> Bool {
+  (towed, trailing) = (rig.towed(situation), rig.end.other())
+  match rule {
+    :headroom => towed.cargo.box > 0 and headroom.peak(situation, rig).what != :truck
+    :winch_rating => situation.cargo.load > 0
+    :lift_rating | :steering_weight =>
+      carried_weight(situation, rig) != carried_weight(situation.emptied(), rig)
+    :dolly_rating => towed.weight_on(trailing) != situation.vehicle.weight_on(trailing)
+    else => false
+  }
+}
+
+fn how_broken(rule: Rule, situation: Situation, rig: Rig) -> Text {
   vehicle = situation.vehicle
   (car, truck, trailing) = (vehicle.noun, rig.truck.label, rig.end.other())
   carried = pounds(carried_weight(situation, rig))
@@ -36,7 +57,7 @@ pub fn objection(rule: Rule, situation: Situation, rig: Rig) -> Text {
     :lift_rating =>
       "The {truck} would carry {carried}, and is rated for {pounds(rig.truck.capacity)}."
     :steering_weight if weights.lifts_front_wheels(situation, rig) =>
-      "With {carried} hanging behind the {truck}, its front wheels lift off the road."
+      "The {truck} has {carried} hanging behind it, and its front wheels lift off the road."
     :steering_weight => {
       "Hanging {carried} behind the {truck} leaves its steering axle "
         + "{weights.steering_percent(situation, rig)}% of its weight, and it needs {least_steering_percent}%."

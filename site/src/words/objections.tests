@@ -1,3 +1,4 @@
+import ../towing/cargo { Cargo }
 import ../towing/fleet { Skates }
 import ../towing/vehicles { Vehicle }
 
@@ -33,4 +34,38 @@ test "an objection gives the figures" {
     == "The bank takes a pull of 4,550 lb, and the Terrier's winch is rated for 3,500 lb."
   expect as_read(:lift_rating, Situation { vehicle: :pickup }, rig)
     == "The Terrier would carry 3,100 lb, and is rated for 3,000 lb."
+}
+
+test "an objection gives the laden figures, and says when cargo is the cause" {
+  cargo = Cargo { load: 750, stowage: :trunk, box: 2 }
+  wagon = Situation { vehicle: :wagon, place: :garage, cargo }
+  rig = Rig { truck: :terrier, end: :rear, dollies: :light }
+  expect as_read(:steering_weight, wagon, rig)
+    == "Because of the load, hanging 2,450 lb behind the Terrier leaves its steering axle 49% of its weight, and it needs 50%."
+  expect as_read(:headroom, wagon, rig)
+    == "Because of the box, the raised wagon stands 6 ft 11 in until the dollies go on, so it needs a roof of 7 ft 1 in. This one is 7 ft."
+  expect as_read(:dolly_rating, wagon, Rig { ..rig, end: :front })
+    == "Because of the load, the rear axle weighs 2,450 lb, and light dollies are rated for 2,000 lb."
+  expect as_read(:lift_rating, Situation { ..wagon, vehicle: :pickup }, rig)
+    == "With the load, the Terrier would carry 3,850 lb, and is rated for 3,000 lb."
+  expect as_read(
+    :winch_rating,
+    Situation { ..wagon, place: :bank },
+    Rig { ..rig, handling: :unloaded },
+  )
+    == "With the load, the bank takes a pull of 4,650 lb, and the Terrier's winch is rated for 3,500 lb. Cargo comes off only after the pull."
+
+  // A load in the trunk doesn't bear on the front axle, and a box doesn't make a truck taller.
+  expect as_read(:dolly_rating, wagon, rig).starts_with("The front axle weighs 2,200 lb")
+  expect as_read(:headroom, wagon, Rig { ..rig, truck: :mule }).starts_with("The Mule stands")
+}
+
+test "an objection blames cargo just when the empty vehicle would keep the rule" (
+  situation: Situation,
+  rig: Rig,
+) {
+  for rule in Rule.all.filter(it => it.is_broken(situation, rig)) {
+    expect objection(rule, situation, rig).starts_with("Because of")
+      == not rule.is_broken(Situation { ..situation, cargo: Cargo {} }, rig)
+  }
 }

@@ -26,6 +26,9 @@ pub fn listed(items: [Text], last_word: Str = "and") -> Text {
   "{items[..last].join(", ")} {last_word} {items[last]}"
 }
 
+// For a sentence that becomes part of another. It has to start with a plain letter.
+pub fn as_clause(sentence: Str) -> Text { sentence[..1].lower_ascii() + sentence[1..] }
+
 expect pounds(10_460) == "10,460\u{a0}lb"
 expect feet(94) == "7\u{a0}ft\u{a0}10\u{a0}in" and feet(84) == "7\u{a0}ft"
 expect listed(["a"]) == "a" and listed(["a", "b", "c"]) == "a, b and c"
