@@ -15,7 +15,7 @@
   --hairline: #d8d1c2;
   --wash: #f0ebdf;
   --amber: #f3b229;
-  --cargo: #8b5fa8;
+  --cargo: #a97fc6;
   --blue: #1f5f8b;
   --green: #1f7049;
   --red: #b5301f;

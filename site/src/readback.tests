@@ -48,6 +48,21 @@ pub fn expect_pictures(tab: BrowserTab, within: Str, situation: Situation, rig: 
       == (is_trailing and situation.seized_by(end) is none)
   }
 
+  // Each piece of cargo is drawn once in each view. Down a bank, it's aboard until after the pull.
+  for (picture, is_early) in [
+    ("scene-picture", situation.place == :bank),
+    ("road-picture", false),
+  ] {
+    carrier = if is_early { "aboard" } else { rig.handling.name }
+    for (piece, amount) in [
+      ("crate", Int(situation.cargo.load)),
+      ("roof-box", Int(situation.cargo.box)),
+    ] {
+      expect tab.count(css("{within} .{picture} .{piece}")) == min(amount, 1)
+      expect shows(tab, "{within} .{picture} [data-cargo={carrier}] .{piece}") == (amount > 0)
+    }
+  }
+
   expect shows(tab, "{within} .headroom") == (situation.place == :garage)
   expect shows(tab, "{within} .too-low") == Rule.headroom.is_broken(situation, rig)
   expect shows(tab, "{within} .too-light") == Rule.steering_weight.is_broken(situation, rig)

@@ -4,9 +4,9 @@ import ../towing/situation { Situation }
 import ../towing/vehicles { End }
 import ../words/notes { Note, Spot, Stage, notes }
 import ./geometry { Point, Pose, front_axle, loaded_pose }
-import ./layout { Layout }
+import ./layout { Layout, is_stowed_at_scene }
 import ./road { road_camera }
-import ./shapes { truck_shape, vehicle_shape }
+import ./shapes { stowed_box, stowed_load, truck_shape, vehicle_shape }
 
 // `target` is in the picture's units.
 pub data Callout { note: Note, target: Point }
@@ -14,7 +14,7 @@ pub data Callout { note: Note, target: Point }
 // They're in order from left to right, so that their lines don't cross.
 pub fn callouts(stage: Stage, situation: Situation, rig: Rig) -> List<Callout> {
   layout = Layout(situation, rig)
-  camera = if stage == :scene { layout.camera } else { road_camera(situation.vehicle, rig) }
+  camera = if stage == :scene { layout.camera } else { road_camera(situation, rig) }
   notes(stage, situation, rig)
     .map(note => Callout {
       note,
@@ -25,7 +25,7 @@ pub fn callouts(stage: Stage, situation: Situation, rig: Rig) -> List<Callout> {
 
 fn place_of(spot: Spot, situation: Situation, rig: Rig, layout: Layout) -> Point {
   truck = truck_shape(rig.truck)
-  loaded = loaded_pose(situation.vehicle, rig)
+  loaded = loaded_pose(situation, rig)
   match spot {
     :truck => Point { x: front_axle(rig), y: truck.hood }
     :hookup => hookup_point(situation, rig, layout)
@@ -35,7 +35,33 @@ fn place_of(spot: Spot, situation: Situation, rig: Rig, layout: Layout) -> Point
     :drive => Point { x: 0.0, y: 2.0 * truck.wheel_radius }
     :load => atop_wheel(loaded, rig.end)
     :trailing => atop_wheel(loaded, rig.end.other())
+    :cargo_found => cargo_point(situation, rig, layout)
+    :cargo_carried => load_point(situation, rig, loaded)
   }
+}
+
+// That's on the box if there is one, or else on the load.
+fn cargo_point(situation: Situation, rig: Rig, layout: Layout) -> Point {
+  if is_stowed_at_scene(situation, rig) and stowed_box(rig.truck, situation.cargo) is some(box) {
+    return Point { x: box.x, y: box.y + box.height / 2.0 }
+  }
+
+  box = layout.found.box() else return load_point(situation, rig, layout.found)
+
+  // The note on headroom points to the other end of the roof, or to its middle.
+  layout.found.locate(
+    if rig.end == :front { box.right() - 4.0 } else { box.left() + 4.0 },
+    box.y + box.height / 2.0,
+  )
+}
+
+// That's at a corner of the crate, clear of any note about the wheel below it. With no load, it's
+// in the empty cabin.
+fn load_point(situation: Situation, rig: Rig, pose: Pose) -> Point {
+  if pose.load() is some(load) { return pose.locate(load.right() - 1.0, load.top() - 1.0) }
+  load =
+    stowed_load(rig.truck, situation.cargo) else return pose.locate(pose.wheelbase() / 2.0, 26.0)
+  Point { x: load.left() + 1.0, y: load.top() - 1.0 }
 }
 
 // That's on the lift's arm or the cable, or else at the end that the truck can't get hold of.
@@ -56,7 +82,14 @@ fn skated_end(situation: Situation, rig: Rig) -> End {
   wrong else (if rig.skates.are_under(:front) { End.front } else { End.rear })
 }
 
-fn atop_wheel(pose: Pose, end: End) -> Point { from_hub(pose, end, 0.0, 1.0) }
+// If there's a load over the wheel, the point moves to its side, where a pin won't hide that.
+fn atop_wheel(pose: Pose, end: End) -> Point {
+  if end == :rear and pose.cargo.load > 0 and pose.cargo.stowage == :trunk {
+    return from_hub(pose, end, if pose.lead == :rear { 0.95 } else { -0.95 }, -0.3)
+  }
+
+  from_hub(pose, end, 0.0, 1.0)
+}
 
 fn under_wheel(pose: Pose, end: End) -> Point { from_hub(pose, end, 1.1, -0.6) }
 
@@ -64,4 +97,10 @@ fn under_wheel(pose: Pose, end: End) -> Point { from_hub(pose, end, 1.1, -0.6) }
 fn from_hub(pose: Pose, end: End, right: F64, up: F64) -> Point {
   (hub, radius) = (pose.hub(end), vehicle_shape(pose.vehicle).wheel_radius)
   Point { x: hub.x + right * radius, y: hub.y + up * radius }
+}
+
+test "every note points to somewhere in its picture" (situation: Situation, rig: Rig) {
+  for callout in Stage.all.flat_map(stage => callouts(stage, situation, rig)) {
+    expect 0.0 < callout.target.x < geometry.picture_width and 0.0 < callout.target.y < 236.0
+  }
 }

@@ -50,3 +50,43 @@ test "the pictures put things where the figures say that they are" {
   // Here both pictures have the same scale, and there are three inches of headroom.
   expect (tab.bounding_box(css(".at-scene .gap")).height / inch - 3.0).abs() < 0.25
 }
+
+const low_garage = "/?job=wagon.garage.84.nose_in.narrow.town.brake&rig=any.any.any.any.any"
+
+test "the notes say what cargo does to the axles and the headroom" {
+  tab = open_tab("{low_garage}&cargo=600.hitch.10")
+  expect tab.texts(css(".at-scene li"))
+    .has("The box adds 10 in. It makes the wagon 6 ft 4 in tall.")
+  expect tab.texts(css(".on-road li")).has(
+    "600 lb on a hitch carrier. The front axle drops to 1,977 lb, and the rear rises to 2,523 lb."
+  )
+
+  tab.click("Unload it first")
+  expect tab.texts(css(".at-scene li"))
+    .has("Unloaded first. That takes 17 minutes, and saves 10 in of height.")
+  expect tab.texts(css(".on-road li"))[1..3] == [
+    "600 lb rides on the truck, all of it on the drive axle.",
+    "The pivot gains 3,361 lb. That's what hangs and the load, plus all that the steering lost.",
+  ]
+
+  tab.type("Where", "bank")
+  expect tab.texts(css(".at-scene li"))
+    .has("Unloaded after the pull. That takes 17 minutes. The winch bears all 4,500 lb.")
+}
+
+test "cargo is drawn where the figures say that it is" {
+  set_time_limit(120s)
+  (place, behind_front) = each(("cabin", 54.0), ("trunk", 108.0), ("hitch", 148.0))
+  tab = open_tab(
+    "/?job=wagon.street.84.clear.wide.town&cargo=600.{place}.24&rig=camel.front.any.any.any.aboard"
+  )
+  tab.resize(1360, 900)
+  front = middles(tab, ".on-road [data-wheel=front]")[0]
+  inch = (middles(tab, ".on-road [data-wheel=rear]")[0] - front) / 108.0
+  expect ((middles(tab, ".on-road .crate")[0] - front) / inch - behind_front).abs() < 1.0
+
+  // The box is 24 inches tall, with its outline, and even on a deck it's within the picture.
+  box = tab.bounding_box(css(".on-road .roof-box"))
+  expect (box.height / inch - 24.0).abs() < 1.0
+  expect box.y > tab.bounding_box(css(".on-road svg")).y
+}

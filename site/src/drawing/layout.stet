@@ -1,9 +1,12 @@
 // Lays out the scene where the vehicle is picked up.
+import ../towing/cargo { Cargo }
 import ../towing/headroom
 import ../towing/rig { Rig }
 import ../towing/situation { Situation }
-import ./geometry { Camera, Point, Pose, front_axle, front_bumper, loaded_pose, picture_width }
-import ./shapes { beacon_x, truck_shape, vehicle_shape }
+import ./geometry {
+  Camera, Point, Pose, front_axle, front_bumper, full_scale, loaded_pose, picture_width,
+}
+import ./shapes { beacon_x, truck_shape }
 
 pub const ground = 196.0
 pub const bank_depth = 20.0
@@ -68,7 +71,7 @@ pub fn Layout.cable(self, rig: Rig) -> (Point, Point) {
 }
 
 fn destination(situation: Situation, rig: Rig) -> Pose {
-  loaded = loaded_pose(situation.vehicle, rig)
+  loaded = loaded_pose(situation, rig)
   if not (rig.truck.has_deck() and rig.winching.is_drag) { return loaded }
   tilted = Pose { ..loaded, drop: loaded.wheelbase() * ramp_sine }
   up_ramp = 186.0
@@ -82,15 +85,28 @@ fn destination(situation: Situation, rig: Rig) -> Pose {
 fn parked_beyond(brink: F64, situation: Situation, rig: Rig) -> Pose {
   wanted = rig.near_end()
   lead = if situation.is_exposed(wanted) { wanted } else { wanted.other() }
-  x = brink + bank_width + vehicle_shape(situation.vehicle).overhang(lead)
+  cargo = if is_stowed_at_scene(situation, rig) { Cargo {} } else { situation.cargo }
   y = if situation.place == :bank { -bank_depth } else { 0.0 }
-  Pose { vehicle: situation.vehicle, lead, foot: Point { x, y } }
+  var pose = Pose {
+    vehicle: situation.vehicle,
+    cargo,
+    lead,
+    foot: Point { x: brink + bank_width, y },
+  }
+
+  pose.foot.x += pose.overhang(lead)
+  pose
+}
+
+// Whether the cargo is on the truck already. Down a bank, it comes off only after the pull.
+pub fn is_stowed_at_scene(situation: Situation, rig: Rig) -> Bool {
+  rig.handling == :unloaded and situation.place != :bank
 }
 
 fn peak_point(situation: Situation, rig: Rig, found: Pose, bound_for: Pose) -> Point {
   vehicle = found.vehicle
   peak = headroom.peak(situation, rig)
-  (corner, height) = (F64(headroom.high_corner(vehicle, rig)), F64(vehicle.body().height))
+  (corner, height) = (F64(headroom.high_corner(vehicle, rig)), F64(rig.towed(situation).height()))
   x = match peak.what {
     :truck => front_axle(rig) + beacon_x
     :loaded_vehicle => bound_for.locate(corner, height).x
@@ -103,7 +119,7 @@ fn peak_point(situation: Situation, rig: Rig, found: Pose, bound_for: Pose) -> P
 
 // As large as will fit, up to the scale of the road's picture.
 fn camera_for(situation: Situation, left: F64, right: F64) -> Camera {
-  var scale = min(1.6, (picture_width - 16.0) / (right - left))
+  var scale = min(full_scale(situation), (picture_width - 16.0) / (right - left))
   if situation.place == :garage {
     scale = min(scale, (ground - 20.0) / (F64(situation.roof) + wall_thickness))
   }

@@ -1,9 +1,10 @@
 // The trucks, vehicles and gear, drawn in inches.
+import ../towing/cargo { Cargo }
 import ../towing/fleet { Truck, deck_height }
 import ../towing/situation { Situation }
 import ../towing/vehicles { End }
 import ./geometry { Camera, Pose }
-import ./shapes { beacon_x, cab_back, truck_shape, vehicle_shape }
+import ./shapes { Block, beacon_x, cab_back, stowed_box, stowed_load, truck_shape, vehicle_shape }
 
 // Its children are in inches, with y pointing up.
 pub view World(camera: Camera, children: view()) {
@@ -88,7 +89,45 @@ pub view Stranded(situation: Situation, pose: Pose, rolling: List<End>) {
       radius={shape.wheel_radius}
       motion={motion_of(situation, :rear, rolling)}
     />
+    <g data-cargo="aboard">
+      if pose.load() is some(load) {
+        if pose.cargo.stowage == :hitch {
+          <path class="carrier" d="M{load.left() - 10.0} {load.y - 1.0}H{load.right()}v5"/>
+        }
+        <Crate block={load}/>
+      }
+      if pose.box() is some(box) { <RoofBox block={box}/> }
+    </g>
   </Posed>
+}
+
+view Crate(block: Block) {
+  (left, right) = (block.left(), block.right())
+
+  <rect class="cargo crate" x={left} y={block.y} width={block.width} height={block.height}/>
+  <path
+    class="seam"
+    d="M{left} {block.y}L{right} {block.top()}M{left} {block.top()}L{right} {block.y}"
+  />
+}
+
+view RoofBox(block: Block) {
+  <rect
+    class="cargo roof-box"
+    x={block.left()}
+    y={block.y}
+    width={block.width}
+    height={block.height}
+    rx="2"
+  />
+}
+
+// The cargo that has been unloaded onto the truck.
+pub view Stowed(truck: Truck, cargo: Cargo) {
+  <g data-cargo="unloaded">
+    if stowed_load(truck, cargo) is some(load) { <Crate block={load}/> }
+    if stowed_box(truck, cargo) is some(box) { <RoofBox block={box}/> }
+  </g>
 }
 
 fn motion_of(situation: Situation, end: End, rolling: [End]) -> Motion {
@@ -191,6 +230,9 @@ pub view Outline(pose: Pose) {
     <g class="outline">
       <path d={shape.body}/>
       <path d={shape.glass}/>
+      for i, block in [pose.load(), pose.box()].filter_map(it => it) key i {
+        <rect x={block.left()} y={block.y} width={block.width} height={block.height}/>
+      }
       <circle cy={shape.wheel_radius} r={shape.wheel_radius}/>
       <circle cx={pose.wheelbase()} cy={shape.wheel_radius} r={shape.wheel_radius}/>
     </g>

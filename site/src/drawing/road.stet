@@ -1,17 +1,19 @@
 // The loaded rig on its way, with the weight under each axle.
 import ../towing/rig { Rig }
 import ../towing/situation { Situation }
-import ../towing/vehicles { End, Vehicle }
+import ../towing/vehicles { End }
 import ../towing/weights { weigh }
 import ../words/units { pounds }
-import ./geometry { Camera, Point, front_axle, front_bumper, loaded_pose, picture_width }
-import ./machines { Deck, Dolly, Stranded, TowTruck, WheelLift, World }
+import ./geometry {
+  Camera, Point, front_axle, front_bumper, full_scale, loaded_pose, picture_width,
+}
+import ./machines { Deck, Dolly, Stowed, Stranded, TowTruck, WheelLift, World }
 
 const ground = 196.0
 
-// Every rig is drawn to the same scale, so that they can be compared.
-pub fn road_camera(vehicle: Vehicle, rig: Rig) -> Camera {
-  Camera.centered(front_bumper(rig), loaded_pose(vehicle, rig).far_bumper(), 1.6, ground)
+pub fn road_camera(situation: Situation, rig: Rig) -> Camera {
+  right = loaded_pose(situation, rig).far_bumper()
+  Camera.centered(front_bumper(rig), right, full_scale(situation), ground)
 }
 
 // `children` are drawn on top, in the picture's units.
@@ -24,7 +26,7 @@ pub view RoadPicture(situation: Situation, rig: Rig, children: view()) {
   >
     <rect class="road" y={ground} width={picture_width} height="7"/>
     <path class="road-marks" d="M0 {ground + 3.5}H{picture_width}"/>
-    <World camera={road_camera(situation.vehicle, rig)}>
+    <World camera={road_camera(situation, rig)}>
       <Loaded situation={situation} rig={rig} is_driving={true}/>
     </World>
     <AxleWeights situation={situation} rig={rig}/>
@@ -33,12 +35,13 @@ pub view RoadPicture(situation: Situation, rig: Rig, children: view()) {
 }
 
 pub view Loaded(situation: Situation, rig: Rig, is_driving: Bool) {
-  pose = loaded_pose(situation.vehicle, rig)
+  pose = loaded_pose(situation, rig)
   trailing = rig.end.other()
 
   <TowTruck truck={rig.truck} is_driving={is_driving}>
     if rig.truck.has_deck() { <Deck/> } else { <WheelLift x={pose.foot.x} rise={pose.foot.y}/> }
   </TowTruck>
+  if rig.handling == :unloaded { <Stowed truck={rig.truck} cargo={situation.cargo}/> }
   <Stranded
     situation={situation}
     pose={pose}
@@ -50,7 +53,7 @@ pub view Loaded(situation: Situation, rig: Rig, is_driving: Bool) {
 }
 
 view AxleWeights(situation: Situation, rig: Rig) {
-  camera = road_camera(situation.vehicle, rig)
+  camera = road_camera(situation, rig)
   weights = weigh(situation, rig)
 
   <AxleWeight camera={camera} x={front_axle(rig)} weight={weights.steering}/>
@@ -58,7 +61,7 @@ view AxleWeights(situation: Situation, rig: Rig) {
   if weights.trailing > 0 {
     <AxleWeight
       camera={camera}
-      x={loaded_pose(situation.vehicle, rig).hub(rig.end.other()).x}
+      x={loaded_pose(situation, rig).hub(rig.end.other()).x}
       weight={weights.trailing}
     />
   }

@@ -6,8 +6,10 @@ import ../towing/situation { Situation }
 import ../towing/vehicles { End }
 import ../words/units { feet }
 import ./geometry { Point, picture_width }
-import ./layout { Layout, bank_depth, bank_width, ramp_foot, ramp_sine, wall_thickness }
-import ./machines { LoweredDeck, Outline, Skate, Stranded, TowTruck, WheelLift, World }
+import ./layout {
+  Layout, bank_depth, bank_width, is_stowed_at_scene, ramp_foot, ramp_sine, wall_thickness,
+}
+import ./machines { LoweredDeck, Outline, Skate, Stowed, Stranded, TowTruck, WheelLift, World }
 import ./road { Loaded }
 
 // `children` are drawn on top, in the picture's units.
@@ -87,6 +89,7 @@ view Winched(situation: Situation, rig: Rig, layout: Layout) {
       <WheelLift x={layout.bound_for.foot.x} rise={2.0}/>
     }
   </TowTruck>
+  if is_stowed_at_scene(situation, rig) { <Stowed truck={rig.truck} cargo={situation.cargo}/> }
   if is_pulled { <Cable rig={rig} layout={layout}/> }
   <Stranded
     situation={situation}

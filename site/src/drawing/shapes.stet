@@ -1,5 +1,6 @@
 // The outlines of the vehicles and trucks. They're in inches, with y pointing up from the road and
 // x pointing back from the front axle.
+import ../towing/cargo { Cargo }
 import ../towing/fleet { Truck }
 import ../towing/vehicles { End, Vehicle }
 
@@ -84,4 +85,51 @@ pub fn truck_shape(truck: Truck) -> TruckShape {
     :ox => TruckShape { wheel_radius: 20.0, hood: 72.0, boom: 102.0 }
     :camel => TruckShape { wheel_radius: 17.0, hood: 63.0, boom: 0.0 }
   }
+}
+
+// A piece of cargo. `x` is its middle, and `y` is its base.
+pub data Block { x: F64, y: F64, width: F64, height: F64 }
+
+pub fn Block.left(self) -> F64 { @x - @width / 2.0 }
+
+pub fn Block.right(self) -> F64 { @x + @width / 2.0 }
+
+pub fn Block.top(self) -> F64 { @y + @height }
+
+// A load is drawn as a crate, which is taller the more it weighs.
+fn crate(cargo: Cargo, x: F64, y: F64) -> Block? {
+  if cargo.load == 0 { return none }
+  Block { x, y, width: 20.0, height: 9.0 + F64(cargo.load) / 100.0 }
+}
+
+// It's just where the sums put it, even if that's within a long tail.
+pub fn load_on(vehicle: Vehicle, cargo: Cargo) -> Block? {
+  radius = vehicle_shape(vehicle).wheel_radius
+  y = if cargo.stowage == :trunk { 2.0 * radius + 1.0 } else { radius + 2.0 }
+  crate(cargo, F64(cargo.stowage.distance(vehicle)), y)
+}
+
+// It covers the whole roof, as the rule on headroom supposes.
+pub fn box_on(vehicle: Vehicle, cargo: Cargo) -> Block? {
+  if cargo.box == 0 { return none }
+  body = vehicle.body()
+  (start, end) = (F64(body.roof_start), F64(body.roof_end))
+  Block { x: (start + end) / 2.0, y: F64(body.height), width: end - start, height: F64(cargo.box) }
+}
+
+// Unloaded cargo rides on a wrecker's body, or in a rack under a flatbed's deck. Here and in
+// `stowed_box`, x points back from the drive axle.
+pub fn stowed_load(truck: Truck, cargo: Cargo) -> Block? {
+  crate(cargo, if truck.has_deck() { -29.0 } else { 0.0 }, shelf(truck))
+}
+
+// It lies across the truck, so it's seen from one end.
+pub fn stowed_box(truck: Truck, cargo: Cargo) -> Block? {
+  if cargo.box == 0 { return none }
+  x = if truck.has_deck() { -62.0 } else { -36.0 }
+  Block { x, y: shelf(truck), width: 32.0, height: F64(cargo.box) }
+}
+
+fn shelf(truck: Truck) -> F64 {
+  if truck.has_deck() { 10.0 } else { truck_shape(truck).hood - 5.0 }
 }

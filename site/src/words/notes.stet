@@ -5,27 +5,31 @@ import ../towing/headroom
 import ../towing/rig { Rig }
 import ../towing/rules { Rule, broken_rules, carried_weight }
 import ../towing/situation { Situation }
+import ../towing/vehicles { End }
 import ../towing/weights { weigh }
 import ./objections { objection, tallest_height, tallest_thing }
-import ./units { feet, inches, pounds }
+import ./story { load_in_place }
+import ./units { feet, inches, minutes, pounds }
 
 pub type Stage = scene | road
 
-pub table Spot | stage: Stage {
-  truck        | :scene
-  hookup       | :scene
-  roof         | :scene
-  skates       | :scene
-  steering     | :road
-  drive        | :road
-  load         | :road
-  trailing     | :road
+pub table Spot  | stage: Stage {
+  truck         | :scene
+  hookup        | :scene
+  roof          | :scene
+  skates        | :scene
+  cargo_found   | :scene
+  steering      | :road
+  drive         | :road
+  load          | :road
+  trailing      | :road
+  cargo_carried | :road
 }
 
 table spot_of(rule: Rule) -> Spot {
   :lane or :firm_ground or :deck_winch              => :truck
   :reach or :turning_room or :steered_turn or :winch_rating or :crossbar => :hookup
-  :unloading                                        => :hookup
+  :unloading                                        => :cargo_found
   :headroom                                         => :roof
   :skates_needed or :skates_spare                   => :skates
   :steering_weight                                  => :steering
@@ -52,10 +56,12 @@ fn note(spot: Spot, situation: Situation, rig: Rig) -> Note? {
     :hookup => about_hookup(situation, rig)
     :roof => try about_roof(situation, rig)
     :skates => try about_skates(rig)
+    :cargo_found => try about_cargo_found(situation, rig)
     :steering => about_steering(situation, rig)
     :drive => about_drive_axle(situation, rig)
     :load => about_load(situation, rig)
     :trailing => try about_trailing(situation, rig)
+    :cargo_carried => try about_cargo_carried(situation, rig)
   }
 
   Note { spot, title, body, is_problem: false }
@@ -106,10 +112,60 @@ fn about_skates(rig: Rig) -> (Text, Text)? {
   }
 }
 
+fn about_cargo_found(situation: Situation, rig: Rig) -> (Text, Text)? {
+  (cargo, laden) = (situation.cargo, situation.as_found())
+  pull = if situation.place == :bank and cargo.load > 0 {
+    " The winch bears all {pounds(laden.weight())}."
+  } else {
+    ""
+  }
+
+  if rig.handling == :unloaded {
+    time = "That takes {minutes(cargo.minutes_to_unload())}"
+    if situation.place == :bank { return ("Unloaded after the pull.", "{time}.{pull}") }
+    gain = if cargo.box > 0 { ", and saves {inches(cargo.box)} of height" } else { "" }
+    return ("Unloaded first.", "{time}{gain}.")
+  }
+
+  if cargo.box > 0 {
+    height = "It makes the {situation.vehicle.noun} {feet(laden.height())} tall."
+    return ("The box adds {inches(cargo.box)}.", "{height}{pull}")
+  }
+
+  if pull.is_empty() { none } else { ("The load comes too.", pull.trim()) }
+}
+
+fn about_cargo_carried(situation: Situation, rig: Rig) -> (Text, Text)? {
+  load = situation.cargo.load
+  if load == 0 { return none }
+  if rig.handling == :unloaded {
+    return ("{pounds(load)} rides on the truck,", "all of it on the drive axle.")
+  }
+
+  (
+    "{load_in_place(situation)}.",
+    "The front axle {axle_change(situation, :front)}, and the rear {axle_change(situation, :rear)}.",
+  )
+}
+
+fn axle_change(situation: Situation, end: End) -> Text {
+  (empty, laden) = (situation.vehicle.weight_on(end), situation.as_found().weight_on(end))
+  verb = if laden > empty { "rises to" } else if laden < empty { "drops to" } else { "stays at" }
+  "{verb} {pounds(laden)}"
+}
+
+// What the truck has picked up. That's "the load", unless the word would be taken for cargo.
+fn burden(situation: Situation) -> Str {
+  if situation.cargo.load == 0 { "load" } else { situation.vehicle.noun }
+}
+
 fn about_steering(situation: Situation, rig: Rig) -> (Text, Text) {
   change = weigh(situation, rig).steering - rig.truck.chassis().front
   if change >= 0 {
-    return ("Steering gains {pounds(change)}.", "The load's middle is ahead of the rear axle.")
+    return (
+      "Steering gains {pounds(change)}.",
+      "The {burden(situation)}'s middle is ahead of the rear axle.",
+    )
   }
 
   (
@@ -120,11 +176,13 @@ fn about_steering(situation: Situation, rig: Rig) -> (Text, Text) {
 
 fn about_drive_axle(situation: Situation, rig: Rig) -> (Text, Text) {
   gain = pounds(weigh(situation, rig).drive - rig.truck.chassis().rear)
+  also = if rig.load_on_truck(situation) > 0 { " and the load" } else { "" }
   if rig.truck.has_deck() {
-    return ("The drive axle gains {gain}.", "It's right under the load.")
+    return ("The drive axle gains {gain}.", "It's right under the {burden(situation)}{also}.")
   }
 
-  ("The pivot gains {gain}.", "That's the hanging load, plus all that the steering lost.")
+  hanging = if situation.cargo.load == 0 { "the hanging load" } else { "what hangs" }
+  ("The pivot gains {gain}.", "That's {hanging}{also}, plus all that the steering lost.")
 }
 
 fn about_load(situation: Situation, rig: Rig) -> (Text, Text) {
