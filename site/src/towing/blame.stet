@@ -237,7 +237,8 @@ pub proof fn unmarked_choices_work(survey: Survey, picks: Picks, kept: Picks) {
 pub data Reason { key rule: Rule, rig: Rig }
 
 // A few rules that between them stop every rig that includes these choices. The rules that stop
-// the most rigs are kept in preference, and none is kept that the others make needless.
+// the most rigs are kept in preference, and none is kept that the others make needless. A rig that
+// only its cargo stops isn't counted, so that cargo isn't blamed for what would fail without it.
 pub fn stopping_rules(situation: Situation, picks: Picks) -> List<Rule> {
   claim every rig: Rig {
     if picks.allows(rig) and not is_workable(situation, rig) {
@@ -255,8 +256,10 @@ pub fn stopping_rules(situation: Situation, picks: Picks) -> List<Rule> {
 
   rigs = failing_rigs(situation, picks)
   var kept: List<Rule> = Rule.all
-  weakest_first =
-    Rule.all.reversed().sorted_by(it => rigs.count(rig => it.is_broken(situation, rig)))
+  empty = situation.emptied()
+  weakest_first = Rule.all.reversed()
+    .sorted_by(it => rigs.count(rig => it.is_broken(situation, rig) and it.is_broken(empty, rig)))
+
   for at, rule in weakest_first {
     invariant every rig in rigs { stops(kept, situation, rig) }
     invariant every needed in kept {

@@ -1,3 +1,4 @@
+import ./cargo { Cargo }
 import ./puzzles { Puzzle }
 
 const garage = Puzzle.garage.situation()
@@ -47,4 +48,10 @@ test "there's a clash just when the choices can't be finished" (
 ) {
   survey = Survey(situation)
   expect clashes(survey, picks).is_empty() == survey.can_finish(picks)
+}
+
+test "a load isn't blamed for a truck that couldn't take the vehicle empty" {
+  // With this load, the pull is too much for the Camel's winch as well.
+  pickup = Situation { vehicle: :pickup, place: :bank, cargo: Cargo { load: 1200 } }
+  expect stopping_rules(pickup, Picks { truck: :camel }) == [:lift_rating]
 }
