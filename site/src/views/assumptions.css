@@ -1,5 +1,7 @@
 p { margin: 0; font-size: 0.875rem; color: var(--soft-ink) }
 
+.limits { margin-top: 0.75rem }
+
 /* On a phone, the last tab would otherwise be out of sight. */
 .assumptions :global([role=tablist]) { flex-wrap: wrap; row-gap: 0 }
 

@@ -2,18 +2,23 @@
 import fields
 import extra/data_table { column }
 import widgets/tabs
+import ../towing/cargo {
+  Handling, Stowage, heaviest_load, load_step, minutes_a_box, minutes_a_step, tallest_box,
+}
 import ../towing/fleet { Dollies, Skates, Truck, Winching, deck_height, lift_height, skate_height }
 import ../towing/rules { Rule }
 import ../towing/vehicles { Vehicle }
 import ../words/names { name_of }
 import ../words/rulebook { wording }
 import ../words/sums { Sum, working }
+import ../words/units { inches, pounds }
 
 table Topic | label: Str {
   rules     | "The rules"
   trucks    | "The trucks"
   vehicles  | "The vehicles"
   gear      | "The gear"
+  cargo     | "The cargo"
   sums      | "The sums"
 }
 
@@ -42,6 +47,7 @@ pub view Assumptions() {
         :trucks => <Trucks/>
         :vehicles => <Vehicles/>
         :gear => <Gear/>
+        :cargo => <Stowages/>
         :sums => <Sums/>
       }
     </tabs.Panel>
@@ -187,7 +193,12 @@ fn gear_rows() -> List<GearRow> {
     minutes: it.minutes,
   })
 
-  dollies + skates + Winching.all.map(it => GearRow { name: it.label, minutes: it.minutes })
+  winching = Winching.all.map(it => GearRow { name: it.label, minutes: it.minutes })
+  dollies + skates + winching + [
+    GearRow { name: Handling.aboard.label, minutes: 0 },
+    GearRow { name: "Unloading each {pounds(load_step)}", minutes: minutes_a_step },
+    GearRow { name: "Unloading a roof box", minutes: minutes_a_box },
+  ]
 }
 
 view Gear() {
@@ -203,4 +214,26 @@ view Gear() {
   <data_table.Table table={@table} label="Gear">
     view cell(row, field) { {with_commas(@table.cell_text(row, field))} }
   </data_table.Table>
+}
+
+data StowageRow { name: Text, percent: Int, beyond: Int }
+
+StowageRow is fields.Fields
+
+view Stowages() {
+  live columns = [
+    column("name", "Load's place"),
+    column("percent", "Share of the wheelbase, %"),
+    column("beyond", "Adds, in"),
+  ]
+  live rows =
+    Stowage.all.map(it => StowageRow { name: it.label, percent: it.percent, beyond: it.beyond })
+  live table = data_table.table(@rows, row => row.name, @columns)
+
+  <data_table.Table table={@table} label="Places for a load"/>
+  <p class="limits">
+    "A place is measured back from the front axle. A load is up to {pounds(heaviest_load)}, in steps "
+    "of {pounds(load_step)}. A roof box is up to {inches(tallest_box)} tall, and weighs nothing. "
+    "The time to unload them is with the gear."
+  </p>
 }

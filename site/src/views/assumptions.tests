@@ -1,5 +1,6 @@
 import test_tabs { BrowserTab, css, open_tab, role }
 import ../readback { figures }
+import ../towing/cargo { Cargo }
 import ../towing/headroom { spare_height }
 import ../towing/picks { Slot }
 import ../towing/rig { Rig, all_rigs }
@@ -70,25 +71,31 @@ fn Printed.at(self, row: Text, column: Text) -> Int {
 }
 
 // The next three follow "The sums" as a driver would, with no figure but those in the tables.
-fn Printed.weights(self, car: Text, rig: Rig) -> Weights {
+fn Printed.weights(self, car: Text, cargo: Cargo, rig: Rig) -> Weights {
   truck = name_of(:truck(rig.truck))
-  (front, rear) = (@at(car, "Front axle, lb"), @at(car, "Rear axle, lb"))
+  (wheelbase, place) = (@at(car, "Wheelbase, in"), cargo.stowage.label)
+  distance = wheelbase * @at(place, "Share of the wheelbase, %") / 100 + @at(place, "Adds, in")
+  aboard = if rig.handling == :aboard { cargo.load } else { 0 }
+  gain = (aboard * distance).ceil_div(wheelbase)
+  (front, rear) = (@at(car, "Front axle, lb") + aboard - gain, @at(car, "Rear axle, lb") + gain)
   (first, other) = if rig.end == :front { (front, rear) } else { (rear, front) }
   far = other + @at(name_of(:dollies(rig.dollies)), "Weighs, lb")
   (moment, carried, trailing) = if rig.truck == :camel {
     lead = @at(truck, "Deck lead, in")
-    (first * lead - far * (@at(car, "Wheelbase, in") - lead), first + far, 0)
+    (first * lead - far * (wheelbase - lead), first + far, 0)
   } else {
     (-first * @at(truck, "Overhang, in"), first, far)
   }
 
   (empty_steering, empty_drive) = (@at(truck, "Steering axle, lb"), @at(truck, "Drive axle, lb"))
-  steering = empty_steering + moment.floor_div(@at(truck, "Wheelbase, in"))
-  Weights { steering, drive: empty_steering + empty_drive + carried - steering, trailing }
+  steering = max(0, empty_steering + moment.floor_div(@at(truck, "Wheelbase, in")))
+  drive = empty_steering + empty_drive + carried + cargo.load - aboard - steering
+  Weights { steering, drive, trailing }
 }
 
-fn Printed.tallest(self, car: Text, rig: Rig) -> Int {
-  (truck, height) = (name_of(:truck(rig.truck)), @at(car, "Height, in"))
+fn Printed.tallest(self, car: Text, cargo: Cargo, rig: Rig) -> Int {
+  truck = name_of(:truck(rig.truck))
+  height = @at(car, "Height, in") + if rig.handling == :aboard { cargo.box } else { 0 }
   if rig.winching is :drag | :turn {
     return height + @at(name_of(:skates(rig.skates)), "Raises, in")
   }
@@ -108,23 +115,37 @@ fn Printed.tallest(self, car: Text, rig: Rig) -> Int {
   max(@at(truck, "Height, in"), max(before, after))
 }
 
-fn Printed.minutes(self, rig: Rig) -> Int {
-  [Slot.truck, :dollies, :skates, :winching].sum(it => @at(name_of(it.choice_in(rig)), "Minutes"))
+fn Printed.minutes(self, cargo: Cargo, rig: Rig) -> Int {
+  gear =
+    [Slot.truck, :dollies, :skates, :winching].sum(it => @at(name_of(it.choice_in(rig)), "Minutes"))
+  if rig.handling == :aboard { return gear + @at("Leave it aboard", "Minutes") }
+  box = if cargo.box > 0 { @at("Unloading a roof box", "Minutes") } else { 0 }
+  gear + cargo.load / 50 * @at("Unloading each 50 lb", "Minutes") + box
 }
+
+const cargoes = [
+  Cargo {},
+  Cargo { box: 1 },
+  Cargo { load: 50, stowage: :hitch },
+  Cargo { load: 650, stowage: :cabin, box: 10 },
+  Cargo { load: 1200, stowage: :trunk },
+  Cargo { load: 1200, stowage: :hitch, box: 24 },
+]
 
 test "a driver gets every weight, headroom and time from the tables alone" {
   set_time_limit(120s)
   printed = Printed(open_tab("/"))
+  cargo = cargoes[each(0..cargoes.size)]
   for vehicle in Vehicle.all {
-    garage = Situation { vehicle, place: :garage }
+    garage = Situation { vehicle, place: :garage, cargo }
     for rig in all_rigs() {
-      weights = printed.weights(vehicle.label, rig)
+      weights = printed.weights(vehicle.label, cargo, rig)
       empty = printed.at(name_of(:truck(rig.truck)), "Steering axle, lb")
       expect weights == weigh(garage, rig)
       expect weights.steering * 100 / empty == steering_percent(garage, rig)
       expect weights.steering + weights.drive + weights.trailing == whole_weight(garage, rig)
-      expect garage.roof - printed.tallest(vehicle.label, rig) == spare_height(garage, rig)
-      expect printed.minutes(rig) == rig.minutes(garage.cargo)
+      expect garage.roof - printed.tallest(vehicle.label, cargo, rig) == spare_height(garage, rig)
+      expect printed.minutes(cargo, rig) == rig.minutes(cargo)
     }
   }
 }
@@ -133,7 +154,8 @@ test "the sums say how the figures combine, and which way they're rounded" {
   tab = open_tab("/")
   tab.click("The sums")
   sums = tab.texts(css(".sums li"))
-  expect sums.size == 11
+  expect sums.size == 17
+  expect sums[12].contains("the load × its distance ÷ the vehicle's wheelbase, rounded up.")
   expect sums[2].starts_with(
     "Steering axle, with a deck. Its empty weight + (the first axle × the deck lead − the other axle "
       + "× (the vehicle's wheelbase − the deck lead)) ÷ the truck's wheelbase, rounded down."
@@ -142,4 +164,12 @@ test "the sums say how the figures combine, and which way they're rounded" {
     "Height on a wheel-lift. The vehicle's height + what the truck raises it × the span ÷ the "
       + "vehicle's wheelbase, rounded up."
   )
+}
+
+test "rule 20 and the limits on cargo are given" {
+  tab = open_tab("/")
+  expect tab.texts(css(".rulebook li:nth-child(20)"))
+    == ["Unload only what's there. With no cargo, there's nothing to unload."]
+  tab.click("The cargo")
+  expect figures(tab, ".limits") == [1200, 50, 24]
 }
