@@ -1,6 +1,7 @@
 // Whole lessons about cargo, with figures that were worked out by hand.
 import test_tabs { BrowserTab, css, open_tab }
 import ./readback { figures }
+import ./towing/puzzles { Puzzle }
 
 with test_tabs
 
@@ -148,4 +149,43 @@ test "rigs that differ only in unloading are compared, even once the cargo has g
     == ["This no longer works. The wagon has no cargo, so there's nothing to unload."]
   tab.click("Remove {name}, cargo unloaded")
   expect tab.attribute(css(".rival"), "aria-label") == name
+}
+
+test "the weekend load goes quickest on the Camel, and on the Terrier only if it's unloaded" {
+  tab = open_with(["The weekend load"])
+  expect said(tab, ".story")
+    == "A front-wheel-drive minivan sits nose-in under a garage roof of 8 ft with a dead engine. "
+      + "It weighs 4,550 lb empty, the lane is narrow, and the shop is across town. "
+      + "It carries 600 lb in the trunk and a roof box 10 in tall."
+  expect said(tab, "#verdict h2") == "7 rigs can do this job"
+  expect rows(tab)[0] == "Camel, rear end first, short drag out, cargo aboard | 26 min | 16 in"
+  expect weights(tab) == [6904, 10_846]
+  tab.click("Teaching sheet")
+  expect tab.texts(css(".sheet dd"))[5..] == [aboard, "26 min"]
+  expect tab.texts(css(".others li")).has("{unload}? That works too, in 43 minutes.")
+
+  for button in ["Close", "Terrier garage wrecker"] { tab.click(button) }
+  expect rows(tab).first_where(row => row.starts_with("Terrier"))
+    == "Terrier, rear end first, heavy dollies, cargo unloaded | 34 min | 11 in"
+  expect weights(tab) == [1752, 7248, 2710]
+  tab.click("Teaching sheet")
+  expect tab.texts(css(".others li")).last()
+    == "{aboard}? Because of the box, the raised minivan stands 7 ft 11 in until the dollies go on, "
+      + "so it needs a roof of 8 ft 1 in. This one is 8 ft. "
+      + "It works with “Mule light wrecker” and “Short drag out”."
+
+  for button in ["Close", "The low garage"] { tab.click(button) }
+  expect tab.value("Load in pounds") == "0" and tab.value("Roof box in inches") == "0"
+  expect tab.count(css(".cargo")) == 0 and chosen(tab) == ["Terrier garage wrecker"]
+}
+
+test "a sheet mentions cargo just when there is some" {
+  puzzle = Puzzle.all[each(0..Puzzle.all.size)]
+  tab = open_with([puzzle.label])
+  tab.type("Load's place", "hitch")
+  tab.click("Teaching sheet")
+  sheet = said(tab, ".sheet").lower_ascii()
+  for word in ["cargo", "unload", "leave it aboard", "box", "hitch", "carries"] {
+    expect sheet.contains(word) == (puzzle == :weekend)
+  }
 }

@@ -1,4 +1,5 @@
 // Situations to teach from, each with a different lesson.
+import ./cargo { Cargo }
 import ./situation { Fault, Situation }
 
 pub table Puzzle | label: Str {
@@ -8,6 +9,7 @@ pub table Puzzle | label: Str {
   wrong_end      | "The wrong end"
   over_the_edge  | "Over the edge"
   heavyweight    | "The heavyweight"
+  weekend        | "The weekend load"
 }
 
 pub fn Puzzle.situation(self) -> Situation {
@@ -42,5 +44,13 @@ pub fn Puzzle.situation(self) -> Situation {
       facing: :nose_in,
     }
     :heavyweight => Situation { vehicle: :pickup, faults: Set.of([Fault.flat]) }
+    :weekend => Situation {
+      vehicle: :minivan,
+      place: :garage,
+      roof: 96,
+      facing: :nose_in,
+      room: :narrow,
+      cargo: Cargo { load: 600, stowage: :trunk, box: 10 },
+    }
   }
 }

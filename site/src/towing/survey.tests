@@ -24,11 +24,11 @@ test "without dollies, only a short drag and a flatbed are left" {
   ]
 }
 
-test "every puzzle has an answer, and every option but unloading is part of one" {
+test "every puzzle has an answer, and every option is part of one" {
   surveys = Puzzle.all.map(puzzle => Survey(puzzle.situation()))
   expect surveys.all(survey => not survey.workable.is_empty())
   unused = all_options().filter(option => not surveys.any(it => it.is_available(Picks {}, option)))
-  expect unused == [:handling(:unloaded)]
+  expect unused == []
 }
 
 test "some situations beat the whole fleet" {
