@@ -257,9 +257,9 @@ pub fn stopping_rules(situation: Situation, picks: Picks) -> List<Rule> {
   rigs = failing_rigs(situation, picks)
   var kept: List<Rule> = Rule.all
   empty = situation.emptied()
-  weakest_first = Rule.all.reversed()
-    .sorted_by(it => rigs.count(rig => it.is_broken(situation, rig) and it.is_broken(empty, rig)))
-
+  strengths =
+    Rule.all.map(it => rigs.count(rig => it.is_broken(situation, rig) and it.is_broken(empty, rig)))
+  weakest_first = Rule.all.reversed().sorted_by(it => strengths[Int(it)])
   for at, rule in weakest_first {
     invariant every rig in rigs { stops(kept, situation, rig) }
     invariant every needed in kept {
