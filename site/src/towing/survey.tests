@@ -1,3 +1,4 @@
+import ./cargo { Cargo }
 import ./picks { all_options }
 import ./puzzles { Puzzle }
 import ./situation { Fault }
@@ -53,4 +54,23 @@ test "repairs work, and fill no open slot" (situation: Situation, picks: Picks) 
 test "the rig that's drawn is the quickest that works" (situation: Situation, picks: Picks) {
   quickest = Survey(situation).completions(picks).first() else return
   expect Survey(situation).closest_rig(picks) == quickest
+}
+
+test "rigs that are equally quick are in the order of their gear, and then aboard comes first" (
+  situation: Situation,
+) {
+  survey = Survey(situation)
+  expect survey.workable == survey.workable.reversed().sorted_by(
+    rig => (
+      rig.minutes(situation.cargo),
+      (Int(rig.truck), Int(rig.end), Int(rig.dollies), Int(rig.skates), Int(rig.winching)),
+      rig.handling == :unloaded,
+    )
+  )
+}
+
+test "a truck that unloads goes before a later truck that's as quick without" {
+  rigs = Survey(Situation { vehicle: :hatchback, cargo: Cargo { load: 100 } }).workable
+  lift = Rig { truck: :terrier, end: :front }
+  expect rigs[..3] == [lift, Rig { ..lift, handling: :unloaded }, Rig { ..lift, truck: :mule }]
 }
