@@ -45,6 +45,10 @@ test "the page fits a phone, where a small picture follows the choices" {
   expect not tab.overflows_horizontally(css("html"))
   tab.click("Teaching sheet")
   expect not tab.overflows_horizontally(css("dialog"))
+  for button in ["Close", "The weekend load", "Clear choices", "The cargo"] { tab.click(button) }
+  expect not tab.overflows_horizontally(css("html"))
+  tab.click(css("#verdict button", text: "Teaching sheet"))
+  expect not tab.overflows_horizontally(css("dialog"))
 }
 
 test "random use never breaks the page" {

@@ -8,19 +8,27 @@ import ./road { RoadPicture }
 import ./scales { Scales }
 import ./scene { ScenePicture }
 
+// On a printed sheet with cargo, a picture has this share of its notes' width (views/sheet.css).
+const printed_share = 0.78
+
 pub view Diagram(situation: Situation, rig: Rig) {
   live at_scene = callouts(:scene, situation, rig)
   live on_road = callouts(:road, situation, rig)
+  live least_share = if situation.cargo.is_empty() { 1.0 } else { printed_share }
 
   <figure class="at-scene">
     <figcaption class="kicker">"First, at the scene" <Key/></figcaption>
     <Notes callouts={@at_scene}/>
-    <ScenePicture situation={situation} rig={rig}><Leaders callouts={@at_scene}/></ScenePicture>
+    <ScenePicture situation={situation} rig={rig}>
+      <Leaders callouts={@at_scene} least_share={@least_share}/>
+    </ScenePicture>
   </figure>
   <figure class="on-road">
     <figcaption class="kicker">"Then, on the road"</figcaption>
     <Notes callouts={@on_road}/>
-    <RoadPicture situation={situation} rig={rig}><Leaders callouts={@on_road}/></RoadPicture>
+    <RoadPicture situation={situation} rig={rig}>
+      <Leaders callouts={@on_road} least_share={@least_share}/>
+    </RoadPicture>
   </figure>
   <Scales situation={situation} rig={rig}/>
 }
@@ -44,12 +52,19 @@ view Notes(callouts: List<Callout>) {
   </ol>
 }
 
+// Where a note's line may start, in a picture that's centered and has `share` of the notes' width.
+fn under_note(index: Int, count: Int, share: F64) -> (F64, F64) {
+  row = picture_width / share
+  left = (picture_width - row) / 2.0 + row / F64(count) * F64(index)
+  (left + 8.0, left + row / F64(count) - 28.0)
+}
+
 // On a narrow screen the notes become a list, and numbered pins take the place of the lines.
-view Leaders(callouts: List<Callout>) {
+view Leaders(callouts: List<Callout>, least_share: F64) {
   for i, callout in callouts key callout.note.spot {
-    column = picture_width / F64(callouts.size)
+    (full, shrunk) = (under_note(i, callouts.size, 1.0), under_note(i, callouts.size, least_share))
     (x, y) = (callout.target.x, callout.target.y)
-    start = x.clamp(column * F64(i) + 8.0, column * F64(i + 1) - 28.0)
+    start = x.clamp(max(full.0, shrunk.0), min(full.1, shrunk.1))
     // A line that has further to go sideways turns lower down, to pass under its neighbor.
     elbow = 5.0 + (x - start).abs() / 30.0
 

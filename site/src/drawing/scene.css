@@ -12,4 +12,4 @@ svg { display: block; width: 100%; height: auto }
 .headroom.too-low { color: var(--red) }
 .gap { fill: currentColor; opacity: 0.2 }
 .level { stroke: currentColor; stroke-dasharray: 5 3 }
-text { font: 700 var(--picture-text, 14px) var(--font-sans); text-anchor: end; fill: var(--soft-ink); stroke: var(--newsprint); stroke-width: 5; stroke-linejoin: round; paint-order: stroke }
+text { font: 700 calc(var(--picture-text, 14px) * var(--label-zoom, 1)) var(--font-sans); text-anchor: end; fill: var(--soft-ink); stroke: var(--newsprint); stroke-width: 5; stroke-linejoin: round; paint-order: stroke }

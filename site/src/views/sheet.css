@@ -25,4 +25,9 @@ dd { margin: 0; font-size: 0.875rem; font-weight: 700 }
   .sheet-tools { display: none }
   /* This fits the sheet on one page of Letter or A4, with room for a short note. */
   .sheet { zoom: 0.73; max-width: 52rem; margin-inline: auto }
+
+  /* Cargo takes more words, so they use all of A4's width. The pictures are a tenth smaller than
+     without it, but their labels aren't. drawing/diagram.stet aims its lines for this width. */
+  .with-cargo { --label-zoom: 1.12; max-width: 59.5rem }
+  .with-cargo :global(figure > svg) { width: 78%; margin-inline: auto }
 }

@@ -101,7 +101,7 @@ test "only the sheet is printed, and it fits on a page" {
   expect 600.0 < tab.bounding_box(css(".sheet")).height <= 960.0
 }
 
-fn expect_one_page(address: Str) {
+fn expect_one_page(address: Str, picture_width: F64 = 607.0) {
   tab = open_tab(address)
   tab.click("Teaching sheet")
   tab.type("Trainer's note", "Measure the roof first.")
@@ -113,9 +113,9 @@ fn expect_one_page(address: Str) {
     printed = tab.bounding_box(css("dialog"))
     expect printed.y + printed.height <= F64(height)
 
-    // Neither the type nor the pictures may be shrunk to make it fit.
+    // The type may not be shrunk to make it fit, and the pictures only a little, for cargo.
     expect tab.bounding_box(css(".small-print")).height > 18.5
-    expect tab.bounding_box(css(".sheet .road-picture")).width > 607.0
+    expect tab.bounding_box(css(".sheet .road-picture")).width > picture_width
   }
 }
 
@@ -151,6 +151,47 @@ test "each vehicle's wordiest sheet in a low garage fits on a page" {
     else panic("some rig can do each of these jobs")
   plan = Plan { situation: survey.situation, picks: Picks.of(wordiest) }
   expect_one_page(address_of(plan))
+}
+
+test "a sheet with cargo fits on a page" {
+  set_time_limit(120s)
+  weekend = "minivan.garage.96.nose_in.narrow.town&cargo=600.trunk.10"
+
+  // After the weekend load's two sheets come the tallest that a search found.
+  (job, rig) = each(
+    (weekend, "camel.rear.without.without.drag.aboard"),
+    (weekend, "terrier.rear.heavy.without.without.unloaded"),
+    (
+      "minivan.garage.92.nose_out.narrow.town.brake.park.flat&cargo=1200.hitch.10",
+      "mule.front.light.both.drag.unloaded",
+    ),
+    (
+      "minivan.garage.91.nose_out.wide.town.brake.park.steering.flat&cargo=1100.hitch.9",
+      "ox.front.light.both.drag.unloaded",
+    ),
+    (
+      "electric.garage.83.nose_in.narrow.town.brake.steering&cargo=1100.hitch.23",
+      "mule.rear.heavy.rear.drag.unloaded",
+    ),
+  )
+
+  expect_one_page("/?job={job}&rig={rig}", picture_width: 540.0)
+}
+
+test "each line still starts under its note when a sheet's pictures shrink for printing" {
+  set_time_limit(120s)
+  tab = open_tab("/")
+  for button in ["The weekend load", "Mule light wrecker", "Teaching sheet"] { tab.click(button) }
+  tab.resize(720, 960)
+  tab.set_printing(true)
+  for figure in [".sheet .at-scene", ".sheet .on-road"] {
+    picture = tab.bounding_box(css("{figure} svg"))
+    for i, note in tab.bounding_boxes(css("{figure} li")) {
+      line = tab.attribute(css("{figure} g:nth-child({i + 1} of .leader) > path"), "d")
+      start = line?.cut(' ').0.replace("M", "").to_float() else panic("a line starts somewhere")
+      expect note.x < picture.x + start / 900.0 * picture.width < note.x + note.width
+    }
+  }
 }
 
 test "a note for the low garage isn't on the flatbed's sheet for the long way home" {

@@ -11,8 +11,7 @@ pub fn wording(rule: Rule) -> Text {
     :headroom => "Whatever goes under a roof needs {inches(least_headroom)} to spare, even once it's raised. The lift comes before the dollies, so measure both before and after they go on. A roof box counts unless it's unloaded."
     :turning_room => "A vehicle can't be turned in a narrow lane."
     :steered_turn => "A turn takes working steering and both front wheels."
-    :winch_rating =>
-      "A pull up a bank counts as the vehicle's whole weight, with any load, since cargo comes off only after the pull. Any winch will do on the level."
+    :winch_rating => "A pull up a bank counts as the vehicle's whole weight, with any load, since cargo comes off only after the pull. Any winch will do on the level."
     :skates_needed => "A locked or missing wheel is winched on skates. The parking brake locks the rear wheels, and Park locks the driven ones."
     :skates_spare =>
       "Skates never go under wheels that can roll, or under a vehicle that isn't winched."

@@ -22,8 +22,7 @@ pub table Sum | title: Str {
 
 pub fn working(sum: Sum) -> Str {
   match sum {
-    :whole_rig =>
-      "The empty truck's two axles + the empty vehicle's two axles + any dollies + any load, wherever it rides. Skates and a roof box weigh nothing."
+    :whole_rig => "The empty truck's two axles + the empty vehicle's two axles + any dollies + any load, wherever it rides. Skates and a roof box weigh nothing."
     :hanging => "Its empty weight − the lifted axle × the overhang ÷ the truck's wheelbase, rounded down. The overhang is how far behind the drive axle the lifted wheels hang."
     :on_deck => "Its empty weight + (the first axle × the deck lead − the other axle × (the vehicle's wheelbase − the deck lead)) ÷ the truck's wheelbase, rounded down. The first axle is at the lifting end, and the deck lead is how far ahead of the drive axle it sits. Any dollies count with the other axle."
     :trailing => "The axle that isn't lifted + any dollies. Nothing trails behind a flatbed."
