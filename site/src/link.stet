@@ -26,6 +26,8 @@ pub fn Link.plan(self) -> Plan? {
     read_picks(@rig) == plan.picks and plan.compared.all_distinct(rig => rig)
   }
 
+  claim if result is some(plan) { read_cargo(@cargo) == plan.situation.cargo }
+
   var plan = Plan { situation: try read_situation(@job, @cargo), picks: try read_picks(@rig) }
   if @compare.is_empty() { return plan }
   for code in @compare.split('-') { plan = plan.after(:compare([try read_rig(code)])) }
@@ -133,6 +135,12 @@ pub proof fn choices_come_back(plan: Plan, rig: Rig) {
   claim read_picks(Link.of(plan).rig) == plan.picks
   claim if Link.of(plan).plan() is some(back) { back.picks == plan.picks }
   claim read_rig(write_rig(rig)) == rig
+}
+
+// A slip here would change the cargo at each step.
+pub proof fn cargo_comes_back(plan: Plan) {
+  claim read_cargo(Link.of(plan).cargo) == plan.situation.cargo
+  claim if Link.of(plan).plan() is some(back) { back.situation.cargo == plan.situation.cargo }
 }
 
 test "a plan comes back from its link" (situation: Situation, picks: Picks, rigs: List<Rig>) {

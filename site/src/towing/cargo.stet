@@ -83,8 +83,6 @@ pub fn Laden.weight_on(self, end: End) -> Int {
 }
 
 pub fn Laden.height(self) -> Int {
-  claim result == @vehicle.body().height + @cargo.box
-
   @vehicle.body().height + @cargo.box
 }
 

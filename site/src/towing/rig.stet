@@ -63,6 +63,9 @@ pub fn all_rigs() -> List<Rig> {
 }
 
 fn rigs_with(truck: Truck, end: End) -> List<Rig> {
+  claim every rig: Rig { result.has(rig) == (rig.truck == truck and rig.end == end) }
+  claim result.all_distinct(rig => rig)
+
   Dollies.all.flat_map(dollies => Skates.all.flat_map(skates => {
     Winching.all.flat_map(winching => {
       Handling.all.map(handling => Rig { truck, end, dollies, skates, winching, handling })
