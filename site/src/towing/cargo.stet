@@ -82,9 +82,7 @@ pub fn Laden.weight_on(self, end: End) -> Int {
   @vehicle.weight_on(end) + if end == :rear { on_rear } else { @cargo.load - on_rear }
 }
 
-pub fn Laden.height(self) -> Int {
-  @vehicle.body().height + @cargo.box
-}
+pub fn Laden.height(self) -> Int { @vehicle.body().height + @cargo.box }
 
 test "a load is shared between the axles by where it rides" {
   // On the hitch, 600 lb is 148 inches along a wheelbase of 108, which puts 822.2 lb on the rear.
