@@ -84,7 +84,17 @@ pub fn Survey.closest_rig(self, picks: Picks) -> Rig {
 
   prove allowed.has(any_rig)
 
-  allowed.min_by(rig => @remoteness(rig)) else panic("any choices are part of some rig")
+  closest = allowed.min_by(rig => @remoteness(rig)) else panic("any choices are part of some rig")
+
+  // A rig that works is never further than one that doesn't, or than a slower one.
+  prove every rig in allowed {
+    if is_workable(@situation, rig) {
+      is_workable(@situation, closest)
+        and closest.minutes(@situation.cargo) <= rig.minutes(@situation.cargo)
+    }
+  }
+
+  closest
 }
 
 // Orders rigs by how likely a driver is to try them, so that a mistake is shown on a sensible rig.
