@@ -11,15 +11,15 @@ It's written in Stet, whose pages are experimental, and has been tried only in C
 
 ## Using it
 
-1. Pick a puzzle, or set the vehicle, damage, access and cargo yourself.
+1. Pick a puzzle, or set the vehicle, damage, access and cargo yourself. Tick any trucks that are out on a call.
 2. Choose the truck, lifting end, dollies, skates, winching and whether to unload, in any order. Press a choice again to clear it. Until all six are made, the quickest rig that has your choices is drawn.
 3. Press a ruled-out option to see why. The diagram draws the attempt, with what goes wrong in red.
 4. Tick **Compare** in the table to put rigs side by side.
 5. Press **Teaching sheet** to print one, with a note of your own.
 
-The situation, choices and comparison are in the address, so Back undoes a step and a bookmark keeps a lesson. Notes aren't. They stay in this browser, whose tabs share them.
+The situation, ticks, choices and comparison are in the address, so Back undoes a step and a bookmark keeps a lesson. Notes aren't. They stay in this browser, whose tabs share them.
 
-Each sheet has its own note. Two sheets are the same when their situation and rig are, whatever is chosen or compared, but the roof's height counts only in a garage, and the load's place only when there's a load. A sheet with no note has a button that copies in the last note that you wrote, once there is one. Erasing a note doesn't change which that is. If this browser has a note from when all sheets shared one, that's the last note until you write another.
+Each sheet has its own note. Two sheets are the same when their situation and rig are, whatever is chosen, compared or out on a call, but the roof's height counts only in a garage, and the load's place only when there's a load. A sheet with no note has a button that copies in the last note that you wrote, once there is one. Erasing a note doesn't change which that is. If this browser has a note from when all sheets shared one, that's the last note until you write another.
 
 ## Cargo
 
@@ -30,9 +30,19 @@ Cargo is a load of up to 1,200 lb, in steps of 50, and a weightless roof box up 
 - **Down a bank,** cargo comes off only after the pull, so the winch bears the load either way.
 - **With no cargo,** there's nothing to unload (rule 20), and a sheet doesn't mention any.
 - **No wheel bears less than nothing.** If the lever would take the steering axle below 0 lb, it bears 0, the drive axle bears all that doesn't trail, and the diagram says that the front wheels lift.
-- **A box that's too tall for the garage stays as you set it.** Only rigs that unload can then work.
+- **A box that's too tall for the garage stays as you set it.** Only rigs that unload can then work. Where a reason gives the height of a lift with that box aboard, it also gives the height in a drag, on the skates that the vehicle needs, and the roof that would do.
 - **Rigs that are equally quick** are in the order of their gear, and then aboard comes first.
 - **A link from before there was cargo** opens with none, and with the sixth row open. Its compared rigs and its sheet leave it aboard, and notes stay on their sheets. A link with cargo outside the limits is refused whole.
+
+## Trucks that are out on a call
+
+Any number of the four trucks may be out, and none is at first.
+
+- **No rig works if its truck is out** (rule 21). So it isn't in the table or the count, and is never offered as the quickest. The other rigs keep their order and figures.
+- **The truck's caption is "Out on a call",** even if the job would rule it out too, and pressing it gives that reason alone. A sheet's answer for it is just "Out on a call."
+- **The story ends by saying which trucks are out,** on the page and on a sheet.
+- **The ticks belong to the day, and not to the job.** Picking a puzzle leaves them, the puzzle shows as picked whatever they are, and they don't tell sheets apart for notes.
+- **A link from before there were ticks** opens with every truck in. One that names an unknown truck is refused whole.
 
 ## The rules that it keeps
 
