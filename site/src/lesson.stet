@@ -28,6 +28,7 @@ fn read_request(link: Link, sheet_code: Text?) -> Request? {
 live linked = Link {
   job: router.query("job") else "",
   cargo: router.query("cargo") else "",
+  out: router.query("out") else "",
   rig: router.query("rig") else "",
   compare: router.query("compare") else "",
 }
@@ -80,5 +81,5 @@ pub fn close_sheet() { router.return_to(address_of(@current)) }
 
 fn address_of(plan: Plan) -> Href {
   next = Link.of(plan)
-  "?job={next.job}&cargo={next.cargo}&rig={next.rig}&compare={next.compare}"
+  "?job={next.job}&cargo={next.cargo}&out={next.out}&rig={next.rig}&compare={next.compare}"
 }

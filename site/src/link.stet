@@ -7,8 +7,8 @@ import ./towing/rig { Rig }
 import ./towing/situation { Facing, Fault, Place, RoofHeight, Room, Situation, Trip, lowest_roof }
 import ./towing/vehicles { End, Vehicle }
 
-// The parameters of the address. Links from before there was cargo have no `cargo`.
-pub data Link { job: Text, cargo: Text = "", rig: Text, compare: Text }
+// The parameters of the address. Older links have no `cargo`, or no `out`.
+pub data Link { job: Text, cargo: Text = "", out: Text = "", rig: Text, compare: Text }
 
 const open_slot = "any"
 
@@ -16,6 +16,7 @@ pub fn Link.of(plan: Plan) -> Link {
   Link {
     job: write_job(plan.situation),
     cargo: write_cargo(plan.situation.cargo),
+    out: write_out(plan.situation),
     rig: write_picks(plan.picks),
     compare: plan.compared.map(write_rig).join("-"),
   }
@@ -28,7 +29,8 @@ pub fn Link.plan(self) -> Plan? {
 
   claim if result is some(plan) { read_cargo(@cargo) == plan.situation.cargo }
 
-  var plan = Plan { situation: try read_situation(@job, @cargo), picks: try read_picks(@rig) }
+  situation = Situation { ..try read_situation(@job, @cargo), out: try read_out(@out) }
+  var plan = Plan { situation, picks: try read_picks(@rig) }
   if @compare.is_empty() { return plan }
   for code in @compare.split('-') { plan = plan.after(:compare([try read_rig(code)])) }
 
@@ -71,6 +73,18 @@ fn read_cargo(code: Str) -> Cargo? {
     stowage: try Stowage.from_name(stowage),
     box: try BoxHeight.of(try box.to_int()),
   }
+}
+
+fn write_out(situation: Situation) -> Text {
+  situation.trucks_out().map(truck => truck.name).join(".")
+}
+
+fn read_out(code: Str) -> Set<Truck>? {
+  var out = Set<Truck>()
+  if code.is_empty() { return out }
+  for name in code.split('.') { out.add(try Truck.from_name(name)) }
+
+  out
 }
 
 // The sixth row is left out while it's open, as it is in links from before there was one.
@@ -121,7 +135,7 @@ pub fn read_rig(code: Str) -> Rig? {
 }
 
 // The name under which a sheet's note is saved, so a change here would lose her notes. The roof
-// counts only in a garage, and the load's place only when there's a load.
+// counts only in a garage, the load's place only when there's a load, and who's out never.
 pub fn sheet_key(situation: Situation, rig: Rig) -> Text {
   roof = if situation.place == :garage { situation.roof } else { lowest_roof }
   key = "{write_job(Situation { ..situation, roof })}-{write_rig(rig)}"
@@ -164,6 +178,7 @@ test "a damaged link isn't guessed at" {
 
   expect Link { ..good, rig: each("mule", "mole.any.any.any.any") }.plan() is none
   expect Link { ..good, rig: each("{good.rig}.abroad", "{good.rig}.aboard.aboard") }.plan() is none
+  expect Link { ..good, out: each("yak", "mule.yak", "mule.", "Mule") }.plan() is none
   expect Link { ..good, compare: good.rig }.plan() is none
 }
 
@@ -172,7 +187,7 @@ expect sheet_key(
   Rig { truck: :mule, end: :rear, dollies: :heavy },
 ) == "wagon.street.78.clear.wide.town.brake.flat-mule.rear.heavy.without.without"
 
-test "a sheet's key tells which rig and situation it's for, and only a garage has a roof" (
+test "a sheet's key tells which rig and job it's for, and only a garage has a roof" (
   situation: Situation,
   rig: Rig,
   roof: RoofHeight,
@@ -182,7 +197,8 @@ test "a sheet's key tells which rig and situation it's for, and only a garage ha
   (gear, cargo) = rest.cut('-')
   var back = read_situation(job, cargo else "") else panic("a key can be read")
   if back.cargo.load == 0 { back.cargo.stowage = situation.cargo.stowage }
-  expect read_rig(gear) == rig and Situation { ..back, roof } == Situation { ..situation, roof }
+  expect read_rig(gear) == rig
+    and Situation { ..back, roof } == Situation { ..situation.job(), roof }
   expect (sheet_key(Situation { ..situation, roof }, rig) == sheet_key(situation, rig))
     == (situation.place != :garage or roof == situation.roof)
 }
@@ -194,6 +210,10 @@ test "a load's place tells sheets apart only when there's a load" (situation: Si
     expect (sheet_key(moved, rig) == sheet_key(situation, rig))
       == (situation.cargo.load == 0 or stowage == situation.cargo.stowage)
   }
+}
+
+test "the trucks that are out don't tell sheets apart" (situation: Situation, rig: Rig) {
+  expect sheet_key(situation, rig) == sheet_key(situation.job(), rig)
 }
 
 test read_cargo {

@@ -16,8 +16,8 @@ import ./words/objections { cause, objection }
 import ./words/units { clearance, pounds }
 
 pub fn address_of(plan: Plan) -> Text {
-  Link { job, cargo, rig, compare } = Link.of(plan)
-  "/?job={job}&cargo={cargo}&rig={rig}&compare={compare}"
+  Link { job, cargo, out, rig, compare } = Link.of(plan)
+  "/?job={job}&cargo={cargo}&out={out}&rig={rig}&compare={compare}"
 }
 
 // As `texts` gives it, with plain spaces for no-break ones.

@@ -1,5 +1,7 @@
-// What the driver finds on arrival: the vehicle, its damage, its cargo and the way in.
+// What the driver finds on arrival: the vehicle, its damage, its cargo and the way in. With that
+// job go the trucks that are out on a call that day.
 import ./cargo { Cargo, Laden }
+import ./fleet { Truck }
 import ./vehicles { End, Vehicle }
 
 pub table Fault | label: Str            | phrase: Str {
@@ -46,7 +48,17 @@ pub data Situation {
   room: Room = :wide,
   trip: Trip = :town,
   cargo: Cargo = Cargo {},
+  // This belongs to the day, and all the rest to the job.
+  out: Set<Truck> = Set(),
 }
+
+// The job alone, as it is on a day when every truck is in.
+pub fn Situation.job(self) -> Situation { Situation { ..self, out: Set() } }
+
+pub fn Situation.is_out(self, truck: Truck) -> Bool { @out.has(truck) }
+
+// They're in the fleet's order, whichever was ticked first.
+pub fn Situation.trucks_out(self) -> List<Truck> { Truck.all.filter(truck => @is_out(truck)) }
 
 // The vehicle before anything is unloaded.
 pub fn Situation.as_found(self) -> Laden { Laden { vehicle: @vehicle, cargo: @cargo } }

@@ -12,12 +12,19 @@ header { grid-column: 1 / -1; display: grid; grid-template-columns: subgrid; ali
 .fields { display: flex; flex-wrap: wrap; gap: 0.5rem }
 .fields label { flex: 1 1 7rem; gap: 0.125rem; grid-template-rows: auto 1fr }
 .fields :is(.vehicle, .load) { flex-basis: 13.5rem }
-.fields label, .damage span { font-size: 0.75rem; font-weight: 700 }
+.fields label, .ticks span { font-size: 0.75rem; font-weight: 700 }
 .fields select, .fields input { width: 100%; min-width: 0; align-self: center; font-size: 0.8125rem; font-weight: 400 }
 
-.damage { display: flex; flex-wrap: wrap; align-items: center; gap: 0.375rem 1.125rem }
-.damage label { font-size: 0.8125rem }
+.ticks { display: flex; flex-wrap: wrap; align-items: center; gap: 0.375rem 1.125rem }
+.ticks label { font-size: 0.8125rem }
 
 @media (max-width: 62rem) {
   .situation { grid-template-columns: minmax(0, 1fr) }
+}
+
+/* On a phone the trucks share one line under their heading, and each has room for a finger. */
+@media (max-width: 30rem) {
+  .trucks { gap: 0 }
+  .trucks span { flex-basis: 100% }
+  .trucks label { flex: 1 1 auto; align-items: center; min-height: 2.75rem }
 }

@@ -1,6 +1,7 @@
-// Where the trainer sets the vehicle, its damage, its cargo and the way in.
+// Where the trainer sets the vehicle, its damage, its cargo, the way in and who's out on a call.
 import ../lesson
 import ../towing/cargo { Cargo, Stowage, heaviest_load, load_step, tallest_box }
+import ../towing/fleet { Truck }
 import ../towing/puzzles { Puzzle }
 import ../towing/situation {
   Facing, Fault, Place, Room, Situation, Trip, highest_roof, lowest_roof,
@@ -23,6 +24,12 @@ fn set_fault(fault: Fault, is_present: Bool) {
   lesson.take_step(:set_situation(changed))
 }
 
+fn set_out(truck: Truck, is_out: Bool) {
+  var changed = lesson.situation
+  if is_out { changed.out.add(truck) } else { changed.out.swap_remove(truck) }
+  lesson.take_step(:set_situation(changed))
+}
+
 pub view SituationForm() {
   // No control here does anything but set the situation, and that never swaps her equipment.
   claim before lesson.take_step(step, _) { step is :set_situation(_) }
@@ -33,8 +40,8 @@ pub view SituationForm() {
       <div class="puzzles" role="group" aria-label="Puzzles">
         for puzzle in Puzzle.all {
           <button
-            aria-pressed={puzzle.situation() == lesson.situation}
-            on.click={change_to(puzzle.situation())}
+            aria-pressed={puzzle.situation() == lesson.situation.job()}
+            on.click={change_to(Situation { ..puzzle.situation(), out: lesson.situation.out })}
           >
             {puzzle.label}
           </button>
@@ -46,6 +53,7 @@ pub view SituationForm() {
       <VehicleAndAccess/>
       <CargoFields/>
       <Damage/>
+      <TrucksOut/>
     </div>
   </section>
 }
@@ -138,7 +146,7 @@ view CargoFields() {
 }
 
 view Damage() {
-  <div class="damage" role="group" aria-labelledby="damage-title">
+  <div class="ticks" role="group" aria-labelledby="damage-title">
     <span id="damage-title">"Damage"</span>
     for fault in Fault.all {
       <label>
@@ -148,6 +156,22 @@ view Damage() {
           on.change={set_fault(fault, checked)}
         />
         {fault.label}
+      </label>
+    }
+  </div>
+}
+
+view TrucksOut() {
+  <div class="ticks trucks" role="group" aria-labelledby="out-title">
+    <span id="out-title">"Out on a call"</span>
+    for truck in Truck.all {
+      <label>
+        <input
+          type="checkbox"
+          checked={lesson.situation.is_out(truck)}
+          on.change={set_out(truck, checked)}
+        />
+        {truck.label}
       </label>
     }
   </div>

@@ -1,4 +1,4 @@
-import test_tabs { css, open_tab }
+import test_tabs { BrowserTab, css, open_tab }
 
 with test_tabs
 
@@ -82,4 +82,50 @@ test "Back undoes a whole slide of the box, and then of the load" {
   expect tab.value("Load in pounds") == "150" and tab.value("Roof box in inches") == "0"
   tab.back()
   expect tab.value("Load in pounds") == "0"
+}
+
+fn ticked(tab: BrowserTab) -> List<Text> {
+  Truck.all.map(truck => "{truck.label}").filter(label => tab.is_checked(label))
+}
+
+test "the story ends with the trucks that are out, in the fleet's order" {
+  tab = open_tab("/")
+  expect tab.texts(css("[aria-labelledby=out-title] > *"))
+    == ["Out on a call", "Terrier", "Mule", "Ox", "Camel"]
+  expect ticked(tab) == []
+  tab.click("The weekend load")
+  job = tab.texts(css(".story")).join("")
+  for (truck, ending) in [
+    ("Ox", "The Ox is out on a call."),
+    ("Terrier", "The Terrier and Ox are out on calls."),
+    ("Camel", "The Terrier, Ox and Camel are out on calls."),
+    ("Mule", "The Terrier, Mule, Ox and Camel are out on calls."),
+    ("Ox", "The Terrier, Mule and Camel are out on calls."),
+  ] {
+    tab.click(truck)
+    expect tab.texts(css(".story")) == ["{job} {ending}"]
+  }
+}
+
+test "the ticks outlast each puzzle, which shows as picked, and Back undoes one at a time" {
+  tab = open_tab("/")
+  for truck in ["Camel", "Mule"] { tab.click(truck) }
+  tab.back()
+  expect ticked(tab) == ["Camel"]
+  tab.reload()
+  for puzzle in Puzzle.all {
+    tab.click(puzzle.label)
+    expect tab.texts(css(".puzzles [aria-pressed=true]")) == ["{puzzle.label}"]
+    expect ticked(tab) == ["Camel"]
+  }
+}
+
+test "on a phone, the four trucks are in one line, and each is big enough to tap" {
+  set_time_limit(120s)
+  tab = open_tab("/")
+  tab.resize(320, 740)
+  boxes = tab.bounding_boxes(css(".trucks label"))
+  expect boxes.size == 4
+  expect boxes.all(box => box.y == boxes[0].y and box.width >= 44.0 and box.height >= 44.0)
+  expect not tab.overflows_horizontally(css("html"))
 }

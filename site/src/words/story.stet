@@ -21,6 +21,13 @@ pub fn story(situation: Situation) -> Text {
   "{subject} sits {whereabouts(situation)} with {damage(situation)}. "
     + "It weighs {pounds(vehicle.weight())}{empty}, {room}, and the shop is {trip}."
     + what_it_carries(situation)
+    + if situation.out.is_empty() { "" } else { " {who_is_out(situation)}." }
+}
+
+// As in "The Mule and Ox are out on calls". Some truck has to be out.
+pub fn who_is_out(situation: Situation) -> Text {
+  names = situation.trucks_out().map(truck => "{truck.label}")
+  "The {listed(names)} {if names.size == 1 { "is out on a call" } else { "are out on calls" }}"
 }
 
 fn what_it_carries(situation: Situation) -> Text {
