@@ -84,7 +84,7 @@ fn Session.take_an_offer(edit self, edit dice: Rng) {
 
 fn Session.change_a_setting(edit self, edit dice: Rng) {
   var changed = @plan.situation
-  match dice.below(10) {
+  match dice.below(12) {
     0 => {
       changed.vehicle = another(edit dice, Vehicle.all, changed.vehicle)
       @tab.type("Vehicle", changed.vehicle.name)
@@ -121,6 +121,11 @@ fn Session.change_a_setting(edit self, edit dice: Rng) {
       changed.cargo.box = another(edit dice, boxes, changed.cargo.box)
       @tab.type("Roof box in inches", "{changed.cargo.box}")
     }
+    9 | 10 => {
+      truck = one_of(edit dice, Truck.all)
+      if changed.is_out(truck) { changed.out.swap_remove(truck) } else { changed.out.add(truck) }
+      @tab.click(truck.label)
+    }
     else => {
       fault = one_of(edit dice, Fault.all)
       if changed.has(fault) { changed.faults.swap_remove(fault) } else { changed.faults.add(fault) }
@@ -150,6 +155,7 @@ fn some_situation(edit dice: Rng) -> Situation {
     room: one_of(edit dice, Room.all),
     trip: one_of(edit dice, Trip.all),
     cargo: if dice.below(3) == 0 { Cargo {} } else { some_cargo(edit dice) },
+    out: Set.of(Truck.all.filter(_ => dice.below(8) == 0)),
   }
 }
 

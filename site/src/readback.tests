@@ -157,7 +157,9 @@ fn expect_buttons(tab: BrowserTab, survey: Survey, picks: Picks) {
 
   captions = tab.texts(css(".option small"))
   for i, option in options {
-    if not blocked.has(option) {
+    if option is :truck(truck) and survey.situation.out.has(truck) {
+      expect blocked.has(option) and captions[i] == "Out on a call"
+    } else if not blocked.has(option) {
       expect captions[i] == as_read(hint_for(option, survey.situation, picks))
     } else if survey.is_available(Picks {}, option) {
       expect captions[i].starts_with("Ruled out by “")
@@ -167,6 +169,9 @@ fn expect_buttons(tab: BrowserTab, survey: Survey, picks: Picks) {
     } else if Survey(survey.situation.emptied()).is_available(Picks {}, option) {
       expect captions[i] is "Ruled out by the load" | "Ruled out by the roof box"
         | "Ruled out by the cargo"
+    } else if Survey(survey.situation.job()).is_available(Picks {}, option) {
+      missed = Survey(survey.situation.job()).completions(Picks {}.plus(option))
+      expect missed.any(rig => captions[i] == "Ruled out by the {rig.truck.label} being out")
     } else {
       causes = blame.reasons(survey, Picks {}.plus(option))
         .filter_map(reason => cause(reason.rule, survey.situation, reason.rig))
@@ -238,6 +243,7 @@ pub fn expect_lists(tab: BrowserTab, plan: Plan) {
   situation = plan.situation
   workable = Survey(situation).workable
   listed = workable[..min(10, workable.size)]
+  expect not situation.out.any(truck => tab.texts(css(".rig-name b")).has(truck.label))
   expect tab.texts(css(".rig-list td:not(:last-child)")) == listed.flat_map(rig => [
     title_of(rig, situation.cargo),
     "{rig.minutes(situation.cargo)} min",

@@ -239,6 +239,7 @@ pub data Reason { key rule: Rule, rig: Rig }
 // A few rules that between them stop every rig that includes these choices. The rules that stop
 // the most rigs are kept in preference, and none is kept that the others make needless. A rig that
 // only its cargo stops isn't counted, so that cargo isn't blamed for what would fail without it.
+// Nor is a truck's being out, unless it's the very truck that she asks about.
 pub fn stopping_rules(situation: Situation, picks: Picks) -> List<Rule> {
   claim every rig: Rig {
     if picks.allows(rig) and not is_workable(situation, rig) {
@@ -254,9 +255,11 @@ pub fn stopping_rules(situation: Situation, picks: Picks) -> List<Rule> {
     }
   }
 
+  if picks.truck is some(truck) and situation.is_out(truck) { return [:yard] }
+
   rigs = failing_rigs(situation, picks)
   var kept: List<Rule> = Rule.all
-  empty = situation.emptied()
+  empty = situation.job().emptied()
   strengths =
     Rule.all.map(it => rigs.count(rig => it.is_broken(situation, rig) and it.is_broken(empty, rig)))
   weakest_first = Rule.all.reversed().sorted_by(it => strengths[Int(it)])

@@ -4,6 +4,7 @@ import ./rig { Rig }
 import ./situation { Fault, Situation }
 import ./vehicles { End }
 import ./weights
+import ./fleet { Truck }
 
 pub const least_headroom = 2
 pub const least_steering_percent = 50
@@ -29,6 +30,7 @@ pub table Rule    | title: Str {
   dolly_rating    | "Stay within the dollies"
   dolly_distance  | "Dollies are for town"
   unloading       | "Unload only what's there"
+  yard            | "Send a truck that's in"
 }
 
 pub fn Rule.number(self) -> Int { Int(self) + 1 }
@@ -62,6 +64,7 @@ pub fn Rule.is_broken(self, situation: Situation, rig: Rig) -> Bool {
       and rig.towed(situation).weight_on(trailing) > rig.dollies.capacity
     :dolly_distance => rig.support(trailing) == :dollies and situation.trip == :highway
     :unloading => rig.handling == :unloaded and situation.cargo.is_empty()
+    :yard => situation.is_out(rig.truck)
   }
 }
 
@@ -133,6 +136,9 @@ pub proof fn does_no_harm(situation: Situation, rig: Rig) {
   // Nobody is sent to unload an empty vehicle.
   claim if rig.handling == :unloaded { situation.cargo.load > 0 or situation.cargo.box > 0 }
 
+  // No truck is promised to two callers.
+  claim not situation.out.has(rig.truck)
+
   // Nothing is overloaded.
   claim is_within_ratings(situation, rig)
 
@@ -181,15 +187,16 @@ pub proof fn refuses_only_for_cause(situation: Situation, rig: Rig) {
     2 * weights.weigh(situation, rig).steering < rig.truck.chassis().front
   }
 
-  // Less damage, a higher roof, the open street, clear ends, more room or a shorter trip never
-  // rules out a rig, unless its skates are no longer needed.
+  // Less damage, a higher roof, the open street, clear ends, more room, a shorter trip or a truck
+  // that comes back never rules out a rig, unless its skates are no longer needed.
   claim every easier: Situation {
     if is_no_harder(easier, situation) and is_workable(situation, rig) {
       every rule: Rule { rule == :skates_spare or not rule.is_broken(easier, rig) }
     }
   }
 
-  // An undamaged vehicle with room around it can be towed from anywhere, whatever it carries.
+  // An undamaged vehicle with room around it can be towed from anywhere, whatever it carries, so
+  // long as the Ox and the Camel are in.
   spec fallback = Rig {
     truck: if vehicle == :pickup { :ox } else { :camel },
     end: :rear,
@@ -198,7 +205,7 @@ pub proof fn refuses_only_for_cause(situation: Situation, rig: Rig) {
   }
 
   claim if situation.faults.is_empty() and situation.room == :wide {
-    is_workable(situation, fallback)
+    situation.out.has(fallback.truck) or is_workable(situation, fallback)
   }
 }
 
@@ -221,6 +228,7 @@ spec fn is_no_harder(job: Situation, other: Situation) -> Bool {
     and (job.facing == :clear or job.facing == other.facing)
     and (job.room == :wide or job.room == other.room)
     and (job.trip == :town or job.trip == other.trip)
+    and every truck: Truck { other.is_out(truck) or not job.is_out(truck) }
 }
 
 // Whether the wheel-lift or the deck, the dollies and the winch each bear no more than they may.

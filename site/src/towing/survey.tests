@@ -74,3 +74,10 @@ test "a truck that unloads goes before a later truck that's as quick without" {
   lift = Rig { truck: :terrier, end: :front }
   expect rigs[..3] == [lift, Rig { ..lift, handling: :unloaded }, Rig { ..lift, truck: :mule }]
 }
+
+test "a truck that's out takes just its own rigs off the list, and the rest keep their order" (
+  situation: Situation,
+) {
+  expect Survey(situation).workable
+    == Survey(situation.job()).workable.filter(rig => not situation.out.has(rig.truck))
+}

@@ -73,6 +73,8 @@ view OptionButton(option: Choice) {
     <small id={@caption_id}>
       if not @is_blocked {
         {hint_for(option, lesson.situation, lesson.picks)}
+      } else if option is :truck(truck) and lesson.situation.is_out(truck) {
+        "Out on a call"
       } else {
         "Ruled out by {responsible(lesson.survey, lesson.picks, option)}"
       }
@@ -87,7 +89,9 @@ fn responsible(survey: Survey, picks: Picks, option: Choice) -> Text {
   // If no rig works, what stops the closest attempt may have nothing to do with this option.
   if survey.workable.is_empty() { return "the whole situation" }
   if cargo_to_blame(survey.situation, option) is some(part) { return part }
-  reasons = blame.reasons(survey, Picks {}.plus(option))
+
+  // A truck's being out is cited only if it makes the difference, so it comes first.
+  reasons = blame.reasons(survey, Picks {}.plus(option)).sorted_by(reason => reason.rule != :yard)
   causes = reasons.filter_map(reason => cause(reason.rule, survey.situation, reason.rig))
   causes.first() else panic("every option suits some situation")
 }

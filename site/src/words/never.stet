@@ -10,6 +10,7 @@ import ../towing/situation { Situation }
 import ../towing/survey { Survey }
 import ../towing/vehicles { End }
 import ./objections { skates_wanted }
+import ./story { who_is_out }
 import ./units { as_clause, feet, listed, pounds, unbroken }
 
 pub fn why_never(option: Choice, survey: Survey) -> Text {
@@ -151,6 +152,7 @@ fn what_it_stops(barrier: Barrier, situation: Situation, handlings: [Handling]) 
     :dolly_rating => overloaded_dollies(rigs)
     :dolly_distance => "Dollies would overheat on the highway"
     :unloading => "There's nothing to unload"
+    :yard => who_is_out(situation)
   }
 }
 

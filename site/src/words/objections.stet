@@ -7,6 +7,7 @@ import ../towing/rules {
 import ../towing/situation { Fault, Situation }
 import ../towing/vehicles { End }
 import ../towing/weights
+import ./story { who_is_out }
 import ./units { as_clause, feet, listed, pounds }
 
 // The rig has to break the rule.
@@ -74,6 +75,7 @@ fn how_broken(rule: Rule, situation: Situation, rig: Rig) -> Text {
     }
     :dolly_distance => "Dolly wheels would overheat on the highway."
     :unloading => "The {car} has no cargo, so there's nothing to unload."
+    :yard => "{who_is_out(situation)}."
   }
 }
 
@@ -133,6 +135,7 @@ pub fn cause(rule: Rule, situation: Situation, rig: Rig) -> Text? {
     :damaged_wheels => "the damage"
     :dolly_distance => "the highway"
     :unloading => "the lack of cargo"
+    :yard => "the {rig.truck.label} being out"
   }
 }
 

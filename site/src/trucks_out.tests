@@ -1,0 +1,114 @@
+// Whole lessons in which trucks are out on calls, with figures that were worked out by hand.
+import test_tabs { BrowserTab, css, open_tab, role }
+import ./readback { figures }
+
+with test_tabs
+
+fn open_with(buttons: [Text]) -> BrowserTab {
+  tab = open_tab("/")
+  for button in buttons { tab.click(button) }
+  tab
+}
+
+fn said(tab: BrowserTab, selector: Str) -> Text { tab.texts(css(selector)).join(" ") }
+
+fn chosen(tab: BrowserTab) -> List<Text> { tab.texts(css(".option[aria-pressed=true] b")) }
+
+// Only an option that's greyed has one of these.
+fn excuse(tab: BrowserTab, option: Str) -> Text {
+  said(tab, ".option.blocked[aria-label='{option}'] small")
+}
+
+fn weights(tab: BrowserTab) -> List<Int> { figures(tab, ".on-road .weight") }
+
+// The truck in each row of the table.
+fn listed(tab: BrowserTab) -> List<Text> { tab.texts(css(".rig-name b")) }
+
+test "with the Mule out, the Ox takes the minivan, and then the pickup" {
+  tab = open_with(["Light steering"])
+  expect said(tab, "#verdict h2") == "11 rigs can do this job"
+  tab.click("Mule")
+  expect excuse(tab, "Mule light wrecker") == "Out on a call"
+  expect said(tab, ".story").ends_with(" The Mule is out on a call.")
+  expect said(tab, "#verdict h2") == "7 rigs can do this job"
+  expect listed(tab).size == 7 and not listed(tab).has("Mule")
+  expect said(tab, "#verdict p")
+    == "The quickest is drawn: Ox, front end first, short drag out. It takes 24 minutes."
+  expect weights(tab) == [6857, 13_293, 2000]
+  tab.click("Mule light wrecker")
+  expect said(tab, "#verdict li") == "The Mule is out on a call. Rule 21" and chosen(tab) == []
+  expect said(tab, ".notes .problem") == "Send a truck that's in. The Mule is out on a call."
+
+  tab.click("The heavyweight")
+  expect said(tab, ".puzzles [aria-pressed=true]") == "The heavyweight" and tab.is_checked("Mule")
+  expect listed(tab) == List.filled(6, "Ox")
+  expect said(tab, "#verdict p")
+    == "The quickest is drawn: Ox, rear end first. It takes 14 minutes."
+  expect weights(tab) == [6568, 14_132, 4500]
+  tab.click("Mule")
+  expect said(tab, "#verdict h2") == "9 rigs can do this job"
+  expect said(tab, "#verdict p")
+    == "The quickest is drawn: Mule, rear end first. It takes 8 minutes."
+}
+
+test "with the Terrier out, only the Mule and the Camel line up over the edge" {
+  tab = open_with(["Over the edge"])
+  expect listed(tab).size == 5
+  tab.click("Terrier")
+  expect said(tab, "#verdict h2") == "3 rigs can do this job"
+  expect said(tab, "#verdict p")
+    == "The quickest is drawn: Mule, rear end first, light dollies, short drag out. "
+      + "It takes 25 minutes."
+  expect weights(tab) == [3692, 7758, 1840]
+  tab.click("Compare each truck's quickest rig")
+  expect tab.texts(css(".rival h3")) == ["Mule light wrecker", "Camel flatbed"]
+}
+
+test "a tick is in the address, and Back undoes it" {
+  tab = open_with(["The weekend load", "Terrier"])
+  for each_tab in [tab, open_tab(tab.address())] {
+    expect each_tab.is_checked("Terrier") and listed(each_tab).size == 5
+  }
+
+  tab.back()
+  expect not tab.is_checked("Terrier") and listed(tab).size == 7
+}
+
+test "an older link has every truck in, and one with a Yak out is refused whole" {
+  older = "/?job=minivan.garage.96.nose_in.narrow.town&cargo=600.trunk.10&rig=any.any.any.any.any"
+  ticks = each("", "&out=yak", "&out=Yak", "&out=mule.yak")
+  tab = open_tab("{older}&compare={ticks}")
+  expect tab.count(role(:alert)) == if ticks == "" { 0 } else { 1 }
+  expect said(tab, ".puzzles [aria-pressed=true]")
+    == if ticks == "" { "The weekend load" } else { "The low garage" }
+  for truck in ["Terrier", "Mule", "Ox", "Camel"] { expect not tab.is_checked(truck) }
+}
+
+test "a truck that goes out stays chosen and compared, and says why it won't do" {
+  rig = "Terrier, rear end first, heavy dollies"
+  tab = open_with(["Terrier garage wrecker", "Rear end", "Compare {rig}", "Terrier"])
+  expect chosen(tab) == ["Terrier garage wrecker", "Rear end"]
+  expect tab.texts(css(".blocked[aria-pressed=true] small")) == ["Out on a call"]
+  expect said(tab, "#verdict li") == "The Terrier is out on a call. Rule 21"
+  expect tab.texts(css("#verdict button"))
+    == ["Switch to “Camel flatbed”", "Switch to “Mule light wrecker”"]
+  expect said(tab, ".objections") == "This no longer works. The Terrier is out on a call."
+  expect tab.count(css(".rival footer button")) == 0
+
+  tab.visit("{tab.address()}&sheet=terrier.rear.heavy.without.without")
+  expect tab.count(css(".sheet")) == 0
+  tab.click("Terrier")
+  expect said(tab, "#verdict h2") == "Your choices leave 2 rigs"
+}
+
+test "an option that only the missing truck could use blames that, and others don't" {
+  tab = open_with(["Terrier"])
+  expect excuse(tab, "No winching") == "Ruled out by the Terrier being out"
+  expect excuse(tab, "Light dollies") == "Ruled out by the weight"
+  tab.click("No winching")
+  expect tab.texts(css("#verdict li")) == [
+    "Mule light wrecker? The Mule stands 7 ft 8 in, so it needs a roof of 7 ft 10 in. "
+      + "This one is 7 ft. Rule 4",
+    "Terrier garage wrecker? The Terrier is out on a call. Rule 21",
+  ]
+}
