@@ -112,3 +112,17 @@ test "an option that only the missing truck could use blames that, and others do
     "Terrier garage wrecker? The Terrier is out on a call. Rule 21",
   ]
 }
+
+test "with every truck out, the page doesn't say that the job is beyond the fleet, unless it is" {
+  tab = open_with(["The heavyweight", "Terrier", "Mule", "Ox", "Camel"])
+  expect said(tab, "#verdict h2") == "No truck that's in can do the job"
+  expect said(tab, "#verdict li") == "The Terrier, Mule, Ox and Camel are out on calls. Rule 21"
+  expect said(tab, "#verdict p")
+    .starts_with("The right answer is to wait for a truck, or call for help. The drawing")
+  expect tab.texts(css(".option.blocked small"))[..4] == List.filled(4, "Out on a call")
+  expect listed(tab) == [] and tab.count(css("#verdict button, .invitation button")) == 0
+
+  tab.click("Front wheel off")
+  expect said(tab, "#verdict h2") == "No rig in this fleet can do the job"
+  expect said(tab, "#verdict p").starts_with("The right answer is to call for help. The drawing")
+}

@@ -133,11 +133,22 @@ view DeadEnd() {
 }
 
 view BeyondTheFleet() {
+  can_wait = Survey(lesson.situation.job()).can_finish(Picks {})
+
   <div class="trouble">
-    <h2>"No rig in this fleet can do the job"</h2>
+    <h2>
+      if can_wait {
+        "No truck that's in can do the job"
+      } else {
+        "No rig in this fleet can do the job"
+      }
+    </h2>
     <Reasons survey={lesson.survey} picks={Picks {}}/>
     <footer>
-      <p>"The right answer is to call for help. The drawing shows the closest attempt."</p>
+      <p>
+        "The right answer is to {if can_wait { "wait for a truck, or " } else { "" }}call for help. "
+        "The drawing shows the closest attempt."
+      </p>
     </footer>
   </div>
 }
