@@ -126,3 +126,31 @@ test "with every truck out, the page doesn't say that the job is beyond the flee
   expect said(tab, "#verdict h2") == "No rig in this fleet can do the job"
   expect said(tab, "#verdict p").starts_with("The right answer is to call for help. The drawing")
 }
+
+test "a sheet keeps its note when trucks go out, and says of each just that it's out" {
+  tab = open_with(["Teaching sheet"])
+  tab.type("Trainer's note", "Use the heavy dollies.")
+  tab.click("Close")
+  expect excuse(tab, "Ox heavy wrecker") == "Ruled out by the narrow lane"
+  for truck in ["Mule", "Ox"] { tab.click(truck) }
+  expect said(tab, "#verdict h2") == "3 rigs can do this job"
+  expect excuse(tab, "Ox heavy wrecker") == "Out on a call"
+  tab.click("Ox heavy wrecker")
+  expect said(tab, "#verdict li") == "The Mule and Ox are out on calls. Rule 21"
+
+  for button in ["Back to my rig", "Teaching sheet"] { tab.click(button) }
+  expect said(tab, ".sheet h2") == "The wagon and the Terrier garage wrecker"
+  expect said(tab, ".sheet .note") == "From your trainer: Use the heavy dollies."
+  expect said(tab, ".sheet-story").ends_with("across town. The Mule and Ox are out on calls.")
+  expect tab.texts(css(".others li"))[0] == "Mule light wrecker or Ox heavy wrecker? Out on a call."
+  tab.click("Close")
+  expect tab.is_checked("Mule") and tab.is_checked("Ox")
+}
+
+test "a sheet says not today of an option that only a missing truck could use" {
+  tab = open_with(["Terrier", "Mule", "Teaching sheet"])
+  expect tab.texts(css(".others li")).has(
+    "No winching? Not today. The Terrier and Mule are out on calls (rule 21). "
+      + "Inside, the roof is too low for the Ox or Camel (rule 4)."
+  )
+}

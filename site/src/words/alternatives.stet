@@ -29,6 +29,7 @@ pub fn answers(survey: Survey, rig: Rig) -> List<Answer> {
 }
 
 fn what_about(option: Choice, survey: Survey, rig: Rig) -> Text {
+  if option is :truck(truck) and survey.situation.is_out(truck) { return "Out on a call." }
   alone = Picks {}.plus(option)
   swapped = survey.closest_rig(Picks.of(rig).plus(option))
   broken = broken_rules(survey.situation, swapped).first()
@@ -39,5 +40,8 @@ fn what_about(option: Choice, survey: Survey, rig: Rig) -> Text {
     return "{objection(broken, survey.situation, swapped)} It works with {quoted(fix)}."
   }
 
-  "Never here. {why_never(option, survey)}"
+  // A driver shouldn't learn "never" of something that will work once a truck is back.
+  can_wait =
+    not survey.situation.out.is_empty() and Survey(survey.situation.job()).can_finish(alone)
+  "{if can_wait { "Not today" } else { "Never here" }}. {why_never(option, survey)}"
 }

@@ -6,18 +6,31 @@ import ../towing/situation { Situation }
 import ../towing/vehicles { Vehicle }
 import ./names { name_of }
 
-test "an answer says never just when no workable rig has the option" (
+// Trucks that are out often leave no rig, and so no sheet. So each job is also tried with all in.
+fn either_day(situation: Situation) -> Situation { each(situation, situation.job()) }
+
+fn is_out(option: Choice, situation: Situation) -> Bool {
+  option is :truck(truck) and situation.out.has(truck)
+}
+
+test "an answer says never just when no rig with the option would work, even with all trucks in" (
   situation: Situation,
   option: Choice,
 ) {
-  survey = Survey(situation)
+  survey = Survey(either_day(situation))
   rig = survey.workable.first() else return
-  expect what_about(option, survey, rig).starts_with("Never")
-    == not survey.workable.any(it => option.is_in(it))
+  answer = what_about(option, survey, rig)
+  expect (answer == "Out on a call.") == is_out(option, survey.situation)
+  if is_out(option, survey.situation) { return }
+
+  works_today = survey.workable.any(it => option.is_in(it))
+  works_some_day = Survey(situation.job()).workable.any(it => option.is_in(it))
+  expect answer.starts_with("Never here.") == not works_some_day
+  expect answer.starts_with("Not today.") == (works_some_day and not works_today)
 }
 
 test "a driver who does what the sheet says has a workable rig" (situation: Situation, row: u8) {
-  survey = Survey(situation)
+  survey = Survey(either_day(situation))
   if survey.workable.is_empty() { return }
   rig = survey.workable[Int(row) % survey.workable.size]
   for option in all_options().filter(it => survey.is_available(Picks {}, it)) {
@@ -45,8 +58,10 @@ test "a never gives the page's rules, which between them stop every rig with the
   situation: Situation,
   option: Choice,
 ) {
+  day = either_day(situation)
+  if is_out(option, day) { return }
   for vehicle in Vehicle.all {
-    survey = Survey(Situation { ..situation, vehicle })
+    survey = Survey(Situation { ..day, vehicle })
     drawn = survey.workable.first() else continue
     if survey.is_available(Picks {}, option) { continue }
     given = rules_given(what_about(option, survey, drawn)).map(it => it.0)
@@ -59,7 +74,7 @@ test "a never gives the page's rules, which between them stop every rig with the
 }
 
 test "each other option is on one line, which has its own answer" (situation: Situation, row: u8) {
-  survey = Survey(situation)
+  survey = Survey(either_day(situation))
   if survey.workable.is_empty() { return }
   rig = survey.workable[Int(row) % survey.workable.size]
   lines = answers(survey, rig)

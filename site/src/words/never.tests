@@ -49,8 +49,9 @@ test "a sentence about trucks names just those that its rule is the chief one fo
   option: Choice,
 ) {
   about_trucks = [Rule.headroom, :winch_rating, :lift_rating, :steering_weight]
+  day = each(situation, situation.job())
   for vehicle in Vehicle.all {
-    survey = Survey(Situation { ..situation, vehicle })
+    survey = Survey(Situation { ..day, vehicle })
     if survey.workable.is_empty() or survey.is_available(Picks {}, option) { continue }
     for barrier in barriers(option, survey).filter(it => about_trucks.has(it.rule)) {
       words = in_brief(barrier, survey.situation)
