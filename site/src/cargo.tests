@@ -109,6 +109,41 @@ test "a taller box leaves a drag, and then only unloading" {
   expect tab.value("Roof box in inches") == height
 }
 
+test "a box that's too tall for a drag gives the roof that a drag needs, and that roof will do" {
+  (box, height, roof, roof_inches) =
+    each((24, "7 ft 7 in", "7 ft 9 in", 93), (16, "6 ft 11 in", "7 ft 1 in", 85))
+
+  // She presses it once it's ruled out, or else has chosen it, and sees it turn red.
+  is_chosen = each(false, true)
+  tab = open_with(if is_chosen { terrier + [aboard] } else { [] })
+  tab.type("Roof box in inches", "{box}")
+  if not is_chosen { tab.click(aboard) }
+  advice = "the wagon, dragged on its skates, stands {height} and needs a roof of {roof}. Rule 4"
+  expect tab.texts(css("#verdict li")).count(it => it.ends_with(advice)) == 1
+
+  tab.type("Roof height in inches", "{roof_inches - 1}")
+  expect rows(tab).count(row => row.contains("cargo aboard")) == 0
+  tab.type("Roof height in inches", "{roof_inches}")
+  expect rows(tab).count(row => row.contains("cargo aboard")) == 3
+  expect not said(tab, "#verdict").contains("dragged on")
+}
+
+test "a drag's height has no skates in it if the wheels roll, and isn't given if a drag would fit" {
+  tab = open_with(["Parking brake stuck"])
+  tab.type("Roof box in inches", "24")
+  tab.click(aboard)
+  expect tab.texts(css("#verdict li")) == [
+    "Terrier garage wrecker + Rear end + Heavy dollies + No winching? Because of the box, the "
+      + "raised wagon stands 8 ft 9 in until the dollies go on, so it needs a roof of 8 ft 11 in. "
+      + "This one is 7 ft. The box is too tall for a drag as well: the wagon, dragged on its own "
+      + "wheels, stands 7 ft 6 in and needs a roof of 7 ft 8 in. Rule 4",
+  ]
+
+  tab.type("Roof box in inches", "16")
+  for option in ["No winching", aboard] { tab.click(option) }
+  expect rules_cited(tab) == [4] and not said(tab, "#verdict").contains("dragged on")
+}
+
 test "450 lb on the hitch lets the Terrier lift the minivan's front, and 400 doesn't" {
   tab = open_with(["Light steering"])
   load(tab, 400, "hitch")

@@ -12,7 +12,7 @@ import ./towing/survey { Survey }
 import ./towing/vehicles { End }
 import ./towing/weights { steering_percent, weigh, whole_weight }
 import ./words/names { hint_for, name_of, quoted, title_of }
-import ./words/objections { cause, objection }
+import ./words/objections { about_the_drag, cause, objection }
 import ./words/units { clearance, pounds }
 
 pub fn address_of(plan: Plan) -> Text {
@@ -191,7 +191,11 @@ fn expect_reasons(tab: BrowserTab, survey: Survey, attempts: [Picks]) {
   for attempt in attempts {
     var lead_ins = Set<Text>()
     for reason in blame.reasons(survey, attempt) {
-      sentence = as_read(objection(reason.rule, survey.situation, reason.rig))
+      var sentence = as_read(objection(reason.rule, survey.situation, reason.rig))
+      if about_the_drag(reason, survey.situation, attempt) is some(more) {
+        sentence += " {as_read(more)}"
+      }
+
       lead_in = items[read_so_far].strip_suffix("{sentence} Rule {reason.rule.number()}")
         else panic("each item ends with its reason")
       expect lead_ins.add(lead_in)

@@ -2,7 +2,7 @@ import ../towing/picks { Picks }
 import ../towing/survey { Survey }
 import ../words/attempts { attempts }
 import ../words/names { name_of }
-import ../words/objections { objection }
+import ../words/objections { about_the_drag, objection }
 
 // Why no rig with these choices works. The first item answers the obvious attempt, and the others
 // answer each way that a driver might try to get around it.
@@ -13,6 +13,7 @@ pub view Reasons(survey: Survey, picks: Picks) {
       <li>
         if not attempt.gear.is_empty() { <i>"{attempt.gear.map(name_of).join(" + ")}? "</i> }
         "{objection(reason.rule, survey.situation, reason.rig)} "
+        if about_the_drag(reason, survey.situation, picks) is some(words) { "{words} " }
         <small>"Rule {reason.rule.number()}"</small>
       </li>
     }
