@@ -149,10 +149,9 @@ test "a sheet keeps its note when trucks go out, and says of each just that it's
 
 test "a sheet says not today of an option that only a missing truck could use" {
   tab = open_with(["Terrier", "Mule", "Teaching sheet"])
-  expect tab.texts(css(".others li")).has(
-    "No winching? Not today. The Terrier and Mule are out on calls (rule 21). "
-      + "Inside, the roof is too low for the Ox or Camel (rule 4)."
-  )
+  lines = tab.texts(css(".others li"))
+  expect lines.has("No skates or No winching? Not today. It needs the Terrier, which is out.")
+  expect lines.has("Heavy dollies? Not today. It needs the Terrier or Mule, which are out.")
 }
 
 test "the roof that a drag needs is given even when the box leaves no rig at all" {

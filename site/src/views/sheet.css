@@ -30,4 +30,7 @@ dd { margin: 0; font-size: 0.875rem; font-weight: 700 }
      without it, but their labels aren't. drawing/diagram.stet aims its lines for this width. */
   .with-cargo { --label-zoom: 1.12; max-width: 59.5rem }
   .with-cargo :global(figure > svg) { width: 78%; margin-inline: auto }
+
+  /* Saying which trucks are out can take the story onto another line, so the parts close up. */
+  .with-trucks-out { gap: 0.3125rem }
 }

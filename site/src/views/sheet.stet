@@ -61,7 +61,11 @@ view NoteEditor(rig: Rig) {
 view Sheet(rig: Rig) {
   live note = note_on(lesson.situation, rig)
 
-  <article class="sheet" class.with-cargo={not lesson.cargo.is_empty()}>
+  <article
+    class="sheet"
+    class.with-cargo={not lesson.cargo.is_empty()}
+    class.with-trucks-out={not lesson.situation.out.is_empty()}
+  >
     <div>
       <p class="kicker">"Rigging the Right Tow · Teaching sheet"</p>
       <h2>"The {lesson.situation.vehicle.noun} and the {name_of(:truck(rig.truck))}"</h2>

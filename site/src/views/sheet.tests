@@ -178,6 +178,32 @@ test "a sheet with cargo fits on a page" {
   expect_one_page("/?job={job}&rig={rig}", picture_width: 540.0)
 }
 
+test "a sheet with trucks out fits on a page" {
+  set_time_limit(120s)
+
+  // After the low garage come the tallest that a search found, with no cargo and with some.
+  (job, rig) = each(
+    ("wagon.garage.84.nose_in.narrow.town.brake&out=mule.ox", "terrier.rear.heavy.without.without"),
+    (
+      "pickup.garage.99.clear.wide.town.brake.park.steering.flat&out=camel",
+      "ox.front.heavy.rear.drag",
+    ),
+    (
+      "minivan.garage.92.nose_out.wide.town.brake.park.steering.flat&cargo=1000.hitch.10&out=ox",
+      "mule.front.light.both.drag.unloaded",
+    ),
+    (
+      "electric.garage.105.nose_out.wide.town.brake.park.flat&cargo=700.hitch.22&out=mule",
+      "ox.rear.heavy.both.turn.aboard",
+    ),
+  )
+
+  expect_one_page(
+    "/?job={job}&rig={rig}",
+    picture_width: if job.contains("cargo") { 540.0 } else { 607.0 },
+  )
+}
+
 test "each line still starts under its note when a sheet's pictures shrink for printing" {
   set_time_limit(120s)
   tab = open_tab("/")

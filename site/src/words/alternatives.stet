@@ -3,11 +3,12 @@ import ../towing/cargo { Cargo }
 import ../towing/picks { Choice, Picks, Slot }
 import ../towing/rig { Rig }
 import ../towing/rules { broken_rules }
+import ../towing/situation { Situation }
 import ../towing/survey { Survey, displaced }
 import ./names { quoted }
 import ./never { why_never }
 import ./objections { objection }
-import ./units { minutes }
+import ./units { listed, minutes }
 
 // A line of the sheet, which options with the same answer share.
 pub data Answer { options: List<Choice>, key words: Text }
@@ -40,8 +41,16 @@ fn what_about(option: Choice, survey: Survey, rig: Rig) -> Text {
     return "{objection(broken, survey.situation, swapped)} It works with {quoted(fix)}."
   }
 
-  // A driver shouldn't learn "never" of something that will work once a truck is back.
-  can_wait =
-    not survey.situation.out.is_empty() and Survey(survey.situation.job()).can_finish(alone)
-  "{if can_wait { "Not today" } else { "Never here" }}. {why_never(option, survey)}"
+  why_not_today(option, survey.situation) else "Never here. {why_never(option, survey)}"
+}
+
+// A driver shouldn't learn "never" of an option that will work once a truck is back. It has to be
+// one that no rig can use today.
+fn why_not_today(option: Choice, situation: Situation) -> Text? {
+  if situation.out.is_empty() { return none }
+  missed = Survey(situation.job()).completions(Picks {}.plus(option))
+  trucks = situation.trucks_out().filter(truck => missed.any(rig => rig.truck == truck))
+  if trucks.is_empty() { return none }
+  names = listed(trucks.map(truck => "{truck.label}"), last_word: "or")
+  "Not today. It needs the {names}, which {if trucks.size == 1 { "is" } else { "are" }} out."
 }

@@ -1,8 +1,8 @@
 import ../towing/blame { reasons }
+import ../towing/fleet { Truck }
 import ../towing/picks { all_options }
 import ../towing/rig { all_rigs }
 import ../towing/rules { Rule }
-import ../towing/situation { Situation }
 import ../towing/vehicles { Vehicle }
 import ./names { name_of }
 
@@ -24,9 +24,14 @@ test "an answer says never just when no rig with the option would work, even wit
   if is_out(option, survey.situation) { return }
 
   works_today = survey.workable.any(it => option.is_in(it))
-  works_some_day = Survey(situation.job()).workable.any(it => option.is_in(it))
-  expect answer.starts_with("Never here.") == not works_some_day
-  expect answer.starts_with("Not today.") == (works_some_day and not works_today)
+  some_day = Survey(situation.job()).workable.filter(it => option.is_in(it))
+  expect answer.starts_with("Never here.") == some_day.is_empty()
+  expect answer.starts_with("Not today.") == (not some_day.is_empty() and not works_today)
+  if answer.starts_with("Not today.") {
+    for truck in Truck.all {
+      expect answer.contains(truck.label) == some_day.any(it => it.truck == truck)
+    }
+  }
 }
 
 test "a driver who does what the sheet says has a workable rig" (situation: Situation, row: u8) {
@@ -63,7 +68,7 @@ test "a never gives the page's rules, which between them stop every rig with the
   for vehicle in Vehicle.all {
     survey = Survey(Situation { ..day, vehicle })
     drawn = survey.workable.first() else continue
-    if survey.is_available(Picks {}, option) { continue }
+    if Survey(survey.situation.job()).is_available(Picks {}, option) { continue }
     given = rules_given(what_about(option, survey, drawn)).map(it => it.0)
     for rig in all_rigs().filter(it => option.is_in(it)) {
       expect given.any(rule => rule.is_broken(survey.situation, rig))

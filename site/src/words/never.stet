@@ -53,13 +53,11 @@ fn barriers(option: Choice, survey: Survey) -> List<Barrier> {
   found
 }
 
-// The first rule that stops the rig, unless that depends on the cargo and a later one doesn't. Once
-// a truck is said to be out, no more is said about it.
+// The first rule that stops the rig, unless that depends on the cargo and a later one doesn't.
 fn chief_rule(cited: [Rule], situation: Situation, rig: Rig) -> Rule? {
   claim (result is none) == cited.all(rule => not rule.is_broken(situation, rig))
   claim if result is some(rule) { cited.has(rule) and rule.is_broken(situation, rig) }
 
-  if cited.has(:yard) and situation.is_out(rig.truck) { return :yard }
   regardless = cited.first_where(
     it => it.is_broken(situation, rig) and when_broken(it, situation, rig) == :regardless
   )
