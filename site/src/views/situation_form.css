@@ -26,5 +26,5 @@ header { grid-column: 1 / -1; display: grid; grid-template-columns: subgrid; ali
 @media (max-width: 30rem) {
   .trucks { gap: 0 }
   .trucks span { flex-basis: 100% }
-  .trucks label { flex: 1 1 auto; align-items: center; min-height: 2.75rem }
+  .trucks label { flex: 1 1 auto; min-height: 2.75rem; padding-block: 0.75rem }
 }
