@@ -28,6 +28,7 @@ pub fn Link.plan(self) -> Plan? {
   }
 
   claim if result is some(plan) { read_cargo(@cargo) == plan.situation.cargo }
+  claim if result is some(plan) { read_out(@out) == plan.situation.out }
 
   situation = Situation { ..try read_situation(@job, @cargo), out: try read_out(@out) }
   var plan = Plan { situation, picks: try read_picks(@rig) }
@@ -80,11 +81,10 @@ fn write_out(situation: Situation) -> Text {
 }
 
 fn read_out(code: Str) -> Set<Truck>? {
-  var out = Set<Truck>()
-  if code.is_empty() { return out }
-  for name in code.split('.') { out.add(try Truck.from_name(name)) }
-
-  out
+  if code.is_empty() { return Set() }
+  names = code.split('.').list()
+  if names.any(name => Truck.from_name(name) is none) { return none }
+  Set.of(Truck.all.filter(truck => names.has(truck.name)))
 }
 
 // The sixth row is left out while it's open, as it is in links from before there was one.
@@ -155,6 +155,22 @@ pub proof fn choices_come_back(plan: Plan, rig: Rig) {
 pub proof fn cargo_comes_back(plan: Plan) {
   claim read_cargo(Link.of(plan).cargo) == plan.situation.cargo
   claim if Link.of(plan).plan() is some(back) { back.situation.cargo == plan.situation.cargo }
+}
+
+// A slip here would bring a truck back at her next step, or send another out.
+pub proof fn ticks_come_back(plan: Plan) {
+  claim read_out(Link.of(plan).out) == plan.situation.out
+  claim if Link.of(plan).plan() is some(back) { back.situation.out == plan.situation.out }
+
+  spec code = write_out(plan.situation)
+  spec names = plan.situation.trucks_out().map(truck => truck.name)
+  prove code.is_empty() == names.is_empty()
+  prove if not code.is_empty() { code.split('.').list() == names }
+}
+
+// A slip here would hide her notes for as long as a truck was out.
+pub proof fn ticks_move_no_note(situation: Situation, out: Set<Truck>, rig: Rig) {
+  claim sheet_key(Situation { ..situation, out }, rig) == sheet_key(situation, rig)
 }
 
 test "a plan comes back from its link" (situation: Situation, picks: Picks, rigs: List<Rig>) {

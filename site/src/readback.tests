@@ -124,11 +124,12 @@ pub fn expect_page(tab: BrowserTab, plan: Plan, asked: Choice? = none) {
     expect tab.texts(css("#verdict h3")).map(named_in) == groups.map(group => group.choices())
     expect_reasons(tab, survey, groups.map(group => group.plus(option)))
   } else if not survey.can_finish(Picks {}) {
-    expect headline(tab) == if all_rigs().any(rig => is_workable(plan.situation.job(), rig)) {
-      "No truck that's in can do the job"
-    } else {
-      "No rig in this fleet can do the job"
-    }
+    expect headline(tab)
+      == if all_rigs().any(rig => is_workable(plan.situation.job(), rig)) {
+        "No truck that's in can do the job"
+      } else {
+        "No rig in this fleet can do the job"
+      }
 
     expect_reasons(tab, survey, [Picks {}])
   } else if not survey.can_finish(picks) {

@@ -256,7 +256,13 @@ pub fn stopping_rules(situation: Situation, picks: Picks) -> List<Rule> {
     }
   }
 
-  if picks.truck is some(truck) and situation.is_out(truck) { return [:yard] }
+  // A truck that's out gets that reason alone, even if the job would rule it out too.
+  claim if picks.truck is some(truck) and situation.out.has(truck) { result == [Rule.yard] }
+
+  if picks.truck is some(truck) and situation.is_out(truck) {
+    prove picks.allows(picks.any_rig()) and breaks_only(:yard, [:yard], situation, picks.any_rig())
+    return [:yard]
+  }
 
   rigs = failing_rigs(situation, picks)
   var kept: List<Rule> = Rule.all
@@ -334,8 +340,8 @@ pub fn reasons(survey: Survey, picks: Picks) -> List<Reason> {
   found.sorted_by(reason => survey.remoteness(reason.rig))
 }
 
-// A drag is the lowest way out of a garage. If these choices allow one on the right skates, and even
-// that's too tall, this is such a drag.
+// A drag is the lowest way out of a garage. If these choices allow one on the right skates, and
+// even that's too tall, this is such a drag.
 pub fn too_tall_drag(situation: Situation, picks: Picks) -> Rig? {
   claim if result is some(drag) {
     picks.allows(drag) and drag.winching.is_drag and Rule.headroom.is_broken(situation, drag)
@@ -344,8 +350,8 @@ pub fn too_tall_drag(situation: Situation, picks: Picks) -> Rig? {
   // It's always the box that's at fault.
   claim if result is some(drag) { drag.handling == :aboard and situation.cargo.box > 0 }
 
-  // The roof that it needs is the one to quote. Under a lower one nothing works with the box aboard,
-  // and under that one the height stops no drag that has the right skates.
+  // The roof that it needs is the one to quote. Under a lower one nothing works with the box
+  // aboard, and under that one the height stops no drag that has the right skates.
   claim if result is some(drag) {
     needed = headroom.peak(situation, drag).height + least_headroom
     every roof: RoofHeight {

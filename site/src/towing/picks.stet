@@ -159,4 +159,16 @@ pub fn Picks.allows(self, rig: Rig) -> Bool {
     and (@handling is none or @handling == rig.handling)
 }
 
+// Any choices are part of some rig, and this is one.
+pub spec fn Picks.any_rig(self) -> Rig {
+  Rig {
+    truck: @truck else :mule,
+    end: @end else :front,
+    dollies: @dollies else :without,
+    skates: @skates else :without,
+    winching: @winching else :without,
+    handling: @handling else :aboard,
+  }
+}
+
 expect all_options().size == 19

@@ -220,6 +220,17 @@ pub proof fn unloading_tows_it_empty(situation: Situation, rig: Rig) {
   }
 }
 
+// A truck that's out takes its own rigs with it, and changes nothing else.
+pub proof fn only_its_rigs_go(situation: Situation, rig: Rig) {
+  spec all_in = Situation { ..situation, out: Set() }
+
+  claim is_workable(situation, rig)
+    == (is_workable(all_in, rig) and not situation.out.has(rig.truck))
+  claim not Rule.yard.is_broken(all_in, rig)
+  claim weights.weigh(situation, rig) == weights.weigh(all_in, rig)
+  claim headroom.spare_height(situation, rig) == headroom.spare_height(all_in, rig)
+}
+
 spec fn is_no_harder(job: Situation, other: Situation) -> Bool {
   job.vehicle == other.vehicle
     and job.cargo == other.cargo

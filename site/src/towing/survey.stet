@@ -29,6 +29,9 @@ pub fn Survey.completions(self, picks: Picks) -> List<Rig> {
     result.has(rig) == (is_workable(@situation, rig) and picks.allows(rig))
   }
 
+  // The table lists them, so it never offers a truck that's out.
+  claim every rig in result { not @situation.out.has(rig.truck) }
+
   // The headline counts them, and the first is offered as the quickest.
   claim result.all_distinct(rig => rig) and is_quickest_first(result, @situation.cargo)
 
@@ -73,16 +76,7 @@ pub fn Survey.closest_rig(self, picks: Picks) -> Rig {
   claim never panics
 
   allowed = all_rigs().filter(rig => picks.allows(rig))
-  spec any_rig = Rig {
-    truck: picks.truck else :mule,
-    end: picks.end else :front,
-    dollies: picks.dollies else :without,
-    skates: picks.skates else :without,
-    winching: picks.winching else :without,
-    handling: picks.handling else :aboard,
-  }
-
-  prove allowed.has(any_rig)
+  prove allowed.has(picks.any_rig())
 
   closest = allowed.min_by(rig => @remoteness(rig)) else panic("any choices are part of some rig")
 

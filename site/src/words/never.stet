@@ -47,8 +47,11 @@ fn barriers(option: Choice, survey: Survey) -> List<Barrier> {
       chief_rule(cited, survey.situation, rig) is some(rule)
         and cited.find(rule) is some(at)
         and found[at].rigs.has(rig)
+        and found[at].rule.is_broken(survey.situation, rig)
     }
   }
+
+  prove every rig: Rig { tried.has(rig) == option.is_in(rig) }
 
   found
 }
