@@ -48,35 +48,38 @@ Any number of the four trucks may be out, and none is at first.
 
 These are proved of the code in site/src/towing, for every situation and any choices.
 
-- **An option is available exactly when some complete, workable rig includes it,** along with your choices in the other five rows. A rig is workable if it breaks none of the 20 rules at the foot of the page. An option is marked as ruled out just when it isn't available, except that a choice you've already made isn't marked for a clash among the others.
+- **An option is available exactly when some complete, workable rig includes it,** along with your choices in the other five rows. A rig is workable if it breaks none of the 21 rules at the foot of the page. An option is marked as ruled out just when it isn't available, except that a choice you've already made isn't marked for a clash among the others.
 - **A blocked option names the choices responsible.** Each group of choices that's blamed is one that you made, rules the option out, and has no choice to spare. No group is missed, and the choices that are named are just those in the groups. Clearing them frees the option. If the situation alone rules it out, none is named.
 - **The rules that are cited are enough, and each is needed.** Between them they stop every rig that has the option and the group. Each comes with such a rig, which breaks it and none of the others.
 - **A reason's lead-in names enough gear.** Its rule stops every rig that has that gear with the option and the group, and no two reasons in a list name the same gear.
 - **A sheet's “Never here” has all the rules** that are cited when the option is pressed with nothing chosen, and between them they stop every rig that has it. Putting them in words is only tested.
 - **Choices that stop working are blamed in the same way.** If any rig works, clearing the marked choices is enough, and there's a fix. Each fix can be finished, fills no open row, and swaps as few choices as any could.
-- **Changing the situation, cargo included, never swaps your equipment,** or changes the rigs being compared. Nor does comparing swap it. Clearing empties just what you cleared, and taking several choices at once gives you just those, or nothing changes if they don't work. No step but a change of situation takes you from choices that work to choices that don't.
+- **Changing the situation, cargo and ticks included, never swaps your equipment,** or changes the rigs being compared. Nor does comparing swap it. Clearing empties just what you cleared, and taking several choices at once gives you just those, or nothing changes if they don't work. No step but a change of situation takes you from choices that work to choices that don't.
 - **The rig to draw has your choices, works if any such rig does, and is the quickest of those.** Workable rigs are listed once each, quickest first.
+- **No rig whose truck is out is ever among the workable ones,** which the table lists and the headline counts. A rig works just when it would with every truck in and its own truck is in, and the ticks change no weight, no headroom and no sheet's note. The one rule cited against a truck that's out is that it's out.
 - **The weights on all wheels add up to the whole rig,** which is the truck, vehicle, dollies and load, wherever the load rides and even for a rig that doesn't work. Each is fixed to the pound, and none is below 0. The trailing wheels bear their own axle and any dollies, what hangs lightens the steering axle by the law of the lever until the front wheels lift, and a flatbed's axles balance what's on its deck.
 - **A load that's left aboard is shared between the vehicle's axles** as "Cargo" says. One that's unloaded adds to the drive axle alone, and the rig then breaks just the rules that it would with no cargo, except for the pull up a bank.
 - **The headroom is the gap over the tallest thing that goes in,** rounded down to the inch. That's the truck or a corner of the raised vehicle's roof, before or after any dollies go on, or in a drag, the vehicle on its skates. A box counts just when it's left aboard.
+- **The roof that's worked out for a drag is the one that matters.** Where a box is too tall for a drag on the right skates, nothing works with it aboard under a lower roof, and under that one the height stops no such drag. Another rule still may. When the page says so, and in what words, is only tested.
 - **A workable rig does no harm** (`does_no_harm` has the whole list). It has 2 in to spare under a roof, keeps half of the steering axle's weight, and is within the ratings of its lift or deck, its dollies and, on a bank, its winch, which bears the load either way. It never trails driven or damaged wheels, winches a seized one without a skate, skates a free one, or unloads a vehicle with no cargo.
-- **The rules on headroom, ratings and steering weight refuse no rig that's within those limits,** and an undamaged vehicle with room to turn can always be towed, whatever it carries. Easing a job for the same vehicle and cargo, as with less damage or a higher roof, never rules out a rig, except by the rule against needless skates.
+- **The rules on headroom, ratings and steering weight refuse no rig that's within those limits,** and an undamaged vehicle with room to turn can always be towed, whatever it carries, so long as the Ox and the Camel are in. Easing a job for the same vehicle and cargo, as with less damage, a higher roof or a truck that comes back, never rules out a rig, except by the rule against needless skates.
 
-Three things are proved of the page itself: the situation form takes no step but setting the situation, only a step or opening or closing the sheet asks the router to change the address, and the text that stands for your choices and the cargo there reads back the same. The first two rely on Stet's experimental model of pages.
+Three things are proved of the page itself: the situation form takes no step but setting the situation, only a step or opening or closing the sheet asks the router to change the address, and the text that stands for your choices, the cargo and the ticks there reads back the same. The first two rely on Stet's experimental model of pages.
 
 **Where the proofs stop.** They take the figures for the fleet and the vehicles as given. They're about calls that return: finding the reasons and the rig to draw is proved not to panic, but the rest of the page isn't. And no proof says what a view draws.
 
 **Only tested:**
 
-- That the page shows what the proved functions say. site/src/agreement.tests reads back the drawn weights for all 144 combinations of empty vehicle, truck, end and dollies. It also reads back the buttons, captions, verdict, pictures, the table's first page and the cards for generated plans, and through 30 random lessons, with cargo and without.
+- That the page shows what the proved functions say. site/src/agreement.tests reads back the drawn weights for all 144 combinations of empty vehicle, truck, end and dollies. It also reads back the buttons, captions, verdict, pictures, the table's first page and the cards for generated plans, and through 30 random lessons, with cargo and without, and with trucks going out and coming back.
 - That the other 15 rules refuse no more than their wording says.
 - That Training assumptions gives every figure behind the weights, the headroom and the time. A test works them out from its tables alone, for every vehicle and rig, with no cargo and with five kinds.
-- The time on scene, by which "quickest" is judged, and the order of rigs that tie.
+- The time on scene, by which "quickest" is judged, and the order of rigs that tie, which the ticks don't change.
 - That a reason's wording, too, holds for every rig that its lead-in allows.
-- Which reason comes first, and so which part of the situation a caption names. So is where the words blame cargo.
+- Which reason comes first, and so which part of the situation a caption names. So is where the words blame cargo, or a truck's being out.
+- That picking a puzzle leaves the ticks, and shows as picked.
 - That the rest of the situation and the compared rigs come back from the address, that older links and notes still open, and that the browser hands back the address that it was given.
 - That a note is kept, shows only on the sheet that it was written on or copied to, and is never changed by writing another.
-- That a sheet with a one-line note fits one page of Letter or A4. It's tried on 22 sheets, most of them wordy, in Chromium. Five have cargo. A longer note can run onto a second page.
+- That a sheet with a one-line note fits one page of Letter or A4. It's tried on 26 sheets, most of them wordy, in Chromium. Seven have cargo, and four have trucks out. A longer note can run onto a second page.
 - That a figure stays on one line with its units. Those in your own note are left as you typed them.
 - The sentences, the sheet's advice about other options, and where things are drawn.
 
@@ -94,7 +97,11 @@ Three things are proved of the page itself: the situation form takes no step but
 - The load's place is remembered while there's no load, and picking a puzzle resets it to the cabin.
 - A compared rig that unloads keeps "cargo unloaded" in its name once the cargo has gone, so that it can be told from its twin.
 - A load is drawn just where the sums put it, so a hitch carrier overlaps a long tail. An unloaded box rides on the truck. On the flatbed, unloaded cargo is drawn in a rack under the deck.
-- A printed sheet with cargo is wider than one without, and its pictures are a tenth smaller.
+- A printed sheet with cargo is wider than one without, and its pictures are a tenth smaller. One with trucks out has slightly smaller gaps.
+- Being out is rule 21 in Training assumptions, so that it's cited and drawn in red as any other reason is.
+- A chosen truck that goes out stays chosen and turns red, with fixes, and a press clears it. Its compared rigs stay too, and its sheets and their notes come back when it does.
+- An option that only a missing truck could use is "Ruled out by the Terrier being out", or by one such truck if there are several, unless the cargo is to blame as well. A sheet says "Not today", and names them all. An option that would be ruled out anyway cites the rules that it would with every truck in.
+- If only trucks that are out could do the job, the headline is "No truck that's in can do the job".
 - A compared rig that stops working stays, and says why. It can't be chosen or made into a sheet.
 - The page is always light, like the newspaper that it imitates.
 
@@ -108,7 +115,7 @@ Three things are proved of the page itself: the situation form takes no step but
 | views/ | The controls, the table, the comparison and the sheet |
 | lesson.stet, link.stet | The page's state, and how it's kept in the address |
 | sheet_notes.stet | The trainer's notes, and how the browser keeps them |
-| cargo.tests | Whole lessons about cargo, with figures worked out by hand |
+| cargo.tests, trucks_out.tests | Whole lessons about cargo and about trucks that are out, with figures worked out by hand |
 | agreement.tests, readback.tests | The tests that hold the page to the proved functions |
 
 It uses Stet's look, icons, extra/data_table, and the dialog and tabs widgets. It leaves these parts, which might have fit:
