@@ -56,7 +56,7 @@ These are proved of the code in site/src/towing, for every situation and any cho
 - **Choices that stop working are blamed in the same way.** If any rig works, clearing the marked choices is enough, and there's a fix. Each fix can be finished, fills no open row, and swaps as few choices as any could.
 - **Changing the situation, cargo and ticks included, never swaps your equipment,** or changes the rigs being compared. Nor does comparing swap it. Clearing empties just what you cleared, and taking several choices at once gives you just those, or nothing changes if they don't work. No step but a change of situation takes you from choices that work to choices that don't.
 - **The rig to draw has your choices, works if any such rig does, and is the quickest of those.** Workable rigs are listed once each, quickest first.
-- **No rig whose truck is out is ever among the workable ones,** which the table lists and the headline counts. A rig works just when it would with every truck in and its own truck is in, and the ticks change no weight, no headroom and no sheet's note. The one rule cited against a truck that's out is that it's out.
+- **No rig whose truck is out is ever among the workable ones,** which the table lists and the headline counts. A rig works just when it would with every truck in and its own truck is in, and the ticks change no weight or headroom. The one rule cited against a truck that's out is that it's out.
 - **The weights on all wheels add up to the whole rig,** which is the truck, vehicle, dollies and load, wherever the load rides and even for a rig that doesn't work. Each is fixed to the pound, and none is below 0. The trailing wheels bear their own axle and any dollies, what hangs lightens the steering axle by the law of the lever until the front wheels lift, and a flatbed's axles balance what's on its deck.
 - **A load that's left aboard is shared between the vehicle's axles** as "Cargo" says. One that's unloaded adds to the drive axle alone, and the rig then breaks just the rules that it would with no cargo, except for the pull up a bank.
 - **The headroom is the gap over the tallest thing that goes in,** rounded down to the inch. That's the truck or a corner of the raised vehicle's roof, before or after any dollies go on, or in a drag, the vehicle on its skates. A box counts just when it's left aboard.
@@ -64,7 +64,7 @@ These are proved of the code in site/src/towing, for every situation and any cho
 - **A workable rig does no harm** (`does_no_harm` has the whole list). It has 2 in to spare under a roof, keeps half of the steering axle's weight, and is within the ratings of its lift or deck, its dollies and, on a bank, its winch, which bears the load either way. It never trails driven or damaged wheels, winches a seized one without a skate, skates a free one, or unloads a vehicle with no cargo.
 - **The rules on headroom, ratings and steering weight refuse no rig that's within those limits,** and an undamaged vehicle with room to turn can always be towed, whatever it carries, so long as the Ox and the Camel are in. Easing a job for the same vehicle and cargo, as with less damage, a higher roof or a truck that comes back, never rules out a rig, except by the rule against needless skates.
 
-Three things are proved of the page itself: the situation form takes no step but setting the situation, only a step or opening or closing the sheet asks the router to change the address, and the text that stands for your choices, the cargo and the ticks there reads back the same. The first two rely on Stet's experimental model of pages.
+Four things are proved of the page itself: the situation form takes no step but setting the situation, only a step or opening or closing the sheet asks the router to change the address, the text that stands for your choices, the cargo and the ticks there reads back the same, and the ticks never change the name under which a sheet's note is kept. The first two rely on Stet's experimental model of pages.
 
 **Where the proofs stop.** They take the figures for the fleet and the vehicles as given. They're about calls that return: finding the reasons and the rig to draw is proved not to panic, but the rest of the page isn't. And no proof says what a view draws.
 
