@@ -46,27 +46,32 @@ Any number of the four trucks may be out, and none is at first.
 
 ## The rules that it keeps
 
-These are proved of the code in site/src/towing, for every situation and any choices.
+These are proved of the code that works out the answers, for every situation and any choices. That the page shows those answers is only tested.
 
-- **An option is available exactly when some complete, workable rig includes it,** along with your choices in the other five rows. A rig is workable if it breaks none of the 21 rules at the foot of the page. An option is marked as ruled out just when it isn't available, except that a choice you've already made isn't marked for a clash among the others.
-- **A blocked option names the choices responsible.** Each group of choices that's blamed is one that you made, rules the option out, and has no choice to spare. No group is missed, and the choices that are named are just those in the groups. Clearing them frees the option. If the situation alone rules it out, none is named.
-- **The rules that are cited are enough, and each is needed.** Between them they stop every rig that has the option and the group. Each comes with such a rig, which breaks it and none of the others.
-- **A reason's lead-in names enough gear.** Its rule stops every rig that has that gear with the option and the group, and no two reasons in a list name the same gear.
-- **A sheet's “Never here” has all the rules** that are cited when the option is pressed with nothing chosen, and between them they stop every rig that has it. Putting them in words is only tested.
-- **Choices that stop working are blamed in the same way.** If any rig works, clearing the marked choices is enough, and there's a fix. Each fix can be finished, fills no open row, and swaps as few choices as any could.
-- **Changing the situation, cargo and ticks included, never swaps your equipment,** or changes the rigs being compared. Nor does comparing swap it. Clearing empties just what you cleared, and taking several choices at once gives you just those, or nothing changes if they don't work. No step but a change of situation takes you from choices that work to choices that don't.
+- **An option is available exactly when some complete, workable rig includes it,** along with your choices in the other five rows. A rig is workable if it breaks none of the 21 rules at the foot of the page. An option is marked as ruled out just when it isn't available, but a choice of yours stays unmarked if only your other choices clash.
+- **A blocked option names the choices responsible.** They're blamed in groups. Each group is made of your choices, is enough to rule the option out, and has no choice to spare. No group is missed, no other choice is named, and clearing those that are named frees the option. If the situation alone rules it out, none is named.
+- **The rules that are cited are enough, and each is needed.** Between them they stop every rig that has the option and the blamed group. For each, there's such a rig that breaks it and none of the other cited rules.
+- **A reason names the gear that it depends on,** as in "Rear end + No dollies?" Its rule stops every rig that has that gear, the option and the blamed group. No two reasons in a list name the same gear.
+- **A sheet's “Never here” has all the rules** that are cited when the option is pressed with nothing chosen, and between them they stop every rig that has it. Putting them in words is only tested, and so is whether a sheet says “Never here” or “Not today”.
+- **Choices that stop working are blamed in the same way.** If any rig works, clearing the marked choices is enough, and there's a fix. Each fix leads to a workable rig, fills no row that you left open, and swaps as few choices as it can.
+- **Changing the situation, cargo and ticks included, never swaps your equipment,** or changes the rigs being compared. Nor does comparing swap it. Clearing empties just what you cleared, and taking several choices at once gives you just those, or nothing changes if they don't work. No step but a change of situation takes you from choices that work to choices that don't. Keeping them in the address is only partly proved, as it says below.
 - **The rig to draw has your choices, works if any such rig does, and is the quickest of those.** Workable rigs are listed once each, quickest first.
-- **No rig whose truck is out is ever among the workable ones,** which the table lists and the headline counts. A rig works just when it would with every truck in and its own truck is in, and the ticks change no weight or headroom. The one rule cited against a truck that's out is that it's out.
-- **The weights on all wheels add up to the whole rig,** which is the truck, vehicle, dollies and load, wherever the load rides and even for a rig that doesn't work. Each is fixed to the pound, and none is below 0. The trailing wheels bear their own axle and any dollies, what hangs lightens the steering axle by the law of the lever until the front wheels lift, and a flatbed's axles balance what's on its deck.
+- **No rig whose truck is out is ever among the workable ones,** which the table lists and the headline counts. A rig works just when it would with every truck in and its own truck is in, and the ticks change no weight or headroom. The only rule cited against a truck that's out is that it's out, though the diagram still marks whatever else would go wrong.
+- **The weights on all wheels add up to the whole rig,** which is the truck, vehicle, dollies and load, wherever the load rides and even for a rig that doesn't work. Each axle's weight is right to the pound, and none is below 0. The trailing wheels bear their own axle and any dollies, what hangs lightens the steering axle by the law of the lever until the front wheels lift, and a flatbed's axles balance what's on its deck.
 - **A load that's left aboard is shared between the vehicle's axles** as "Cargo" says. One that's unloaded adds to the drive axle alone, and the rig then breaks just the rules that it would with no cargo, except for the pull up a bank.
 - **The headroom is the gap over the tallest thing that goes in,** rounded down to the inch. That's the truck or a corner of the raised vehicle's roof, before or after any dollies go on, or in a drag, the vehicle on its skates. A box counts just when it's left aboard.
-- **The roof that's worked out for a drag is the one that matters.** Where a box is too tall for a drag on the right skates, nothing works with it aboard under a lower roof, and under that one the height stops no such drag. Another rule still may. When the page says so, and in what words, is only tested.
-- **A workable rig does no harm** (`does_no_harm` has the whole list). It has 2 in to spare under a roof, keeps half of the steering axle's weight, and is within the ratings of its lift or deck, its dollies and, on a bank, its winch, which bears the load either way. It never trails driven or damaged wheels, winches a seized one without a skate, skates a free one, or unloads a vehicle with no cargo.
+- **Where a box is too tall even for a drag, the roof that's worked out is the lowest that would do.** Under any lower roof, nothing works with the box aboard. Under that one, a drag on the right skates clears, though another rule may still stop it. When the page gives that figure, and in what words, is only tested.
+- **A workable rig does no harm** (`does_no_harm` has the whole list). It has at least 2 in to spare under a roof, keeps at least half of the steering axle's weight, and is within the ratings of its lift or deck, its dollies and, on a bank, its winch, which bears the load either way. It never trails driven or damaged wheels, winches a seized one without a skate, skates a free one, or unloads a vehicle with no cargo.
 - **The rules on headroom, ratings and steering weight refuse no rig that's within those limits,** and an undamaged vehicle with room to turn can always be towed, whatever it carries, so long as the Ox and the Camel are in. Easing a job for the same vehicle and cargo, as with less damage, a higher roof or a truck that comes back, never rules out a rig, except by the rule against needless skates.
 
-Four things are proved of the page itself: the situation form takes no step but setting the situation, only a step or opening or closing the sheet asks the router to change the address, the text that stands for your choices, the cargo and the ticks there reads back the same, and the ticks never change the name under which a sheet's note is kept. The first two rely on Stet's experimental model of pages.
+Four things are proved of the page itself. The first two rely on Stet's experimental model of pages.
 
-**Where the proofs stop.** They take the figures for the fleet and the vehicles as given. They're about calls that return: finding the reasons and the rig to draw is proved not to panic, but the rest of the page isn't. And no proof says what a view draws.
+- The situation form takes no step but setting the situation.
+- The page changes its address only to take a step, or to open or close a sheet.
+- Your choices, the cargo and the ticks read back the same from the text that stands for them in the address. Putting that text into the address, and taking it out again, is only tested.
+- The ticks never change the name under which a sheet's note is kept.
+
+**Where the proofs stop.** They take the figures for the fleet and the vehicles as given. They say that an answer is right, and not that there always is one: finding the reasons and the rig to draw is proved never to crash, but the rest of the page isn't.
 
 **Only tested:**
 
@@ -77,7 +82,7 @@ Four things are proved of the page itself: the situation form takes no step but 
 - That a reason's wording, too, holds for every rig that its lead-in allows.
 - Which reason comes first, and so which part of the situation a caption names. So is where the words blame cargo, or a truck's being out.
 - That picking a puzzle leaves the ticks, and shows as picked.
-- That the rest of the situation and the compared rigs come back from the address, that older links and notes still open, and that the browser hands back the address that it was given.
+- That the rest of the situation and the compared rigs come back from the address, and that older links and notes still open.
 - That a note is kept, shows only on the sheet that it was written on or copied to, and is never changed by writing another.
 - That a sheet with a one-line note fits one page of Letter or A4. It's tried on 26 sheets, most of them wordy, in Chromium. Seven have cargo, and four have trucks out. A longer note can run onto a second page.
 - That a figure stays on one line with its units. Those in your own note are left as you typed them.
