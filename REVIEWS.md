@@ -31,3 +31,37 @@ Each link below is refused, as it should be, and the page shows The low garage w
 - **The built page, in Chromium.** Back after ticks and slider drags, closing a sheet twice, sorting the table and shrinking it from its last page, 102 rigs compared at once, and a phone's width.
 - **Notes.** Odd characters, typing in the middle, two tabs, erasing and undoing, and copying in the last note after erasing another.
 - **The claims,** against README.md. A slip planted in the situation form failed its proof, as it should. One that left the choices out of the address passed the claims about the page and its links, so README.md now says that this part is only tested.
+
+## 2027-01-08, second review, of commit 003cd1a
+
+The code is the same as in the review above, so its bug and questions are still open. This one looked elsewhere, and found one more bug. No sheet loses its note by it.
+
+### Bug: erasing a note brings back words that she had deleted, as "my last note"
+
+Start with no notes, and don't reload.
+
+1. In The low garage, press **Teaching sheet**, and type "Use the heavy dollies. Sam got this wrong."
+2. Backspace until it says "Use the heavy dollies.", and close the sheet.
+3. Open that sheet again, and erase the note, all at once or a letter at a time. Close it.
+4. Pick The heavyweight, open its sheet, and press **Copy in my last note**.
+
+**The right answer** is "Use the heavy dollies." README.md says that the button copies in the last note that you wrote, and that "Erasing a note doesn't change which that is." It's what the button gives if step 3 is left out, or if the page is reloaded before it.
+
+**The page** put "Use the heavy dollies. Sam got this wrong." on the sheet, under "From your trainer".
+
+It can also give another sheet's note. Write "Use the heavy dollies." in The low garage, and then "Chock the wheels." in Over the edge. Back in The low garage, select the whole note, paste "Mind the roof." over it, and close the sheet. Then do steps 3 and 4. The button gave "Chock the wheels.", where it should give "Mind the roof.", as it does without step 3.
+
+### For the owner to decide
+
+1. **Should the drawing show skates that are tried with no winching?** In The low garage, choose "No winching", and press "Rear skates". The page says "The drawing shows the attempt", and a red ring marks the rear wheel, but no skates are drawn. The reason itself is right.
+2. **Should a link to the sheet of a rig that doesn't work say so?** `/?job=wagon.garage.84.nose_in.narrow.town.brake&rig=any.any.any.any.any&compare=&sheet=mule.rear.heavy.without.without` opens The low garage with no sheet and no warning. The page never writes such a link, but a bookmark could become one if the rules change.
+
+### What was tried, and held
+
+All of it was on the released site in Chromium. The first two were checked against a separate model in Python.
+
+- **Blame, and what the page shows of it.** After each of 2,990 random clicks, drags, key presses, Backs and Forwards, the blocked buttons, the choices blamed, the drawn weights, the cards, and the table as sorted, paged or narrowed all matched. No change of situation swapped a choice. Each of the 2,900 reasons shown had the right rule, and the right weight or roof, for every rig that its lead-in allows.
+- **Whether a sheet's advice is true.** On 776 random sheets, each "That works too", "It works with" and "Not today" was right. What a "Never here" says of trucks, ends and dollies was true of every rig that it names, and no rig was left unanswered.
+- **Notes when things go wrong.** They outlasted a restart and a killed browser. A reload straight after typing asks first. With storage blocked, the page warns, and the sheet still prints. Japanese input worked, and a note of 150 lines ran on to four pages.
+- **A phone and a keyboard.** A touch drag of 400 moves was one step for Back, and Back undid a slider's arrow keys. With the processor six times slower, a sheet opened in half a second. Nothing scrolled sideways at 320 px, and a sheet opened at 390 px printed on one page.
+- **The drawings** of 24 random rigs, read against their notes, and a sheet in dark mode.
