@@ -177,6 +177,40 @@ test "erasing a note leaves the last note as it was" {
   expect printed(tab) == "Chock it."
 }
 
+// What the button puts on a sheet that has no note.
+fn copied_to_heavyweight(tab: BrowserTab) -> Text {
+  open_sheet_after(tab, ["The heavyweight"])
+  tab.click(copy_button)
+  printed(tab)
+}
+
+test "a note that she shortened is still the last once it's erased" {
+  set_time_limit(120s)
+  tab = low_garage_with_note()
+  tab.type(field, "Use the heavy dollies. Take your time.")
+  backspace(tab, " Take your time.".size)
+  open_sheet_after(tab, [])
+  if each(true, false) { backspace(tab, tab.value(field).size) } else { tab.type(field, "") }
+  expect copied_to_heavyweight(tab) == "Use the heavy dollies."
+}
+
+test "shorter words that she pasted over a note are still the last once they're erased" {
+  tab = low_garage_with_note()
+  open_sheet_after(tab, ["Over the edge"])
+  tab.type(field, "Chock the wheels.")
+  open_sheet_after(tab, ["The low garage"])
+  tab.press_in(field, "ctrl+a")
+  tab.paste(field, "Mind the roof.")
+  expect printed(tab) == "Mind the roof."
+
+  // That's writing, whether or not she closes the sheet.
+  if each(true, false) { open_sheet_after(tab, []) }
+  tab.type(field, "")
+  expect copied_to_heavyweight(tab) == "Mind the roof."
+  open_sheet_after(tab, ["Over the edge"])
+  expect printed(tab) == "Chock the wheels."
+}
+
 test "a note that can't be saved lasts as long as the tab" {
   tab = open_tab("/")
   tab.set_storage_full(true)
