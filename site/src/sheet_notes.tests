@@ -211,6 +211,75 @@ test "shorter words that she pasted over a note are still the last once they're 
   expect printed(tab) == "Chock the wheels."
 }
 
+// A plain model of the last note. It has each wording that she has left in a field, latest last.
+// An erasure takes back those that follow the first `settled`, which came of deleting.
+data Wordings { all: List<Text> = [""], settled: Int = 1 }
+
+fn Wordings.settle(edit self) { @settled = @all.size }
+
+fn Wordings.add(edit self, words: Text, by_deleting: Bool) {
+  if words.is_blank() { @all.truncate(@settled) } else { @all.push(words) }
+  if not by_deleting { @settle() }
+}
+
+// Each piece of text is pasted over the whole note. Some are shorter than others, or part of them.
+const pasted: List<Text> = ["Go slow now", "Go slow", "Chock", "Go", " "]
+
+fn edit_at_random(tab: BrowserTab, edit wordings: Wordings, edit dice: Rng) {
+  (place, key) = match if tab.value(field).is_empty() { 0 } else { dice.below(8) } {
+    0 | 1 => ("ctrl+a", "paste")
+    2 => ("end", "x")
+    3 => ("ctrl+a", "backspace")
+    4 => ("home", "delete")
+    else => ("end", "backspace")
+  }
+
+  tab.press_in(field, place)
+  if key == "paste" { tab.paste(field, pasted[dice.below(pasted.size)]) } else { tab.press(key) }
+  wordings.add(tab.value(field), by_deleting: key is "backspace" | "delete")
+}
+
+test "the last note is the last that she wrote, however she edits, erases and leaves her sheets" {
+  set_time_limit(240s)
+  var dice = random.new(each(0..4)), wordings = Wordings {}, sheet = 0
+  puzzles = [Puzzle.garage, Puzzle.over_the_edge]
+  var notes = puzzles.map(_ => Text())
+  tab = open_tab("/")
+  open_sheet_after(tab, [])
+  for _ in 0..12 {
+    expect tab.value(field) == notes[sheet]
+    for _ in 0..=dice.below(6) {
+      edit_at_random(tab, edit wordings, edit dice)
+      expect (tab.stored(:unsent, "trainers_note") else `""`) == "\"{wordings.all.last() else ""}\""
+    }
+
+    notes[sheet] = tab.value(field)
+    match dice.below(3) {
+      0 => tab.click("Close")
+      1 => tab.press("escape")
+      else => tab.back()
+    }
+
+    wordings.settle()
+    is_moving = dice.below(3) == 0
+    if is_moving { sheet = 1 - sheet }
+    open_sheet_after(tab, if is_moving { [puzzles[sheet].label] } else { [] })
+  }
+
+  expect copied_to_heavyweight(tab) == wordings.all.last()?.trim()
+}
+
+test "a note that's shortened in a second tab is still the last once the first erases it" {
+  set_time_limit(120s)
+  (first, second) = (low_garage_with_note(), open_tab("/"))
+  open_sheet_after(second, [])
+  backspace(first, ".".size)
+  backspace(second, " dollies".size)
+  second.click("Close")
+  first.type(field, "")
+  expect copied_to_heavyweight(first) == "Use the heavy"
+}
+
 test "a note that can't be saved lasts as long as the tab" {
   tab = open_tab("/")
   tab.set_storage_full(true)
