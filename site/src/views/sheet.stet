@@ -37,6 +37,13 @@ pub view SheetDialog(rig: Rig) {
 view NoteEditor(rig: Rig) {
   live note = note_on(lesson.situation, rig)
 
+  // Back closes a sheet without telling any handler, so this waits for the next one to open.
+  task begin_afresh {
+    restart on lesson.situation, rig
+
+    sheet_notes.end_deletions()
+  }
+
   <textarea
     id="trainers-note"
     aria-label="Trainer's note"
@@ -44,12 +51,15 @@ view NoteEditor(rig: Rig) {
     rows="1"
     readonly={sheet_notes.is_loading}
     value={@note}
-    on.input={write_note(lesson.situation, rig, value)}
+    on.input={
+      is_insertion = event.input_type is "insertText" | "insertFromPaste"
+      write_note(lesson.situation, rig, value, is_insertion)
+    }
   ></textarea>
   if @note.is_blank() and not sheet_notes.last_note.is_blank() and not sheet_notes.is_loading {
     <button
       on.click={
-        write_note(lesson.situation, rig, sheet_notes.last_note)
+        write_note(lesson.situation, rig, sheet_notes.last_note, is_insertion: true)
         Window.focus("trainers-note")
       }
     >
