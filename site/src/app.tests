@@ -94,3 +94,30 @@ test "a link with a load of 1,250 lb or of 75 lb is refused" {
   expect tab.value("Load in pounds") == if load == 1200 { "1200" } else { "0" }
   expect tab.value("Vehicle") == if load == 1200 { "hatchback" } else { "wagon" }
 }
+
+const low_garage = "job=wagon.garage.84.nose_in.narrow.town.brake"
+const heavyweight = "job=pickup.street.84.clear.wide.town.flat"
+const no_choices = "rig=any.any.any.any.any"
+
+fn said(tab: BrowserTab, selector: Str) -> Text { tab.texts(css(selector)).join(" ") }
+
+test "after a refused link, the sheet is that of The low garage, and closing it stays there" {
+  query = each(
+    "job=hatchback.street.84.clear.wide.town&{no_choices}&sheet=mule.front.without.without.withou",
+    "{heavyweight}&{no_choices}&sheet=mule.rear",
+    "job=minivan.garage.96.nose_in.narrow.town&cargo=600.trunk.10&out=yak&{no_choices}&compare=",
+    "{low_garage}&cargo=&out=&{no_choices}&compare=.",
+  )
+
+  tab = open_tab("/?{query}")
+  expect tab.has_text(role(:alert), "That link couldn't be read")
+  tab.click("Teaching sheet")
+  expect said(tab, ".sheet h2") == "The wagon and the Terrier garage wrecker"
+  expect tab.texts(css(".sheet dd"))
+    == ["Terrier garage wrecker", "Rear end", "Heavy dollies", "No skates", "No winching", "17 min"]
+  expect tab.texts(css(".sheet .weight")) == ["1,939 lb", "6,161 lb", "2,360 lb"]
+
+  tab.click("Close")
+  expect tab.attribute(role(:button, "The low garage"), "aria-pressed") == "true"
+  expect said(tab, "#verdict h2") == "4 rigs can do this job" and tab.count(role(:alert)) == 0
+}
