@@ -121,3 +121,43 @@ test "after a refused link, the sheet is that of The low garage, and closing it 
   expect tab.attribute(role(:button, "The low garage"), "aria-pressed") == "true"
   expect said(tab, "#verdict h2") == "4 rigs can do this job" and tab.count(role(:alert)) == 0
 }
+
+fn lesson_on_screen(tab: BrowserTab) -> List<Text> {
+  tab.texts(css(".story, .option[aria-pressed=true], #verdict, .rival h3"))
+}
+
+test "whatever the link, a sheet is for what's on the screen, and closing it changes nothing" {
+  set_time_limit(120s)
+  camel = "camel.rear.without.without.drag"
+  var parts: List<Text> = if each(true, false) {
+    [low_garage, "cargo=", "out=", no_choices, "compare="]
+  } else {
+    [
+      "job=minivan.street.84.clear.wide.town",
+      "cargo=50.trunk.1",
+      "out=mule",
+      "rig=ox.any.any.any.any",
+      "compare={camel}",
+    ]
+  }
+
+  // Each part is damaged in turn. Then come a damaged sheet, one that can't work, and a stray part.
+  at = each(0..parts.size + 3)
+  if at < parts.size {
+    parts[at] += "x"
+  } else {
+    extras: List<Text> = ["sheet=mule.rear", "sheet=terrier.front.light.both.deck", "from=mail"]
+    parts.push(extras[at - parts.size])
+  }
+
+  tab = open_tab("/?{parts.join("&")}")
+  (story, shown) = (said(tab, ".story"), lesson_on_screen(tab))
+  for within in [".explainer", ".rival"] {
+    if tab.count(css(within)) == 0 { continue }
+    weights = tab.texts(css("{within} .weight"))
+    tab.click(css("{within} button", text: "Teaching sheet"))
+    expect said(tab, ".sheet-story") == story and tab.texts(css(".sheet .weight")) == weights
+    tab.click("Close")
+    expect lesson_on_screen(tab) == shown and tab.count(css(".sheet, .alert")) == 0
+  }
+}
