@@ -83,6 +83,7 @@ Four things are proved of the page itself. The first two rely on Stet's experime
 - Which reason comes first, and so which part of the situation a caption names. So is where the words blame cargo, or a truck's being out.
 - That picking a puzzle leaves the ticks, and shows as picked.
 - That the rest of the situation and the compared rigs come back from the address, and that older links and notes still open.
+- That a sheet is for the situation on the screen and the rig whose button you pressed, even after a link that was refused, and that closing it changes nothing.
 - That a note is kept, shows only on the sheet that it was written on or copied to, and is never changed by writing another.
 - Which note is the last. A plain model checks that through random edits, erasures and closings.
 - That a sheet with a one-line note fits one page of Letter or A4. It's tried on 26 sheets, most of them wordy, in Chromium. Seven have cargo, and four have trucks out. A longer note can run onto a second page.

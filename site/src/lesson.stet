@@ -73,9 +73,8 @@ pub live sheet = if @request?.sheet is some(rig) and @survey.workable.has(rig) {
   none
 }
 
-pub fn open_sheet(rig: Rig) {
-  router.step(router.with_current_query("?sheet={write_rig(rig)}"))
-}
+// The address is written afresh, since the present one may be a link that was refused.
+pub fn open_sheet(rig: Rig) { router.step("{address_of(@current)}&sheet={write_rig(rig)}") }
 
 pub fn close_sheet() { router.return_to(address_of(@current)) }
 
