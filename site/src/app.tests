@@ -161,3 +161,25 @@ test "whatever the link, a sheet is for what's on the screen, and closing it cha
     expect lesson_on_screen(tab) == shown and tab.count(css(".sheet, .alert")) == 0
   }
 }
+
+test "a link to the sheet of a rig that doesn't work says so, until her next step" {
+  tab = open_tab("/?{heavyweight}&{no_choices}&sheet=terrier.rear.without.without.without")
+  expect said(tab, "#verdict h2") == "9 rigs can do this job" and tab.count(css(".sheet")) == 0
+  expect said(tab, ".alert")
+    == "There's no sheet, because the Terrier, rear end first, doesn't work here."
+  tab.click("Teaching sheet")
+  expect said(tab, ".sheet h2") == "The pickup and the Mule light wrecker"
+  tab.click("Close")
+  expect tab.count(css(".sheet, .alert")) == 0
+}
+
+test "a link to the sheet of a truck that's out says so, and no sheet opens when it comes back" {
+  tab = open_tab("/?{low_garage}&out=terrier&{no_choices}&sheet=terrier.rear.heavy.without.without")
+  expect tab.is_checked("Terrier") and said(tab, "#verdict h2") == "2 rigs can do this job"
+  expect tab.count(css(".sheet")) == 0
+  expect said(tab, ".alert")
+    == "There's no sheet, because the Terrier, rear end first, heavy dollies, doesn't work here."
+  tab.click("Terrier")
+  expect said(tab, "#verdict h2") == "4 rigs can do this job"
+  expect tab.count(css(".sheet, .alert")) == 0
+}
