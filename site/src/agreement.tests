@@ -1,12 +1,13 @@
 // No claim says what a view draws, so these hold the page to the proved functions.
 import random { Rng }
-import test_tabs { BrowserTab, open_tab }
+import test_tabs { BrowserTab, css, open_tab }
+import ./link { write_rig }
 import ./readback { address_of, expect_diagram, expect_lists, expect_page, offers }
 import ./towing/cargo { BoxHeight, Cargo, Load, Stowage }
 import ./towing/fleet { Dollies, Truck, Winching }
 import ./towing/picks { Choice, Picks, all_options }
 import ./towing/plan { Plan, Step }
-import ./towing/rig { Rig }
+import ./towing/rig { Rig, all_rigs }
 import ./towing/situation { Facing, Fault, Place, RoofHeight, Room, Situation, Trip }
 import ./towing/survey { Survey }
 import ./towing/vehicles { End, Vehicle }
@@ -203,4 +204,31 @@ test "the page shows any linked plan, and answers any press" (
   var session = Session(Plan { situation, picks, compared: [compared] })
   session.press(option)
   expect_lists(session.tab, session.plan)
+}
+
+test "a link to a sheet shows its whole plan, with that sheet or else with why there's none" {
+  set_time_limit(120s)
+  var dice = random.new(each(0..12))
+  situation = some_situation(edit dice)
+  workable = Survey(situation).workable
+  rigs = if workable.is_empty() or dice.below(2) == 0 { all_rigs() } else { workable[..] }
+  rig = one_of(edit dice, rigs)
+  picks = Picks {}.plus(one_of(edit dice, all_options()))
+  plan = Plan { situation, picks, compared: [one_of(edit dice, rigs)] }
+  tab = open_tab("{address_of(plan)}&sheet={write_rig(rig)}")
+  if workable.has(rig) {
+    expect tab.count(css(".alert")) == 0
+    expect_diagram(tab, ".sheet", situation, rig)
+    tab.click("Close")
+  } else {
+    expect tab.count(css(".sheet")) == 0
+    expect tab.texts(css(".alert"))
+      == ["There's no sheet, because the {title_of(rig, situation.cargo)}, doesn't work here."]
+  }
+
+  expect_page(tab, plan)
+  expect_lists(tab, plan)
+  var session = Session { tab, plan }
+  session.change_a_setting(edit dice)
+  expect session.tab.count(css(".sheet, .alert")) == 0
 }
