@@ -9,6 +9,7 @@ import ./views/rig_list { RigList }
 import ./views/sheet { SheetDialog }
 import ./views/situation_form { SituationForm }
 import ./views/verdict { Verdict }
+import ./words/names { title_of }
 
 // The plan lives in the address, so no control may write there behind its back.
 claim never uses router.Screens.step except [lesson.take_step, lesson.open_sheet]
@@ -23,6 +24,11 @@ view Page() {
       if lesson.is_link_damaged {
         <p class="alert warning" role="alert">
           "That link couldn't be read, so here is the first puzzle instead."
+        </p>
+      }
+      if lesson.refused_sheet is some(rig) {
+        <p class="alert warning" role="alert">
+          "There's no sheet, because the {title_of(rig, lesson.cargo)}, doesn't work here."
         </p>
       }
       <SituationForm/>

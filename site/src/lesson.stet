@@ -73,6 +73,9 @@ pub live sheet = if @request?.sheet is some(rig) and @survey.workable.has(rig) {
   none
 }
 
+// The rig whose sheet a link asks for in vain. No step keeps that request in the address.
+pub live refused_sheet = if @sheet is none { @request?.sheet } else { none }
+
 // The address is written afresh, since the present one may be a link that was refused.
 pub fn open_sheet(rig: Rig) { router.step("{address_of(@current)}&sheet={write_rig(rig)}") }
 
