@@ -19,7 +19,7 @@ It's written in Stet, whose pages are experimental, and has been tried only in C
 
 The situation, ticks, choices and comparison are in the address, so Back undoes a step and a bookmark keeps a lesson. Notes aren't. They stay in this browser, whose tabs share them.
 
-A link to the sheet of a rig that doesn't work opens with all the rest, and a message that names the rig in place of the sheet. The message goes at your next step. Pressing a ruled-out option to see why isn't a step, so it stays for that.
+A link to the sheet of a rig that doesn't work opens with all the rest, and a message that names the rig in place of the sheet. The message goes at your next step. Pressing a ruled-out option to see why isn't a step, so it stays for that. Where a link gives the same part twice, as in `out=mule&out=ox`, the first counts and the rest is ignored.
 
 Each sheet has its own note. Two sheets are the same when their situation and rig are, whatever is chosen, compared or out on a call, but the roof's height counts only in a garage, and the load's place only when there's a load. A sheet with no note has a button that copies in the last note that you wrote, once there is one. Erasing a note doesn't change which that is. Shortening a note and closing its sheet is writing it, and so is typing or pasting over it. But deletions that end in a blank note, with no closing of the sheet between them, count as one erasure, however long you pause. If this browser has a note from when all sheets shared one, that's the last note until you write another.
 

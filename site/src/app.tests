@@ -183,3 +183,10 @@ test "a link to the sheet of a truck that's out says so, and no sheet opens when
   expect said(tab, "#verdict h2") == "4 rigs can do this job"
   expect tab.count(css(".sheet, .alert")) == 0
 }
+
+test "where a link gives the same part twice, the first counts and the rest is ignored" {
+  rest = each("out=ox&{low_garage}&rig=camel.any.any.any.any", "out=yak&job=&rig=x")
+  tab = open_tab("/?{heavyweight}&out=mule&{no_choices}&{rest}")
+  expect tab.value("Vehicle") == "pickup" and tab.is_checked("Mule") and not tab.is_checked("Ox")
+  expect tab.count(css(".alert, .option[aria-pressed=true]")) == 0
+}
