@@ -144,6 +144,25 @@ test "a drag's height has no skates in it if the wheels roll, and isn't given if
   expect rules_cited(tab) == [4] and not said(tab, "#verdict").contains("dragged on")
 }
 
+test "a box that's too tall for a drag is given, even if the load would rule it out anyway" {
+  is_chosen = each(false, true)
+  tab = open_tab(
+    "/?job=pickup.garage.94.clear.narrow.highway.brake.park&cargo=950.trunk.24"
+      + "&rig=any.any.any.any.any{if is_chosen { ".aboard" } else { "" }}"
+  )
+
+  if not is_chosen { tab.click(aboard) }
+  advice = "the pickup, dragged on its skates, stands 8 ft 4 in and needs a roof of 8 ft 6 in."
+  expect tab.texts(css("#verdict li")).count(it => it.contains(advice)) == 1
+  expect rows(tab).size == 2 and rows(tab).all(row => row.contains("cargo unloaded"))
+
+  tab.type("Roof height in inches", "102")
+  if not is_chosen { tab.click(aboard) }
+  expect is_blocked(tab, aboard) and not said(tab, "#verdict").contains("dragged on")
+  expect said(tab, "#verdict li").contains("the Mule would carry 4,050 lb, and is rated for 4,000")
+  expect rows(tab).size == 2 and rows(tab).all(row => row.contains("cargo unloaded"))
+}
+
 test "450 lb on the hitch lets the Terrier lift the minivan's front, and 400 doesn't" {
   tab = open_with(["Light steering"])
   load(tab, 400, "hitch")
