@@ -12,6 +12,7 @@ import ./towing/situation { Facing, Fault, Place, RoofHeight, Room, Situation, T
 import ./towing/survey { Survey }
 import ./towing/vehicles { End, Vehicle }
 import ./words/names { name_of, title_of }
+import ./words/units { feet }
 
 with test_tabs
 
@@ -231,4 +232,30 @@ test "a link to a sheet shows its whole plan, with that sheet or else with why t
   var session = Session { tab, plan }
   session.change_a_setting(edit dice)
   expect session.tab.count(css(".sheet, .alert")) == 0
+}
+
+test "leaving a box aboard gives a drag's height and roof, just when it's too tall even for that" {
+  set_time_limit(120s)
+  var dice = random.new(each(0..24))
+  var situation = Situation { ..some_situation(edit dice), place: :garage }
+  situation.cargo = Cargo { ..some_cargo(edit dice), box: if dice.below(2) == 0 { 24 } else { 22 } }
+
+  // Skates add an inch, and a roof has to leave two.
+  is_seized = [Fault.brake, Fault.park, Fault.wheel].any(fault => situation.has(fault))
+  height = situation.vehicle.body().height + situation.cargo.box + if is_seized { 1 } else { 0 }
+  situation.roof = max(78, height + 2 - one_of(edit dice, [0, 1, 1, 6]))
+  advice = "the {situation.vehicle.noun}, dragged on its "
+    + "{if is_seized { "skates" } else { "own wheels" }}, "
+    + "stands {feet(height)} and needs a roof of {feet(height + 2)}."
+
+  // She presses it, or else has chosen it, along with something else.
+  aboard = Choice.handling(:aboard)
+  other = Picks {}.plus(one_of(edit dice, all_options())).without(:handling)
+  is_chosen = each(false, true)
+  picks = if is_chosen { other.plus(aboard) } else { other }
+  var session = Session(Plan { situation, picks })
+  if not is_chosen { session.press(aboard) }
+  items = session.tab.texts(css("#verdict li"))
+  expect items.count(it => it.contains(advice.replace("\u{a0}", " ")))
+    == if situation.roof < height + 2 { 1 } else { 0 }
 }
