@@ -32,7 +32,7 @@ Cargo is a load of up to 1,200 lb, in steps of 50, and a weightless roof box up 
 - **Down a bank,** cargo comes off only after the pull, so the winch bears the load either way.
 - **With no cargo,** there's nothing to unload (rule 20), and a sheet doesn't mention any.
 - **No wheel bears less than nothing.** If the lever would take the steering axle below 0 lb, it bears 0, the drive axle bears all that doesn't trail, and the diagram says that the front wheels lift.
-- **A box that's too tall for the garage stays as you set it.** Only rigs that unload can then work. Where a reason gives the height of a lift with that box aboard, it also gives the height in a drag, on the skates that the vehicle needs, and the roof that would do.
+- **A box that's too tall for the garage stays as you set it.** Only rigs that unload can then work. Whenever it's too tall even for a drag, pressing "Leave it aboard" gives the height in a drag, on the skates that the vehicle needs, and the roof that it needs, whatever else rules the option out. So does that choice when it has turned red. Other reasons, the diagram and the compared cards may give only a lift's height.
 - **Rigs that are equally quick** are in the order of their gear, and then aboard comes first.
 - **A link from before there was cargo** opens with none, and with the sixth row open. Its compared rigs and its sheet leave it aboard, and notes stay on their sheets. A link with cargo outside the limits is refused whole.
 
@@ -101,6 +101,7 @@ Four things are proved of the page itself. The first two rely on Stet's experime
 - On a flatbed, the lifting end is the one that goes up the deck first.
 - Dollies that aren't needed are workable, and only slower. Skates that aren't needed are ruled out.
 - The weights are static. A wheel-lift takes just the lifted axle's weight, dollies count when they're fitted, and skates weigh nothing.
+- Unless it follows a reason about a lift's height, a box that's too tall for a drag has the last line of the reasons to itself. That line cites no rule, since those above it are enough.
 - A reason or a "Never here" blames cargo only where the empty vehicle would keep that rule. A reason then starts "Because of the load" or "Because of the box". If cargo only adds to a figure that was too much anyway, it starts "With". A caption blames cargo when the option would be available without it.
 - The lifting ends' captions give the laden axles until you choose "Unload it first".
 - The load's place is remembered while there's no load, and picking a puzzle resets it to the cabin.

@@ -12,7 +12,7 @@ import ./towing/survey { Survey }
 import ./towing/vehicles { End }
 import ./towing/weights { steering_percent, weigh, whole_weight }
 import ./words/names { hint_for, name_of, quoted, title_of }
-import ./words/objections { about_the_drag, cause, objection }
+import ./words/objections { about_the_box, about_the_drag, cause, objection }
 import ./words/units { clearance, pounds }
 
 pub fn address_of(plan: Plan) -> Text {
@@ -122,7 +122,7 @@ pub fn expect_page(tab: BrowserTab, plan: Plan, asked: Choice? = none) {
     groups = blame.culprits(survey, picks, option)
     expect headline(tab) == "Why not “{name_of(option)}”?"
     expect tab.texts(css("#verdict h3")).map(named_in) == groups.map(group => group.choices())
-    expect_reasons(tab, survey, groups.map(group => group.plus(option)))
+    expect_reasons(tab, survey, groups.map(group => group.plus(option)), Picks {}.plus(option))
   } else if not survey.can_finish(Picks {}) {
     expect headline(tab)
       == if all_rigs().any(rig => is_workable(plan.situation.job(), rig)) {
@@ -131,12 +131,12 @@ pub fn expect_page(tab: BrowserTab, plan: Plan, asked: Choice? = none) {
         "No rig in this fleet can do the job"
       }
 
-    expect_reasons(tab, survey, [Picks {}])
+    expect_reasons(tab, survey, [Picks {}], picks)
   } else if not survey.can_finish(picks) {
     groups = blame.clashes(survey, picks)
     expect headline(tab) == "Your choices don't work in this situation"
     expect tab.texts(css("#verdict h3")).map(named_in) == groups.map(group => group.choices())
-    expect_reasons(tab, survey, groups)
+    expect_reasons(tab, survey, groups, picks)
   } else {
     (left, cargo) = (survey.completions(picks).size, plan.situation.cargo)
     expect (headline(tab) == "This rig works") == (picks.choices().size == 6)
@@ -186,12 +186,14 @@ fn expect_buttons(tab: BrowserTab, survey: Survey, picks: Picks) {
   }
 }
 
-fn expect_reasons(tab: BrowserTab, survey: Survey, attempts: [Picks]) {
+// `at_issue` has the option that she pressed, or else her choices.
+fn expect_reasons(tab: BrowserTab, survey: Survey, attempts: [Picks], at_issue: Picks) {
   items = tab.texts(css("#verdict li"))
   var read_so_far = 0
   for attempt in attempts {
     var lead_ins = Set<Text>()
-    for reason in blame.reasons(survey, attempt) {
+    reasons = blame.reasons(survey, attempt)
+    for reason in reasons {
       var sentence = as_read(objection(reason.rule, survey.situation, reason.rig))
       if about_the_drag(reason, survey.situation, attempt) is some(more) {
         sentence += " {as_read(more)}"
@@ -201,6 +203,13 @@ fn expect_reasons(tab: BrowserTab, survey: Survey, attempts: [Picks]) {
         else panic("each item ends with its reason")
       expect lead_ins.add(lead_in)
       expect_enough_named(lead_in, survey.situation, attempt, reason)
+      read_so_far += 1
+    }
+
+    // The box is given with the reasons against leaving it aboard, or against the whole job.
+    if at_issue.handling != :aboard or attempt.without(:handling) != Picks {} { continue }
+    if about_the_box(reasons, survey.situation, attempt) is some(words) {
+      expect items[read_so_far] == as_read(words)
       read_so_far += 1
     }
   }

@@ -71,7 +71,11 @@ view WhyNot(option: Choice) {
               "Because you chose {quoted(group.choices())}"
             }
           </h3>
-          <Reasons survey={lesson.survey} picks={group.plus(option)}/>
+          <Reasons
+            survey={lesson.survey}
+            picks={group.plus(option)}
+            is_about_aboard={option == :handling(:aboard)}
+          />
         </div>
       }
     </div>
@@ -116,7 +120,11 @@ view DeadEnd() {
               "{quoted(group.choices())} don't go together"
             }
           </h3>
-          <Reasons survey={lesson.survey} picks={group}/>
+          <Reasons
+            survey={lesson.survey}
+            picks={group}
+            is_about_aboard={group.handling == :aboard}
+          />
         </div>
       }
     </div>
@@ -143,7 +151,11 @@ view BeyondTheFleet() {
         "No rig in this fleet can do the job"
       }
     </h2>
-    <Reasons survey={lesson.survey} picks={Picks {}}/>
+    <Reasons
+      survey={lesson.survey}
+      picks={Picks {}}
+      is_about_aboard={lesson.picks.handling == :aboard}
+    />
     <footer>
       <p>
         "The right answer is to {if can_wait { "wait for a truck, or " } else { "" }}call for help. "

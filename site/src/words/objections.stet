@@ -25,11 +25,22 @@ pub fn objection(rule: Rule, situation: Situation, rig: Rig) -> Text {
 // the box is too tall for a drag as well, this gives the lower roof that would do.
 pub fn about_the_drag(reason: Reason, situation: Situation, picks: Picks) -> Text? {
   if reason.rule != :headroom or reason.rig.winching.is_drag { return none }
+  "The box is too tall for a drag as well: {try in_a_drag(situation, picks)}."
+}
+
+// Other rules can be enough to stop every rig, and then the reasons hide a box that won't clear.
+// This gives it, unless one of them has.
+pub fn about_the_box(reasons: [Reason], situation: Situation, picks: Picks) -> Text? {
+  if reasons.any(reason => about_the_drag(reason, situation, picks) is not none) { return none }
+  "The box is too tall even for a drag: {try in_a_drag(situation, picks)}."
+}
+
+fn in_a_drag(situation: Situation, picks: Picks) -> Text? {
   drag = try too_tall_drag(situation, picks)
   height = headroom.peak(situation, drag).height
   footing = if drag.skates == :without { "own wheels" } else { "skates" }
-  "The box is too tall for a drag as well: the {situation.vehicle.noun}, dragged on its {footing}, "
-    + "stands {feet(height)} and needs a roof of {feet(height + least_headroom)}."
+  "the {situation.vehicle.noun}, dragged on its {footing}, "
+    + "stands {feet(height)} and needs a roof of {feet(height + least_headroom)}"
 }
 
 // Whether cargo changes the figure that an objection quotes.
