@@ -1,4 +1,4 @@
-import test_tabs { css, open_tab }
+import test_tabs { BoundingBox, BrowserTab, css, open_tab }
 
 with test_tabs
 
@@ -23,4 +23,47 @@ test "the headroom turns red as the roof comes down" {
   expect tab.texts(css(".headroom:not(.too-low) text")) == ["Roof 6 ft 11 in"]
   tab.type("Roof height in inches", "82")
   expect tab.texts(css(".headroom.too-low text")) == ["Roof 6 ft 10 in"]
+}
+
+fn skated_ends(tab: BrowserTab) -> List<Text> {
+  ends: List<Text> = ["front", "rear"]
+  ends.filter(end => tab.count(css(".scene-picture [data-skate={end}]")) == 1)
+}
+
+// Whether the middle of the red ring is on the skate at this end.
+fn is_ring_on(tab: BrowserTab, end: Str) -> Bool {
+  (ring, skate) =
+    (tab.bounding_box(css(".at-scene .halo")), tab.bounding_box(css("[data-skate={end}]")))
+  middle = BoundingBox {
+    x: ring.x + ring.width / 2.0 - 2.0,
+    y: ring.y + ring.height / 2.0 - 2.0,
+    width: 4.0,
+    height: 4.0,
+  }
+
+  middle.overlaps(skate)
+}
+
+test "skates that are tried with no winching are drawn, with the ring on one" {
+  set_time_limit(120s)
+  tab = open_tab("/")
+  tab.resize(1360, 900)
+  tab.click("No winching")
+
+  // The front wheels are on dollies, so the ring goes there only if it has to.
+  tries: List<(Text, List<Text>, Text)> = [
+    ("Rear skates", ["rear"], "rear"),
+    ("Four skates", ["front", "rear"], "rear"),
+    ("Front skates", ["front"], "front"),
+  ]
+
+  for (option, ends, ringed) in tries {
+    tab.click(option)
+    expect skated_ends(tab) == ends and is_ring_on(tab, ringed)
+    expect tab.texts(css(".at-scene .notes b")).has("3 in of headroom.")
+    expect tab.texts(css(".on-road .weight")) == ["1,939 lb", "6,161 lb", "2,360 lb"]
+  }
+
+  tab.click("Back to my rig")
+  expect tab.count(css("[data-skate]")) == 0
 }
