@@ -46,6 +46,10 @@ pub fn expect_pictures(tab: BrowserTab, within: Str, situation: Situation, rig: 
     is_trailing = is_hanging and rig.dollies == :without and end != rig.end
     expect shows(tab, "{turning}[data-wheel={end.name}]")
       == (is_trailing and situation.seized_by(end) is none)
+
+    // Skates are drawn at the scene, whether or not they're any use, and are off by the road.
+    expect shows(tab, "{within} .scene-picture [data-skate={end.name}]") == rig.skates.are_under(end)
+    expect not shows(tab, "{within} .road-picture [data-skate={end.name}]")
   }
 
   // Each piece of cargo is drawn once in each view. Down a bank, it's aboard until after the pull.

@@ -1,4 +1,5 @@
 // Ties each note to the point of the picture that it's about.
+import ../towing/fleet
 import ../towing/rig { Rig }
 import ../towing/situation { Situation }
 import ../towing/vehicles { End }
@@ -102,5 +103,20 @@ fn from_hub(pose: Pose, end: End, right: F64, up: F64) -> Point {
 test "every note points to somewhere in its picture" (situation: Situation, rig: Rig) {
   for callout in Stage.all.flat_map(stage => callouts(stage, situation, rig)) {
     expect 0.0 < callout.target.x < geometry.picture_width and 0.0 < callout.target.y < 236.0
+  }
+}
+
+test "a note on skates points to a skate, unless the winch would scrape a wheel that has none" (
+  situation: Situation,
+  rig: Rig,
+) {
+  layout = Layout(situation, rig)
+  for skates in fleet.Skates.all {
+    if skates == :without { continue }
+    spot = place_of(:skates, situation, Rig { ..rig, skates }, layout)
+    end = End.all.min_by(it => (layout.found.hub(it).x - spot.x).abs().to_int_clamped(0, 999))
+      else panic("a vehicle has ends")
+    expect skates.are_under(end)
+      or (rig.winching != :without and situation.seized_by(end) is not none)
   }
 }
