@@ -100,6 +100,7 @@ Four things are proved of the page itself. The first two rely on Stet's experime
 - If the situation alone rules an option out, its caption gives the chief cause there, or one of them if they tie. Pressing it gives the rest. If no rig at all can do the job, no caption singles out a cause.
 - On a flatbed, the lifting end is the one that goes up the deck first.
 - Dollies that aren't needed are workable, and only slower. Skates that aren't needed are ruled out.
+- Skates that are tried with no winching are drawn at the scene in red, and change no figure. The ring is on the one at the lifted end, if there's one there.
 - The weights are static. A wheel-lift takes just the lifted axle's weight, dollies count when they're fitted, and skates weigh nothing.
 - Unless it follows a reason about a lift's height, a box that's too tall for a drag has the last line of the reasons to itself. That line cites no rule, since those above it are enough.
 - A reason or a "Never here" blames cargo only where the empty vehicle would keep that rule. A reason then starts "Because of the load" or "Because of the box". If cargo only adds to a figure that was too much anyway, it starts "With". A caption blames cargo when the option would be available without it.

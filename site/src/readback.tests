@@ -48,7 +48,8 @@ pub fn expect_pictures(tab: BrowserTab, within: Str, situation: Situation, rig: 
       == (is_trailing and situation.seized_by(end) is none)
 
     // Skates are drawn at the scene, whether or not they're any use, and are off by the road.
-    expect shows(tab, "{within} .scene-picture [data-skate={end.name}]") == rig.skates.are_under(end)
+    expect shows(tab, "{within} .scene-picture [data-skate={end.name}]")
+      == rig.skates.are_under(end)
     expect not shows(tab, "{within} .road-picture [data-skate={end.name}]")
   }
 

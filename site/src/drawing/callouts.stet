@@ -31,6 +31,7 @@ fn place_of(spot: Spot, situation: Situation, rig: Rig, layout: Layout) -> Point
     :truck => Point { x: front_axle(rig), y: truck.hood }
     :hookup => hookup_point(situation, rig, layout)
     :roof => layout.peak
+    :skates if rig.winching == :without => idle_skate_point(layout.found, rig)
     :skates => under_wheel(layout.found, skated_end(situation, rig))
     :steering => Point { x: front_axle(rig), y: 2.0 * truck.wheel_radius }
     :drive => Point { x: 0.0, y: 2.0 * truck.wheel_radius }
@@ -74,6 +75,12 @@ fn hookup_point(situation: Situation, rig: Rig, layout: Layout) -> Point {
 
   (drum, hook) = layout.cable(rig)
   Point { x: (drum.x + hook.x) / 2.0, y: (drum.y + hook.y) / 2.0 }
+}
+
+// With no winching every skate is wrong. The point keeps clear of any dollies, so it's at the
+// lifted end if that has a skate, and is close under the wheel.
+fn idle_skate_point(pose: Pose, rig: Rig) -> Point {
+  from_hub(pose, if rig.skates.are_under(rig.end) { rig.end } else { rig.end.other() }, 0.45, -0.9)
 }
 
 // The end whose skates are wrong, or else one that has them.

@@ -12,6 +12,7 @@
 .ram { fill: none; stroke: #8d887d; stroke-width: 2.5 }
 .cradle { fill: none; stroke: #c98a06; stroke-width: 3 }
 .gear { fill: none; stroke: var(--green); stroke-width: 3.2 }
+.gear.idle { stroke: var(--red) }
 .cargo { fill: var(--cargo) }
 .carrier { fill: none; stroke: #4a4741; stroke-width: 2 }
 .outline { fill: var(--newsprint); fill-opacity: 0.4; stroke: var(--soft-ink); stroke-dasharray: 2.5 3 }

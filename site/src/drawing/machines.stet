@@ -239,10 +239,14 @@ pub view Outline(pose: Pose) {
   </Posed>
 }
 
-pub view Skate(pose: Pose, end: End) {
+// One that's idle, with no winching, is red, and so stands out from any dolly that's under it.
+pub view Skate(pose: Pose, end: End, is_idle: Bool) {
+  tread = if end == pose.lead { pose.foot.y } else { pose.foot.y - pose.drop }
+
   <path
     class="gear"
+    class.idle={is_idle}
     data-skate={end.name}
-    d="M{pose.hub(end).x - 16.0} {pose.foot.y + 7.0}l5-5.5h22l3 3"
+    d="M{pose.hub(end).x - 16.0} {tread + 7.0}l5-5.5h22l3 3"
   />
 }

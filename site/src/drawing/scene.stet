@@ -30,6 +30,9 @@ pub view ScenePicture(situation: Situation, rig: Rig, children: view()) {
       } else {
         <Winched situation={situation} rig={rig} layout={layout}/>
       }
+      for end in End.all if rig.skates.are_under(end) {
+        <Skate pose={layout.found} end={end} is_idle={rig.winching == :without}/>
+      }
     </World>
     children()
     if spare_height(situation, rig) is some(spare) {
@@ -96,7 +99,6 @@ view Winched(situation: Situation, rig: Rig, layout: Layout) {
     pose={layout.found}
     rolling={End.all.filter(end => is_pulled and not rig.skates.are_under(end))}
   />
-  for end in End.all if rig.skates.are_under(end) { <Skate pose={layout.found} end={end}/> }
 }
 
 view Cable(rig: Rig, layout: Layout) {

@@ -1,4 +1,4 @@
-import test_tabs { BoundingBox, BrowserTab, css, open_tab }
+import test_tabs { BrowserTab, css, open_tab }
 
 with test_tabs
 
@@ -30,18 +30,10 @@ fn skated_ends(tab: BrowserTab) -> List<Text> {
   ends.filter(end => tab.count(css(".scene-picture [data-skate={end}]")) == 1)
 }
 
-// Whether the middle of the red ring is on the skate at this end.
+// Whether the middle of a red ring is on the skate at this end.
 fn is_ring_on(tab: BrowserTab, end: Str) -> Bool {
-  (ring, skate) =
-    (tab.bounding_box(css(".at-scene .halo")), tab.bounding_box(css("[data-skate={end}]")))
-  middle = BoundingBox {
-    x: ring.x + ring.width / 2.0 - 2.0,
-    y: ring.y + ring.height / 2.0 - 2.0,
-    width: 4.0,
-    height: 4.0,
-  }
-
-  middle.overlaps(skate)
+  skate = tab.bounding_box(css("[data-skate={end}]"))
+  tab.bounding_boxes(css(".at-scene .problem .dot")).any(dot => dot.overlaps(skate))
 }
 
 test "skates that are tried with no winching are drawn, with the ring on one" {
@@ -66,4 +58,15 @@ test "skates that are tried with no winching are drawn, with the ring on one" {
 
   tab.click("Back to my rig")
   expect tab.count(css("[data-skate]")) == 0
+}
+
+test "with no winching, the ring is on the skate even if the other end is seized" {
+  set_time_limit(120s)
+  job = each(
+    "hatchback.bank.78.nose_in.wide.highway.wheel",
+    "hatchback.street.78.clear.wide.town.park",
+  )
+  tab = open_tab("/?job={job}&rig=terrier.front.without.rear.without")
+  tab.resize(1360, 900)
+  expect skated_ends(tab) == ["rear"] and is_ring_on(tab, "rear")
 }
