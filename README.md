@@ -19,7 +19,7 @@ It's written in Stet, whose pages are experimental, and has been tried only in C
 
 The situation, ticks, choices and comparison are in the address, so Back undoes a step and a bookmark keeps a lesson. Notes aren't. They stay in this browser, whose tabs share them.
 
-A link to the sheet of a rig that doesn't work opens with all the rest, and a message that names the rig in place of the sheet. The message goes at your next step. Pressing a ruled-out option to see why isn't a step, so it stays for that. Where a link gives the same part twice, as in `out=mule&out=ox`, the first counts and the rest is ignored.
+A link to the sheet of a rig that doesn't work opens its situation, ticks, choices and comparison, with no sheet. A message says why and names the rig. It goes at your next step. Pressing a ruled-out option to see why isn't a step, so it stays for that. Where a link gives the same part twice, as in `out=mule&out=ox`, the first counts and the rest is ignored.
 
 Each sheet has its own note. Two sheets are the same when their situation and rig are, whatever is chosen, compared or out on a call, but the roof's height counts only in a garage, and the load's place only when there's a load. A sheet with no note has a button that copies in the last note that you wrote, once there is one. Erasing a note doesn't change which that is. Shortening a note and closing its sheet is writing it, and so is typing or pasting over it. But deletions that end in a blank note, with no closing of the sheet between them, count as one erasure, however long you pause. If this browser has a note from when all sheets shared one, that's the last note until you write another.
 
@@ -85,7 +85,8 @@ Four things are proved of the page itself. The first two rely on Stet's experime
 - Which reason comes first, and so which part of the situation a caption names. So is where the words blame cargo, or a truck's being out.
 - That picking a puzzle leaves the ticks, and shows as picked.
 - That the rest of the situation and the compared rigs come back from the address, and that older links and notes still open.
-- That a sheet is for the situation on the screen and the rig whose button you pressed, even after a link that was refused, and that closing it changes nothing. So is the message for a link to a sheet whose rig doesn't work.
+- That a sheet is for the situation on the screen and the rig whose button you pressed, even after a link that was refused, and that closing it changes nothing.
+- That a link to the sheet of a rig that doesn't work says so.
 - That a note is kept, shows only on the sheet that it was written on or copied to, and is never changed by writing another.
 - Which note is the last. A plain model checks that through random edits, erasures and closings.
 - That a sheet with a one-line note fits one page of Letter or A4. It's tried on 26 sheets, most of them wordy, in Chromium. Seven have cargo, and four have trucks out. A longer note can run onto a second page.
