@@ -1,6 +1,7 @@
 // No claim says what a view draws, so these hold the page to the proved functions.
 import random { Rng }
 import test_tabs { BrowserTab, css, open_tab }
+import ./helpers { as_read }
 import ./link { write_rig }
 import ./readback { address_of, expect_diagram, expect_lists, expect_page, offers }
 import ./towing/cargo { BoxHeight, Cargo, Load, Stowage }
@@ -256,6 +257,6 @@ test "leaving a box aboard gives a drag's height and roof, just when it's too ta
   var session = Session(Plan { situation, picks })
   if not is_chosen { session.press(aboard) }
   items = session.tab.texts(css("#verdict li"))
-  expect items.count(it => it.contains(advice.replace("\u{a0}", " ")))
+  expect items.count(it => it.contains(as_read(advice)))
     == if situation.roof < height + 2 { 1 } else { 0 }
 }

@@ -1,4 +1,5 @@
 import test_tabs { BrowserTab, css, open_tab, role }
+import ./helpers { headline, low_garage, no_choices, said }
 
 with test_tabs
 
@@ -95,11 +96,7 @@ test "a link with a load of 1,250 lb or of 75 lb is refused" {
   expect tab.value("Vehicle") == if load == 1200 { "hatchback" } else { "wagon" }
 }
 
-const low_garage = "job=wagon.garage.84.nose_in.narrow.town.brake"
 const heavyweight = "job=pickup.street.84.clear.wide.town.flat"
-const no_choices = "rig=any.any.any.any.any"
-
-fn said(tab: BrowserTab, selector: Str) -> Text { tab.texts(css(selector)).join(" ") }
 
 test "after a refused link, the sheet is that of The low garage, and closing it stays there" {
   query = each(
@@ -119,7 +116,7 @@ test "after a refused link, the sheet is that of The low garage, and closing it 
 
   tab.click("Close")
   expect tab.attribute(role(:button, "The low garage"), "aria-pressed") == "true"
-  expect said(tab, "#verdict h2") == "4 rigs can do this job" and tab.count(role(:alert)) == 0
+  expect headline(tab) == "4 rigs can do this job" and tab.count(role(:alert)) == 0
 }
 
 fn lesson_on_screen(tab: BrowserTab) -> List<Text> {
@@ -164,7 +161,7 @@ test "whatever the link, a sheet is for what's on the screen, and closing it cha
 
 test "a link to the sheet of a rig that doesn't work says so, until her next step" {
   tab = open_tab("/?{heavyweight}&{no_choices}&sheet=terrier.rear.without.without.without")
-  expect said(tab, "#verdict h2") == "9 rigs can do this job" and tab.count(css(".sheet")) == 0
+  expect headline(tab) == "9 rigs can do this job" and tab.count(css(".sheet")) == 0
   expect said(tab, ".alert")
     == "There's no sheet, because the Terrier, rear end first, doesn't work here."
   tab.click("Teaching sheet")
@@ -175,12 +172,12 @@ test "a link to the sheet of a rig that doesn't work says so, until her next ste
 
 test "a link to the sheet of a truck that's out says so, and no sheet opens when it comes back" {
   tab = open_tab("/?{low_garage}&out=terrier&{no_choices}&sheet=terrier.rear.heavy.without.without")
-  expect tab.is_checked("Terrier") and said(tab, "#verdict h2") == "2 rigs can do this job"
+  expect tab.is_checked("Terrier") and headline(tab) == "2 rigs can do this job"
   expect tab.count(css(".sheet")) == 0
   expect said(tab, ".alert")
     == "There's no sheet, because the Terrier, rear end first, heavy dollies, doesn't work here."
   tab.click("Terrier")
-  expect said(tab, "#verdict h2") == "4 rigs can do this job"
+  expect headline(tab) == "4 rigs can do this job"
   expect tab.count(css(".sheet, .alert")) == 0
 }
 

@@ -1,6 +1,9 @@
 // Whole lessons about cargo, with figures that were worked out by hand.
 import test_tabs { BrowserTab, css, open_tab }
-import ./readback { figures }
+import ./helpers {
+  caption, chosen, figures, headline, is_blocked, open_with, rows, rules_cited, said, set_load,
+  terrier_choices, weights,
+}
 import ./towing/puzzles { Puzzle }
 
 with test_tabs
@@ -8,75 +11,38 @@ with test_tabs
 const aboard = "Leave it aboard"
 const unload = "Unload it first"
 
-const terrier: List<Text> = [
-  "Terrier garage wrecker",
-  "Rear end",
-  "Heavy dollies",
-  "No skates",
-  "No winching",
-]
-
-fn open_with(buttons: [Text]) -> BrowserTab {
-  tab = open_tab("/")
-  for button in buttons { tab.click(button) }
-  tab
-}
-
-fn load(tab: BrowserTab, pounds: Int, place: Str) {
-  tab.type("Load's place", place)
-  tab.type("Load in pounds", "{pounds}")
-}
-
-fn said(tab: BrowserTab, selector: Str) -> Text { tab.texts(css(selector)).join(" ") }
-
-fn chosen(tab: BrowserTab) -> List<Text> { tab.texts(css(".option[aria-pressed=true] b")) }
-
-fn is_blocked(tab: BrowserTab, option: Text) -> Bool {
-  tab.texts(css(".option.blocked b")).has(option)
-}
-
-fn weights(tab: BrowserTab) -> List<Int> { figures(tab, ".on-road .weight") }
-
-fn rules_cited(tab: BrowserTab) -> List<Int> { figures(tab, ".reasons small") }
-
-// Each row of the table, as its rig's name, its time and its headroom.
-fn rows(tab: BrowserTab) -> List<Text> {
-  cells = tab.texts(css(".rig-list td:not(:last-child)"))
-  cells.chunks(5).map(row => "{row[0]} | {row[1]} | {row[3]}")
-}
-
 const by_the_situation = "The situation rules it out, whatever else you choose"
 
 test "50 lb more in the trunk is too much for the Terrier, until it's unloaded" {
-  tab = open_with(terrier + [aboard])
-  load(tab, 700, "trunk")
-  expect said(tab, "#verdict h2") == "This rig works"
+  tab = open_with(terrier_choices + [aboard])
+  set_load(tab, 700, "trunk")
+  expect headline(tab) == "This rig works"
   expect figures(tab, ".wheels .sum") == [1502, 7298, 2360, 11_160]
 
-  load(tab, 750, "trunk")
-  expect chosen(tab) == terrier + [aboard]
+  set_load(tab, 750, "trunk")
+  expect chosen(tab) == terrier_choices + [aboard]
   expect rules_cited(tab).has(15) and weights(tab)[0] == 1471
   expect tab.texts(css(".notes .problem b")) == ["Keep weight on the steering."]
 
   tab.click(unload)
-  expect said(tab, "#verdict h2") == "This rig works" and weights(tab) == [1939, 6911, 2360]
+  expect headline(tab) == "This rig works" and weights(tab) == [1939, 6911, 2360]
   expect said(tab, "#verdict p")
     == "Terrier, rear end first, heavy dollies, cargo unloaded. It takes 32 minutes."
 
-  load(tab, 0, "trunk")
-  expect chosen(tab) == terrier + [unload]
+  set_load(tab, 0, "trunk")
+  expect chosen(tab) == terrier_choices + [unload]
   expect tab.texts(css(".blocked[aria-pressed=true] b")) == [unload] and rules_cited(tab) == [20]
   tab.click("Switch to “{aboard}”")
-  expect chosen(tab) == terrier + [aboard]
+  expect chosen(tab) == terrier_choices + [aboard]
 }
 
 test "600 lb on the hitch lightens the wagon's front enough for light dollies" {
   tab = open_tab("/")
   expect is_blocked(tab, "Light dollies")
-  load(tab, 600, "hitch")
-  expect said(tab, "#verdict h2") == "7 rigs can do this job"
+  set_load(tab, 600, "hitch")
+  expect headline(tab) == "7 rigs can do this job"
   expect not is_blocked(tab, "Light dollies")
-  expect said(tab, ".option[aria-label='Rear end'] small") == "2,523 lb on this axle, laden"
+  expect caption(tab, "Rear end") == "2,523 lb on this axle, laden"
   expect said(tab, "#verdict p")
     == "The quickest is drawn: Mule, rear end first, light dollies, rear skates, short drag out, "
       + "cargo aboard. It takes 28 minutes."
@@ -85,7 +51,7 @@ test "600 lb on the hitch lightens the wagon's front enough for light dollies" {
   for option in ["Terrier garage wrecker", aboard] { tab.click(option) }
   expect tab.texts(css("#verdict h3")) == ["Because you chose “Terrier garage wrecker”"]
   tab.click(unload)
-  expect said(tab, ".option[aria-label='Rear end'] small") == "1,700 lb on this axle, unloaded"
+  expect caption(tab, "Rear end") == "1,700 lb on this axle, unloaded"
 }
 
 test "a taller box leaves a drag, and then only unloading" {
@@ -103,7 +69,7 @@ test "a taller box leaves a drag, and then only unloading" {
 
   height = each("16", "24")
   tab.type("Roof box in inches", height)
-  expect said(tab, "#verdict h2") == "4 rigs can do this job"
+  expect headline(tab) == "4 rigs can do this job"
   tab.click(aboard)
   expect tab.texts(css("#verdict h3")) == [by_the_situation]
   expect tab.value("Roof box in inches") == height
@@ -115,7 +81,7 @@ test "a box that's too tall for a drag gives the roof that a drag needs, and tha
 
   // She presses it once it's ruled out, or else has chosen it, and sees it turn red.
   is_chosen = each(false, true)
-  tab = open_with(if is_chosen { terrier + [aboard] } else { [] })
+  tab = open_with(if is_chosen { terrier_choices + [aboard] } else { [] })
   tab.type("Roof box in inches", "{box}")
   if not is_chosen { tab.click(aboard) }
   advice = "the wagon, dragged on its skates, stands {height} and needs a roof of {roof}. Rule 4"
@@ -165,7 +131,7 @@ test "a box that's too tall for a drag is given, even if the load would rule it 
 
 test "450 lb on the hitch lets the Terrier lift the minivan's front, and 400 doesn't" {
   tab = open_with(["Light steering"])
-  load(tab, 400, "hitch")
+  set_load(tab, 400, "hitch")
   for option in ["Front end", aboard, "Terrier garage wrecker"] { tab.click(option) }
   expect weights(tab)[0] == 1492
 
@@ -175,17 +141,17 @@ test "450 lb on the hitch lets the Terrier lift the minivan's front, and 400 doe
   expect rules_cited(tab) == [15, 15]
 
   tab.click("Clear choices")
-  load(tab, 450, "hitch")
+  set_load(tab, 450, "hitch")
   expect rows(tab)[0].starts_with("Terrier, front end first, cargo aboard | 6 min")
   expect weights(tab) == [1502, 7298, 2600]
 }
 
 test "down a bank, the winch bears the load even if it's to be unloaded" {
   tab = open_with(["Over the edge"])
-  load(tab, 100, "trunk")
+  set_load(tab, 100, "trunk")
   expect not is_blocked(tab, "Terrier garage wrecker")
 
-  load(tab, 150, "trunk")
+  set_load(tab, 150, "trunk")
   for option in [each(aboard, unload), "Terrier garage wrecker"] { tab.click(option) }
   expect tab.texts(css("#verdict h3")) == [by_the_situation] and rules_cited(tab) == [7]
   expect said(tab, "#verdict li").contains("a pull of 3,550 lb")
@@ -193,12 +159,12 @@ test "down a bank, the winch bears the load even if it's to be unloaded" {
 
 test "rigs that differ only in unloading are compared, even once the cargo has gone" {
   tab = open_tab("/")
-  load(tab, 50, "cabin")
+  set_load(tab, 50, "cabin")
   name = "Terrier, rear end first, heavy dollies"
   for handling in ["aboard", "unloaded"] { tab.click("Compare {name}, cargo {handling}") }
   expect tab.texts(css(".rival mark")) == [aboard, unload]
 
-  load(tab, 0, "cabin")
+  set_load(tab, 0, "cabin")
   expect tab.texts(css(".objections"))
     == ["This no longer works. The wagon has no cargo, so there's nothing to unload."]
   tab.click("Remove {name}, cargo unloaded")
@@ -211,7 +177,7 @@ test "the weekend load goes quickest on the Camel, and on the Terrier only if it
     == "A front-wheel-drive minivan sits nose-in under a garage roof of 8 ft with a dead engine. "
       + "It weighs 4,550 lb empty, the lane is narrow, and the shop is across town. "
       + "It carries 600 lb in the trunk and a roof box 10 in tall."
-  expect said(tab, "#verdict h2") == "7 rigs can do this job"
+  expect headline(tab) == "7 rigs can do this job"
   expect rows(tab)[0] == "Camel, rear end first, short drag out, cargo aboard | 26 min | 16 in"
   expect weights(tab) == [6904, 10_846]
   tab.click("Teaching sheet")

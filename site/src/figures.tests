@@ -1,6 +1,7 @@
 // A line can break at a plain space, so a figure needs no-break spaces. `has_text` tells the two
 // apart, and `texts` doesn't.
 import test_tabs { BrowserTab, css, open_tab, role }
+import ./helpers { said }
 import ./towing/puzzles { Puzzle }
 
 with test_tabs
@@ -19,7 +20,7 @@ fn is_number(word: Str) -> Bool { word.replace(",", "").to_int() is not none }
 
 // Finds each gap inside a figure, wherever on the page it is, and expects that it can't break.
 fn expect_whole_figures(tab: BrowserTab) {
-  words = tab.texts(css("body")).join(" ").words().list()
+  words = said(tab, "body").words().list()
   var gaps = Set<Text>()
   for i in 1..words.size {
     (left, right) = (words[i - 1], words[i].replace(".", "").replace(",", "").replace(")", ""))

@@ -1,5 +1,6 @@
 // Reads the whole page back, and compares it with what the proved functions say of a plan.
 import test_tabs { BrowserTab, css }
+import ./helpers { as_read, chosen, figures, headline, trucks_listed }
 import ./link { Link }
 import ./towing/blame
 import ./towing/headroom { spare_height }
@@ -18,15 +19,6 @@ import ./words/units { clearance, pounds }
 pub fn address_of(plan: Plan) -> Text {
   Link { job, cargo, out, rig, compare } = Link.of(plan)
   "/?job={job}&cargo={cargo}&out={out}&rig={rig}&compare={compare}"
-}
-
-// As `texts` gives it, with plain spaces for no-break ones.
-fn as_read(text: Str) -> Text { text.replace("\u{a0}", " ") }
-
-// The whole numbers in these elements, in the order in which they're read.
-pub fn figures(tab: BrowserTab, selector: Str) -> List<Int> {
-  text = tab.texts(css(selector)).join(" ").replace(",", "").replace("%", "")
-  text.words().list().filter_map(word => word.to_int())
 }
 
 fn axle_weights(situation: Situation, rig: Rig) -> List<Int> {
@@ -153,8 +145,6 @@ pub fn expect_page(tab: BrowserTab, plan: Plan, asked: Choice? = none) {
   }
 }
 
-fn headline(tab: BrowserTab) -> Text { tab.texts(css("#verdict h2")).join("") }
-
 fn named_in(sentence: Text) -> List<Choice> {
   all_options().filter(option => sentence.contains("“{name_of(option)}”"))
 }
@@ -163,7 +153,7 @@ fn expect_buttons(tab: BrowserTab, survey: Survey, picks: Picks) {
   options = all_options()
   blocked = options.filter(option => blame.is_blocked(survey, picks, option))
   expect tab.texts(css(".option b")) == options.map(name_of)
-  expect tab.texts(css(".option[aria-pressed=true] b")) == picks.choices().map(name_of)
+  expect chosen(tab) == picks.choices().map(name_of)
   expect tab.texts(css(".option.blocked b")) == blocked.map(name_of)
 
   captions = tab.texts(css(".option small"))
@@ -267,7 +257,7 @@ pub fn expect_lists(tab: BrowserTab, plan: Plan) {
   situation = plan.situation
   workable = Survey(situation).workable
   listed = workable[..min(10, workable.size)]
-  expect not situation.out.any(truck => tab.texts(css(".rig-name b")).has(truck.label))
+  expect not situation.out.any(truck => trucks_listed(tab).has(truck.label))
   expect tab.texts(css(".rig-list td:not(:last-child)")) == listed.flat_map(rig => [
     title_of(rig, situation.cargo),
     "{rig.minutes(situation.cargo)} min",

@@ -1,37 +1,17 @@
 // Whole lessons in which trucks are out on calls, with figures that were worked out by hand.
 import test_tabs { BrowserTab, css, open_tab, role }
-import ./readback { figures }
+import ./helpers { caption, chosen, headline, open_with, said, trucks_listed, weights }
 
 with test_tabs
 
-fn open_with(buttons: [Text]) -> BrowserTab {
-  tab = open_tab("/")
-  for button in buttons { tab.click(button) }
-  tab
-}
-
-fn said(tab: BrowserTab, selector: Str) -> Text { tab.texts(css(selector)).join(" ") }
-
-fn chosen(tab: BrowserTab) -> List<Text> { tab.texts(css(".option[aria-pressed=true] b")) }
-
-// Only an option that's greyed has one of these.
-fn excuse(tab: BrowserTab, option: Str) -> Text {
-  said(tab, ".option.blocked[aria-label='{option}'] small")
-}
-
-fn weights(tab: BrowserTab) -> List<Int> { figures(tab, ".on-road .weight") }
-
-// The truck in each row of the table.
-fn listed(tab: BrowserTab) -> List<Text> { tab.texts(css(".rig-name b")) }
-
 test "with the Mule out, the Ox takes the minivan, and then the pickup" {
   tab = open_with(["Light steering"])
-  expect said(tab, "#verdict h2") == "11 rigs can do this job"
+  expect headline(tab) == "11 rigs can do this job"
   tab.click("Mule")
-  expect excuse(tab, "Mule light wrecker") == "Out on a call"
+  expect caption(tab, "Mule light wrecker") == "Out on a call"
   expect said(tab, ".story").ends_with(" The Mule is out on a call.")
-  expect said(tab, "#verdict h2") == "7 rigs can do this job"
-  expect listed(tab).size == 7 and not listed(tab).has("Mule")
+  expect headline(tab) == "7 rigs can do this job"
+  expect trucks_listed(tab).size == 7 and not trucks_listed(tab).has("Mule")
   expect said(tab, "#verdict p")
     == "The quickest is drawn: Ox, front end first, short drag out. It takes 24 minutes."
   expect weights(tab) == [6857, 13_293, 2000]
@@ -41,21 +21,21 @@ test "with the Mule out, the Ox takes the minivan, and then the pickup" {
 
   tab.click("The heavyweight")
   expect said(tab, ".puzzles [aria-pressed=true]") == "The heavyweight" and tab.is_checked("Mule")
-  expect listed(tab) == List.filled(6, "Ox")
+  expect trucks_listed(tab) == List.filled(6, "Ox")
   expect said(tab, "#verdict p")
     == "The quickest is drawn: Ox, rear end first. It takes 14 minutes."
   expect weights(tab) == [6568, 14_132, 4500]
   tab.click("Mule")
-  expect said(tab, "#verdict h2") == "9 rigs can do this job"
+  expect headline(tab) == "9 rigs can do this job"
   expect said(tab, "#verdict p")
     == "The quickest is drawn: Mule, rear end first. It takes 8 minutes."
 }
 
 test "with the Terrier out, only the Mule and the Camel line up over the edge" {
   tab = open_with(["Over the edge"])
-  expect listed(tab).size == 5
+  expect trucks_listed(tab).size == 5
   tab.click("Terrier")
-  expect said(tab, "#verdict h2") == "3 rigs can do this job"
+  expect headline(tab) == "3 rigs can do this job"
   expect said(tab, "#verdict p")
     == "The quickest is drawn: Mule, rear end first, light dollies, short drag out. "
       + "It takes 25 minutes."
@@ -67,11 +47,11 @@ test "with the Terrier out, only the Mule and the Camel line up over the edge" {
 test "a tick is in the address, and Back undoes it" {
   tab = open_with(["The weekend load", "Terrier"])
   for each_tab in [tab, open_tab(tab.address())] {
-    expect each_tab.is_checked("Terrier") and listed(each_tab).size == 5
+    expect each_tab.is_checked("Terrier") and trucks_listed(each_tab).size == 5
   }
 
   tab.back()
-  expect not tab.is_checked("Terrier") and listed(tab).size == 7
+  expect not tab.is_checked("Terrier") and trucks_listed(tab).size == 7
 }
 
 test "an older link has every truck in, and one with a Yak out is refused whole" {
@@ -98,13 +78,13 @@ test "a truck that goes out stays chosen and compared, and says why it won't do"
   tab.visit("{tab.address()}&sheet=terrier.rear.heavy.without.without")
   expect tab.count(css(".sheet")) == 0
   tab.click("Terrier")
-  expect said(tab, "#verdict h2") == "Your choices leave 2 rigs"
+  expect headline(tab) == "Your choices leave 2 rigs"
 }
 
 test "an option that only the missing truck could use blames that, and others don't" {
   tab = open_with(["Terrier"])
-  expect excuse(tab, "No winching") == "Ruled out by the Terrier being out"
-  expect excuse(tab, "Light dollies") == "Ruled out by the weight"
+  expect caption(tab, "No winching") == "Ruled out by the Terrier being out"
+  expect caption(tab, "Light dollies") == "Ruled out by the weight"
   tab.click("No winching")
   expect tab.texts(css("#verdict li")) == [
     "Mule light wrecker? The Mule stands 7 ft 8 in, so it needs a roof of 7 ft 10 in. "
@@ -115,15 +95,15 @@ test "an option that only the missing truck could use blames that, and others do
 
 test "with every truck out, the page doesn't say that the job is beyond the fleet, unless it is" {
   tab = open_with(["The heavyweight", "Terrier", "Mule", "Ox", "Camel"])
-  expect said(tab, "#verdict h2") == "No truck that's in can do the job"
+  expect headline(tab) == "No truck that's in can do the job"
   expect said(tab, "#verdict li") == "The Terrier, Mule, Ox and Camel are out on calls. Rule 21"
   expect said(tab, "#verdict p")
     .starts_with("The right answer is to wait for a truck, or call for help. The drawing")
   expect tab.texts(css(".option.blocked small"))[..4] == List.filled(4, "Out on a call")
-  expect listed(tab) == [] and tab.count(css("#verdict button, .invitation button")) == 0
+  expect trucks_listed(tab) == [] and tab.count(css("#verdict button, .invitation button")) == 0
 
   tab.click("Front wheel off")
-  expect said(tab, "#verdict h2") == "No rig in this fleet can do the job"
+  expect headline(tab) == "No rig in this fleet can do the job"
   expect said(tab, "#verdict p").starts_with("The right answer is to call for help. The drawing")
 }
 
@@ -131,10 +111,10 @@ test "a sheet keeps its note when trucks go out, and says of each just that it's
   tab = open_with(["Teaching sheet"])
   tab.type("Trainer's note", "Use the heavy dollies.")
   tab.click("Close")
-  expect excuse(tab, "Ox heavy wrecker") == "Ruled out by the narrow lane"
+  expect caption(tab, "Ox heavy wrecker") == "Ruled out by the narrow lane"
   for truck in ["Mule", "Ox"] { tab.click(truck) }
-  expect said(tab, "#verdict h2") == "3 rigs can do this job"
-  expect excuse(tab, "Ox heavy wrecker") == "Out on a call"
+  expect headline(tab) == "3 rigs can do this job"
+  expect caption(tab, "Ox heavy wrecker") == "Out on a call"
   tab.click("Ox heavy wrecker")
   expect said(tab, "#verdict li") == "The Mule and Ox are out on calls. Rule 21"
 
@@ -158,7 +138,7 @@ test "the roof that a drag needs is given even when the box leaves no rig at all
   // The Terrier can take this minivan only with the load aboard, to lighten its front.
   job = "minivan.garage.88.nose_out.narrow.town&cargo=450.hitch.24&out=mule.ox.camel"
   tab = open_tab("/?job={job}&rig=any.any.any.any.any.aboard")
-  expect said(tab, "#verdict h2") == "No truck that's in can do the job"
+  expect headline(tab) == "No truck that's in can do the job"
   expect said(tab, "#verdict ul").contains("wheels, stands 7 ft 10 in and needs a roof of 8 ft.")
   tab.type("Roof height in inches", "96")
   expect said(tab, "#verdict p").contains("Terrier, front end first, short drag out, cargo aboard.")

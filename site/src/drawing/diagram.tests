@@ -1,4 +1,5 @@
 import test_tabs { BrowserTab, css, open_tab }
+import ../helpers { low_garage, no_choices }
 
 with test_tabs
 
@@ -51,10 +52,8 @@ test "the pictures put things where the figures say that they are" {
   expect (tab.bounding_box(css(".at-scene .gap")).height / inch - 3.0).abs() < 0.25
 }
 
-const low_garage = "/?job=wagon.garage.84.nose_in.narrow.town.brake&rig=any.any.any.any.any"
-
 test "the notes say what cargo does to the axles and the headroom" {
-  tab = open_tab("{low_garage}&cargo=600.hitch.10")
+  tab = open_tab("/?{low_garage}&{no_choices}&cargo=600.hitch.10")
   expect tab.texts(css(".at-scene li"))
     .has("The box adds 10 in. It makes the wagon 6 ft 4 in tall.")
   expect tab.texts(css(".on-road li")).has(

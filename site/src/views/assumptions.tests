@@ -1,5 +1,5 @@
 import test_tabs { BrowserTab, css, open_tab, role }
-import ../readback { figures }
+import ../helpers { figures }
 import ../towing/cargo { Cargo }
 import ../towing/headroom { spare_height }
 import ../towing/picks { Slot }

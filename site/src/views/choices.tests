@@ -1,16 +1,11 @@
 import test_tabs { BrowserTab, css, open_tab }
+import ../helpers { caption, chosen, terrier_choices }
 import ../towing/situation { Fault }
 import ../towing/vehicles { Vehicle }
 
 with test_tabs
 
 fn available(tab: BrowserTab) -> List<Text> { tab.texts(css(".option:not(.blocked) b")) }
-
-fn chosen(tab: BrowserTab) -> List<Text> { tab.texts(css(".option[aria-pressed=true] b")) }
-
-fn caption(tab: BrowserTab, option: Str) -> Text {
-  tab.texts(css(".option[aria-label='{option}'] small")).join("")
-}
 
 test "each choice narrows the others, and a second press takes it back" {
   tab = open_tab("/")
@@ -43,24 +38,17 @@ test "a blocked option names what's responsible, and can't be chosen" {
 
 test "no change of situation swaps the equipment" {
   tab = open_tab("/")
-  rig: List<Text> = [
-    "Terrier garage wrecker",
-    "Rear end",
-    "Heavy dollies",
-    "No skates",
-    "No winching",
-  ]
-  for option in rig { tab.click(option) }
+  for option in terrier_choices { tab.click(option) }
   tab.type("Roof height in inches", "81")
   expect tab.texts(css(".blocked[aria-pressed=true] b")) == ["No skates", "No winching"]
   for (field, setting) in [("Vehicle", "pickup"), ("Where", "bank"), ("Trip", "highway")] {
     tab.type(field, setting)
-    expect chosen(tab) == rig
+    expect chosen(tab) == terrier_choices
   }
 
   for button in ["Front wheel off", "The wrong end", "The low garage"] {
     tab.click(button)
-    expect chosen(tab) == rig
+    expect chosen(tab) == terrier_choices
   }
 
   expect tab.count(css(".blocked[aria-pressed=true]")) == 0

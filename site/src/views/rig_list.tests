@@ -1,4 +1,5 @@
 import test_tabs { css, open_tab }
+import ../helpers { chosen, trucks_listed }
 
 with test_tabs
 
@@ -12,7 +13,7 @@ test "the table has every workable rig with its figures, quickest first" {
       "Mule, rear end first, heavy dollies, rear skates, short drag out | 32 min | 79% | 17 in | 13,860 lb",
     ]
   tab.click("Whole rig")
-  expect tab.texts(css(".rig-name b")) == ["Terrier", "Terrier", "Mule", "Camel"]
+  expect trucks_listed(tab) == ["Terrier", "Terrier", "Mule", "Camel"]
 }
 
 test "the table can follow her choices, down to none" {
@@ -20,7 +21,7 @@ test "the table can follow her choices, down to none" {
   tab.click("Mule light wrecker")
   expect tab.count(css(".rig-name")) == 4
   tab.click("Only those with my choices")
-  expect tab.texts(css(".rig-name b")) == ["Mule"]
+  expect trucks_listed(tab) == ["Mule"]
   tab.type("Trip", "highway")
   expect tab.is_visible("No workable rig has all of your choices.")
 }
@@ -29,7 +30,7 @@ test "choosing a row makes all six choices" {
   tab = open_tab("/")
   tab.click("Camel flatbed")
   tab.click("Choose Terrier, rear end first, heavy dollies")
-  expect tab.texts(css(".option[aria-pressed=true] b")) == [
+  expect chosen(tab) == [
     "Terrier garage wrecker",
     "Rear end",
     "Heavy dollies",

@@ -1,4 +1,5 @@
 import test_tabs { css, open_tab }
+import ../helpers { chosen }
 import ../readback { address_of }
 import ../towing/picks { Picks }
 import ../towing/plan { Plan }
@@ -44,7 +45,7 @@ test "a compared rig gets its own sheet, and closing that changes nothing" {
   expect tab.texts(css(".sheet .weight")) == ["6,754 lb", "9,746 lb"]
   if each(true, false) { tab.back() } else { tab.click("Close") }
   expect tab.count(css(".sheet")) == 0 and tab.count(css(".rival")) == 3
-  expect tab.texts(css(".option[aria-pressed=true] b")) == ["No winching"]
+  expect chosen(tab) == ["No winching"]
 }
 
 test "a note outlasts a stray Escape" {

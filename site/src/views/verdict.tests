@@ -1,10 +1,7 @@
 import test_tabs { BrowserTab, css, open_tab }
+import ../helpers { chosen, headline }
 
 with test_tabs
-
-fn headline(tab: BrowserTab) -> Text { tab.texts(css("#verdict h2")).join("") }
-
-fn chosen(tab: BrowserTab) -> List<Text> { tab.texts(css(".option[aria-pressed=true] b")) }
 
 test "the headline counts the rigs that are left" {
   tab = open_tab("/")

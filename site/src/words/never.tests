@@ -1,37 +1,42 @@
+import ../helpers { as_read }
 import ../towing/cargo { Cargo }
 import ../towing/puzzles { Puzzle }
 import ../towing/situation { Fault }
 import ../towing/vehicles { Vehicle }
 
-fn as_read(option: Choice, situation: Situation) -> Text {
-  why_never(option, Survey(situation)).replace("\u{a0}", " ")
+fn never_answer(option: Choice, situation: Situation) -> Text {
+  as_read(why_never(option, Survey(situation)))
 }
 
 test "a truck that's stopped at just one end, or just with dollies, is said to be" {
   minivan = Situation { vehicle: :minivan, place: :garage, roof: 88, facing: :nose_out }
-  expect as_read(:winching(:without), minivan)
+  expect never_answer(:winching(:without), minivan)
     == "The steering would be too light on the Terrier lifting the front (rule 15). "
       + "Inside, the roof is too low for the Mule, Ox or Camel (rule 4). "
       + "Only its front is in reach, until a turn swaps the ends (rule 1)."
 
   // Lifted by its front, the minivan stands 79 in, or 80 on light dollies and 81 on heavy ones.
-  expect as_read(:winching(:deck), Situation { ..minivan, roof: 82 }).starts_with(
+  expect never_answer(:winching(:deck), Situation { ..minivan, roof: 82 }).starts_with(
     "Inside, the roof is too low for the Mule, Ox or Camel, or the Terrier lifting the front with "
       + "heavy dollies, or lifting the rear (rule 4)."
   )
 }
 
 test "a truck that's too light for either end isn't said to be for just one" {
-  expect as_read(:truck(:terrier), Situation { vehicle: :electric })
+  expect never_answer(:truck(:terrier), Situation { vehicle: :electric })
     == "The steering would be too light on the Terrier (rule 15)."
 }
 
 test "each end that can't be lifted gets its own reason" {
   flat = Situation { vehicle: :hatchback, faults: Set.of([Fault.flat]), trip: :highway }
-  said = as_read(:truck(:mule), flat)
-  expect said.contains("A front lift without dollies would trail damaged wheels (rule 17).")
-  expect said.contains("A rear lift without dollies would roll driven wheels (rule 16).")
-  expect as_read(:dollies(:light), Situation { vehicle: :wagon, facing: :nose_in, room: :narrow })
+  answer = never_answer(:truck(:mule), flat)
+  expect answer.contains("A front lift without dollies would trail damaged wheels (rule 17).")
+  expect answer.contains("A rear lift without dollies would roll driven wheels (rule 16).")
+  expect never_answer(:dollies(:light), Situation {
+    vehicle: :wagon,
+    facing: :nose_in,
+    room: :narrow,
+  })
     == "It's too heavy for light dollies under the front (rule 18). "
       + "Only its rear is in reach, until a turn swaps the ends (rule 1). "
       + "The lane leaves no room to turn (rule 5). Dollies can't go on the Camel's deck (rule 11)."
@@ -39,8 +44,8 @@ test "each end that can't be lifted gets its own reason" {
 
 test "skates are refused for a wheel that's free, or for want of winching" {
   parked = Situation { vehicle: :hatchback, faults: Set.of([Fault.park]) }
-  expect as_read(:skates(:both), parked) == "A free wheel would roll off its skate (rule 9)."
-  expect as_read(:skates(:front), Situation { ..parked, vehicle: :wagon })
+  expect never_answer(:skates(:both), parked) == "A free wheel would roll off its skate (rule 9)."
+  expect never_answer(:skates(:front), Situation { ..parked, vehicle: :wagon })
     == "Winching it takes four skates (rule 8). Skates are no use without winching (rule 9)."
 }
 
@@ -73,20 +78,20 @@ test "a sentence about trucks names just those that its rule is the chief one fo
 fn carrying(puzzle: Puzzle, cargo: Cargo) -> Situation { Situation { ..puzzle.situation(), cargo } }
 
 test "a box is blamed, by its height, for just what would fit without it" {
-  expect as_read(:handling(:aboard), carrying(:garage, Cargo { box: 16 }))
+  expect never_answer(:handling(:aboard), carrying(:garage, Cargo { box: 16 }))
     == "Inside, the roof is too low for the Mule, Ox or Camel; with the box it stands 6 ft 10 in, "
       + "too tall to load inside, or to drag out on skates (rule 4). "
       + "Winching it takes rear skates (rule 8)."
-  expect as_read(:handling(:aboard), carrying(:garage, Cargo { box: 17 }))
+  expect never_answer(:handling(:aboard), carrying(:garage, Cargo { box: 17 }))
     .ends_with("it stands 6 ft 11 in, too tall even to drag out (rule 4).")
 }
 
 test "a load is blamed, by the laden weight, for just what would work without it" {
-  expect as_read(:truck(:terrier), carrying(:over_the_edge, Cargo { load: 150 }))
+  expect never_answer(:truck(:terrier), carrying(:over_the_edge, Cargo { load: 150 }))
     == "The load makes it 3,550 lb, so the bank is too hard a pull for the Terrier (rule 7)."
 
   cargo = Cargo { load: 1200, stowage: :trunk }
-  expect as_read(:handling(:aboard), Situation { vehicle: :pickup, room: :narrow, cargo })
+  expect never_answer(:handling(:aboard), Situation { vehicle: :pickup, room: :narrow, cargo })
     == "The Ox is too wide for the lane (rule 3). It's too heavy for the Terrier or Camel, or the "
       + "Mule lifting the front; the load makes its rear 4,300 lb, so it's too heavy for the Mule "
       + "lifting the rear (rule 14)."
@@ -95,14 +100,14 @@ test "a load is blamed, by the laden weight, for just what would work without it
 test "cargo goes unmentioned where an option fails without it" {
   // Aboard, this load and box would each stop the Terrier, but the highway does that anyway.
   laden = carrying(:garage, Cargo { load: 800, stowage: :trunk, box: 3 })
-  said = as_read(:truck(:terrier), Situation { ..laden, trip: :highway })
-  expect said == as_read(:truck(:terrier), Situation { ..laden.emptied(), trip: :highway })
+  answer = never_answer(:truck(:terrier), Situation { ..laden, trip: :highway })
+  expect answer == never_answer(:truck(:terrier), Situation { ..laden.emptied(), trip: :highway })
 }
 
 test "a rule that a load on the hitch gets past is said to hold only once that's unloaded" {
   cargo = Cargo { load: 450, stowage: :hitch }
   electric = Situation { vehicle: :electric, facing: :nose_in, room: :narrow, cargo }
-  expect as_read(:truck(:terrier), electric)
+  expect never_answer(:truck(:terrier), electric)
     == "The steering would be too light on the Terrier lifting the rear; unloaded, the steering "
       + "would be too light on the Terrier lifting the front (rule 15). "
       + "A front lift without dollies would roll driven wheels (rule 16). "

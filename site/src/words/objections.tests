@@ -1,3 +1,4 @@
+import ../helpers { as_read }
 import ../towing/cargo { Cargo }
 import ../towing/fleet { Skates }
 import ../towing/vehicles { Vehicle }
@@ -17,22 +18,22 @@ test "the skates that an objection asks for are the ones that the rules accept" 
   }
 }
 
-fn as_read(rule: Rule, situation: Situation, rig: Rig) -> Text {
-  objection(rule, situation, rig).replace("\u{a0}", " ")
+fn objection_to(rule: Rule, situation: Situation, rig: Rig) -> Text {
+  as_read(objection(rule, situation, rig))
 }
 
 test "an objection gives the figures" {
   minivan = Situation { vehicle: :minivan, place: :garage }
   rig = Rig { truck: :terrier, end: :rear, dollies: :light }
-  expect as_read(:headroom, minivan, rig)
+  expect objection_to(:headroom, minivan, rig)
     == "The raised minivan stands 7 ft 1 in until the dollies go on, so it needs a roof of 7 ft 3 in. This one is 7 ft."
-  expect as_read(:dolly_rating, minivan, rig)
+  expect objection_to(:dolly_rating, minivan, rig)
     == "The front axle weighs 2,550 lb, and light dollies are rated for 2,000 lb."
-  expect as_read(:steering_weight, minivan, Rig { ..rig, end: :front })
+  expect objection_to(:steering_weight, minivan, Rig { ..rig, end: :front })
     == "Hanging 2,550 lb behind the Terrier leaves its steering axle 46% of its weight, and it needs 50%."
-  expect as_read(:winch_rating, Situation { ..minivan, place: :bank }, rig)
+  expect objection_to(:winch_rating, Situation { ..minivan, place: :bank }, rig)
     == "The bank takes a pull of 4,550 lb, and the Terrier's winch is rated for 3,500 lb."
-  expect as_read(:lift_rating, Situation { vehicle: :pickup }, rig)
+  expect objection_to(:lift_rating, Situation { vehicle: :pickup }, rig)
     == "The Terrier would carry 3,100 lb, and is rated for 3,000 lb."
 }
 
@@ -40,15 +41,15 @@ test "an objection gives the laden figures, and says when cargo is the cause" {
   cargo = Cargo { load: 750, stowage: :trunk, box: 2 }
   wagon = Situation { vehicle: :wagon, place: :garage, cargo }
   rig = Rig { truck: :terrier, end: :rear, dollies: :light }
-  expect as_read(:steering_weight, wagon, rig)
+  expect objection_to(:steering_weight, wagon, rig)
     == "Because of the load, hanging 2,450 lb behind the Terrier leaves its steering axle 49% of its weight, and it needs 50%."
-  expect as_read(:headroom, wagon, rig)
+  expect objection_to(:headroom, wagon, rig)
     == "Because of the box, the raised wagon stands 6 ft 11 in until the dollies go on, so it needs a roof of 7 ft 1 in. This one is 7 ft."
-  expect as_read(:dolly_rating, wagon, Rig { ..rig, end: :front })
+  expect objection_to(:dolly_rating, wagon, Rig { ..rig, end: :front })
     == "Because of the load, the rear axle weighs 2,450 lb, and light dollies are rated for 2,000 lb."
-  expect as_read(:lift_rating, Situation { ..wagon, vehicle: :pickup }, rig)
+  expect objection_to(:lift_rating, Situation { ..wagon, vehicle: :pickup }, rig)
     == "With the load, the Terrier would carry 3,850 lb, and is rated for 3,000 lb."
-  expect as_read(
+  expect objection_to(
     :winch_rating,
     Situation { ..wagon, place: :bank },
     Rig { ..rig, handling: :unloaded },
@@ -56,8 +57,8 @@ test "an objection gives the laden figures, and says when cargo is the cause" {
     == "With the load, the bank takes a pull of 4,650 lb, and the Terrier's winch is rated for 3,500 lb. Cargo comes off only after the pull."
 
   // A load in the trunk doesn't bear on the front axle, and a box doesn't make a truck taller.
-  expect as_read(:dolly_rating, wagon, rig).starts_with("The front axle weighs 2,200 lb")
-  expect as_read(:headroom, wagon, Rig { ..rig, truck: :mule }).starts_with("The Mule stands")
+  expect objection_to(:dolly_rating, wagon, rig).starts_with("The front axle weighs 2,200 lb")
+  expect objection_to(:headroom, wagon, Rig { ..rig, truck: :mule }).starts_with("The Mule stands")
 }
 
 test "an objection blames cargo just when the empty vehicle would keep the rule" (
