@@ -1,5 +1,5 @@
 // Whole lessons about cargo, with figures that were worked out by hand.
-import test_tabs { BrowserTab, css, open_tab }
+import test_tabs { css, open_tab }
 import ./helpers {
   caption, chosen, figures, headline, is_blocked, open_with, rows, rules_cited, said, set_load,
   terrier_choices, weights,

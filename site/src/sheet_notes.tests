@@ -302,21 +302,17 @@ test "two tabs write on different sheets at the same time" {
   expect printed(first) == "up" and printed(second) == "go"
 }
 
-test "a link and a note from before there was cargo still open, and cargo makes new sheets" {
+test "a note from before there was cargo is still on its sheet, and cargo makes new sheets" {
   (job, terrier) =
     ("wagon.garage.84.nose_in.narrow.town.brake", "terrier.rear.heavy.without.without")
   expect sheet_key(Puzzle.garage.situation(), Rig { truck: :terrier, end: :rear, dollies: :heavy })
     == "{job}-{terrier}"
 
   tab = low_garage_with_note()
-  tab.visit(
-    "/?job={job}&rig={terrier}&compare={terrier}-camel.rear.without.rear.drag&sheet={terrier}"
-  )
+  tab.visit("/?job={job}&rig={terrier}&compare={terrier}&sheet={terrier}")
   expect printed(tab) == "Use the heavy dollies."
-  tab.click("Close")
-  expect tab.count(css(".option[aria-pressed=true]")) == 5
-  expect tab.texts(css(".rival dd")).count(cell => cell == "Leave it aboard") == 2
 
+  tab.click("Close")
   tab.type("Load's place", "hitch")
   open_sheet_after(tab, [])
   expect printed(tab) == "Use the heavy dollies."

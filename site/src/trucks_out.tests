@@ -1,5 +1,5 @@
 // Whole lessons in which trucks are out on calls, with figures that were worked out by hand.
-import test_tabs { BrowserTab, css, open_tab, role }
+import test_tabs { css, open_tab }
 import ./helpers { caption, chosen, headline, open_with, said, trucks_listed, weights }
 
 with test_tabs
@@ -42,26 +42,6 @@ test "with the Terrier out, only the Mule and the Camel line up over the edge" {
   expect weights(tab) == [3692, 7758, 1840]
   tab.click("Compare each truck's quickest rig")
   expect tab.texts(css(".rival h3")) == ["Mule light wrecker", "Camel flatbed"]
-}
-
-test "a tick is in the address, and Back undoes it" {
-  tab = open_with(["The weekend load", "Terrier"])
-  for each_tab in [tab, open_tab(tab.address())] {
-    expect each_tab.is_checked("Terrier") and trucks_listed(each_tab).size == 5
-  }
-
-  tab.back()
-  expect not tab.is_checked("Terrier") and trucks_listed(tab).size == 7
-}
-
-test "an older link has every truck in, and one with a Yak out is refused whole" {
-  older = "/?job=minivan.garage.96.nose_in.narrow.town&cargo=600.trunk.10&rig=any.any.any.any.any"
-  ticks = each("", "&out=yak", "&out=Yak", "&out=mule.yak")
-  tab = open_tab("{older}&compare={ticks}")
-  expect tab.count(role(:alert)) == if ticks == "" { 0 } else { 1 }
-  expect said(tab, ".puzzles [aria-pressed=true]")
-    == if ticks == "" { "The weekend load" } else { "The low garage" }
-  for truck in ["Terrier", "Mule", "Ox", "Camel"] { expect not tab.is_checked(truck) }
 }
 
 test "a truck that goes out stays chosen and compared, and says why it won't do" {

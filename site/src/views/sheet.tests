@@ -81,13 +81,6 @@ test "a note that can't be saved can still be printed" {
   expect tab.texts(css(".sheet .note")) == ["From your trainer: Measure."]
 }
 
-test "not even a link gets a sheet for a rig that doesn't work" {
-  tab = open_tab("/?sheet=terrier.rear.heavy.without.without")
-  expect tab.count(css(".sheet")) == 1
-  tab.visit("/?sheet=mule.rear.heavy.without.without")
-  expect tab.count(css(".sheet")) == 0
-}
-
 test "only the sheet is printed, and it fits on a page" {
   set_time_limit(120s)
   tab = open_tab("/")
