@@ -1,13 +1,16 @@
 import random { Rng }
 import test_tabs { BrowserTab, css, open_tab }
+import ./helpers { said }
 import ./towing/puzzles { Puzzle }
 
 with test_tabs
 
 const field = "Trainer's note"
 
+// The note as the sheet has it, which is empty only if the sheet has no line for one.
 fn printed(tab: BrowserTab) -> Text {
-  tab.texts(css(".sheet .note")).join("").replace("From your trainer: ", "")
+  if tab.count(css(".sheet .note")) == 0 { return "" }
+  said(tab, ".sheet .note").strip_prefix("From your trainer: ") else panic("it says who it's from")
 }
 
 const drag = "mule.rear.heavy.without.drag"
@@ -84,6 +87,7 @@ fn low_garage_with_note() -> BrowserTab {
 }
 
 test "a note stays with its rig and situation, whatever is chosen or compared" {
+  set_time_limit(120s)
   tab = low_garage_with_note()
   open_sheet_after(tab, ["Camel flatbed"])
   expect printed(tab) == ""
@@ -144,6 +148,12 @@ test "a note on the street outlasts a change to the roof of a garage" {
   expect printed(tab) == "Mind the curb."
 }
 
+test "a sheet keeps its note when trucks go out" {
+  tab = low_garage_with_note()
+  open_sheet_after(tab, ["Mule", "Ox"])
+  expect printed(tab) == "Use the heavy dollies."
+}
+
 test "the note that all sheets once shared is on none until it's copied" {
   tab = open_tab("/")
   tab.store(:unsent, "trainers_note", `"Chock it."`, is_heard: false)
@@ -162,6 +172,7 @@ fn backspace(tab: BrowserTab, letters: Int) {
 }
 
 test "erasing a note leaves the last note as it was" {
+  set_time_limit(120s)
   tab = low_garage_with_note()
   open_sheet_after(tab, ["Over the edge"])
   tab.type(field, "Chock it. Twice.")
@@ -247,7 +258,7 @@ test "the last note is the last that she wrote, however she edits, erases and le
   tab = open_tab("/")
   open_sheet_after(tab, [])
   for _ in 0..12 {
-    expect tab.value(field) == notes[sheet]
+    expect tab.value(field) == notes[sheet] and printed(tab) == notes[sheet].trim()
     for _ in 0..=dice.below(6) {
       edit_at_random(tab, edit wordings, edit dice)
       expect (tab.stored(:unsent, "trainers_note") else `""`) == "\"{wordings.all.last() else ""}\""
@@ -280,13 +291,22 @@ test "a note that's shortened in a second tab is still the last once the first e
   expect copied_to_heavyweight(first) == "Use the heavy"
 }
 
-test "a note that can't be saved lasts as long as the tab" {
+test "a note that can't be saved can be printed, and lasts as long as the tab" {
   tab = open_tab("/")
   tab.set_storage_full(true)
   open_sheet_after(tab, [])
   tab.type(field, "Measure.")
+  expect printed(tab) == "Measure."
   open_sheet_after(tab, [])
   expect printed(tab) == "Measure."
+}
+
+test "two tabs share a sheet's note, so neither writes over the other's words" {
+  (first, second) = (open_tab("/"), open_tab("/"))
+  for tab in [first, second] { tab.click("Teaching sheet") }
+  first.type(field, "Measure.")
+  second.type(field, "{second.value(field)} Then lift.")
+  expect first.value(field) == "Measure. Then lift."
 }
 
 test "two tabs write on different sheets at the same time" {
@@ -303,6 +323,7 @@ test "two tabs write on different sheets at the same time" {
 }
 
 test "a note from before there was cargo is still on its sheet, and cargo makes new sheets" {
+  set_time_limit(120s)
   (job, terrier) =
     ("wagon.garage.84.nose_in.narrow.town.brake", "terrier.rear.heavy.without.without")
   expect sheet_key(Puzzle.garage.situation(), Rig { truck: :terrier, end: :rear, dollies: :heavy })

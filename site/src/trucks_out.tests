@@ -87,10 +87,8 @@ test "with every truck out, the page doesn't say that the job is beyond the flee
   expect said(tab, "#verdict p").starts_with("The right answer is to call for help. The drawing")
 }
 
-test "a sheet keeps its note when trucks go out, and says of each just that it's out" {
-  tab = open_with(["Teaching sheet"])
-  tab.type("Trainer's note", "Use the heavy dollies.")
-  tab.click("Close")
+test "the page and the sheet say of each truck that's out just that it's out" {
+  tab = open_tab("/")
   expect caption(tab, "Ox heavy wrecker") == "Ruled out by the narrow lane"
   for truck in ["Mule", "Ox"] { tab.click(truck) }
   expect headline(tab) == "3 rigs can do this job"
@@ -100,7 +98,6 @@ test "a sheet keeps its note when trucks go out, and says of each just that it's
 
   for button in ["Back to my rig", "Teaching sheet"] { tab.click(button) }
   expect said(tab, ".sheet h2") == "The wagon and the Terrier garage wrecker"
-  expect said(tab, ".sheet .note") == "From your trainer: Use the heavy dollies."
   expect said(tab, ".sheet-story").ends_with("across town. The Mule and Ox are out on calls.")
   expect tab.texts(css(".others li"))[0] == "Mule light wrecker or Ox heavy wrecker? Out on a call."
   tab.click("Close")

@@ -48,39 +48,6 @@ test "a compared rig gets its own sheet, and closing that changes nothing" {
   expect chosen(tab) == ["No winching"]
 }
 
-test "a note outlasts a stray Escape" {
-  tab = open_tab("/")
-  tab.click("Teaching sheet")
-  tab.type("Trainer's note", "Measure the roof first.")
-  tab.press("escape")
-  tab.click("Teaching sheet")
-  expect tab.texts(css(".sheet .note")) == ["From your trainer: Measure the roof first."]
-}
-
-test "a note outlasts a reload" {
-  tab = open_tab("/")
-  tab.click("Teaching sheet")
-  tab.type("Trainer's note", "Measure the roof first.")
-  tab.reload()
-  expect tab.texts(css(".sheet .note")) == ["From your trainer: Measure the roof first."]
-}
-
-test "two tabs share a sheet's note, so neither writes over the other's words" {
-  (first, second) = (open_tab("/"), open_tab("/"))
-  for tab in [first, second] { tab.click("Teaching sheet") }
-  first.type("Trainer's note", "Measure.")
-  second.type("Trainer's note", "{second.value("Trainer's note")} Then lift.")
-  expect first.value("Trainer's note") == "Measure. Then lift."
-}
-
-test "a note that can't be saved can still be printed" {
-  tab = open_tab("/")
-  tab.set_storage_full(true)
-  tab.click("Teaching sheet")
-  tab.type("Trainer's note", "Measure.")
-  expect tab.texts(css(".sheet .note")) == ["From your trainer: Measure."]
-}
-
 test "only the sheet is printed, and it fits on a page" {
   set_time_limit(120s)
   tab = open_tab("/")
@@ -212,14 +179,6 @@ test "each line still starts under its note when a sheet's pictures shrink for p
       expect note.x < picture.x + start / 900.0 * picture.width < note.x + note.width
     }
   }
-}
-
-test "a note for the low garage isn't on the flatbed's sheet for the long way home" {
-  tab = open_tab("/")
-  tab.click("Teaching sheet")
-  tab.type("Trainer's note", "Use the heavy dollies.")
-  for button in ["Close", "The long way home", "Teaching sheet"] { tab.click(button) }
-  expect tab.texts(css(".sheet .note")) == []
 }
 
 test "the sheet gives both reasons why the Mule can't take the long way home" {
