@@ -1,8 +1,8 @@
 // Whole lessons about cargo, with figures that were worked out by hand.
 import test_tabs { css, open_tab }
 import ./helpers {
-  caption, chosen, figures, headline, is_blocked, open_with, rows, rules_cited, said, set_load,
-  terrier_choices, weights,
+  caption, chosen, figures, headline, is_blocked, no_choices, open_with, rows, rules_cited, said,
+  set_load, terrier_choices, weights,
 }
 import ./towing/puzzles { Puzzle }
 
@@ -129,6 +129,19 @@ test "a box that's too tall for a drag is given, even if the load would rule it 
   expect rows(tab).size == 2 and rows(tab).all(row => row.contains("cargo unloaded"))
 }
 
+test "the box has a line to itself, with no rule, after a reason that's about a drag" {
+  tab = open_tab(
+    "/?job=minivan.garage.84.nose_in.narrow.town.brake&cargo=0.cabin.24&out=terrier&{no_choices}"
+  )
+  tab.click(aboard)
+  expect tab.texts(css("#verdict li")) == [
+    "Rear skates + Short drag out? Because of the box, the minivan stands 7 ft 11 in, so it needs "
+      + "a roof of 8 ft 1 in. This one is 7 ft. Rule 4",
+    "The box is too tall even for a drag: the minivan, dragged on its skates, stands 7 ft 11 in "
+      + "and needs a roof of 8 ft 1 in.",
+  ]
+}
+
 test "450 lb on the hitch lets the Terrier lift the minivan's front, and 400 doesn't" {
   tab = open_with(["Light steering"])
   set_load(tab, 400, "hitch")
@@ -144,6 +157,24 @@ test "450 lb on the hitch lets the Terrier lift the minivan's front, and 400 doe
   set_load(tab, 450, "hitch")
   expect rows(tab)[0].starts_with("Terrier, front end first, cargo aboard | 6 min")
   expect weights(tab) == [1502, 7298, 2600]
+}
+
+test "100 lb in the trunk comes up the bank with the coupe, and leaves its front axle alone" {
+  tab = open_with(["Over the edge"])
+  set_load(tab, 100, "trunk")
+  expect headline(tab) == "10 rigs can do this job"
+  expect said(tab, "#verdict p")
+    == "The quickest is drawn: Terrier, rear end first, light dollies, short drag out, cargo aboard. "
+      + "It takes 23 minutes."
+  expect weights(tab) == [1908, 6242, 1840]
+  shown = tab.texts(css(".notes li"))
+  expect shown.has("The load comes too. The winch bears all 3,500 lb.")
+  expect shown.has(
+    "100 lb in the trunk. The front axle stays at 1,750 lb, and the rear rises to 1,750 lb."
+  )
+  expect shown.has(
+    "The dollies do the rolling. The front wheels aren't fit to trail, so they ride still."
+  )
 }
 
 test "down a bank, the winch bears the load even if it's to be unloaded" {

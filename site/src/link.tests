@@ -178,6 +178,18 @@ test "a link to the sheet of a rig that doesn't work says so, until her next ste
   expect tab.count(css(".sheet, .alert")) == 0
 }
 
+test "the message about a link's sheet stays while she asks why not, and goes when she chooses" {
+  tab = open_tab("/?{heavyweight}&{no_choices}&sheet=terrier.rear.without.without.without")
+  message = "There's no sheet, because the Terrier, rear end first, doesn't work here."
+  expect said(tab, ".alert") == message
+  tab.click("Camel flatbed")
+  expect headline(tab) == "Why not “Camel flatbed”?" and said(tab, ".alert") == message
+  tab.click("Back to my rig")
+  expect said(tab, ".alert") == message
+  tab.click("Mule light wrecker")
+  expect chosen(tab) == ["Mule light wrecker"] and tab.count(css(".alert")) == 0
+}
+
 test "a link to the sheet of a truck that's out says so, and no sheet opens when it comes back" {
   tab = open_tab("/?{low_garage}&out=terrier&{no_choices}&sheet=terrier.rear.heavy.without.without")
   expect tab.is_checked("Terrier") and headline(tab) == "2 rigs can do this job"

@@ -1,6 +1,6 @@
 import random { Rng }
 import test_tabs { BrowserTab, css, open_tab }
-import ./helpers { said }
+import ./helpers { open_with, said }
 import ./towing/puzzles { Puzzle }
 
 with test_tabs
@@ -203,6 +203,18 @@ test "a note that she shortened is still the last once it's erased" {
   open_sheet_after(tab, [])
   if each(true, false) { backspace(tab, tab.value(field).size) } else { tab.type(field, "") }
   expect copied_to_heavyweight(tab) == "Use the heavy dollies."
+}
+
+test "a note that she shortened before a reload is still the last once it's erased" {
+  set_time_limit(120s)
+  tab = open_with(["Teaching sheet"])
+  tab.type(field, "Go slow now")
+  backspace(tab, " now".size)
+  tab.reload()
+  expect printed(tab) == "Go slow"
+  if each(true, false) { backspace(tab, tab.value(field).size) } else { tab.type(field, "") }
+  tab.click(copy_button)
+  expect printed(tab) == "Go slow"
 }
 
 test "shorter words that she pasted over a note are still the last once they're erased" {

@@ -1,6 +1,6 @@
 // Whole lessons in which trucks are out on calls, with figures that were worked out by hand.
 import test_tabs { css, open_tab }
-import ./helpers { caption, chosen, headline, open_with, said, trucks_listed, weights }
+import ./helpers { caption, chosen, headline, open_with, rules_cited, said, trucks_listed, weights }
 
 with test_tabs
 
@@ -71,6 +71,22 @@ test "an option that only the missing truck could use blames that, and others do
       + "This one is 7 ft. Rule 4",
     "Terrier garage wrecker? The Terrier is out on a call. Rule 21",
   ]
+}
+
+test "being out is a truck's one reason, though the diagram marks what else would go wrong" {
+  tab = open_with(["Ox", "Ox heavy wrecker"])
+  expect tab.texts(css("#verdict li")) == ["The Ox is out on a call. Rule 21"]
+  expect tab.texts(css(".notes .problem"))
+    == ["Fit the lane. The Ox is too wide for the lane. The Ox is out on a call."]
+}
+
+test "with the one truck that could do the job out, no other caption singles out a cause" {
+  tab = open_with(["The long way home", "Camel"])
+  expect headline(tab) == "No truck that's in can do the job"
+  expect tab.texts(css("#verdict li"))[0] == "Camel flatbed? The Camel is out on a call. Rule 21"
+  expect rules_cited(tab) == [21, 19, 16]
+  expect caption(tab, "Camel flatbed") == "Out on a call"
+  expect tab.texts(css(".option small")).count(it => it == "Ruled out by the whole situation") == 18
 }
 
 test "with every truck out, the page doesn't say that the job is beyond the fleet, unless it is" {

@@ -1,5 +1,5 @@
 import test_tabs { BrowserTab, css, open_tab }
-import ../helpers { low_garage, no_choices }
+import ../helpers { headline, low_garage, no_choices, open_with, said }
 
 with test_tabs
 
@@ -25,6 +25,20 @@ test "the notes explain a drag and a flatbed" {
     "The Camel waits outside.", "A short drag.", "Rear skates.", "17 in of headroom.",
     "Steering gains 354 lb.", "All 3,900 lb ride on deck.", "The drive axle gains 3,546 lb.",
   ]
+}
+
+test "the notes explain a turn, and wheels that trail" {
+  tab = open_with(["The wrong end", "Drag and turn"])
+  expect headline(tab) == "Your choices leave 4 rigs"
+  expect said(tab, "#verdict p")
+    == "The quickest is drawn: Terrier, front end first, front skates, drag and turn. "
+      + "It takes 27 minutes."
+  shown = tab.texts(css(".notes li"))
+  expect shown.has(
+    "A drag and a turn. The hatchback is pulled out and steered around, until its front faces the "
+      + "truck."
+  )
+  expect shown.has("The rear wheels turn. They're sound and aren't driven, so they can trail.")
 }
 
 fn middles(tab: BrowserTab, selector: Str) -> List<F64> {

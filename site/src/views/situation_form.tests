@@ -1,4 +1,5 @@
 import test_tabs { BrowserTab, css, open_tab }
+import ../helpers { set_load }
 
 with test_tabs
 
@@ -72,6 +73,15 @@ test "the story tells of the cargo, which outlasts a change of vehicle and a rel
         + "It carries 1,200 lb in the bed and a roof box 8 in tall."
     )
   expect tab.value("Load in pounds") == "1200" and tab.value("Roof box in inches") == "8"
+}
+
+test "the load's place is remembered while there's no load, until she picks a puzzle" {
+  tab = open_tab("/")
+  set_load(tab, 600, "hitch")
+  tab.type("Load in pounds", "0")
+  expect tab.value("Load's place") == "hitch"
+  tab.click("The heavyweight")
+  expect tab.value("Load's place") == "cabin"
 }
 
 test "Back undoes a whole slide of the box, and then of the load" {
