@@ -3,6 +3,7 @@ import test_tabs { BrowserTab, css }
 import ./helpers { as_read, chosen, figures, headline, trucks_listed }
 import ./link { Link }
 import ./towing/blame
+import ./towing/citations { Reason }
 import ./towing/headroom { spare_height }
 import ./towing/picks { Choice, Picks, all_options }
 import ./towing/plan { Plan }
@@ -174,7 +175,7 @@ fn expect_buttons(tab: BrowserTab, survey: Survey, picks: Picks) {
       missed = Survey(survey.situation.job()).completions(Picks {}.plus(option))
       expect missed.any(rig => captions[i] == "Ruled out by the {rig.truck.label} being out")
     } else {
-      causes = blame.reasons(survey, Picks {}.plus(option))
+      causes = citations.reasons(survey, Picks {}.plus(option))
         .filter_map(reason => cause(reason.rule, survey.situation, reason.rig))
       expect captions[i] == "Ruled out by {causes[0]}"
     }
@@ -187,7 +188,7 @@ fn expect_reasons(tab: BrowserTab, survey: Survey, attempts: [Picks], at_issue: 
   var read_so_far = 0
   for attempt in attempts {
     var lead_ins = Set<Text>()
-    reasons = blame.reasons(survey, attempt)
+    reasons = citations.reasons(survey, attempt)
     for reason in reasons {
       var sentence = as_read(objection(reason.rule, survey.situation, reason.rig))
       if about_the_drag(reason, survey.situation, attempt) is some(more) {
@@ -213,7 +214,7 @@ fn expect_reasons(tab: BrowserTab, survey: Survey, attempts: [Picks], at_issue: 
 }
 
 // A reason has to hold, word for word, however a driver rigs whatever goes unnamed.
-fn expect_enough_named(lead_in: Str, situation: Situation, picks: Picks, reason: blame.Reason) {
+fn expect_enough_named(lead_in: Str, situation: Situation, picks: Picks, reason: Reason) {
   named = all_options().filter(option => lead_in.contains(name_of(option)))
   expect named.all(option => option.is_in(reason.rig) and not picks.has(option))
   sentence = objection(reason.rule, situation, reason.rig)

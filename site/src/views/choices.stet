@@ -4,6 +4,7 @@ import ../drawing/road { RoadPicture }
 import ../lesson
 import ../towing/blame
 import ../towing/cargo { Cargo }
+import ../towing/citations
 import ../towing/picks { Choice, Picks, Slot }
 import ../towing/situation { Situation }
 import ../towing/survey { Survey }
@@ -91,7 +92,8 @@ fn responsible(survey: Survey, picks: Picks, option: Choice) -> Text {
   if cargo_to_blame(survey.situation, option) is some(part) { return part }
 
   // A truck's being out is cited only if it makes the difference, so it comes first.
-  reasons = blame.reasons(survey, Picks {}.plus(option)).sorted_by(reason => reason.rule != :yard)
+  reasons =
+    citations.reasons(survey, Picks {}.plus(option)).sorted_by(reason => reason.rule != :yard)
   causes = reasons.filter_map(reason => cause(reason.rule, survey.situation, reason.rig))
   causes.first() else panic("every option suits some situation")
 }

@@ -1,4 +1,4 @@
-import ../towing/blame { reasons }
+import ../towing/citations { reasons }
 import ../towing/fleet { Truck }
 import ../towing/picks { all_options }
 import ../towing/rig { all_rigs }

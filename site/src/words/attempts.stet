@@ -1,5 +1,5 @@
 // What each reason is trying, so that none speaks of gear that was never named.
-import ../towing/blame { Reason, reasons }
+import ../towing/citations { Reason, reasons }
 import ../towing/picks { Choice, Picks, Slot }
 import ../towing/rig { Rig, all_rigs }
 import ../towing/situation { Situation }

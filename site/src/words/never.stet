@@ -1,7 +1,7 @@
 // Says briefly why no rig with an option works. Nobody can press paper for more, so each sentence
 // speaks for all the rigs that its rule stops, and not just for the likeliest.
-import ../towing/blame { reasons }
 import ../towing/cargo { Handling }
+import ../towing/citations { reasons }
 import ../towing/fleet { Dollies, Truck }
 import ../towing/picks { Choice, Picks }
 import ../towing/rig { Rig, all_rigs }

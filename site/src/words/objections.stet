@@ -1,5 +1,6 @@
 // Says how a rig breaks a rule, with the figures of the case at hand.
-import ../towing/blame { Reason, too_tall_drag }
+import ../towing/citations { Reason }
+import ../towing/drag_roof { too_tall_drag }
 import ../towing/headroom
 import ../towing/picks { Picks }
 import ../towing/rig { Rig }
