@@ -53,7 +53,7 @@ pub live question = if @asked is some(option) and not @survey.is_available(@pick
   none
 }
 
-pub live shown_rig = @survey.closest_rig(@question.map(option => @picks.plus(option)) else @picks)
+pub live shown_rig = @survey.closest_rig(@picks.trying(@question))
 
 pub fn ask_about(option: Choice?) {
   @asked = option

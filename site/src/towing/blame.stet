@@ -30,16 +30,63 @@ spec fn agree_on_first(count: Int, a: Picks, b: Picks) -> Bool {
   every slot: Slot { Int(slot) >= count or a.get(slot) == b.get(slot) }
 }
 
-// A culprit is a group of choices that rules the option out, and wouldn't if any of them were
-// dropped. It's empty if the situation alone does that.
-fn is_culprit(survey: Survey, group: Picks, option: Choice) -> Bool {
-  not survey.is_available(group, option)
+// The search behind both `culprits` and `clashes`. It finds each group of these choices that can't
+// be finished, with the option if there is one, and that could be if any choice were dropped.
+fn smallest_failing(survey: Survey, picks: Picks, option: Choice?) -> List<Picks> {
+  claim every group in result {
+    is_part(group, picks) and fails_with_none_to_spare(survey, group, option)
+  }
+
+  // Nothing is left out.
+  claim every kept: Picks {
+    if is_part(kept, picks) and not survey.can_finish(kept.trying(option)) {
+      any group in result { is_part(group, kept) }
+    }
+  }
+
+  claim result.is_empty() == survey.can_finish(picks.trying(option))
+
+  found = parts(picks).filter(group => fails_with_none_to_spare(survey, group, option))
+
+  // More choices never free an option.
+  prove every group: Picks {
+    if is_part(group, picks) and survey.can_finish(picks.trying(option)) {
+      survey.can_finish(group.trying(option))
+    }
+  }
+
+  prove every kept: Picks {
+    if is_part(kept, picks) and not survey.can_finish(kept.trying(option)) {
+      found.has(pared_down(survey, kept, option)) and any group in found { is_part(group, kept) }
+    }
+  }
+
+  found
+}
+
+fn fails_with_none_to_spare(survey: Survey, group: Picks, option: Choice?) -> Bool {
+  not survey.can_finish(group.trying(option))
     and Slot.all.all(
-      slot => group.get(slot) is none or survey.is_available(group.without(slot), option)
+      slot => group.get(slot) is none or survey.can_finish(group.without(slot).trying(option))
     )
 }
 
-// Every culprit among these choices. There may be several, each of which is enough.
+// Choices that fail always hold a smallest group that does, which is found by dropping what's
+// spare.
+spec fn pared_down(survey: Survey, kept: Picks, option: Choice?) -> Picks {
+  require not survey.can_finish(kept.trying(option))
+  claim is_part(result, kept) and fails_with_none_to_spare(survey, result, option)
+  decreases Slot.all.count(slot => kept.get(slot) is not none)
+
+  spare = Slot.all.first_where(slot => {
+    kept.get(slot) is not none and not survey.can_finish(kept.without(slot).trying(option))
+  }) else return kept
+
+  pared_down(survey, kept.without(spare), option)
+}
+
+// A culprit is a group of choices that rules the option out, and wouldn't if any of them were
+// dropped. It's empty if the situation alone does that. There may be several, each of them enough.
 pub fn culprits(survey: Survey, picks: Picks, option: Choice) -> List<Picks> {
   // No choice is blamed unless she made it, and it plays a part.
   claim every group in result {
@@ -68,22 +115,7 @@ pub fn culprits(survey: Survey, picks: Picks, option: Choice) -> List<Picks> {
 
   claim result.is_empty() == survey.is_available(picks, option)
 
-  found = parts(picks).filter(group => is_culprit(survey, group, option))
-
-  // More choices never free an option.
-  prove every group: Picks {
-    if is_part(group, picks) and survey.is_available(picks, option) {
-      survey.is_available(group, option)
-    }
-  }
-
-  prove every kept: Picks {
-    if is_part(kept, picks) and not survey.is_available(kept, option) {
-      found.has(pared_down(survey, kept, option)) and any group in found { is_part(group, kept) }
-    }
-  }
-
-  found
+  smallest_failing(survey, picks, option)
 }
 
 // The choices that are in some culprit.
@@ -142,19 +174,6 @@ pub fn blameless(survey: Survey, picks: Picks, option: Choice) -> Picks {
   kept
 }
 
-// Choices that rule an option out always hold a culprit, which is found by dropping what's spare.
-spec fn pared_down(survey: Survey, kept: Picks, option: Choice) -> Picks {
-  require not survey.is_available(kept, option)
-  claim is_part(result, kept) and is_culprit(survey, result, option)
-  decreases Slot.all.count(slot => kept.get(slot) is not none)
-
-  spare = Slot.all.first_where(slot => {
-    kept.get(slot) is not none and not survey.is_available(kept.without(slot), option)
-  }) else return kept
-
-  pared_down(survey, kept.without(spare), option)
-}
-
 // The smallest groups of these choices that no workable rig includes. There are some only after
 // the situation has changed.
 pub fn clashes(survey: Survey, picks: Picks) -> List<Picks> {
@@ -174,32 +193,7 @@ pub fn clashes(survey: Survey, picks: Picks) -> List<Picks> {
 
   claim result.is_empty() == survey.can_finish(picks)
 
-  found = parts(picks).filter(group => is_clash(survey, group))
-  prove every kept: Picks {
-    if is_part(kept, picks) and not survey.can_finish(kept) {
-      found.has(clash_within(survey, kept)) and any group in found { is_part(group, kept) }
-    }
-  }
-
-  found
-}
-
-fn is_clash(survey: Survey, group: Picks) -> Bool {
-  not survey.can_finish(group)
-    and Slot.all.all(slot => group.get(slot) is none or survey.can_finish(group.without(slot)))
-}
-
-// Choices that can't be finished always hold a clash, which is found by dropping what's spare.
-spec fn clash_within(survey: Survey, kept: Picks) -> Picks {
-  require not survey.can_finish(kept)
-  claim is_part(result, kept) and is_clash(survey, result)
-  decreases Slot.all.count(slot => kept.get(slot) is not none)
-
-  spare = Slot.all.first_where(slot => {
-    kept.get(slot) is not none and not survey.can_finish(kept.without(slot))
-  }) else return kept
-
-  clash_within(survey, kept.without(spare))
+  smallest_failing(survey, picks, none)
 }
 
 // Whether an option's button says that it's ruled out.

@@ -130,6 +130,11 @@ pub fn Picks.plus(self, choice: Choice) -> Picks {
   }
 }
 
+// These choices, with the option that she asks about, if there is one.
+pub fn Picks.trying(self, option: Choice?) -> Picks {
+  if option is some(choice) { @plus(choice) } else { self }
+}
+
 pub fn Picks.without(self, cleared: Slot) -> Picks {
   claim every slot: Slot {
     result.get(slot) == if slot == cleared { none } else { @get(slot) }
