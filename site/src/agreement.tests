@@ -1,18 +1,15 @@
 // No claim says what a view draws, so these hold the page to the proved functions.
 import random { Rng }
-import test_tabs { css, open_tab }
-import ./helpers { as_read }
+import test_tabs { open_tab }
 import ./readback { address_of, expect_diagram, expect_lists, expect_page }
-import ./session { Session, one_of, some_cargo, some_situation }
-import ./towing/cargo { Cargo }
+import ./session { Session, one_of, some_situation }
 import ./towing/fleet { Dollies, Truck, Winching }
 import ./towing/picks { Choice, Picks, all_options }
 import ./towing/plan { Plan }
 import ./towing/rig { Rig }
-import ./towing/situation { Fault, Situation }
+import ./towing/situation { Situation }
 import ./towing/survey { Survey }
 import ./towing/vehicles { End, Vehicle }
-import ./words/units { feet }
 
 with test_tabs
 
@@ -72,30 +69,4 @@ test "the page shows any linked plan, and answers any press" (
   var session = Session(Plan { situation, picks, compared: [compared] })
   session.press(option)
   expect_lists(session.tab, session.plan)
-}
-
-test "leaving a box aboard gives a drag's height and roof, just when it's too tall even for that" {
-  set_time_limit(120s)
-  var dice = random.new(each(0..24))
-  var situation = Situation { ..some_situation(edit dice), place: :garage }
-  situation.cargo = Cargo { ..some_cargo(edit dice), box: if dice.below(2) == 0 { 24 } else { 22 } }
-
-  // Skates add an inch, and a roof has to leave two.
-  is_seized = [Fault.brake, Fault.park, Fault.wheel].any(fault => situation.has(fault))
-  height = situation.vehicle.body().height + situation.cargo.box + if is_seized { 1 } else { 0 }
-  situation.roof = max(78, height + 2 - one_of(edit dice, [0, 1, 1, 6]))
-  advice = "the {situation.vehicle.noun}, dragged on its "
-    + "{if is_seized { "skates" } else { "own wheels" }}, "
-    + "stands {feet(height)} and needs a roof of {feet(height + 2)}."
-
-  // She presses it, or else has chosen it, along with something else.
-  aboard = Choice.handling(:aboard)
-  other = Picks {}.plus(one_of(edit dice, all_options())).without(:handling)
-  is_chosen = each(false, true)
-  picks = if is_chosen { other.plus(aboard) } else { other }
-  var session = Session(Plan { situation, picks })
-  if not is_chosen { session.press(aboard) }
-  items = session.tab.texts(css("#verdict li"))
-  expect items.count(it => it.contains(as_read(advice)))
-    == if situation.roof < height + 2 { 1 } else { 0 }
 }

@@ -5,6 +5,9 @@ import test_tabs { BrowserTab, css, open_tab }
 pub const low_garage = "job=wagon.garage.84.nose_in.narrow.town.brake"
 pub const no_choices = "rig=any.any.any.any.any"
 
+pub const aboard = "Leave it aboard"
+pub const unload = "Unload it first"
+
 // The choices that make the quickest rig in The low garage.
 pub const terrier_choices: List<Text> = [
   "Terrier garage wrecker",

@@ -53,7 +53,9 @@ pub live question = if @asked is some(option) and not @survey.is_available(@pick
   none
 }
 
-pub live shown_rig = @survey.closest_rig(@picks.trying(@question))
+// Her choices, with any option that she's asking about.
+pub live tried = @picks.trying(@question)
+pub live shown_rig = @survey.closest_rig(@tried)
 
 pub fn ask_about(option: Choice?) {
   @asked = option

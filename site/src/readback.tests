@@ -4,6 +4,7 @@ import ./helpers { as_read, chosen, figures, headline, trucks_listed }
 import ./link { Link }
 import ./towing/blame
 import ./towing/citations { Reason }
+import ./towing/drag_roof { too_tall_drag }
 import ./towing/headroom { spare_height }
 import ./towing/picks { Choice, Picks, all_options }
 import ./towing/plan { Plan }
@@ -14,8 +15,8 @@ import ./towing/survey { Survey }
 import ./towing/vehicles { End }
 import ./towing/weights { steering_percent, weigh, whole_weight }
 import ./words/names { hint_for, name_of, quoted, title_of }
-import ./words/objections { about_the_box, about_the_drag, cause, objection }
-import ./words/units { clearance, pounds }
+import ./words/objections { cause, objection }
+import ./words/units { clearance, feet, pounds }
 
 pub fn address_of(plan: Plan) -> Text {
   Link { job, cargo, out, rig, compare } = Link.of(plan)
@@ -188,11 +189,13 @@ fn expect_reasons(tab: BrowserTab, survey: Survey, attempts: [Picks], at_issue: 
   var read_so_far = 0
   for attempt in attempts {
     var lead_ins = Set<Text>()
-    reasons = citations.reasons(survey, attempt)
-    for reason in reasons {
+    var box_to_give = too_tall_drag(survey.situation, attempt)
+    for reason in citations.reasons(survey, attempt) {
       var sentence = as_read(objection(reason.rule, survey.situation, reason.rig))
-      if about_the_drag(reason, survey.situation, attempt) is some(more) {
-        sentence += " {as_read(more)}"
+      is_about_a_lift = reason.rule == :headroom and reason.rig.winching is :without | :deck
+      if is_about_a_lift and box_to_give is some(drag) {
+        sentence += " The box is too tall for a drag as well: {advice(survey.situation, drag)}"
+        box_to_give = none
       }
 
       lead_in = items[read_so_far].strip_suffix("{sentence} Rule {reason.rule.number()}")
@@ -204,13 +207,22 @@ fn expect_reasons(tab: BrowserTab, survey: Survey, attempts: [Picks], at_issue: 
 
     // The box is given with the reasons against leaving it aboard, or against the whole job.
     if at_issue.handling != :aboard or attempt.without(:handling) != Picks {} { continue }
-    if about_the_box(reasons, survey.situation, attempt) is some(words) {
-      expect items[read_so_far] == as_read(words)
+    if box_to_give is some(drag) {
+      expect items[read_so_far]
+        == "The box is too tall even for a drag: {advice(survey.situation, drag)}"
       read_so_far += 1
     }
   }
 
   expect items.size == read_so_far
+}
+
+// Skates add an inch, and a roof has to leave two.
+fn advice(situation: Situation, drag: Rig) -> Text {
+  (footing, rise) = if drag.skates == :without { ("own wheels", 0) } else { ("skates", 1) }
+  height = situation.vehicle.body().height + situation.cargo.box + rise
+  "the {situation.vehicle.noun}, dragged on its {footing}, "
+    + as_read("stands {feet(height)} and needs a roof of {feet(height + 2)}.")
 }
 
 // A reason has to hold, word for word, however a driver rigs whatever goes unnamed.

@@ -126,13 +126,3 @@ test "a sheet says not today of an option that only a missing truck could use" {
   expect lines.has("No skates or No winching? Not today. It needs the Terrier, which is out.")
   expect lines.has("Heavy dollies? Not today. It needs the Terrier or Mule, which are out.")
 }
-
-test "the roof that a drag needs is given even when the box leaves no rig at all" {
-  // The Terrier can take this minivan only with the load aboard, to lighten its front.
-  job = "minivan.garage.88.nose_out.narrow.town&cargo=450.hitch.24&out=mule.ox.camel"
-  tab = open_tab("/?job={job}&rig=any.any.any.any.any.aboard")
-  expect headline(tab) == "No truck that's in can do the job"
-  expect said(tab, "#verdict ul").contains("wheels, stands 7 ft 10 in and needs a roof of 8 ft.")
-  tab.type("Roof height in inches", "96")
-  expect said(tab, "#verdict p").contains("Terrier, front end first, short drag out, cargo aboard.")
-}

@@ -71,11 +71,7 @@ view WhyNot(option: Choice) {
               "Because you chose {quoted(group.choices())}"
             }
           </h3>
-          <Reasons
-            survey={lesson.survey}
-            picks={group.plus(option)}
-            is_about_aboard={option == :handling(:aboard)}
-          />
+          <Reasons group={group.plus(option)}/>
         </div>
       }
     </div>
@@ -120,11 +116,7 @@ view DeadEnd() {
               "{quoted(group.choices())} don't go together"
             }
           </h3>
-          <Reasons
-            survey={lesson.survey}
-            picks={group}
-            is_about_aboard={group.handling == :aboard}
-          />
+          <Reasons group={group}/>
         </div>
       }
     </div>
@@ -151,11 +143,7 @@ view BeyondTheFleet() {
         "No rig in this fleet can do the job"
       }
     </h2>
-    <Reasons
-      survey={lesson.survey}
-      picks={Picks {}}
-      is_about_aboard={lesson.picks.handling == :aboard}
-    />
+    <Reasons group={Picks {}}/>
     <footer>
       <p>
         "The right answer is to {if can_wait { "wait for a truck, or " } else { "" }}call for help. "

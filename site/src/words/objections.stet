@@ -1,12 +1,7 @@
 // Says how a rig breaks a rule, with the figures of the case at hand.
-import ../towing/citations { Reason }
-import ../towing/drag_roof { too_tall_drag }
 import ../towing/headroom
-import ../towing/picks { Picks }
 import ../towing/rig { Rig }
-import ../towing/rules {
-  Rule, carried_weight, least_headroom, least_steering_percent, needs_skates,
-}
+import ../towing/rules { Rule, carried_weight, least_headroom, least_steering_percent }
 import ../towing/situation { Fault, Situation }
 import ../towing/vehicles { End }
 import ../towing/weights
@@ -20,28 +15,6 @@ pub fn objection(rule: Rule, situation: Situation, rig: Rig) -> Text {
   lead = if rule.is_broken_by_cargo(situation, rig) { "Because of" } else { "With" }
   after = if rule == :winch_rating { " Cargo comes off only after the pull." } else { "" }
   "{lead} the {if rule == :headroom { "box" } else { "load" }}, {as_clause(words)}{after}"
-}
-
-// A reason that's shown on a lift would leave her thinking that it takes a roof that high. So where
-// the box is too tall for a drag as well, this gives the lower roof that would do.
-pub fn about_the_drag(reason: Reason, situation: Situation, picks: Picks) -> Text? {
-  if reason.rule != :headroom or reason.rig.winching.is_drag { return none }
-  "The box is too tall for a drag as well: {try in_a_drag(situation, picks)}."
-}
-
-// Other rules can be enough to stop every rig, and then the reasons hide a box that won't clear.
-// This gives it, unless one of them has.
-pub fn about_the_box(reasons: [Reason], situation: Situation, picks: Picks) -> Text? {
-  if reasons.any(reason => about_the_drag(reason, situation, picks) is not none) { return none }
-  "The box is too tall even for a drag: {try in_a_drag(situation, picks)}."
-}
-
-fn in_a_drag(situation: Situation, picks: Picks) -> Text? {
-  drag = try too_tall_drag(situation, picks)
-  height = headroom.peak(situation, drag).height
-  footing = if drag.skates == :without { "own wheels" } else { "skates" }
-  "the {situation.vehicle.noun}, dragged on its {footing}, "
-    + "stands {feet(height)} and needs a roof of {feet(height + least_headroom)}"
 }
 
 // Whether cargo changes the figure that an objection quotes.
