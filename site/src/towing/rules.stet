@@ -68,17 +68,6 @@ pub fn Rule.is_broken(self, situation: Situation, rig: Rig) -> Bool {
   }
 }
 
-// Whether the rig breaks the rule, and wouldn't if there were no cargo.
-pub fn Rule.is_broken_by_cargo(self, situation: Situation, rig: Rig) -> Bool {
-  // Only the box can be blamed for the headroom, and only the load for anything else.
-  claim if result and self == :headroom { situation.cargo.box > 0 and rig.handling == :aboard }
-  claim if result and self != :headroom {
-    situation.cargo.load > 0 and (rig.handling == :aboard or self == :winch_rating)
-  }
-
-  @is_broken(situation, rig) and not @is_broken(situation.emptied(), rig)
-}
-
 pub fn needs_skates(situation: Situation, rig: Rig, end: End) -> Bool {
   rig.winching != :without and situation.seized_by(end) is not none
 }

@@ -4,6 +4,7 @@ import ../drawing/road { RoadPicture }
 import ../lesson
 import ../towing/blame
 import ../towing/cargo { Cargo }
+import ../towing/cargo_blame { CargoPart, cargo_to_blame }
 import ../towing/citations
 import ../towing/picks { Choice, Picks, Slot }
 import ../towing/situation { Situation }
@@ -89,7 +90,7 @@ fn responsible(survey: Survey, picks: Picks, option: Choice) -> Text {
 
   // If no rig works, what stops the closest attempt may have nothing to do with this option.
   if survey.workable.is_empty() { return "the whole situation" }
-  if cargo_to_blame(survey.situation, option) is some(part) { return part }
+  if cargo_to_blame(survey.situation, option) is some(part) { return name_of_part(part) }
 
   // A truck's being out is cited only if it makes the difference, so it comes first.
   reasons =
@@ -98,16 +99,8 @@ fn responsible(survey: Survey, picks: Picks, option: Choice) -> Text {
   causes.first() else panic("every option suits some situation")
 }
 
-// The part of the cargo without which an option that's ruled out would be available.
-fn cargo_to_blame(situation: Situation, option: Choice) -> Text? {
-  cargo = situation.cargo
-  if cargo.is_empty() or not suits(option, situation.emptied()) { return none }
-  without_load = suits(option, Situation { ..situation, cargo: Cargo { ..cargo, load: 0 } })
-  without_box = suits(option, Situation { ..situation, cargo: Cargo { ..cargo, box: 0 } })
-  if without_load == without_box { return "the cargo" }
-  if without_load { "the load" } else { "the roof box" }
-}
-
-fn suits(option: Choice, situation: Situation) -> Bool {
-  Survey(situation).is_available(Picks {}, option)
+table name_of_part(part: CargoPart) -> Str {
+  :load  => "the load"
+  :box   => "the roof box"
+  :whole => "the cargo"
 }

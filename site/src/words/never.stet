@@ -1,6 +1,7 @@
 // Says briefly why no rig with an option works. Nobody can press paper for more, so each sentence
 // speaks for all the rigs that its rule stops, and not just for the likeliest.
 import ../towing/cargo { Handling }
+import ../towing/cargo_blame { CargoRole, cargo_role }
 import ../towing/citations { reasons }
 import ../towing/fleet { Dollies, Truck }
 import ../towing/picks { Choice, Picks }
@@ -62,31 +63,32 @@ fn chief_rule(cited: [Rule], situation: Situation, rig: Rig) -> Rule? {
   claim if result is some(rule) { cited.has(rule) and rule.is_broken(situation, rig) }
 
   regardless = cited.first_where(
-    it => it.is_broken(situation, rig) and when_broken(it, situation, rig) == :regardless
+    it => it.is_broken(situation, rig) and clause_for(cargo_role(it, situation, rig)) == :regardless
   )
 
   if regardless is not none { return regardless }
   cited.first_where(it => it.is_broken(situation, rig))
 }
 
-// Cargo can break a rule, but a load on the hitch can also keep one, by lightening the front.
-type When = regardless | laden | unloaded
+// A rule's sentence has up to three clauses, in this order.
+type Clause = regardless | laden | unloaded
 
-// The rig has to break the rule.
-fn when_broken(rule: Rule, situation: Situation, rig: Rig) -> When {
-  if situation.cargo.is_empty() { return :regardless }
-  if rule.is_broken_by_cargo(situation, rig) { return :laden }
-  if rule.is_broken(situation, Rig { ..rig, handling: :aboard }) { :regardless } else { :unloaded }
+// Unlike a reason on the page, a clause doesn't mention cargo that only adds to a figure.
+table clause_for(role: CargoRole) -> Clause {
+  :no_part or :counted => :regardless
+  :cause               => :laden
+  :missed              => :unloaded
 }
 
 // Says what the rule stops whatever is done with the cargo, and then what depends on that.
 fn in_brief(barrier: Barrier, situation: Situation) -> Text {
   var clauses = List<Text>()
-  for when in When.all {
-    rigs = barrier.rigs.filter(rig => when_broken(barrier.rule, situation, rig) == when)
+  for clause in Clause.all {
+    rigs =
+      barrier.rigs.filter(rig => clause_for(cargo_role(barrier.rule, situation, rig)) == clause)
     if rigs.is_empty() { continue }
     part = Barrier { ..barrier, rigs }
-    words = match when {
+    words = match clause {
       :regardless => what_it_stops(part, situation, Handling.all)
       :laden => what_cargo_stops(part, situation)
       :unloaded => "Unloaded, {as_clause(what_it_stops(part, situation, [:unloaded]))}"

@@ -1,4 +1,5 @@
 // Says how a rig breaks a rule, with the figures of the case at hand.
+import ../towing/cargo_blame { cargo_role }
 import ../towing/headroom
 import ../towing/rig { Rig }
 import ../towing/rules { Rule, carried_weight, least_headroom, least_steering_percent }
@@ -11,23 +12,14 @@ import ./units { as_clause, feet, listed, pounds }
 // The rig has to break the rule.
 pub fn objection(rule: Rule, situation: Situation, rig: Rig) -> Text {
   words = how_broken(rule, situation, rig)
-  if not counts_cargo(rule, situation, rig) { return words }
-  lead = if rule.is_broken_by_cargo(situation, rig) { "Because of" } else { "With" }
+  lead = match cargo_role(rule, situation, rig) {
+    :cause => "Because of"
+    :counted => "With"
+    :no_part | :missed => return words
+  }
+
   after = if rule == :winch_rating { " Cargo comes off only after the pull." } else { "" }
   "{lead} the {if rule == :headroom { "box" } else { "load" }}, {as_clause(words)}{after}"
-}
-
-// Whether cargo changes the figure that an objection quotes.
-fn counts_cargo(rule: Rule, situation: Situation, rig: Rig) -> Bool {
-  (towed, trailing) = (rig.towed(situation), rig.end.other())
-  match rule {
-    :headroom => towed.cargo.box > 0 and headroom.peak(situation, rig).what != :truck
-    :winch_rating => situation.cargo.load > 0
-    :lift_rating | :steering_weight =>
-      carried_weight(situation, rig) != carried_weight(situation.emptied(), rig)
-    :dolly_rating => towed.weight_on(trailing) != situation.vehicle.weight_on(trailing)
-    else => false
-  }
 }
 
 fn how_broken(rule: Rule, situation: Situation, rig: Rig) -> Text {
