@@ -14,8 +14,9 @@ import ./towing/situation { Situation }
 import ./towing/survey { Survey }
 import ./towing/vehicles { End }
 import ./towing/weights { steering_percent, weigh, whole_weight }
-import ./words/names { hint_for, name_of, quoted, title_of }
-import ./words/objections { cause, objection }
+import ./words/captions { cause, hint_for }
+import ./words/names { name_of, quoted, title_of }
+import ./words/objections { objection }
 import ./words/units { clearance, feet, pounds }
 
 pub fn address_of(plan: Plan) -> Text {

@@ -3,14 +3,9 @@ import icons { Icon }
 import ../drawing/road { RoadPicture }
 import ../lesson
 import ../towing/blame
-import ../towing/cargo { Cargo }
-import ../towing/cargo_blame { CargoPart, cargo_to_blame }
-import ../towing/citations
 import ../towing/picks { Choice, Picks, Slot }
-import ../towing/situation { Situation }
-import ../towing/survey { Survey }
-import ../words/names { hint_for, name_of, quoted }
-import ../words/objections { cause }
+import ../words/captions { hint_for, why_blocked }
+import ../words/names { name_of }
 
 pub view Choices() {
   <section class="choices" aria-labelledby="choices-title">
@@ -73,34 +68,11 @@ view OptionButton(option: Choice) {
       }
     </b>
     <small id={@caption_id}>
-      if not @is_blocked {
-        {hint_for(option, lesson.situation, lesson.picks)}
-      } else if option is :truck(truck) and lesson.situation.is_out(truck) {
-        "Out on a call"
+      if @is_blocked {
+        {why_blocked(lesson.survey, lesson.picks, option)}
       } else {
-        "Ruled out by {responsible(lesson.survey, lesson.picks, option)}"
+        {hint_for(option, lesson.situation, lesson.picks)}
       }
     </small>
   </button>
-}
-
-// Names the choices that block an option, or else the chief thing in the situation that does.
-fn responsible(survey: Survey, picks: Picks, option: Choice) -> Text {
-  if survey.is_available(Picks {}, option) { return quoted(blame.blamed(survey, picks, option)) }
-
-  // If no rig works, what stops the closest attempt may have nothing to do with this option.
-  if survey.workable.is_empty() { return "the whole situation" }
-  if cargo_to_blame(survey.situation, option) is some(part) { return name_of_part(part) }
-
-  // A truck's being out is cited only if it makes the difference, so it comes first.
-  reasons =
-    citations.reasons(survey, Picks {}.plus(option)).sorted_by(reason => reason.rule != :yard)
-  causes = reasons.filter_map(reason => cause(reason.rule, survey.situation, reason.rig))
-  causes.first() else panic("every option suits some situation")
-}
-
-table name_of_part(part: CargoPart) -> Str {
-  :load  => "the load"
-  :box   => "the roof box"
-  :whole => "the cargo"
 }

@@ -2,7 +2,7 @@
 import ../lesson
 import ../towing/blame
 import ../towing/picks { Choice, Picks }
-import ../towing/survey { Survey }
+import ../towing/truck_blame { rigs_to_wait_for }
 import ../words/names { name_of, quoted, title_of }
 import ../words/units { minutes }
 import ./choices { id_of }
@@ -133,7 +133,7 @@ view DeadEnd() {
 }
 
 view BeyondTheFleet() {
-  can_wait = Survey(lesson.situation.job()).can_finish(Picks {})
+  can_wait = not rigs_to_wait_for(lesson.situation, Picks {}).is_empty()
 
   <div class="trouble">
     <h2>

@@ -5,6 +5,7 @@ import ../towing/rig { Rig }
 import ../towing/rules { broken_rules }
 import ../towing/situation { Situation }
 import ../towing/survey { Survey, displaced }
+import ../towing/truck_blame { rigs_to_wait_for }
 import ./names { quoted }
 import ./never { why_never }
 import ./objections { objection }
@@ -47,9 +48,8 @@ fn what_about(option: Choice, survey: Survey, rig: Rig) -> Text {
 // A driver shouldn't learn "never" of an option that will work once a truck is back. It has to be
 // one that no rig can use today.
 fn why_not_today(option: Choice, situation: Situation) -> Text? {
-  if situation.out.is_empty() { return none }
-  missed = Survey(situation.job()).completions(Picks {}.plus(option))
-  trucks = situation.trucks_out().filter(truck => missed.any(rig => rig.truck == truck))
+  rigs = rigs_to_wait_for(situation, Picks {}.plus(option))
+  trucks = situation.trucks_out().filter(truck => rigs.any(rig => rig.truck == truck))
   if trucks.is_empty() { return none }
   names = listed(trucks.map(truck => "{truck.label}"), last_word: "or")
   "Not today. It needs the {names}, which {if trucks.size == 1 { "is" } else { "are" }} out."

@@ -1,10 +1,8 @@
 // What the options are called.
 import ../towing/cargo { Cargo }
-import ../towing/picks { Choice, Picks, Slot }
+import ../towing/picks { Choice }
 import ../towing/rig { Rig }
-import ../towing/situation { Situation }
-import ../towing/vehicles { End }
-import ./units { feet, listed, minutes, pounds }
+import ./units { listed }
 
 pub fn name_of(choice: Choice) -> Text {
   match choice {
@@ -18,34 +16,6 @@ pub fn name_of(choice: Choice) -> Text {
 }
 
 pub fn quoted(choices: [Choice]) -> Text { listed(choices.map(choice => "“{name_of(choice)}”")) }
-
-// A few words that go under an option's name.
-pub fn hint_for(choice: Choice, situation: Situation, picks: Picks) -> Text {
-  match choice {
-    :truck(truck) => "{feet(truck.height)} tall, carries {pounds(truck.capacity)}"
-    :end(end) => on_axle(end, situation, picks)
-    :dollies(:without) => "None fitted"
-    :dollies(dollies) => "Carry {pounds(dollies.capacity)}"
-    :skates(:without) => "Nothing slides"
-    :skates(:both) => "Every wheel slides"
-    :skates(skates) => "The {skates.name} wheels slide"
-    :winching(:without) => "Lift it where it stands"
-    :winching(:deck) => "Winch it up a deck"
-    :winching(:drag) => "Load it in the open"
-    :winching(:turn) => "Swing the far end around"
-    :handling(_) if situation.cargo.is_empty() => "There's no cargo"
-    :handling(:aboard) => "Tow it as it stands"
-    :handling(:unloaded) => "Takes {minutes(situation.cargo.minutes_to_unload())}"
-  }
-}
-
-// A load counts until she chooses to unload it.
-fn on_axle(end: End, situation: Situation, picks: Picks) -> Text {
-  empty = "{pounds(situation.vehicle.weight_on(end))} on this axle"
-  if situation.cargo.load == 0 { return empty }
-  if picks.handling == :unloaded { return "{empty}, unloaded" }
-  "{pounds(situation.as_found().weight_on(end))} on this axle, laden"
-}
 
 // The gear that a rig uses, as in "rear end first, heavy dollies".
 pub fn gear_of(rig: Rig, cargo: Cargo) -> Text {

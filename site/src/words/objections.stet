@@ -105,30 +105,6 @@ pub fn skates_wanted(situation: Situation) -> Text {
   }
 }
 
-// The part of the situation that brings a rule into play, or none for a rule that always applies.
-pub fn cause(rule: Rule, situation: Situation, rig: Rig) -> Text? {
-  match rule {
-    :reach => "{situation.facing.label.lower_ascii()} parking"
-    :firm_ground => "the bank"
-    :lane | :turning_room => "the narrow lane"
-    :headroom => "the low roof"
-    :steered_turn => "the lost steering"
-    :winch_rating => "the winch's rating"
-    :skates_needed => "seized wheels"
-    :skates_spare if rig.winching == :without => none
-    :skates_spare => "wheels that roll"
-    :deck_winch | :deck_dollies => none
-    :cradle => "the missing wheel"
-    :crossbar => "the low bodywork"
-    :lift_rating | :steering_weight | :dolly_rating => "the weight"
-    :driven_wheels => situation.vehicle.drive.label
-    :damaged_wheels => "the damage"
-    :dolly_distance => "the highway"
-    :unloading => "the lack of cargo"
-    :yard => "the {rig.truck.label} being out"
-  }
-}
-
 test "every broken rule can be put in words" (situation: Situation, rig: Rig) {
   for rule in rules.broken_rules(situation, rig) {
     expect objection(rule, situation, rig).ends_with(".")
