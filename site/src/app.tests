@@ -1,4 +1,5 @@
 import test_tabs { BrowserTab, css, open_tab }
+import ./helpers { note_field }
 
 with test_tabs
 
@@ -28,8 +29,7 @@ test "random use never breaks the page" {
 
 // All that she can make: a situation, choices, a comparison, and a sheet with its note.
 fn her_work(tab: BrowserTab) -> List<Text> {
-  tab.texts(css(".story, .option[aria-pressed=true], .rival, .sheet"))
-    + [tab.value("Trainer's note")]
+  tab.texts(css(".story, .option[aria-pressed=true], .rival, .sheet")) + [tab.value(note_field)]
 }
 
 test "all that she has made is there when she comes back, however she left" {
@@ -38,7 +38,7 @@ test "all that she has made is there when she comes back, however she left" {
   for button in ["Over the edge", "Rear tire flat", "Camel flatbed"] { tab.click(button) }
   tab.click("Compare each truck's quickest rig")
   tab.click("Teaching sheet")
-  tab.type("Trainer's note", each("Chock it.", " Ask: \"why not 2 × skates?\"\n<b>&\\ "))
+  tab.type(note_field, each("Chock it.", " Ask: \"why not 2 × skates?\"\n<b>&\\ "))
   (made, bookmark) = (her_work(tab), tab.address())
   match each("reload", "back and forward", "close") {
     "reload" => tab.reload()

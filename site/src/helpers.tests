@@ -67,3 +67,27 @@ pub fn rows(tab: BrowserTab) -> List<Text> {
 
 // The truck in each row of the table.
 pub fn trucks_listed(tab: BrowserTab) -> List<Text> { tab.texts(css(".rig-name b")) }
+
+pub const note_field = "Trainer's note"
+pub const copy_button = "Copy in my last note"
+
+// The note as the sheet has it, which is empty only if the sheet has no line for one.
+pub fn printed_note(tab: BrowserTab) -> Text {
+  if tab.count(css(".sheet .note")) == 0 { return "" }
+  said(tab, ".sheet .note").strip_prefix("From your trainer: ") else panic("it says who it's from")
+}
+
+// Presses these buttons, and then opens the sheet for the rig that's drawn.
+pub fn open_sheet_after(tab: BrowserTab, buttons: [Text]) {
+  if tab.count(css(".sheet")) > 0 { tab.click("Close") }
+  for button in buttons { tab.click(button) }
+  tab.click(css("#verdict button", text: "Teaching sheet"))
+}
+
+pub fn low_garage_with_note() -> BrowserTab {
+  tab = open_tab("/")
+  open_sheet_after(tab, [])
+  expect not tab.is_visible(copy_button)
+  tab.type(note_field, "Use the heavy dollies.")
+  tab
+}

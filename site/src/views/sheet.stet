@@ -2,8 +2,9 @@
 import icons { Icon }
 import widgets/dialog
 import ../drawing/diagram { Diagram }
+import ../last_note
 import ../lesson
-import ../sheet_notes { note_on, write_note }
+import ../sheet_notes { copy_in_last_note, note_on, write_note }
 import ../towing/rig { Rig }
 import ../words/alternatives { answers, slots_on_sheet }
 import ../words/names { name_of, title_of }
@@ -37,13 +38,6 @@ pub view SheetDialog(rig: Rig) {
 view NoteEditor(rig: Rig) {
   live note = note_on(lesson.situation, rig)
 
-  // Back closes a sheet without telling any handler, so this waits for the next one to open.
-  task begin_afresh {
-    restart on lesson.situation, rig
-
-    sheet_notes.end_deletions()
-  }
-
   <textarea
     id="trainers-note"
     aria-label="Trainer's note"
@@ -51,15 +45,12 @@ view NoteEditor(rig: Rig) {
     rows="1"
     readonly={sheet_notes.is_loading}
     value={@note}
-    on.input={
-      is_insertion = event.input_type is "insertText" | "insertFromPaste"
-      write_note(lesson.situation, rig, value, is_insertion)
-    }
+    on.input={write_note(lesson.situation, rig, value, event.input_type)}
   ></textarea>
-  if @note.is_blank() and not sheet_notes.last_note.is_blank() and not sheet_notes.is_loading {
+  if @note.is_blank() and not last_note.words.is_blank() and not sheet_notes.is_loading {
     <button
       on.click={
-        write_note(lesson.situation, rig, sheet_notes.last_note, is_insertion: true)
+        copy_in_last_note(lesson.situation, rig)
         Window.focus("trainers-note")
       }
     >

@@ -1,5 +1,5 @@
 import test_tabs { css, open_tab }
-import ../helpers { chosen }
+import ../helpers { aboard, chosen, note_field }
 import ../readback { address_of }
 import ../towing/picks { Picks }
 import ../towing/plan { Plan }
@@ -53,7 +53,7 @@ test "only the sheet is printed, and it fits on a page" {
   tab = open_tab("/")
   tab.click(each("The low garage", "The long way home", "Over the edge"))
   tab.click("Teaching sheet")
-  tab.type("Trainer's note", "Measure the roof first.")
+  tab.type(note_field, "Measure the roof first.")
 
   // This is a page of Letter, inside half-inch margins.
   tab.resize(720, 960)
@@ -65,7 +65,7 @@ test "only the sheet is printed, and it fits on a page" {
 fn expect_one_page(address: Str, picture_width: F64 = 607.0) {
   tab = open_tab(address)
   tab.click("Teaching sheet")
-  tab.type("Trainer's note", "Measure the roof first.")
+  tab.type(note_field, "Measure the roof first.")
   tab.set_printing(true)
 
   // These are Letter and A4, inside half-inch margins. Any padding on the dialog is printed too.
