@@ -1,10 +1,11 @@
 // A plan is kept in the page's address, so Back undoes a step and a link carries the whole lesson.
+// Her notes are saved under the same codes for a job, its cargo and a rig, so those can't change.
 import ./towing/cargo { BoxHeight, Cargo, Handling, Load, Stowage }
 import ./towing/fleet { Dollies, Skates, Truck, Winching }
 import ./towing/picks { Picks }
 import ./towing/plan { Plan }
 import ./towing/rig { Rig }
-import ./towing/situation { Facing, Fault, Place, RoofHeight, Room, Situation, Trip, lowest_roof }
+import ./towing/situation { Facing, Fault, Place, RoofHeight, Room, Situation, Trip }
 import ./towing/vehicles { End, Vehicle }
 
 // The parameters of the address. Older links have no `cargo`, or no `out`.
@@ -38,7 +39,7 @@ pub fn Link.plan(self) -> Plan? {
   plan
 }
 
-fn write_job(situation: Situation) -> Text {
+pub fn write_job(situation: Situation) -> Text {
   Situation { vehicle, place, roof, facing, room, trip, .. } = situation
   faults = Fault.all.filter(fault => situation.has(fault)).map(fault => ".{fault.name}").join("")
   "{vehicle.name}.{place.name}.{roof}.{facing.name}.{room.name}.{trip.name}{faults}"
@@ -62,7 +63,7 @@ fn read_situation(job: Str, cargo: Str) -> Situation? {
   }
 }
 
-fn write_cargo(cargo: Cargo) -> Text {
+pub fn write_cargo(cargo: Cargo) -> Text {
   if cargo == Cargo {} { "" } else { "{cargo.load}.{cargo.stowage.name}.{cargo.box}" }
 }
 
@@ -134,16 +135,6 @@ pub fn read_rig(code: Str) -> Rig? {
   }
 }
 
-// The name under which a sheet's note is saved, so a change here would lose her notes. The roof
-// counts only in a garage, the load's place only when there's a load, and who's out never.
-pub fn sheet_key(situation: Situation, rig: Rig) -> Text {
-  roof = if situation.place == :garage { situation.roof } else { lowest_roof }
-  key = "{write_job(Situation { ..situation, roof })}-{write_rig(rig)}"
-  cargo = situation.cargo
-  if cargo.is_empty() { return key }
-  "{key}-{write_cargo(if cargo.load == 0 { Cargo { box: cargo.box } } else { cargo })}"
-}
-
 // Every step goes through the address, so a slip here would swap her equipment.
 pub proof fn choices_come_back(plan: Plan, rig: Rig) {
   claim read_picks(Link.of(plan).rig) == plan.picks
@@ -166,11 +157,6 @@ pub proof fn ticks_come_back(plan: Plan) {
   spec names = plan.situation.trucks_out().map(truck => truck.name)
   prove code.is_empty() == names.is_empty()
   prove if not code.is_empty() { code.split('.').list() == names }
-}
-
-// A slip here would hide her notes for as long as a truck was out.
-pub proof fn ticks_move_no_note(situation: Situation, out: Set<Truck>, rig: Rig) {
-  claim sheet_key(Situation { ..situation, out }, rig) == sheet_key(situation, rig)
 }
 
 test "a plan comes back from its link" (situation: Situation, picks: Picks, rigs: List<Rig>) {
@@ -196,40 +182,6 @@ test "a damaged link isn't guessed at" {
   expect Link { ..good, rig: each("{good.rig}.abroad", "{good.rig}.aboard.aboard") }.plan() is none
   expect Link { ..good, out: each("yak", "mule.yak", "mule.", "Mule") }.plan() is none
   expect Link { ..good, compare: good.rig }.plan() is none
-}
-
-expect sheet_key(
-  Situation { vehicle: :wagon, faults: Set.of([Fault.flat, Fault.brake]) },
-  Rig { truck: :mule, end: :rear, dollies: :heavy },
-) == "wagon.street.78.clear.wide.town.brake.flat-mule.rear.heavy.without.without"
-
-test "a sheet's key tells which rig and job it's for, and only a garage has a roof" (
-  situation: Situation,
-  rig: Rig,
-  roof: RoofHeight,
-) {
-  key = sheet_key(situation, rig)
-  (job, some(rest)) = key.cut('-') else panic("a key has two parts or three")
-  (gear, cargo) = rest.cut('-')
-  var back = read_situation(job, cargo else "") else panic("a key can be read")
-  if back.cargo.load == 0 { back.cargo.stowage = situation.cargo.stowage }
-  expect read_rig(gear) == rig
-    and Situation { ..back, roof } == Situation { ..situation.job(), roof }
-  expect (sheet_key(Situation { ..situation, roof }, rig) == sheet_key(situation, rig))
-    == (situation.place != :garage or roof == situation.roof)
-}
-
-test "a load's place tells sheets apart only when there's a load" (situation: Situation, rig: Rig) {
-  var moved = situation
-  for stowage in Stowage.all {
-    moved.cargo.stowage = stowage
-    expect (sheet_key(moved, rig) == sheet_key(situation, rig))
-      == (situation.cargo.load == 0 or stowage == situation.cargo.stowage)
-  }
-}
-
-test "the trucks that are out don't tell sheets apart" (situation: Situation, rig: Rig) {
-  expect sheet_key(situation, rig) == sheet_key(situation.job(), rig)
 }
 
 test read_cargo {
