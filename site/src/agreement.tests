@@ -14,7 +14,7 @@ import ./towing/vehicles { End, Vehicle }
 with test_tabs
 
 // Skates and winching weigh nothing, so these are all the weights that an empty vehicle gives.
-test "every load is drawn with its proved weights" {
+test "every empty vehicle is drawn with its proved weights, on every truck" {
   set_time_limit(120s)
   truck = Truck.all[each(0..Truck.all.size)]
   winching: Winching = if truck == :camel { :deck } else { :without }

@@ -4,7 +4,7 @@ import ../towing/rig { Rig }
 import ../towing/situation { Situation }
 import ../towing/vehicles { End }
 import ../words/notes { Note, Spot, Stage, notes }
-import ./geometry { Point, Pose, front_axle, loaded_pose }
+import ./geometry { Point, Pose, front_axle, raised_pose }
 import ./layout { Layout, is_stowed_at_scene }
 import ./road { road_camera }
 import ./shapes { stowed_box, stowed_load, truck_shape, vehicle_shape }
@@ -26,7 +26,7 @@ pub fn callouts(stage: Stage, situation: Situation, rig: Rig) -> List<Callout> {
 
 fn place_of(spot: Spot, situation: Situation, rig: Rig, layout: Layout) -> Point {
   truck = truck_shape(rig.truck)
-  loaded = loaded_pose(situation, rig)
+  raised = raised_pose(situation, rig)
   match spot {
     :truck => Point { x: front_axle(rig), y: truck.hood }
     :hookup => hookup_point(situation, rig, layout)
@@ -35,10 +35,10 @@ fn place_of(spot: Spot, situation: Situation, rig: Rig, layout: Layout) -> Point
     :skates => under_wheel(layout.found, skated_end(situation, rig))
     :steering => Point { x: front_axle(rig), y: 2.0 * truck.wheel_radius }
     :drive => Point { x: 0.0, y: 2.0 * truck.wheel_radius }
-    :load => atop_wheel(loaded, rig.end)
-    :trailing => atop_wheel(loaded, rig.end.other())
+    :raised_vehicle => atop_wheel(raised, rig.end)
+    :trailing => atop_wheel(raised, rig.end.other())
     :cargo_found => cargo_point(situation, rig, layout)
-    :cargo_carried => load_point(situation, rig, loaded)
+    :cargo_carried => load_point(situation, rig, raised)
   }
 }
 

@@ -14,7 +14,7 @@ pub data Point { x: F64, y: F64 }
 // The other wheels are `drop` lower, and `cargo` is what's on it.
 pub data Pose { vehicle: Vehicle, cargo: Cargo, lead: End, foot: Point, drop: F64 = 0.0 }
 
-pub fn loaded_pose(situation: Situation, rig: Rig) -> Pose {
+pub fn raised_pose(situation: Situation, rig: Rig) -> Pose {
   rise = headroom.rise(rig, rig.end)
   foot = Point { x: F64(rig.truck.chassis().overhang), y: F64(rise) }
   drop = F64(rise - headroom.rise(rig, rig.end.other()))
@@ -78,12 +78,12 @@ pub fn Camera.project(self, point: Point) -> Point {
 }
 
 test "the roof is drawn as high as the rules say it is" (situation: Situation, rig: Rig) {
-  pose = loaded_pose(situation, rig)
+  pose = raised_pose(situation, rig)
   corner = F64(headroom.high_corner(situation.vehicle, rig))
   drawn = pose.locate(corner, pose.box()?.top() else F64(situation.vehicle.body().height))
 
   // The rules round up, and ignore the half inch that a body loses by leaning, or 0.7 with a box.
   expect -0.001
-    < F64(headroom.loaded_height(situation, rig)) - drawn.y
+    < F64(headroom.raised_height(situation, rig)) - drawn.y
     < if pose.box() is none { 1.5 } else { 1.7 }
 }

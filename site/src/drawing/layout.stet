@@ -4,7 +4,7 @@ import ../towing/headroom
 import ../towing/rig { Rig }
 import ../towing/situation { Situation }
 import ./geometry {
-  Camera, Point, Pose, front_axle, front_bumper, full_scale, loaded_pose, picture_width,
+  Camera, Point, Pose, front_axle, front_bumper, full_scale, picture_width, raised_pose,
 }
 import ./shapes { beacon_x, truck_shape }
 
@@ -71,9 +71,9 @@ pub fn Layout.cable(self, rig: Rig) -> (Point, Point) {
 }
 
 fn destination(situation: Situation, rig: Rig) -> Pose {
-  loaded = loaded_pose(situation, rig)
-  if not (rig.truck.has_deck() and rig.winching.is_drag) { return loaded }
-  tilted = Pose { ..loaded, drop: loaded.wheelbase() * ramp_sine }
+  raised = raised_pose(situation, rig)
+  if not (rig.truck.has_deck() and rig.winching.is_drag) { return raised }
+  tilted = Pose { ..raised, drop: raised.wheelbase() * ramp_sine }
   up_ramp = 186.0
   Pose {
     ..tilted,
@@ -109,7 +109,7 @@ fn peak_point(situation: Situation, rig: Rig, found: Pose, bound_for: Pose) -> P
   (corner, height) = (F64(headroom.high_corner(vehicle, rig)), F64(rig.towed(situation).height()))
   x = match peak.what {
     :truck => front_axle(rig) + beacon_x
-    :loaded_vehicle => bound_for.locate(corner, height).x
+    :raised_vehicle => bound_for.locate(corner, height).x
     :dragged_vehicle =>
       found.locate(F64(vehicle.body().roof_start + vehicle.body().roof_end) / 2.0, height).x
   }

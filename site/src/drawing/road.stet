@@ -1,18 +1,18 @@
-// The loaded rig on its way, with the weight under each axle.
+// The whole rig on its way, with the weight under each axle.
 import ../towing/rig { Rig }
 import ../towing/situation { Situation }
 import ../towing/vehicles { End }
 import ../towing/weights { weigh }
 import ../words/units { pounds }
 import ./geometry {
-  Camera, Point, front_axle, front_bumper, full_scale, loaded_pose, picture_width,
+  Camera, Point, front_axle, front_bumper, full_scale, picture_width, raised_pose,
 }
 import ./machines { Deck, Dolly, Stowed, Stranded, TowTruck, WheelLift, World }
 
 const ground = 196.0
 
 pub fn road_camera(situation: Situation, rig: Rig) -> Camera {
-  right = loaded_pose(situation, rig).far_bumper()
+  right = raised_pose(situation, rig).far_bumper()
   Camera.centered(front_bumper(rig), right, full_scale(situation), ground)
 }
 
@@ -27,15 +27,15 @@ pub view RoadPicture(situation: Situation, rig: Rig, children: view()) {
     <rect class="road" y={ground} width={picture_width} height="7"/>
     <path class="road-marks" d="M0 {ground + 3.5}H{picture_width}"/>
     <World camera={road_camera(situation, rig)}>
-      <Loaded situation={situation} rig={rig} is_driving={true}/>
+      <InTow situation={situation} rig={rig} is_driving={true}/>
     </World>
     <AxleWeights situation={situation} rig={rig}/>
     children()
   </svg>
 }
 
-pub view Loaded(situation: Situation, rig: Rig, is_driving: Bool) {
-  pose = loaded_pose(situation, rig)
+pub view InTow(situation: Situation, rig: Rig, is_driving: Bool) {
+  pose = raised_pose(situation, rig)
   trailing = rig.end.other()
 
   <TowTruck truck={rig.truck} is_driving={is_driving}>
@@ -61,7 +61,7 @@ view AxleWeights(situation: Situation, rig: Rig) {
   if weights.trailing > 0 {
     <AxleWeight
       camera={camera}
-      x={loaded_pose(situation, rig).hub(rig.end.other()).x}
+      x={raised_pose(situation, rig).hub(rig.end.other()).x}
       weight={weights.trailing}
     />
   }

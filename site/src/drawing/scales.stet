@@ -5,7 +5,7 @@ import ../towing/situation { Situation }
 import ../towing/weights { steering_percent, weigh }
 import ../words/units { pounds }
 
-// A deck's load adds to the steering axle, so the gauge runs past 100%.
+// A vehicle on a deck adds to the steering axle, so the gauge runs past 100%.
 const gauge_percent = 125.0
 
 data Share { key label: Text, weight: Int }

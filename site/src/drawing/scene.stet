@@ -10,7 +10,7 @@ import ./layout {
   Layout, bank_depth, bank_width, is_stowed_at_scene, ramp_foot, ramp_sine, wall_thickness,
 }
 import ./machines { LoweredDeck, Outline, Skate, Stowed, Stranded, TowTruck, WheelLift, World }
-import ./road { Loaded }
+import ./road { InTow }
 
 // `children` are drawn on top, in the picture's units.
 pub view ScenePicture(situation: Situation, rig: Rig, children: view()) {
@@ -26,7 +26,7 @@ pub view ScenePicture(situation: Situation, rig: Rig, children: view()) {
     <World camera={layout.camera}>
       <Surroundings situation={situation} layout={layout}/>
       if layout.is_lifted_in_place {
-        <Loaded situation={situation} rig={rig} is_driving={false}/>
+        <InTow situation={situation} rig={rig} is_driving={false}/>
       } else {
         <Winched situation={situation} rig={rig} layout={layout}/>
       }

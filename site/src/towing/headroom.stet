@@ -5,7 +5,7 @@ import ./rig { Rig }
 import ./situation { Situation }
 import ./vehicles { End, Vehicle }
 
-// How far off the ground this end's wheels ride, once the vehicle is loaded.
+// How far off the ground this end's wheels ride, once the vehicle is raised.
 pub fn rise(rig: Rig, end: End) -> Int {
   match rig.support(end) {
     :road => 0
@@ -20,8 +20,8 @@ pub fn high_corner(vehicle: Vehicle, rig: Rig) -> Int {
   if rig.end == :front { vehicle.body().roof_start } else { vehicle.body().roof_end }
 }
 
-// The height of the loaded vehicle's highest corner, rounded up.
-pub fn loaded_height(situation: Situation, rig: Rig) -> Int {
+// The height of the raised vehicle's highest corner, rounded up.
+pub fn raised_height(situation: Situation, rig: Rig) -> Int {
   // It's the lowest whole number of inches that's above both corners of the roof.
   claim is_under(result, situation, rig) and not is_under(result - 1, situation, rig)
 
@@ -36,7 +36,7 @@ spec fn standing_height(situation: Situation, rig: Rig) -> Int {
   situation.vehicle.body().height + if rig.handling == :aboard { situation.cargo.box } else { 0 }
 }
 
-// Whether neither corner of the loaded vehicle's roof is above this height. Each corner rises by a
+// Whether neither corner of the raised vehicle's roof is above this height. Each corner rises by a
 // blend of what the two axles rise, with more from the nearer one.
 pub spec fn is_under(height: Int, situation: Situation, rig: Rig) -> Bool {
   body = situation.vehicle.body()
@@ -62,7 +62,7 @@ pub spec fn fits_within(height: Int, situation: Situation, rig: Rig) -> Bool {
     and (rig.skates == :without or standing_height(situation, rig) + fleet.skate_height <= height)
 }
 
-pub type Tallest = truck | loaded_vehicle | dragged_vehicle
+pub type Tallest = truck | raised_vehicle | dragged_vehicle
 pub data Peak { what: Tallest, height: Int }
 
 // The tallest thing at the spot where the vehicle was found. During a drag the truck stays in the
@@ -74,10 +74,10 @@ pub fn peak(situation: Situation, rig: Rig) -> Peak {
   }
 
   // One end is lifted before the dollies go under the other, and a long roof is highest then.
-  loaded =
-    max(loaded_height(situation, Rig { ..rig, dollies: :without }), loaded_height(situation, rig))
-  if rig.truck.height >= loaded { return Peak { what: :truck, height: rig.truck.height } }
-  Peak { what: :loaded_vehicle, height: loaded }
+  raised =
+    max(raised_height(situation, Rig { ..rig, dollies: :without }), raised_height(situation, rig))
+  if rig.truck.height >= raised { return Peak { what: :truck, height: rig.truck.height } }
+  Peak { what: :raised_vehicle, height: raised }
 }
 
 // The gap under the roof, which is negative if the rig would hit it, and none under the open sky.
@@ -95,10 +95,10 @@ pub fn spare_height(situation: Situation, rig: Rig) -> Int? {
 test "a roof that overhangs the lifted axle rises further than the wheels do" {
   // The wagon's roof ends 128 inches along a wheelbase of 108, so a 12-inch lift raises it 14.2.
   wagon = Situation { vehicle: :wagon }
-  expect loaded_height(wagon, Rig { truck: :terrier, end: :rear }) == 66 + 15
-  expect loaded_height(wagon, Rig { truck: :terrier, end: :rear, dollies: :heavy }) == 66 + 14
-  expect loaded_height(wagon, Rig { truck: :terrier, end: :front }) == 66 + 8
-  expect loaded_height(wagon, Rig { truck: :camel, end: :front }) == 66 + 42
+  expect raised_height(wagon, Rig { truck: :terrier, end: :rear }) == 66 + 15
+  expect raised_height(wagon, Rig { truck: :terrier, end: :rear, dollies: :heavy }) == 66 + 14
+  expect raised_height(wagon, Rig { truck: :terrier, end: :front }) == 66 + 8
+  expect raised_height(wagon, Rig { truck: :camel, end: :front }) == 66 + 42
 }
 
 test "headroom is measured over whatever goes under the roof" {

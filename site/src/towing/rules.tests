@@ -81,7 +81,7 @@ test "each truck has its limits" {
   expect broken_rules(pickup, flatbed) == [:lift_rating]
 }
 
-test "a load that the lift can bear may still leave too little on the steering" {
+test "an axle that the lift can bear may still leave too little on the steering" {
   // 2,550 lb is under the Terrier's 3,000, but leaves 1,408 of 3,000 lb on its steering axle.
   terrier = Rig { truck: :terrier, end: :front }
   expect broken_rules(Situation { vehicle: :minivan }, terrier) == [:steering_weight]

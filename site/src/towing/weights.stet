@@ -1,4 +1,4 @@
-// How the weight of a loaded rig is shared among its wheels.
+// How the weight of a whole rig is shared among its wheels.
 import ./cargo { Cargo }
 import ./rig { Rig }
 import ./situation { Situation }
@@ -18,8 +18,8 @@ pub fn whole_weight(situation: Situation, rig: Rig) -> Int {
   rig.truck.weight() + situation.as_found().weight() + rig.dollies.weight
 }
 
-// The truck is a lever that pivots on its rear axle. A load behind that axle lifts the steering
-// axle, and the drive axle takes both the load and what the steering axle lost.
+// The truck is a lever that pivots on its rear axle. Weight behind that axle lifts the steering
+// axle, and the drive axle takes both that weight and what the steering axle lost.
 pub fn weigh(situation: Situation, rig: Rig) -> Weights {
   spec empty = rig.truck.chassis()
   spec first_axle = rig.towed(situation).weight_on(rig.end)
@@ -34,7 +34,7 @@ pub fn weigh(situation: Situation, rig: Rig) -> Weights {
   claim result.steering > 0 or situation.cargo.load > 0
   claim (result.trailing == 0) == rig.truck.has_deck()
 
-  // A hanging load lightens the steering axle by the law of the lever. That's rounded to the pound,
+  // What hangs lightens the steering axle by the law of the lever. That's rounded to the pound,
   // and never so as to make the steering look safer. It stops at 0, where the front wheels lift.
   spec excess = (empty.front - result.steering) * empty.wheelbase - first_axle * empty.overhang
   claim if not rig.truck.has_deck() {
@@ -51,10 +51,10 @@ pub fn weigh(situation: Situation, rig: Rig) -> Weights {
   // A flatbed doesn't tip. About its steering axle, what the drive axle gains balances the two
   // axles on the deck, to the pound. With the total, these claims leave each axle just one weight.
   spec first_at = empty.wheelbase + empty.overhang
-  spec load_moment =
+  spec deck_moment =
     first_axle * first_at + last_axle * (first_at + situation.vehicle.body().wheelbase)
   claim if rig.truck == :camel {
-    0 <= (result.drive - empty.rear - unloaded) * empty.wheelbase - load_moment < empty.wheelbase
+    0 <= (result.drive - empty.rear - unloaded) * empty.wheelbase - deck_moment < empty.wheelbase
   }
 
   // An unloaded load is wholly on the drive axle, and the vehicle is towed empty.
@@ -103,7 +103,7 @@ pub fn steering_percent(situation: Situation, rig: Rig) -> Int {
 
 const wagon = Situation { vehicle: :wagon }
 
-test "a hanging load moves weight from the steering axle to the drive axle" {
+test "a hanging vehicle moves weight from the steering axle to the drive axle" {
   // 1,700 lb at 78 inches, over a wheelbase of 125, moves 1,060.8 lb.
   rig = Rig { truck: :terrier, end: :rear, dollies: :heavy }
   expect weigh(wagon, rig) == Weights { steering: 1939, drive: 6161, trailing: 2360 }
@@ -111,14 +111,14 @@ test "a hanging load moves weight from the steering axle to the drive axle" {
   expect steering_percent(wagon, rig) == 64
 }
 
-test "a load on a deck adds to the steering axle" {
+test "a vehicle on a deck adds to the steering axle" {
   // 2,200 lb rides 80 inches ahead of the rear axle and 1,700 lb 28 behind it, which moves 611.4
   // lb.
   rig = Rig { truck: :camel, end: :front, winching: :deck }
   expect weigh(wagon, rig) == Weights { steering: 7011, drive: 9489, trailing: 0 }
 }
 
-test "a load on a deck lightens the steering axle if its heavy end is far enough back" {
+test "a vehicle on a deck lightens the steering axle if its heavy end is far enough back" {
   // 3,100 lb rides 80 inches ahead of the rear axle and 4,500 lb 70 behind it, moving 319.05 lb.
   rig = Rig { truck: :camel, end: :rear, winching: :deck }
   expect weigh(Situation { vehicle: :pickup }, rig)

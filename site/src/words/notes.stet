@@ -13,17 +13,17 @@ import ./units { feet, inches, minutes, pounds }
 
 pub type Stage = scene | road
 
-pub table Spot  | stage: Stage {
-  truck         | :scene
-  hookup        | :scene
-  roof          | :scene
-  skates        | :scene
-  cargo_found   | :scene
-  steering      | :road
-  drive         | :road
-  load          | :road
-  trailing      | :road
-  cargo_carried | :road
+pub table Spot   | stage: Stage {
+  truck          | :scene
+  hookup         | :scene
+  roof           | :scene
+  skates         | :scene
+  cargo_found    | :scene
+  steering       | :road
+  drive          | :road
+  raised_vehicle | :road
+  trailing       | :road
+  cargo_carried  | :road
 }
 
 table spot_of(rule: Rule) -> Spot {
@@ -33,7 +33,7 @@ table spot_of(rule: Rule) -> Spot {
   :headroom                                         => :roof
   :skates_needed or :skates_spare                   => :skates
   :steering_weight                                  => :steering
-  :cradle or :lift_rating                           => :load
+  :cradle or :lift_rating                           => :raised_vehicle
   :driven_wheels or :damaged_wheels                 => :trailing
   :deck_dollies or :dolly_rating or :dolly_distance => :trailing
 }
@@ -59,7 +59,7 @@ fn note(spot: Spot, situation: Situation, rig: Rig) -> Note? {
     :cargo_found => try about_cargo_found(situation, rig)
     :steering => about_steering(situation, rig)
     :drive => about_drive_axle(situation, rig)
-    :load => about_load(situation, rig)
+    :raised_vehicle => about_raised_vehicle(situation, rig)
     :trailing => try about_trailing(situation, rig)
     :cargo_carried => try about_cargo_carried(situation, rig)
   }
@@ -154,8 +154,9 @@ fn axle_change(situation: Situation, end: End) -> Text {
   "{verb} {pounds(laden)}"
 }
 
-// What the truck has picked up. That's "the load", unless the word would be taken for cargo.
-fn burden(situation: Situation) -> Str {
+// The page's word for the raised vehicle. That's "load", unless it would be taken for cargo, which
+// is all that the code ever means by it.
+fn vehicle_word(situation: Situation) -> Str {
   if situation.cargo.load == 0 { "load" } else { situation.vehicle.noun }
 }
 
@@ -164,7 +165,7 @@ fn about_steering(situation: Situation, rig: Rig) -> (Text, Text) {
   if change >= 0 {
     return (
       "Steering gains {pounds(change)}.",
-      "The {burden(situation)}'s middle is ahead of the rear axle.",
+      "The {vehicle_word(situation)}'s middle is ahead of the rear axle.",
     )
   }
 
@@ -178,14 +179,14 @@ fn about_drive_axle(situation: Situation, rig: Rig) -> (Text, Text) {
   gain = pounds(weigh(situation, rig).drive - rig.truck.chassis().rear)
   also = if rig.load_on_truck(situation) > 0 { " and the load" } else { "" }
   if rig.truck.has_deck() {
-    return ("The drive axle gains {gain}.", "It's right under the {burden(situation)}{also}.")
+    return ("The drive axle gains {gain}.", "It's right under the {vehicle_word(situation)}{also}.")
   }
 
   hanging = if situation.cargo.load == 0 { "the hanging load" } else { "what hangs" }
   ("The pivot gains {gain}.", "That's {hanging}{also}, plus all that the steering lost.")
 }
 
-fn about_load(situation: Situation, rig: Rig) -> (Text, Text) {
+fn about_raised_vehicle(situation: Situation, rig: Rig) -> (Text, Text) {
   carried = pounds(carried_weight(situation, rig))
   if rig.truck.has_deck() {
     return ("All {carried} ride on deck.", "None of the {situation.vehicle.noun}'s wheels turn.")

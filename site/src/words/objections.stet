@@ -78,7 +78,7 @@ fn too_tall(situation: Situation, rig: Rig) -> Text {
 pub fn tallest_thing(situation: Situation, rig: Rig) -> Text {
   match headroom.peak(situation, rig).what {
     :truck => rig.truck.label
-    :loaded_vehicle => "raised {situation.vehicle.noun}"
+    :raised_vehicle => "raised {situation.vehicle.noun}"
     :dragged_vehicle => situation.vehicle.noun
   }
 }
@@ -86,7 +86,7 @@ pub fn tallest_thing(situation: Situation, rig: Rig) -> Text {
 // The drawing has the dollies on, so this says if the vehicle is taller before that.
 pub fn tallest_height(situation: Situation, rig: Rig) -> Text {
   peak = headroom.peak(situation, rig)
-  settles = peak.what == :loaded_vehicle and peak.height > headroom.loaded_height(situation, rig)
+  settles = peak.what == :raised_vehicle and peak.height > headroom.raised_height(situation, rig)
   if settles { "{feet(peak.height)} until the dollies go on" } else { feet(peak.height) }
 }
 
