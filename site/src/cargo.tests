@@ -19,7 +19,7 @@ test "50 lb more in the trunk is too much for the Terrier, until it's unloaded" 
   set_load(tab, 750, "trunk")
   expect chosen(tab) == terrier_choices + [aboard]
   expect rules_cited(tab).has(15) and weights(tab)[0] == 1471
-  expect tab.texts(css(".notes .problem b")) == ["Keep weight on the steering."]
+  expect tab.texts(css(".annotations .problem b")) == ["Keep weight on the steering."]
 
   tab.click(unload)
   expect headline(tab) == "This rig works" and weights(tab) == [1939, 6911, 2360]
@@ -97,7 +97,7 @@ test "100 lb in the trunk comes up the bank with the coupe, and leaves its front
     == "The quickest is drawn: Terrier, rear end first, light dollies, short drag out, cargo aboard. "
       + "It takes 23 minutes."
   expect weights(tab) == [1908, 6242, 1840]
-  shown = tab.texts(css(".notes li"))
+  shown = tab.texts(css(".annotations li"))
   expect shown.has("The load comes too. The winch bears all 3,500 lb.")
   expect shown.has(
     "100 lb in the trunk. The front axle stays at 1,750 lb, and the rear rises to 1,750 lb."

@@ -70,7 +70,7 @@ pub fn expect_pictures(tab: BrowserTab, within: Str, situation: Situation, rig: 
 
 fn shows(tab: BrowserTab, selector: Str) -> Bool { tab.count(css(selector)) > 0 }
 
-// The pictures with their notes and sums, as they are on the page and on the sheet.
+// The pictures with their annotations and sums, as they are on the page and on the sheet.
 pub fn expect_diagram(tab: BrowserTab, within: Str, situation: Situation, rig: Rig) {
   expect_pictures(tab, within, situation, rig)
 
@@ -87,8 +87,8 @@ pub fn expect_diagram(tab: BrowserTab, within: Str, situation: Situation, rig: R
   expect figures(tab, "{within} .steering-words")
     == [steering_percent(situation, rig), empty.front, 50]
 
-  // A note gives way to an objection about its spot.
-  titles = tab.texts(css("{within} .notes b"))
+  // An annotation gives way to an objection about its spot.
+  titles = tab.texts(css("{within} .annotations b"))
   weights = weigh(situation, rig)
   change = weights.steering - empty.front
   steering =
@@ -100,7 +100,7 @@ pub fn expect_diagram(tab: BrowserTab, within: Str, situation: Situation, rig: R
     expect titles.has("{spare} in of headroom.") == (spare >= 2)
   }
 
-  expect shows(tab, "{within} .notes .problem") != is_workable(situation, rig)
+  expect shows(tab, "{within} .annotations .problem") != is_workable(situation, rig)
   if is_workable(situation, rig) {
     unloaded = if rig.handling == :unloaded { situation.cargo.load } else { 0 }
     borne = whole - weights.trailing - empty.front - empty.rear - unloaded

@@ -17,7 +17,7 @@ test "with the Mule out, the Ox takes the minivan, and then the pickup" {
   expect weights(tab) == [6857, 13_293, 2000]
   tab.click("Mule light wrecker")
   expect said(tab, "#verdict li") == "The Mule is out on a call. Rule 21" and chosen(tab) == []
-  expect said(tab, ".notes .problem") == "Send a truck that's in. The Mule is out on a call."
+  expect said(tab, ".annotations .problem") == "Send a truck that's in. The Mule is out on a call."
 
   tab.click("The heavyweight")
   expect said(tab, ".puzzles [aria-pressed=true]") == "The heavyweight" and tab.is_checked("Mule")
@@ -76,7 +76,7 @@ test "an option that only the missing truck could use blames that, and others do
 test "being out is a truck's one reason, though the diagram marks what else would go wrong" {
   tab = open_with(["Ox", "Ox heavy wrecker"])
   expect tab.texts(css("#verdict li")) == ["The Ox is out on a call. Rule 21"]
-  expect tab.texts(css(".notes .problem"))
+  expect tab.texts(css(".annotations .problem"))
     == ["Fit the lane. The Ox is too wide for the lane. The Ox is out on a call."]
 }
 

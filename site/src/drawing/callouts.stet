@@ -1,25 +1,25 @@
-// Ties each note to the point of the picture that it's about.
+// Ties each annotation to the point of the picture that it's about.
 import ../towing/fleet
 import ../towing/rig { Rig }
 import ../towing/situation { Situation }
 import ../towing/vehicles { End }
-import ../words/notes { Note, Spot, Stage, notes }
+import ../words/annotations { Annotation, Spot, Stage, annotations }
 import ./geometry { Point, Pose, front_axle, raised_pose }
 import ./layout { Layout, is_stowed_at_scene }
 import ./road { road_camera }
 import ./shapes { stowed_box, stowed_load, truck_shape, vehicle_shape }
 
 // `target` is in the picture's units.
-pub data Callout { note: Note, target: Point }
+pub data Callout { annotation: Annotation, target: Point }
 
 // They're in order from left to right, so that their lines don't cross.
 pub fn callouts(stage: Stage, situation: Situation, rig: Rig) -> List<Callout> {
   layout = Layout(situation, rig)
   camera = if stage == :scene { layout.camera } else { road_camera(situation, rig) }
-  notes(stage, situation, rig)
-    .map(note => Callout {
-      note,
-      target: camera.project(place_of(note.spot, situation, rig, layout)),
+  annotations(stage, situation, rig)
+    .map(annotation => Callout {
+      annotation,
+      target: camera.project(place_of(annotation.spot, situation, rig, layout)),
     })
     .sorted_by(callout => callout.target.x)
 }
@@ -50,15 +50,15 @@ fn cargo_point(situation: Situation, rig: Rig, layout: Layout) -> Point {
 
   box = layout.found.box() else return load_point(situation, rig, layout.found)
 
-  // The note on headroom points to the other end of the roof, or to its middle.
+  // The annotation on headroom points to the other end of the roof, or to its middle.
   layout.found.locate(
     if rig.end == :front { box.right() - 4.0 } else { box.left() + 4.0 },
     box.y + box.height / 2.0,
   )
 }
 
-// That's at a corner of the crate, clear of any note about the wheel below it. With no load, it's
-// in the empty cabin.
+// That's at a corner of the crate, clear of any annotation about the wheel below it. With no load,
+// it's in the empty cabin.
 fn load_point(situation: Situation, rig: Rig, pose: Pose) -> Point {
   if pose.load() is some(load) { return pose.locate(load.right() - 1.0, load.top() - 1.0) }
   load =
@@ -107,13 +107,13 @@ fn from_hub(pose: Pose, end: End, right: F64, up: F64) -> Point {
   Point { x: hub.x + right * radius, y: hub.y + up * radius }
 }
 
-test "every note points to somewhere in its picture" (situation: Situation, rig: Rig) {
+test "every annotation points to somewhere in its picture" (situation: Situation, rig: Rig) {
   for callout in Stage.all.flat_map(stage => callouts(stage, situation, rig)) {
     expect 0.0 < callout.target.x < geometry.picture_width and 0.0 < callout.target.y < 236.0
   }
 }
 
-test "a note on skates points to a skate, unless the winch would scrape a wheel that has none" (
+test "an annotation on skates points to one, unless the winch would scrape a wheel that has none" (
   situation: Situation,
   rig: Rig,
 ) {

@@ -8,8 +8,8 @@ figcaption { display: flex; flex-wrap: wrap; justify-content: space-between; gap
 .wheel-key .bound-for { height: 1.3em; border: 1px dashed; background: none }
 .wheel-key .seized { color: var(--red) }
 
-.notes { display: grid; grid-auto-flow: column; grid-auto-columns: minmax(0, 1fr); margin: 0.25rem 0 0; padding: 0; list-style: none }
-.notes li { margin: 0 1rem 0 0; padding-bottom: 0.25rem; border-bottom: 1px solid; font-size: 0.8125rem; line-height: 1.3 }
+.annotations { display: grid; grid-auto-flow: column; grid-auto-columns: minmax(0, 1fr); margin: 0.25rem 0 0; padding: 0; list-style: none }
+.annotations li { margin: 0 1rem 0 0; padding-bottom: 0.25rem; border-bottom: 1px solid; font-size: 0.8125rem; line-height: 1.3 }
 .problem { color: var(--red) }
 
 .leader path { fill: none; stroke: currentColor; stroke-width: 0.9 }
@@ -20,8 +20,8 @@ figcaption { display: flex; flex-wrap: wrap; justify-content: space-between; gap
 
 @container (max-width: 34rem) {
   figure > :global(svg) { --picture-text: 28px }
-  .notes { display: block; padding-inline-start: 1.25rem; list-style: decimal }
-  .notes li { margin: 0; border: 0 }
+  .annotations { display: block; padding-inline-start: 1.25rem; list-style: decimal }
+  .annotations li { margin: 0; border: 0 }
   .leader path, .dot, .halo { display: none }
   .pin { display: inline }
 }

@@ -3,7 +3,7 @@ import ../helpers { headline, low_garage, no_choices, open_with, said }
 
 with test_tabs
 
-test "the notes explain the Terrier's lift" {
+test "the annotations explain the Terrier's lift" {
   tab = open_tab("/")
   expect tab.texts(css(".at-scene li")) == [
     "The Terrier backs in. It stands 6 ft 2 in to the top of its beacon.",
@@ -18,22 +18,22 @@ test "the notes explain the Terrier's lift" {
   ]
 }
 
-test "the notes explain a drag and a flatbed" {
+test "the annotations explain a drag and a flatbed" {
   tab = open_tab("/")
   tab.click("No dollies")
-  expect tab.texts(css(".notes b")) == [
+  expect tab.texts(css(".annotations b")) == [
     "The Camel waits outside.", "A short drag.", "Rear skates.", "17 in of headroom.",
     "Steering gains 354 lb.", "All 3,900 lb ride on deck.", "The drive axle gains 3,546 lb.",
   ]
 }
 
-test "the notes explain a turn, and wheels that trail" {
+test "the annotations explain a turn, and wheels that trail" {
   tab = open_with(["The wrong end", "Drag and turn"])
   expect headline(tab) == "Your choices leave 4 rigs"
   expect said(tab, "#verdict p")
     == "The quickest is drawn: Terrier, front end first, front skates, drag and turn. "
       + "It takes 27 minutes."
-  shown = tab.texts(css(".notes li"))
+  shown = tab.texts(css(".annotations li"))
   expect shown.has(
     "A drag and a turn. The hatchback is pulled out and steered around, until its front faces the "
       + "truck."
@@ -66,7 +66,7 @@ test "the pictures put things where the figures say that they are" {
   expect (tab.bounding_box(css(".at-scene .gap")).height / inch - 3.0).abs() < 0.25
 }
 
-test "the notes say what cargo does to the axles and the headroom" {
+test "the annotations say what cargo does to the axles and the headroom" {
   tab = open_tab("/?{low_garage}&{no_choices}&cargo=600.hitch.10")
   expect tab.texts(css(".at-scene li"))
     .has("The box adds 10 in. It makes the wagon 6 ft 4 in tall.")

@@ -59,7 +59,7 @@ pub fn front_bumper(rig: Rig) -> F64 { front_axle(rig) - truck_nose }
 pub const picture_width = 900.0
 
 // All the rigs for a job share a scale, so that they can be compared. It's smaller only if a roof
-// box on a flatbed would reach the notes' lines.
+// box on a flatbed would reach the annotations' lines.
 pub fn full_scale(situation: Situation) -> F64 {
   if situation.cargo.box == 0 { return 1.6 }
   min(1.6, 178.0 / F64(deck_height + situation.as_found().height()))

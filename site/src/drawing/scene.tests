@@ -52,7 +52,7 @@ test "skates that are tried with no winching are drawn, with the ring on one" {
   for (option, ends, ringed) in tries {
     tab.click(option)
     expect skated_ends(tab) == ends and is_ring_on(tab, ringed)
-    expect tab.texts(css(".at-scene .notes b")).has("3 in of headroom.")
+    expect tab.texts(css(".at-scene .annotations b")).has("3 in of headroom.")
     expect tab.texts(css(".on-road .weight")) == ["1,939 lb", "6,161 lb", "2,360 lb"]
   }
 

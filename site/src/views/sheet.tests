@@ -165,7 +165,7 @@ test "a sheet with trucks out fits on a page" {
   )
 }
 
-test "each line still starts under its note when a sheet's pictures shrink for printing" {
+test "each line still starts under its annotation when a sheet's pictures shrink for printing" {
   set_time_limit(120s)
   tab = open_tab("/")
   for button in ["The weekend load", "Mule light wrecker", "Teaching sheet"] { tab.click(button) }
@@ -173,10 +173,12 @@ test "each line still starts under its note when a sheet's pictures shrink for p
   tab.set_printing(true)
   for figure in [".sheet .at-scene", ".sheet .on-road"] {
     picture = tab.bounding_box(css("{figure} svg"))
-    for i, note in tab.bounding_boxes(css("{figure} li")) {
+    for i, annotation in tab.bounding_boxes(css("{figure} li")) {
       line = tab.attribute(css("{figure} g:nth-child({i + 1} of .leader) > path"), "d")
       start = line?.cut(' ').0.replace("M", "").to_float() else panic("a line starts somewhere")
-      expect note.x < picture.x + start / 900.0 * picture.width < note.x + note.width
+      expect annotation.x
+        < picture.x + start / 900.0 * picture.width
+        < annotation.x + annotation.width
     }
   }
 }

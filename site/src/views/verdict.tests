@@ -27,7 +27,7 @@ test "pressing a blocked option draws what would go wrong" {
   expect tab.texts(css("#verdict h3")) == ["Because you chose “No winching”"]
   objection = "The Mule stands 7 ft 8 in, so it needs a roof of 7 ft 10 in. This one is 7 ft."
   expect tab.texts(css("#verdict li")) == ["{objection} Rule 4"]
-  expect tab.texts(css(".notes .problem")) == ["Mind the roof. {objection}"]
+  expect tab.texts(css(".annotations .problem")) == ["Mind the roof. {objection}"]
   expect tab.attribute(css(".at-scene [data-truck]"), "data-truck") == "mule"
   expect chosen(tab) == ["No winching"]
 }
@@ -101,7 +101,7 @@ test "a job that beats the fleet says so" {
 test "the obvious attempt is answered first, and then each way around it" {
   tab = open_tab("/")
   tab.click("Light dollies")
-  expect tab.texts(css(".notes .problem b")) == ["Stay within the dollies."]
+  expect tab.texts(css(".annotations .problem b")) == ["Stay within the dollies."]
   expect tab.texts(css("#verdict li")) == [
     "Terrier garage wrecker + Rear end? The front axle weighs 2,200 lb, and light dollies are "
       + "rated for 2,000 lb. Rule 18",

@@ -38,17 +38,17 @@ table spot_of(rule: Rule) -> Spot {
   :deck_dollies or :dolly_rating or :dolly_distance => :trailing
 }
 
-pub data Note { key spot: Spot, title: Text, body: Text, is_problem: Bool }
+pub data Annotation { key spot: Spot, title: Text, body: Text, is_problem: Bool }
 
-pub fn notes(stage: Stage, situation: Situation, rig: Rig) -> List<Note> {
-  Spot.all.filter(spot => spot.stage == stage).filter_map(spot => note(spot, situation, rig))
+pub fn annotations(stage: Stage, situation: Situation, rig: Rig) -> List<Annotation> {
+  Spot.all.filter(spot => spot.stage == stage).filter_map(spot => annotation(spot, situation, rig))
 }
 
-fn note(spot: Spot, situation: Situation, rig: Rig) -> Note? {
+fn annotation(spot: Spot, situation: Situation, rig: Rig) -> Annotation? {
   broken = broken_rules(situation, rig).filter(rule => spot_of(rule) == spot)
   if broken.first() is some(first) {
     objections = broken.map(rule => objection(rule, situation, rig)).join(" ")
-    return Note { spot, title: "{first.title}.", body: objections, is_problem: true }
+    return Annotation { spot, title: "{first.title}.", body: objections, is_problem: true }
   }
 
   (title, body) = match spot {
@@ -64,7 +64,7 @@ fn note(spot: Spot, situation: Situation, rig: Rig) -> Note? {
     :cargo_carried => try about_cargo_carried(situation, rig)
   }
 
-  Note { spot, title, body, is_problem: false }
+  Annotation { spot, title, body, is_problem: false }
 }
 
 fn about_truck(situation: Situation, rig: Rig) -> (Text, Text) {
@@ -220,7 +220,8 @@ test "the diagram objects to every broken rule, and to nothing else" (
   situation: Situation,
   rig: Rig,
 ) {
-  problems = Stage.all.flat_map(stage => notes(stage, situation, rig)).filter(it => it.is_problem)
+  problems =
+    Stage.all.flat_map(stage => annotations(stage, situation, rig)).filter(it => it.is_problem)
   broken = broken_rules(situation, rig)
   expect problems.is_empty() == broken.is_empty()
   for rule in broken {
