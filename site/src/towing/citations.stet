@@ -28,11 +28,12 @@ pub fn stopping_rules(situation: Situation, picks: Picks) -> List<Rule> {
   }
 
   // A truck that's out gets that reason alone, even if the job would rule it out too.
-  claim if picks.truck is some(truck) and situation.out.has(truck) { result == [Rule.yard] }
+  claim if picks.truck is some(truck) and situation.out.has(truck) { result == [Rule.out_on_call] }
 
   if picks.truck is some(truck) and situation.is_out(truck) {
-    prove picks.allows(picks.any_rig()) and breaks_only(:yard, [:yard], situation, picks.any_rig())
-    return [:yard]
+    prove picks.allows(picks.any_rig())
+      and breaks_only(:out_on_call, [:out_on_call], situation, picks.any_rig())
+    return [:out_on_call]
   }
 
   rigs = failing_rigs(situation, picks)
@@ -42,14 +43,14 @@ pub fn stopping_rules(situation: Situation, picks: Picks) -> List<Rule> {
     Rule.all.map(it => rigs.count(rig => it.is_broken(situation, rig) and it.is_broken(empty, rig)))
   weakest_first = Rule.all.reversed().sorted_by(it => strengths[Int(it)])
   for at, rule in weakest_first {
-    invariant every rig in rigs { stops(kept, situation, rig) }
+    invariant every rig in rigs { breaks_any(kept, situation, rig) }
     invariant every needed in kept {
       weakest_first[at..].has(needed)
         or any rig in rigs { breaks_only(needed, kept, situation, rig) }
     }
 
     others = kept.filter(other => other != rule)
-    if rigs.all(rig => stops(others, situation, rig)) { kept = others }
+    if rigs.all(rig => breaks_any(others, situation, rig)) { kept = others }
   }
 
   kept
@@ -69,7 +70,7 @@ fn failing_rigs(situation: Situation, picks: Picks) -> List<Rig> {
   all_rigs().filter(rig => picks.allows(rig) and not is_workable(situation, rig))
 }
 
-fn stops(rules: [Rule], situation: Situation, rig: Rig) -> Bool {
+fn breaks_any(rules: [Rule], situation: Situation, rig: Rig) -> Bool {
   rules.any(rule => rule.is_broken(situation, rig))
 }
 
@@ -102,7 +103,7 @@ pub fn reasons(survey: Survey, picks: Picks) -> List<Reason> {
   failing = failing_rigs(situation, picks)
   found = stopping.map(rule => {
     others = stopping.filter(other => other != rule)
-    left = failing.filter(rig => not stops(others, situation, rig))
+    left = failing.filter(rig => not breaks_any(others, situation, rig))
     rig = left.min_by(it => survey.remoteness(it))
       else panic("a rule is only kept if some rig gets past the others")
     Reason { rule, rig }

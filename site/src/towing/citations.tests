@@ -31,7 +31,7 @@ test "a load isn't blamed for a truck that couldn't take the vehicle empty" {
 test "a truck that's out is stopped by that alone, even if the job would stop it too" {
   expect stopping_rules(garage, Picks { truck: :ox }) == [:lane]
   busy = Situation { ..garage, out: Set.of([Truck.ox]) }
-  expect stopping_rules(busy, Picks { truck: :ox }) == [:yard]
+  expect stopping_rules(busy, Picks { truck: :ox }) == [:out_on_call]
 }
 
 test "otherwise, trucks that are out are blamed just when one of them would have done" (
@@ -42,6 +42,6 @@ test "otherwise, trucks that are out are blamed just when one of them would have
   if option == :truck(truck) { return }
   (picks, job) = (Picks {}.plus(option), situation.job())
   cited = stopping_rules(Situation { ..job, out: Set.of([truck]) }, picks)
-  expect cited.has(:yard) == Survey(job).completions(picks).any(rig => rig.truck == truck)
-  if not cited.has(:yard) { expect cited == stopping_rules(job, picks) }
+  expect cited.has(:out_on_call) == Survey(job).completions(picks).any(rig => rig.truck == truck)
+  if not cited.has(:out_on_call) { expect cited == stopping_rules(job, picks) }
 }

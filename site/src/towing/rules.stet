@@ -30,7 +30,7 @@ pub table Rule    | title: Str {
   dolly_rating    | "Stay within the dollies"
   dolly_distance  | "Dollies are for town"
   unloading       | "Unload only what's there"
-  yard            | "Send a truck that's in"
+  out_on_call     | "Send a truck that's in"
 }
 
 pub fn Rule.number(self) -> Int { Int(self) + 1 }
@@ -64,7 +64,7 @@ pub fn Rule.is_broken(self, situation: Situation, rig: Rig) -> Bool {
       and rig.towed(situation).weight_on(trailing) > rig.dollies.capacity
     :dolly_distance => rig.support(trailing) == :dollies and situation.trip == :highway
     :unloading => rig.handling == :unloaded and situation.cargo.is_empty()
-    :yard => situation.is_out(rig.truck)
+    :out_on_call => situation.is_out(rig.truck)
   }
 }
 
@@ -215,7 +215,7 @@ pub proof fn only_its_rigs_go(situation: Situation, rig: Rig) {
 
   claim is_workable(situation, rig)
     == (is_workable(all_in, rig) and not situation.out.has(rig.truck))
-  claim not Rule.yard.is_broken(all_in, rig)
+  claim not Rule.out_on_call.is_broken(all_in, rig)
   claim weights.weigh(situation, rig) == weights.weigh(all_in, rig)
   claim headroom.spare_height(situation, rig) == headroom.spare_height(all_in, rig)
 }

@@ -27,7 +27,7 @@ pub table Spot   | stage: Stage {
 }
 
 table spot_of(rule: Rule) -> Spot {
-  :lane or :firm_ground or :deck_winch or :yard     => :truck
+  :lane or :firm_ground or :deck_winch or :out_on_call => :truck
   :reach or :turning_room or :steered_turn or :winch_rating or :crossbar => :hookup
   :unloading                                        => :cargo_found
   :headroom                                         => :roof

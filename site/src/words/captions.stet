@@ -91,6 +91,6 @@ pub fn cause(rule: Rule, situation: Situation, rig: Rig) -> Text? {
     :damaged_wheels => "the damage"
     :dolly_distance => "the highway"
     :unloading => "the lack of cargo"
-    :yard => being_out(rig)
+    :out_on_call => being_out(rig)
   }
 }

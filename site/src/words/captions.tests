@@ -84,7 +84,7 @@ test "with no cargo, a caption blames a truck that's out just when a reason does
   if survey.workable.is_empty() { return }
   for option in all_options().filter(it => not survey.is_available(Picks {}, it)) {
     words = responsible(survey, Picks {}, option)
-    match reasons(survey, Picks {}.plus(option)).first_where(it => it.rule == :yard) {
+    match reasons(survey, Picks {}.plus(option)).first_where(it => it.rule == :out_on_call) {
       some(reason) => expect words == "the {reason.rig.truck.label} being out"
       none => expect not words.ends_with("being out")
     }

@@ -157,7 +157,7 @@ fn what_it_stops(barrier: Barrier, situation: Situation, handlings: [Handling]) 
     :dolly_rating => overloaded_dollies(rigs)
     :dolly_distance => "Dollies would overheat on the highway"
     :unloading => "There's nothing to unload"
-    :yard => who_is_out(situation)
+    :out_on_call => who_is_out(situation)
   }
 }
 
@@ -176,7 +176,9 @@ fn trucks_stopped(barrier: Barrier, situation: Situation, handlings: [Handling])
     if rigs.is_empty() { continue }
     is_one_sided = handlings.size == 1 and ends_in(rigs).size == 1
     if not is_one_sided
-        and End.all.all(end => stops(barrier.rule, situation, Rig { truck, end }, handlings)) {
+        and End.all.all(
+          end => is_broken_with_each(barrier.rule, situation, Rig { truck, end }, handlings)
+        ) {
       whole.push(truck.label)
       continue
     }
@@ -193,14 +195,17 @@ fn trucks_stopped(barrier: Barrier, situation: Situation, handlings: [Handling])
   partly.join(", or ")
 }
 
-fn stops(rule: Rule, situation: Situation, rig: Rig, handlings: [Handling]) -> Bool {
+fn is_broken_with_each(rule: Rule, situation: Situation, rig: Rig, handlings: [Handling]) -> Bool {
   handlings.all(handling => rule.is_broken(situation, Rig { ..rig, handling }))
 }
 
 // Dollies can raise a vehicle the last inch or two into the roof.
 fn dollies_to_blame(rule: Rule, situation: Situation, bare: Rig, handlings: [Handling]) -> Text {
-  if stops(rule, situation, bare, handlings) { return "" }
-  if stops(rule, situation, Rig { ..bare, dollies: :light }, handlings) { return " with dollies" }
+  if is_broken_with_each(rule, situation, bare, handlings) { return "" }
+  if is_broken_with_each(rule, situation, Rig { ..bare, dollies: :light }, handlings) {
+    return " with dollies"
+  }
+
   " with heavy dollies"
 }
 

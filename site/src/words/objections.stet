@@ -65,7 +65,7 @@ fn how_broken(rule: Rule, situation: Situation, rig: Rig) -> Text {
     }
     :dolly_distance => "Dolly wheels would overheat on the highway."
     :unloading => "The {car} has no cargo, so there's nothing to unload."
-    :yard => "{who_is_out(situation)}."
+    :out_on_call => "{who_is_out(situation)}."
   }
 }
 

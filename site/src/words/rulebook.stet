@@ -28,6 +28,6 @@ pub fn wording(rule: Rule) -> Text {
     :dolly_rating => "Light dollies carry {pounds(Dollies.light.capacity)}, and heavy ones {pounds(Dollies.heavy.capacity)}. A load counts unless it's unloaded."
     :dolly_distance => "Dollies don't go on the highway."
     :unloading => "With no cargo, there's nothing to unload."
-    :yard => "A truck that's out on a call can't be sent to another."
+    :out_on_call => "A truck that's out on a call can't be sent to another."
   }
 }
