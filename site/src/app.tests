@@ -1,7 +1,35 @@
 import test_tabs { BrowserTab, css, open_tab }
-import ./helpers { note_field }
+import ./helpers { figures, headline, is_blocked, note_field, open_with, printed_note, said }
 
 with test_tabs
+
+test "README.md's example runs as shown, from a puzzle to a printed sheet" {
+  tab = open_with(["The low garage"])
+  expect headline(tab) == "4 rigs can do this job"
+
+  tab.click("Ox heavy wrecker")
+  expect said(tab, "#verdict li") == "The Ox is too wide for the lane. Rule 3"
+  expect said(tab, ".annotations .problem b") == "Fit the lane."
+  tab.click("Back to my rig")
+
+  tab.click("No dollies")
+  expect is_blocked(tab, "Terrier garage wrecker") and is_blocked(tab, "Mule light wrecker")
+  expect said(tab, "#verdict p")
+    == "Camel, rear end first, rear skates, short drag out. It takes 29 minutes."
+  tab.click("Choose this rig")
+
+  for rig in tab.texts(css(".rig-name"))[..2] { tab.click("Compare {rig}") }
+  expect tab.texts(css(".rival h3")) == ["Terrier garage wrecker", "Camel flatbed"]
+  expect tab.texts(css(".rival dd")).chunks(9).map(cells => cells[5..7].join(", "))
+    == ["17 min, 3 in", "29 min, 17 in"]
+
+  tab.click(css("#verdict button", text: "Teaching sheet"))
+  expect said(tab, ".sheet h2") == "The wagon and the Camel flatbed"
+  expect figures(tab, ".sheet .weight") == [6754, 9746]
+  tab.type(note_field, "Skate the rear wheels first.")
+  tab.click("Print")
+  expect printed_note(tab) == "Skate the rear wheels first."
+}
 
 test "the page fits a phone, where a small picture follows the choices" {
   set_time_limit(120s)
